@@ -1,0 +1,16 @@
+# Notes
+
+## Open questions about the spec
+- **What is context counted in?** The items can be anything, so it's a number of items. For context in lines, make the lines the items.
+- **What becomes of an excerpt whose items are all deleted?** It stays open and empty, so that there's still a place to type in that source. Only closing it, or a merge, removes it.
+- **Which excerpt gets an insertion where two meet?** The caller says which side is meant.
+- **Is what's written straight into a source shown?** It is if it's inserted inside an excerpt or on its border, or if it replaces any part of one. So replacing a whole source that has an excerpt shows all of it.
+
+## Rules that must always hold
+1. What I read is my excerpts, as they stand in the sources right now.
+2. No item appears twice: excerpts that touch or overlap in one source become one.
+3. An edit of the combined sequence never removes or alters anything that I can't see.
+4. My edit lands where I made it, and an edit elsewhere in a source doesn't slide an excerpt onto other items.
+5. A position translates to the same item in its source, and back again.
+6. If I apply the reported changes to my own copy of the combined sequence, it's up to date.
+7. A call that's refused changes nothing.

@@ -1,0 +1,2 @@
+# excerpts
+Presents chosen stretches of many sequences as one editable sequence.
