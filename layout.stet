@@ -1,0 +1,43 @@
+// Which stretches of one source are shown. An offset counts all of the source's items, and a
+// position counts only those that are shown.
+
+import ./totals { Totals }
+
+// The offsets from start up to end.
+pub data Span { start: Int, end: Int }
+
+pub fn Span.size(self) -> Int { @end - @start }
+
+// The spans are in order, with at least one hidden item between each two. A span may be empty.
+// totals has the position at which each one starts.
+pub type Layout { pub readonly spans: List<Span>, pub readonly totals: Totals }
+
+pub fn Layout.new() -> Layout { Layout { spans: [], totals: Totals.new() } }
+
+// The number of items that are shown.
+pub fn Layout.size(self) -> Int { @totals.total() }
+
+// Returns the range of indexes of the spans that touch or overlap this one.
+pub fn Layout.touching(self, span: Span) -> (Int, Int) {
+  first = @spans.partition_point(other => other.end < span.start)
+  stop = @spans.partition_point(other => other.start <= span.end)
+  (first, stop)
+}
+
+// Returns the smallest span that covers this one and all that it touches.
+fn Layout.merged(self, span: Span) -> Span {
+  (first, stop) = @touching(span)
+  if first == stop { return span }
+  Span { start: min(span.start, @spans[first].start), end: max(span.end, @spans[stop - 1].end) }
+}
+
+pub fn Layout.show(edit self, span: Span) {
+  (first, stop) = @touching(span)
+  @splice(first, stop, [@merged(span)])
+}
+
+// Replaces the spans from first up to stop with new ones.
+fn Layout.splice(edit self, first: Int, stop: Int, take spans: List<Span>) {
+  @totals.replace(first, stop, spans.map(span => span.size()))
+  @spans.replace_range(first, stop, spans)
+}

@@ -1,0 +1,20 @@
+fn layout_of(spans: [(Int, Int)]) -> Layout {
+  var layout = Layout.new()
+  for (start, end) in spans { layout.show(Span { start, end }) }
+  layout
+}
+
+fn Layout.borders(self) -> List<(Int, Int)> { @spans.map(span => (span.start, span.end)) }
+
+test "spans are kept in order" {
+  layout = layout_of([(6, 9), (0, 2), (3, 3), (4, 5)])
+  expect layout.borders() == [(0, 2), (3, 3), (4, 5), (6, 9)]
+  expect layout.totals.starts == [0, 2, 2, 3, 6]
+}
+
+test "spans that touch or overlap are merged" {
+  expect layout_of([(0, 2), (2, 4)]).borders() == [(0, 4)]
+  expect layout_of([(2, 4), (0, 2)]).borders() == [(0, 4)]
+  expect layout_of([(0, 5), (1, 2), (5, 5)]).borders() == [(0, 5)]
+  expect layout_of([(0, 2), (3, 4), (5, 7), (8, 9), (1, 6)]).borders() == [(0, 7), (8, 9)]
+}
