@@ -17,6 +17,11 @@ pub fn Layout.new() -> Layout { Layout { spans: [], totals: Totals.new() } }
 // The number of items that are shown.
 pub fn Layout.size(self) -> Int { @totals.total() }
 
+// Returns the offset of a position that's inside the span at this index, or on its border.
+pub fn Layout.offset_in(self, index: Int, position: Int) -> Int {
+  @spans[index].start + (position - @totals.starts[index])
+}
+
 // Returns the range of indexes of the spans that touch or overlap this one.
 pub fn Layout.touching(self, span: Span) -> (Int, Int) {
   first = @spans.partition_point(other => other.end < span.start)

@@ -29,6 +29,8 @@ pub fn Totals.replace(edit self, first: Int, stop: Int, sizes: [Int]) {
   @starts.replace_range(first + 1, stop + 1, ends)
 }
 
+pub fn Totals.resize(edit self, index: Int, size: Int) { @replace(index, index + 1, [size]) }
+
 simd fn add_to_each(edit numbers: [Int], amount: Int) {
   for i in 0..numbers.size { numbers[i] += amount }
 }

@@ -1,0 +1,21 @@
+// One source's items, and which of them are shown. Offsets and positions are as in layout.stet.
+
+import ./layout { Layout, Span }
+
+pub type Source<T: Owned + Copy> { pub readonly items: List<T>, pub readonly layout: Layout }
+
+pub fn Source.new(take items: List<T>) -> Source<T> { Source { items, layout: Layout.new() } }
+
+// Appends the shown items from position start up to end.
+pub fn Source.copy_shown(self, start: Int, end: Int, edit out: List<T>) {
+  var position = start
+  while position < end {
+    index = @layout.totals.holder(position)
+    offset = @layout.offset_in(index, position)
+    count = min(end - position, @layout.spans[index].end - offset)
+    out.extend(@items[offset..offset + count])
+    position += count
+  }
+}
+
+pub fn Source.show(edit self, span: Span) { @layout.show(span) }

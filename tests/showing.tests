@@ -1,0 +1,44 @@
+import excerpts { Sequence, SourceId }
+import ./helpers { digits, letters, picture, unshown }
+
+test "a new sequence is empty" {
+  view = Sequence<Text>.new()
+  expect view.size() == 0 and view.list() == [] and view.slice(0, 0) == []
+  expect view.excerpts() == []
+}
+
+test "excerpts are read in the order of their sources and offsets" {
+  var view = unshown()
+  view.show(digits, 4, 6)
+  view.show(letters, 7, 9)
+  view.show(letters, 1, 3)
+  expect view.size() == 6 and view.list() == "bchi45".bytes
+  expect view.slice(1, 5) == "chi4".bytes
+  expect view.excerpts().map(excerpt => excerpt.position) == [0, 2, 4]
+}
+
+test "context stops at the ends of the source" {
+  var view = unshown()
+  view.show(letters, 1, 2, context: 2)
+  view.show(letters, 9, 10, context: 2)
+  view.show(digits, 5, 5, context: Int.max_value())
+  expect picture(view) == "[abcd]efg[hij] [0123456789]"
+}
+
+test "excerpts whose context touches are merged, but not across sources" {
+  var view = unshown()
+  view.show(letters, 5, 6, context: 1)
+  view.show(letters, 8, 9, context: 1)
+  view.show(digits, 0, 1)
+  expect picture(view) == "abcd[efghij] [0]123456789"
+}
+
+test "a bad source, range or context is refused" {
+  var view = unshown()
+  expect view.show(SourceId { index: each(-1, 2) }, 0, 0) fails :unknown_source(_)
+  (start, end) = each((-1, 2), (3, 2), (9, 11), (Int.min_value(), Int.max_value()))
+  expect view.show(letters, start, end) fails :bad_range(_)
+  expect view.show(letters, 0, 1, context: -1) fails :negative_count(-1)
+  expect view.slice(0, 1) fails :bad_range(_)
+  expect picture(view) == "abcdefghij 0123456789"
+}
