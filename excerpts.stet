@@ -6,9 +6,12 @@
 
 pub module
 
+import ./change
 import ./layout { Span }
 import ./source { Source }
 import ./totals { Totals }
+
+pub type Change = change.Change
 
 // Sources are numbered from 0 in the order that they were added, so index suits a list of names.
 pub data SourceId { index: Int }
@@ -89,15 +92,21 @@ pub fn Sequence.excerpts(self) -> List<Excerpt> {
 
 // Shows a range of a source, and up to `context` more items on each side of it. The new excerpt is
 // merged with any that it touches or overlaps.
-pub fn Sequence.show(edit self, source: SourceId, start: Int, end: Int, context: Int = 0)
-    fails Refusal {
+pub fn Sequence.show(
+  edit self,
+  source: SourceId,
+  start: Int,
+  end: Int,
+  context: Int = 0,
+) -> ignorable List<Change> fails Refusal {
   size = @source_items(source).size
   check_range(start, end, size)
   check_count(context)
 
   span = Span { start: start - min(context, start), end: end + min(context, size - end) }
-  @sources[source.index].show(span)
+  changes = @sources[source.index].show(span, @totals.starts[source.index])
   @totals.resize(source.index, @sources[source.index].layout.size())
+  changes
 }
 
 fn Sequence.excerpt(self, index: Int, number: Int) -> Excerpt {

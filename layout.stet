@@ -22,11 +22,31 @@ pub fn Layout.offset_in(self, index: Int, position: Int) -> Int {
   @spans[index].start + (position - @totals.starts[index])
 }
 
+// Counts the items that are shown before an offset.
+pub fn Layout.shown_before(self, offset: Int) -> Int {
+  index = @spans.partition_point(span => span.end < offset)
+  if index == @spans.size { return @size() }
+  @totals.starts[index] + max(offset - @spans[index].start, 0)
+}
+
 // Returns the range of indexes of the spans that touch or overlap this one.
 pub fn Layout.touching(self, span: Span) -> (Int, Int) {
   first = @spans.partition_point(other => other.end < span.start)
   stop = @spans.partition_point(other => other.start <= span.end)
   (first, stop)
+}
+
+// Lists the parts of a span that are hidden.
+pub fn Layout.gaps(self, span: Span) -> List<Span> {
+  (first, stop) = @touching(span)
+  var gaps = List<Span>(), start = span.start
+  for shown in @spans[first..stop] {
+    if start < shown.start { gaps.push(Span { start, end: shown.start }) }
+    start = shown.end
+  }
+
+  if start < span.end { gaps.push(Span { start, end: span.end }) }
+  gaps
 }
 
 // Returns the smallest span that covers this one and all that it touches.

@@ -1,5 +1,6 @@
 // One source's items, and which of them are shown. Offsets and positions are as in layout.stet.
 
+import ./change { Change }
 import ./layout { Layout, Span }
 
 pub type Source<T: Owned + Copy> { pub readonly items: List<T>, pub readonly layout: Layout }
@@ -18,4 +19,11 @@ pub fn Source.copy_shown(self, start: Int, end: Int, edit out: List<T>) {
   }
 }
 
-pub fn Source.show(edit self, span: Span) { @layout.show(span) }
+// base is where this source starts in the combined sequence, which the changes are counted from.
+pub fn Source.show(edit self, span: Span, base: Int) -> List<Change> {
+  gaps = @layout.gaps(span)
+  @layout.show(span)
+  gaps.map(gap => {
+    Change { position: base + @layout.shown_before(gap.start), removed: 0, inserted: gap.size() }
+  })
+}

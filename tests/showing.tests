@@ -1,4 +1,4 @@
-import excerpts { Sequence, SourceId }
+import excerpts { Change, Sequence, SourceId }
 import ./helpers { digits, letters, picture, unshown }
 
 test "a new sequence is empty" {
@@ -31,6 +31,17 @@ test "excerpts whose context touches are merged, but not across sources" {
   view.show(letters, 8, 9, context: 1)
   view.show(digits, 0, 1)
   expect picture(view) == "abcd[efghij] [0]123456789"
+}
+
+test "showing reports just the items that were hidden" {
+  var view = unshown()
+  view.show(letters, 0, 1)
+  view.show(digits, 3, 5)
+  expect view.show(digits, 3, 4) == []
+  expect view.show(digits, 1, 8) == [
+    Change { position: 1, removed: 0, inserted: 2 },
+    Change { position: 5, removed: 0, inserted: 3 },
+  ]
 }
 
 test "a bad source, range or context is refused" {

@@ -1,0 +1,99 @@
+// Makes the same calls on a Sequence and on the model, and compares all that can be read of them.
+
+import excerpts { Change, Sequence, SourceId }
+import random
+import ./model { Model }
+
+// Every item is a different number, so one that's out of place or repeated can't go unseen.
+type Trial {
+  view: Sequence<Int> = Sequence.new(),
+  model: Model = Model {},
+  rng: random.Rng,
+  items_made: Int = 0,
+}
+
+type Step = add_source | show
+
+fn Trial.new_items(edit self, most: Int) -> List<Int> {
+  first = @items_made
+  count = @rng.below(most + 1)
+  @items_made += count
+  List.filled_by(count, i => first + i)
+}
+
+// Most ranges are short, so that there are many excerpts for the long ones to cross.
+fn Trial.pick_range(edit self, size: Int) -> (Int, Int) {
+  start = @rng.below(size + 1)
+  longest = if @rng.below(5) == 0 { size - start } else { min(2, size - start) }
+  (start, start + @rng.below(longest + 1))
+}
+
+fn Trial.pick_source_range(edit self) -> (SourceId, Int, Int) {
+  index = @rng.below(@model.documents.size)
+  (start, end) = @pick_range(@model.documents[index].items.size)
+  (SourceId { index }, start, end)
+}
+
+fn Trial.make_call(edit self, step: Step) -> List<Change> {
+  match step {
+    :add_source => {
+      items = @new_items(24)
+      expect @view.add_source(items).index == @model.documents.size
+      @model.add(items)
+      []
+    }
+    :show => {
+      (source, start, end) = @pick_source_range()
+      context = @rng.below(3) / 2
+      @model.documents[source.index].mark(start - context, end + context, true)
+      @view.show(source, start, end, context)
+    }
+  }
+}
+
+fn Trial.take_step(edit self, step: Step) {
+  before = @model.list()
+  changes = @make_call(step)
+  after = @model.list()
+  expect_exact(changes, before, after)
+
+  expect @view.list() == after and @view.size() == after.size
+  expect @view.excerpts() == @model.excerpts()
+  (start, end) = @pick_range(after.size)
+  expect @view.slice(start, end) == after[start..end]
+  for index, document in @model.documents {
+    expect @view.source_items(SourceId { index }) == document.items
+  }
+}
+
+// The changes have to turn before into after, and name no item that's in both.
+fn expect_exact(changes: [Change], before: [Int], after: [Int]) {
+  var mirror = copy before, done = 0
+  for Change { position, removed, inserted } in changes {
+    expect position >= done and removed + inserted > 0
+    done = position + inserted
+    expect not after[position..done].any(item => before.has(item))
+    mirror.replace_range(position, position + removed, after[position..done])
+  }
+
+  expect mirror == after
+}
+
+fn trial_of(seed: Int) -> Trial {
+  var trial = Trial { rng: random.new(seed) }
+  for step in [Step.add_source, :show, :show, :add_source, :show, :show] { trial.take_step(step) }
+  trial
+}
+
+test "a Sequence agrees with the model" (seed: u32, steps: List<Step>) {
+  var trial = trial_of(seed)
+  for step in steps { trial.take_step(step) }
+}
+
+test "a Sequence agrees with the model through a long session" {
+  var trial = trial_of(each(0..20))
+  for _ in 0..200 {
+    step = Step.all[trial.rng.below(Step.all.size)]
+    if step != :add_source or trial.model.documents.size < 4 { trial.take_step(step) }
+  }
+}

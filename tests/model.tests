@@ -1,0 +1,55 @@
+// A slow, plain version of the package. It keeps no ranges or totals, only a flag on each item and
+// on each caret, so excerpts that touch are one without being merged.
+
+import excerpts { Excerpt, SourceId }
+
+// Caret i is just before item i, and there's one more after the last item. A caret is open if it's
+// inside an excerpt or on its border, which is all that there is to an empty excerpt.
+pub data Document { items: List<Int>, is_shown: List<Bool>, is_open: List<Bool> }
+
+pub data Model { documents: List<Document> = [] }
+
+pub fn Model.add(edit self, items: [Int]) {
+  is_shown = List.filled(items.size, false)
+  @documents.push(Document { items, is_shown, is_open: is_shown + [false] })
+}
+
+// The source and offset of each item of the combined sequence.
+pub fn Model.places(self) -> List<(Int, Int)> {
+  var places = List<(Int, Int)>()
+  for index, document in @documents {
+    for offset, is_shown in document.is_shown {
+      if is_shown { places.push((index, offset)) }
+    }
+  }
+
+  places
+}
+
+pub fn Model.list(self) -> List<Int> {
+  @places().map(((index, offset)) => @documents[index].items[offset])
+}
+
+pub fn Model.excerpts(self) -> List<Excerpt> {
+  var excerpts = List<Excerpt>(), position = 0
+  for index, document in @documents {
+    for caret, is_open in document.is_open {
+      if caret > 0 and document.is_shown[caret - 1] {
+        excerpts[excerpts.size - 1].end += 1
+        position += 1
+      } else if is_open {
+        excerpts.push(Excerpt { source: SourceId { index }, start: caret, end: caret, position })
+      }
+    }
+  }
+
+  excerpts
+}
+
+// Shows or hides whatever the document has from start up to end, with the carets on both borders.
+pub fn Document.mark(edit self, start: Int, end: Int, is_shown: Bool) {
+  for offset in 0..=@items.size {
+    if start <= offset <= end { @is_open[offset] = is_shown }
+    if start <= offset < end and offset < @items.size { @is_shown[offset] = is_shown }
+  }
+}
