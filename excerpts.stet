@@ -20,6 +20,14 @@ pub data SourceId { index: Int }
 // the combined sequence.
 pub data Excerpt { source: SourceId, start: Int, end: Int, position: Int }
 
+// An offset in a source.
+pub data Place { source: SourceId, offset: Int }
+
+// A caret is a point between two items, or at either end. Where excerpts meet, one caret is at the
+// end of one and the start of the next. `before` means the first excerpt that the caret touches,
+// and `after` means the last.
+pub type Side = before | after
+
 pub data BadRange { start: Int, end: Int, size: Int }
 
 pub type Refusal = unknown_source(SourceId) | bad_range(BadRange) | negative_count(Int)
@@ -57,6 +65,12 @@ pub fn Sequence.source_items(self, source: SourceId) -> [T] fails Refusal {
 // The number of items in the combined sequence.
 pub fn Sequence.size(self) -> Int { @totals.total() }
 
+// Returns the item at a position, or none if there isn't one.
+pub fn Sequence.get(self, position: Int) -> read T? {
+  place = try @to_source(position)
+  @sources[place.source.index].items[place.offset]
+}
+
 // Returns a copy of the combined sequence.
 pub fn Sequence.list(self) -> List<T> {
   var items = List<T>()
@@ -90,6 +104,37 @@ pub fn Sequence.excerpts(self) -> List<Excerpt> {
   excerpts
 }
 
+// Returns the excerpt at a caret. With the side `after`, that's the one that holds the item at this
+// position. It's none if the caret is out of range or there are no excerpts.
+pub fn Sequence.excerpt_at(self, caret: Int, side: Side) -> Excerpt? {
+  (index, number) = try @locate(caret, side)
+  @excerpt(index, number)
+}
+
+// Says where the item at a position is stored, or returns none if there isn't one.
+pub fn Sequence.to_source(self, position: Int) -> Place? {
+  if 0 <= position < @size() { @caret_to_source(position, :after) } else { none }
+}
+
+// Returns the position of a source's item, or none if it's hidden or doesn't exist.
+pub fn Sequence.to_combined(self, place: Place) -> Int? {
+  excerpt = try @excerpt_around(place)
+  if place.offset == excerpt.end { return none }
+  excerpt.position + (place.offset - excerpt.start)
+}
+
+// Translates a caret to its source. It's none if it's out of range or there are no excerpts.
+pub fn Sequence.caret_to_source(self, caret: Int, side: Side) -> Place? {
+  excerpt = try @excerpt_at(caret, side)
+  Place { source: excerpt.source, offset: excerpt.start + (caret - excerpt.position) }
+}
+
+// Translates a caret in a source. It's none unless it's inside an excerpt or on its border.
+pub fn Sequence.caret_to_combined(self, place: Place) -> Int? {
+  excerpt = try @excerpt_around(place)
+  excerpt.position + (place.offset - excerpt.start)
+}
+
 // Shows a range of a source, and up to `context` more items on each side of it. The new excerpt is
 // merged with any that it touches or overlaps.
 pub fn Sequence.show(
@@ -107,6 +152,31 @@ pub fn Sequence.show(
   changes = @sources[source.index].show(span, @totals.starts[source.index])
   @totals.resize(source.index, @sources[source.index].layout.size())
   changes
+}
+
+// Finds the excerpt at a caret, as its source's index and its number within that source.
+fn Sequence.locate(self, caret: Int, side: Side) -> (Int, Int)? {
+  if not 0 <= caret <= @size() { return none }
+
+  // At the two ends there's no item to go by, and the outermost excerpt may be empty.
+  if caret == 0 and side == :before {
+    return (try @sources.find_where(source => not source.layout.spans.is_empty()), 0)
+  }
+
+  if caret == @size() and side == :after {
+    last = try @sources.find_last_where(source => not source.layout.spans.is_empty())
+    return (last, @sources[last].layout.spans.size - 1)
+  }
+
+  position = if side == :before { caret - 1 } else { caret }
+  index = @totals.holder(position)
+  (index, @sources[index].layout.totals.holder(position - @totals.starts[index]))
+}
+
+// Returns the excerpt that has a place inside it or on its border.
+fn Sequence.excerpt_around(self, place: Place) -> Excerpt? {
+  source = try @sources.get(place.source.index)
+  @excerpt(place.source.index, try source.layout.span_around(place.offset))
 }
 
 fn Sequence.excerpt(self, index: Int, number: Int) -> Excerpt {

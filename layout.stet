@@ -22,6 +22,12 @@ pub fn Layout.offset_in(self, index: Int, position: Int) -> Int {
   @spans[index].start + (position - @totals.starts[index])
 }
 
+// Returns the index of the span that has an offset inside it or on its border.
+pub fn Layout.span_around(self, offset: Int) -> Int? {
+  index = @spans.partition_point(span => span.end < offset)
+  if index < @spans.size and @spans[index].start <= offset { index } else { none }
+}
+
 // Counts the items that are shown before an offset.
 pub fn Layout.shown_before(self, offset: Int) -> Int {
   index = @spans.partition_point(span => span.end < offset)

@@ -1,6 +1,6 @@
 // Makes the same calls on a Sequence and on the model, and compares all that can be read of them.
 
-import excerpts { Change, Sequence, SourceId }
+import excerpts { Change, Place, Sequence, Side, SourceId }
 import random
 import ./model { Model }
 
@@ -63,6 +63,37 @@ fn Trial.take_step(edit self, step: Step) {
   expect @view.slice(start, end) == after[start..end]
   for index, document in @model.documents {
     expect @view.source_items(SourceId { index }) == document.items
+  }
+
+  @compare_positions()
+  @compare_places()
+}
+
+fn Trial.compare_positions(edit self) {
+  items = @model.list()
+  places = @model.places()
+  for position in -1..=items.size {
+    expect @view.get(position) == items.get(position)
+    found = @view.to_source(position).map(place => (place.source.index, place.offset))
+    expect found == places.get(position)
+  }
+
+  for caret in [-1, 0, @rng.below(items.size + 1), items.size, items.size + 1] {
+    for side in Side.all {
+      expect @view.caret_to_source(caret, side) == @model.caret_place(caret, side)
+    }
+  }
+}
+
+fn Trial.compare_places(self) {
+  places = @model.places()
+  carets = Map.of(@model.carets(), ((caret, place)) => (place, caret))
+  for index, document in @model.documents {
+    for offset in -1..=document.items.size + 1 {
+      place = Place { source: SourceId { index }, offset }
+      expect @view.to_combined(place) == places.find((index, offset))
+      expect @view.caret_to_combined(place) == carets.get(place)
+    }
   }
 }
 

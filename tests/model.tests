@@ -1,7 +1,7 @@
 // A slow, plain version of the package. It keeps no ranges or totals, only a flag on each item and
 // on each caret, so excerpts that touch are one without being merged.
 
-import excerpts { Excerpt, SourceId }
+import excerpts { Excerpt, Place, Side, SourceId }
 
 // Caret i is just before item i, and there's one more after the last item. A caret is open if it's
 // inside an excerpt or on its border, which is all that there is to an empty excerpt.
@@ -44,6 +44,27 @@ pub fn Model.excerpts(self) -> List<Excerpt> {
   }
 
   excerpts
+}
+
+// Every place that a caret of the combined sequence could stand for, in order.
+pub fn Model.carets(self) -> List<(Int, Place)> {
+  var carets = List<(Int, Place)>(), position = 0
+  for index, document in @documents {
+    for offset, is_open in document.is_open {
+      if is_open {
+        carets.push((position, Place { source: SourceId { index }, offset }))
+      }
+
+      if document.is_shown.get(offset) == true { position += 1 }
+    }
+  }
+
+  carets
+}
+
+pub fn Model.caret_place(self, caret: Int, side: Side) -> Place? {
+  places = @carets().filter(((position, _)) => position == caret).map(((_, place)) => place)
+  if side == :before { try places.first() } else { try places.last() }
 }
 
 // Shows or hides whatever the document has from start up to end, with the carets on both borders.
