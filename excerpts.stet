@@ -154,6 +154,24 @@ pub fn Sequence.show(
   changes
 }
 
+// Replaces a range of a source, shown or not, and keeps its excerpts on the items that they had.
+// The new items are shown if they replace any part of an excerpt, or if they replace nothing and go
+// inside one or on its border.
+pub fn Sequence.edit_source(
+  edit self,
+  source: SourceId,
+  start: Int,
+  end: Int,
+  items: [T],
+) -> ignorable List<Change> fails Refusal {
+  check_range(start, end, @source_items(source).size)
+
+  index = source.index
+  changes = @sources[index].replace(Span { start, end }, items, @totals.starts[index])
+  @totals.resize(index, @sources[index].layout.size())
+  changes
+}
+
 // Finds the excerpt at a caret, as its source's index and its number within that source.
 fn Sequence.locate(self, caret: Int, side: Side) -> (Int, Int)? {
   if not 0 <= caret <= @size() { return none }

@@ -67,8 +67,37 @@ pub fn Layout.show(edit self, span: Span) {
   @splice(first, stop, [@merged(span)])
 }
 
-// Replaces the spans from first up to stop with new ones.
-fn Layout.splice(edit self, first: Int, stop: Int, take spans: List<Span>) {
+// Whether items that replace this span of the source are shown. They are if they're inserted in or
+// next to what's shown, or replace any of it. What only replaces hidden items stays hidden.
+pub fn Layout.shows_replacement(self, span: Span) -> Bool {
+  (first, stop) = @touching(span)
+  if span.size() == 0 { return first < stop }
+  @spans[first..stop].any(other => other.start < span.end and span.start < other.end)
+}
+
+// Moves the borders to follow an edit of the source, which replaced a span with count items.
+pub fn Layout.follow_source_edit(edit self, span: Span, count: Int) {
+  (first, stop) = @touching(span)
+  growth = count - span.size()
+  if first < stop and (count == 0 or @shows_replacement(span)) {
+    // Nothing hidden is left between the spans that the edit touched.
+    merged = @merged(span)
+    @splice(first, stop, [Span { start: merged.start, end: merged.end + growth }], growth)
+  } else {
+    next = @spans.partition_point(other => other.start < span.end)
+    @splice(next, next, [], growth)
+  }
+}
+
+// Replaces the spans from first up to stop with new ones, and moves the later ones by growth.
+fn Layout.splice(edit self, first: Int, stop: Int, take spans: List<Span>, growth: Int = 0) {
+  if growth != 0 { move_each(edit @spans[stop..], growth) }
   @totals.replace(first, stop, spans.map(span => span.size()))
   @spans.replace_range(first, stop, spans)
+}
+
+fn move_each(edit spans: [Span], distance: Int) {
+  for i in 0..spans.size {
+    spans[i] = Span { start: spans[i].start + distance, end: spans[i].end + distance }
+  }
 }

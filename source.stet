@@ -1,6 +1,6 @@
 // One source's items, and which of them are shown. Offsets and positions are as in layout.stet.
 
-import ./change { Change }
+import ./change { Change, report }
 import ./layout { Layout, Span }
 
 pub type Source<T: Owned + Copy> { pub readonly items: List<T>, pub readonly layout: Layout }
@@ -26,4 +26,15 @@ pub fn Source.show(edit self, span: Span, base: Int) -> List<Change> {
   gaps.map(gap => {
     Change { position: base + @layout.shown_before(gap.start), removed: 0, inserted: gap.size() }
   })
+}
+
+// Replaces a span of the source, whether or not it's shown.
+pub fn Source.replace(edit self, span: Span, items: [T], base: Int) -> List<Change> {
+  start = @layout.shown_before(span.start)
+  removed = @layout.shown_before(span.end) - start
+  inserted = if @layout.shows_replacement(span) { items.size } else { 0 }
+
+  @layout.follow_source_edit(span, items.size)
+  @items.replace_range(span.start, span.end, items.list())
+  report(base + start, removed, inserted)
 }

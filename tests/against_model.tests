@@ -12,7 +12,7 @@ type Trial {
   items_made: Int = 0,
 }
 
-type Step = add_source | show
+type Step = add_source | show | edit_source
 
 fn Trial.new_items(edit self, most: Int) -> List<Int> {
   first = @items_made
@@ -47,6 +47,12 @@ fn Trial.make_call(edit self, step: Step) -> List<Change> {
       context = @rng.below(3) / 2
       @model.documents[source.index].mark(start - context, end + context, true)
       @view.show(source, start, end, context)
+    }
+    :edit_source => {
+      (source, start, end) = @pick_source_range()
+      items = @new_items(4)
+      @model.documents[source.index].replace(start, end, items)
+      @view.edit_source(source, start, end, items)
     }
   }
 }

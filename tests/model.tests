@@ -74,3 +74,20 @@ pub fn Document.mark(edit self, start: Int, end: Int, is_shown: Bool) {
     if start <= offset < end and offset < @items.size { @is_shown[offset] = is_shown }
   }
 }
+
+pub fn Document.replace(edit self, start: Int, end: Int, items: [Int]) {
+  is_shown = if start == end {
+    @is_open[start]
+  } else {
+    @is_shown[start..end].has(true) or @is_open[start + 1..end].has(true)
+  }
+
+  // The two outer carets stay open if they were, and with no new items they become one.
+  var carets = List.filled(items.size + 1, is_shown)
+  if @is_open[start] { carets[0] = true }
+  if @is_open[end] { carets[items.size] = true }
+
+  @items.replace_range(start, end, items.list())
+  @is_shown.replace_range(start, end, List.filled(items.size, is_shown))
+  @is_open.replace_range(start, end + 1, carets)
+}
