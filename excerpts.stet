@@ -30,7 +30,11 @@ pub type Side = before | after
 
 pub data BadRange { start: Int, end: Int, size: Int }
 
-pub type Refusal = unknown_source(SourceId) | bad_range(BadRange) | negative_count(Int)
+pub type Refusal =
+  | unknown_source(SourceId)
+  | bad_range(BadRange)
+  | negative_count(Int)
+  | no_excerpts
 
 Refusal is Shown {
   fn text(self) -> Text {
@@ -38,6 +42,7 @@ Refusal is Shown {
       :unknown_source(source) => "there's no source number {source.index}"
       :bad_range(range) => "{range.start}..{range.end} isn't a range within 0..{range.size}"
       :negative_count(count) => "a number of items can't be negative, but {count} was given"
+      :no_excerpts => "there's no excerpt to put the items in"
     }
   }
 }
@@ -154,6 +159,25 @@ pub fn Sequence.show(
   changes
 }
 
+// Inserts items at a caret. Where excerpts meet, side says which of them gets the items.
+pub fn Sequence.insert(edit self, caret: Int, items: [T], side: Side) -> ignorable List<Change>
+    fails Refusal {
+  @route_edit(caret, caret, items, side)
+}
+
+// Deletes a range of the combined sequence from its sources. Hidden items between its excerpts are
+// kept, and an excerpt that loses all its items stays open.
+pub fn Sequence.delete(edit self, start: Int, end: Int) -> ignorable List<Change> fails Refusal {
+  @route_edit(start, end, [], :after)
+}
+
+// Deletes a range as `delete` does, and puts the new items where its first item was. If the range
+// is empty, that's an insertion with the side `after`.
+pub fn Sequence.replace(edit self, start: Int, end: Int, items: [T]) -> ignorable List<Change>
+    fails Refusal {
+  @route_edit(start, end, items, :after)
+}
+
 // Replaces a range of a source, shown or not, and keeps its excerpts on the items that they had.
 // The new items are shown if they replace any part of an excerpt, or if they replace nothing and go
 // inside one or on its border.
@@ -170,6 +194,31 @@ pub fn Sequence.edit_source(
   changes = @sources[index].replace(Span { start, end }, items, @totals.starts[index])
   @totals.resize(index, @sources[index].layout.size())
   changes
+}
+
+// Replaces a range of the combined sequence. The new items go to the excerpt on that side of start.
+fn Sequence.route_edit(edit self, start: Int, end: Int, items: [T], side: Side) -> List<Change>
+    fails Refusal {
+  check_range(start, end, @size())
+  if start == end and items.is_empty() { return [] }
+  (first, number) = @locate(start, side) else fail :no_excerpts
+
+  last = @totals.reached(first, end)
+  var sizes = List<Int>()
+  for index in first..last + 1 {
+    base = @totals.starts[index]
+    stop = min(end, @totals.starts[index + 1]) - base
+    if index == first {
+      @sources[index].replace_shown(number, start - base, stop, items)
+    } else if stop > 0 {
+      @sources[index].replace_shown(0, 0, stop, [])
+    }
+
+    sizes.push(@sources[index].layout.size())
+  }
+
+  @totals.replace(first, last + 1, sizes)
+  [Change { position: start, removed: end - start, inserted: items.size }]
 }
 
 // Finds the excerpt at a caret, as its source's index and its number within that source.

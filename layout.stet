@@ -89,6 +89,22 @@ pub fn Layout.follow_source_edit(edit self, span: Span, count: Int) {
   }
 }
 
+// Moves the borders to follow an edit of what's shown, which began in the span at index first and
+// ended in the one at index last. Within `edited`, the source now has count new items and then all
+// of the hidden ones that it had there. So the spans stay as far apart as they were.
+pub fn Layout.follow_shown_edit(edit self, first: Int, last: Int, edited: Span, count: Int) {
+  var spans = List<Span>(), start = @spans[first].start, end = edited.start + count
+  for index in first..last {
+    spans.push(Span { start, end })
+    end += @spans[index + 1].start - @spans[index].end
+    start = end
+  }
+
+  growth = end - edited.end
+  spans.push(Span { start, end: @spans[last].end + growth })
+  @splice(first, last + 1, spans, growth)
+}
+
 // Replaces the spans from first up to stop with new ones, and moves the later ones by growth.
 fn Layout.splice(edit self, first: Int, stop: Int, take spans: List<Span>, growth: Int = 0) {
   if growth != 0 { move_each(edit @spans[stop..], growth) }

@@ -38,3 +38,19 @@ pub fn Source.replace(edit self, span: Span, items: [T], base: Int) -> List<Chan
   @items.replace_range(span.start, span.end, items.list())
   report(base + start, removed, inserted)
 }
+
+// Replaces the shown items from position start up to end, and keeps the hidden ones among them. The
+// new items go into the span at index first, which has start inside it or on its border.
+pub fn Source.replace_shown(edit self, first: Int, start: Int, end: Int, items: [T]) {
+  last = @layout.totals.reached(first, end)
+  edited = Span { start: @layout.offset_in(first, start), end: @layout.offset_in(last, end) }
+
+  // One replacement moves the rest of the source only once, however many spans are cut.
+  var replacement = items.list()
+  for index in first..last {
+    replacement.extend(@items[@layout.spans[index].end..@layout.spans[index + 1].start])
+  }
+
+  @items.replace_range(edited.start, edited.end, replacement)
+  @layout.follow_shown_edit(first, last, edited, items.size)
+}

@@ -14,6 +14,11 @@ pub fn Totals.holder(self, position: Int) -> Int {
   @starts.partition_point(start => start <= position) - 1
 }
 
+// Returns the index of the part in which a range ends, given the part in which it begins.
+pub fn Totals.reached(self, first: Int, end: Int) -> Int {
+  if end <= @starts[first + 1] { first } else { @holder(end - 1) }
+}
+
 // Replaces the parts from first up to stop with new ones of the given sizes.
 pub fn Totals.replace(edit self, first: Int, stop: Int, sizes: [Int]) {
   require 0 <= first <= stop < @starts.size

@@ -12,7 +12,7 @@ type Trial {
   items_made: Int = 0,
 }
 
-type Step = add_source | show | edit_source
+type Step = add_source | show | edit_source | insert | delete | replace
 
 fn Trial.new_items(edit self, most: Int) -> List<Int> {
   first = @items_made
@@ -54,6 +54,27 @@ fn Trial.make_call(edit self, step: Step) -> List<Change> {
       @model.documents[source.index].replace(start, end, items)
       @view.edit_source(source, start, end, items)
     }
+    :insert | :delete | :replace => @edit_combined(step)
+  }
+}
+
+fn Trial.edit_combined(edit self, step: Step) -> List<Change> {
+  (start, picked_end) = @pick_range(@model.list().size)
+  end = if step == :insert { start } else { picked_end }
+  items = @new_items(if step == :delete { 0 } else { 4 })
+  side = if step == :insert { Side.all[@rng.below(2)] } else { Side.after }
+
+  if @model.caret_place(start, side) is some(target) {
+    @model.replace(start, end, items, target)
+  } else if not items.is_empty() {
+    expect @view.insert(start, items, side) fails :no_excerpts
+    return []
+  }
+
+  match step {
+    :insert => @view.insert(start, items, side)
+    :delete => @view.delete(start, end)
+    else => @view.replace(start, end, items)
   }
 }
 

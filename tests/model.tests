@@ -67,6 +67,16 @@ pub fn Model.caret_place(self, caret: Int, side: Side) -> Place? {
   if side == :before { try places.first() } else { try places.last() }
 }
 
+// Deletes the items one at a time, and then inserts the new ones at the caret that was chosen.
+pub fn Model.replace(edit self, start: Int, end: Int, items: [Int], target: Place) {
+  places = @places()
+  for (index, offset) in reverse places[start..end] {
+    @documents[index].replace(offset, offset + 1, [])
+  }
+
+  @documents[target.source.index].replace(target.offset, target.offset, items)
+}
+
 // Shows or hides whatever the document has from start up to end, with the carets on both borders.
 pub fn Document.mark(edit self, start: Int, end: Int, is_shown: Bool) {
   for offset in 0..=@items.size {
