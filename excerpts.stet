@@ -18,6 +18,9 @@ pub data SourceId { index: Int }
 
 // A stretch of a source that's shown, from offset start up to end. position is where it begins in
 // the combined sequence.
+//
+// It's a snapshot. A call that takes one goes by its source, start and end, so it can be used until
+// those change, whatever happens to its position.
 pub data Excerpt { source: SourceId, start: Int, end: Int, position: Int }
 
 // An offset in a source.
@@ -35,6 +38,8 @@ pub type Refusal =
   | bad_range(BadRange)
   | negative_count(Int)
   | no_excerpts
+  | stale_excerpt(Excerpt)
+  | too_short(Excerpt)
 
 Refusal is Shown {
   fn text(self) -> Text {
@@ -43,6 +48,8 @@ Refusal is Shown {
       :bad_range(range) => "{range.start}..{range.end} isn't a range within 0..{range.size}"
       :negative_count(count) => "a number of items can't be negative, but {count} was given"
       :no_excerpts => "there's no excerpt to put the items in"
+      :stale_excerpt(excerpt) => "{excerpt.start}..{excerpt.end} is no longer an excerpt"
+      :too_short(excerpt) => "{excerpt.start}..{excerpt.end} is too short to shrink by that much"
     }
   }
 }
@@ -149,13 +156,51 @@ pub fn Sequence.show(
   end: Int,
   context: Int = 0,
 ) -> ignorable List<Change> fails Refusal {
-  size = @source_items(source).size
-  check_range(start, end, size)
+  check_range(start, end, @source_items(source).size)
   check_count(context)
+  @show_around(source.index, Span { start, end }, context, context)
+}
 
-  span = Span { start: start - min(context, start), end: end + min(context, size - end) }
-  changes = @sources[source.index].show(span, @totals.starts[source.index])
-  @totals.resize(source.index, @sources[source.index].layout.size())
+// Shows up to `before` more items at the start of an excerpt, and up to `after` more at its end. It
+// merges with any excerpt that it reaches.
+pub fn Sequence.expand(
+  edit self,
+  excerpt: Excerpt,
+  before: Int = 0,
+  after: Int = 0,
+) -> ignorable List<Change> fails Refusal {
+  _ = @number_of(excerpt)
+  check_count(before)
+  check_count(after)
+  @show_around(excerpt.source.index, Span { start: excerpt.start, end: excerpt.end }, before, after)
+}
+
+// Hides `before` items at the start of an excerpt, and `after` at its end. It stays open even if
+// that's all of them.
+pub fn Sequence.shrink(
+  edit self,
+  excerpt: Excerpt,
+  before: Int = 0,
+  after: Int = 0,
+) -> ignorable List<Change> fails Refusal {
+  number = @number_of(excerpt)
+  check_count(before)
+  check_count(after)
+  if after > excerpt.end - excerpt.start - before { fail :too_short(excerpt) }
+
+  index = excerpt.source.index
+  changes = @sources[index].shrink(number, before, after, @totals.starts[index])
+  @totals.resize(index, @sources[index].layout.size())
+  changes
+}
+
+// Removes an excerpt. Its items stay in the source.
+pub fn Sequence.close(edit self, excerpt: Excerpt) -> ignorable List<Change> fails Refusal {
+  number = @number_of(excerpt)
+
+  index = excerpt.source.index
+  changes = @sources[index].close(number, @totals.starts[index])
+  @totals.resize(index, @sources[index].layout.size())
   changes
 }
 
@@ -192,6 +237,21 @@ pub fn Sequence.edit_source(
 
   index = source.index
   changes = @sources[index].replace(Span { start, end }, items, @totals.starts[index])
+  @totals.resize(index, @sources[index].layout.size())
+  changes
+}
+
+// Shows a span of the source at an index, and as much of what's asked for around it as there is.
+fn Sequence.show_around(
+  edit self,
+  index: Int,
+  span: Span,
+  before: Int,
+  after: Int,
+) -> List<Change> {
+  start = span.start - min(before, span.start)
+  end = span.end + min(after, @sources[index].items.size - span.end)
+  changes = @sources[index].show(Span { start, end }, @totals.starts[index])
   @totals.resize(index, @sources[index].layout.size())
   changes
 }
@@ -238,6 +298,16 @@ fn Sequence.locate(self, caret: Int, side: Side) -> (Int, Int)? {
   position = if side == :before { caret - 1 } else { caret }
   index = @totals.holder(position)
   (index, @sources[index].layout.totals.holder(position - @totals.starts[index]))
+}
+
+// Returns an excerpt's number within its source. One whose borders have moved is refused, since the
+// caller would otherwise act on items that it hasn't seen.
+fn Sequence.number_of(self, excerpt: Excerpt) -> Int fails Refusal {
+  source = @sources.get(excerpt.source.index) else fail :unknown_source(excerpt.source)
+  number = source.layout.span_around(excerpt.start) else fail :stale_excerpt(excerpt)
+  span = source.layout.spans[number]
+  if span.start != excerpt.start or span.end != excerpt.end { fail :stale_excerpt(excerpt) }
+  number
 }
 
 // Returns the excerpt that has a place inside it or on its border.

@@ -67,6 +67,11 @@ pub fn Layout.show(edit self, span: Span) {
   @splice(first, stop, [@merged(span)])
 }
 
+// Cuts the span at an index down to a part of it.
+pub fn Layout.narrow(edit self, index: Int, kept: Span) { @splice(index, index + 1, [kept]) }
+
+pub fn Layout.close(edit self, index: Int) { @splice(index, index + 1, []) }
+
 // Whether items that replace this span of the source are shown. They are if they're inserted in or
 // next to what's shown, or replace any of it. What only replaces hidden items stays hidden.
 pub fn Layout.shows_replacement(self, span: Span) -> Bool {

@@ -28,6 +28,21 @@ pub fn Source.show(edit self, span: Span, base: Int) -> List<Change> {
   })
 }
 
+// Hides some items at each end of the span at an index.
+pub fn Source.shrink(edit self, index: Int, before: Int, after: Int, base: Int) -> List<Change> {
+  span = @layout.spans[index]
+  kept = Span { start: span.start + before, end: span.end - after }
+  position = base + @layout.totals.starts[index]
+  @layout.narrow(index, kept)
+  report(position, before, 0) + report(position + kept.size(), after, 0)
+}
+
+pub fn Source.close(edit self, index: Int, base: Int) -> List<Change> {
+  changes = report(base + @layout.totals.starts[index], @layout.spans[index].size(), 0)
+  @layout.close(index)
+  changes
+}
+
 // Replaces a span of the source, whether or not it's shown.
 pub fn Source.replace(edit self, span: Span, items: [T], base: Int) -> List<Change> {
   start = @layout.shown_before(span.start)

@@ -1,6 +1,6 @@
 // Makes the same calls on a Sequence and on the model, and compares all that can be read of them.
 
-import excerpts { Change, Place, Sequence, Side, SourceId }
+import excerpts { Change, Excerpt, Place, Sequence, Side, SourceId }
 import random
 import ./model { Model }
 
@@ -12,7 +12,7 @@ type Trial {
   items_made: Int = 0,
 }
 
-type Step = add_source | show | edit_source | insert | delete | replace
+type Step = add_source | show | edit_source | insert | delete | replace | expand | shrink | close
 
 fn Trial.new_items(edit self, most: Int) -> List<Int> {
   first = @items_made
@@ -55,6 +55,7 @@ fn Trial.make_call(edit self, step: Step) -> List<Change> {
       @view.edit_source(source, start, end, items)
     }
     :insert | :delete | :replace => @edit_combined(step)
+    :expand | :shrink | :close => @resize_excerpt(step)
   }
 }
 
@@ -75,6 +76,29 @@ fn Trial.edit_combined(edit self, step: Step) -> List<Change> {
     :insert => @view.insert(start, items, side)
     :delete => @view.delete(start, end)
     else => @view.replace(start, end, items)
+  }
+}
+
+fn Trial.resize_excerpt(edit self, step: Step) -> List<Change> {
+  excerpt = @rng.choice(@model.excerpts()) else return []
+  Excerpt { start, end, .. } = excerpt
+  before = @rng.below(4)
+  after = @rng.below(4)
+  edit document = @model.documents[excerpt.source.index]
+
+  if step == :expand {
+    document.mark(start - before, end + after, true)
+    @view.expand(excerpt, before, after)
+  } else if step == :close {
+    document.mark(start, end, false)
+    @view.close(excerpt)
+  } else if before + after <= end - start {
+    document.mark(start, end, false)
+    document.mark(start + before, end - after, true)
+    @view.shrink(excerpt, before, after)
+  } else {
+    expect @view.shrink(excerpt, before, after) fails :too_short(_)
+    []
   }
 }
 
