@@ -1,0 +1,50 @@
+// Times each kind of call on 100,000 excerpts, spread over many sources or few.
+
+import excerpts { Sequence, SourceId }
+
+const excerpt_count = 100_000
+const bytes_per_excerpt = 200
+
+// Visits each number below excerpt_count once, in no useful order.
+fn scattered(step: Int) -> Int { step * 7919 % excerpt_count }
+
+fn time_calls<E>(name: Str, count: Int, call: fn(Int) fails E) fails E {
+  start = Clock.monotonic()
+  for step in 0..count { call(step) }
+  elapsed = Clock.monotonic() - start
+  Console.print("  {name.pad_end(12)} {(F64(elapsed.micros()) / F64(count)).to_fixed(2)} us a call")
+}
+
+fn run(source_count: Int) {
+  per_source = excerpt_count / source_count
+  Console.print("{source_count} sources of {per_source * bytes_per_excerpt} bytes")
+
+  var view = Sequence<u8>.new(), checksum = 0
+  for _ in 0..source_count {
+    _ = view.add_source(List.filled(per_source * bytes_per_excerpt, u8('a')))
+  }
+
+  time_calls("show", excerpt_count, step => {
+    hit = scattered(step)
+    start = hit % per_source * bytes_per_excerpt + 50
+    view.show(SourceId { index: hit / per_source }, start, start + 10, context: 20)
+  })
+
+  time_calls("translate", excerpt_count, step => {
+    place = view.to_source(scattered(step) * 50) else panic("each excerpt has 50 items")
+    checksum += view.to_combined(place) else panic("the item is shown")
+  })
+
+  time_calls("replace", 10_000, step => {
+    position = scattered(step) * 50
+    view.replace(position, position + 2, "xyz")
+  })
+
+  time_calls("list", 1, _ => { checksum += view.list().size })
+  time_calls("delete all", 1, _ => { view.delete(0, view.size()) })
+  Console.print("  checksum     {checksum}")
+}
+
+fn main() {
+  for source_count in [100_000, 1000, 1] { run(source_count) }
+}
