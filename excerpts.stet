@@ -57,6 +57,10 @@ Refusal is Shown {
 // The excerpts come source by source, and within a source in order of offset. Their items are only
 // stored in the sources. totals has the position at which each source's excerpts start.
 pub type Sequence<T: Owned + Copy> { sources: List<Source<T>>, totals: Totals }
+  claim @totals.count() == @sources.size
+  claim every i, source in @sources {
+    @totals.starts[i + 1] == @totals.starts[i] + source.layout.size()
+  }
 
 pub fn Sequence.new() -> Sequence<T> { Sequence { sources: [], totals: Totals.new() } }
 
@@ -249,6 +253,9 @@ fn Sequence.show_around(
   before: Int,
   after: Int,
 ) -> List<Change> {
+  proved require 0 <= index < @sources.size and before >= 0 and after >= 0
+  proved require 0 <= span.start <= span.end <= @sources[index].items.size
+
   start = span.start - min(before, span.start)
   end = span.end + min(after, @sources[index].items.size - span.end)
   changes = @sources[index].show(Span { start, end }, @totals.starts[index])
@@ -266,6 +273,15 @@ fn Sequence.route_edit(edit self, start: Int, end: Int, items: [T], side: Side) 
   last = @totals.reached(first, end)
   var sizes = List<Int>()
   for index in first..last + 1 {
+    invariant @sources.size == old @sources.size and sizes.size == index - first
+    invariant every i, source in @sources {
+      if first <= i < index {
+        source.layout.size() == sizes[i - first]
+      } else {
+        identical(source, (old @sources)[i])
+      }
+    }
+
     base = @totals.starts[index]
     stop = min(end, @totals.starts[index + 1]) - base
     if index == first {

@@ -11,6 +11,11 @@ pub fn Span.size(self) -> Int { @end - @start }
 // The spans are in order, with at least one hidden item between each two. A span may be empty.
 // totals has the position at which each one starts.
 pub type Layout { pub readonly spans: List<Span>, pub readonly totals: Totals }
+  claim in_order(@spans)
+  claim @totals.count() == @spans.size
+  claim every i, span in @spans {
+    @totals.starts[i + 1] == @totals.starts[i] + span.end - span.start
+  }
 
 pub fn Layout.new() -> Layout { Layout { spans: [], totals: Totals.new() } }
 
@@ -24,6 +29,9 @@ pub fn Layout.offset_in(self, index: Int, position: Int) -> Int {
 
 // Returns the index of the span that has an offset inside it or on its border.
 pub fn Layout.span_around(self, offset: Int) -> Int? {
+  claim if result is some(index) { 0 <= index < @spans.size }
+  claim every i, span in @spans { (result == i) == (span.start <= offset <= span.end) }
+
   index = @spans.partition_point(span => span.end < offset)
   if index < @spans.size and @spans[index].start <= offset { index } else { none }
 }
@@ -37,6 +45,12 @@ pub fn Layout.shown_before(self, offset: Int) -> Int {
 
 // Returns the range of indexes of the spans that touch or overlap this one.
 pub fn Layout.touching(self, span: Span) -> (Int, Int) {
+  proved require span.start <= span.end
+  claim 0 <= result.0 <= result.1 <= @spans.size
+  claim every i, other in @spans {
+    (i < result.0) == (other.end < span.start) and (i < result.1) == (other.start <= span.end)
+  }
+
   first = @spans.partition_point(other => other.end < span.start)
   stop = @spans.partition_point(other => other.start <= span.end)
   (first, stop)
@@ -44,6 +58,8 @@ pub fn Layout.touching(self, span: Span) -> (Int, Int) {
 
 // Lists the parts of a span that are hidden.
 pub fn Layout.gaps(self, span: Span) -> List<Span> {
+  proved require span.start <= span.end
+
   (first, stop) = @touching(span)
   var gaps = List<Span>(), start = span.start
   for shown in @spans[first..stop] {
@@ -57,24 +73,60 @@ pub fn Layout.gaps(self, span: Span) -> List<Span> {
 
 // Returns the smallest span that covers this one and all that it touches.
 fn Layout.merged(self, span: Span) -> Span {
+  proved require span.start <= span.end
+
   (first, stop) = @touching(span)
   if first == stop { return span }
   Span { start: min(span.start, @spans[first].start), end: max(span.end, @spans[stop - 1].end) }
 }
 
 pub fn Layout.show(edit self, span: Span) {
+  proved require 0 <= span.start <= span.end
+  claim every offset: Int {
+    @shows(offset) == ((old self).shows(offset) or span.has(offset))
+  }
+
+  claim @extent() == max((old self).extent(), span.end)
+
   (first, stop) = @touching(span)
   @splice(first, stop, [@merged(span)])
 }
 
 // Cuts the span at an index down to a part of it.
-pub fn Layout.narrow(edit self, index: Int, kept: Span) { @splice(index, index + 1, [kept]) }
+pub fn Layout.narrow(edit self, index: Int, kept: Span) {
+  proved require 0 <= index < @spans.size
+  proved require @spans[index].start <= kept.start <= kept.end <= @spans[index].end
+  claim @spans == (old @spans).with_item_at(index, kept)
+  claim every offset: Int {
+    @shows(offset)
+      == if (old @spans[index]).has(offset) { kept.has(offset) } else { (old self).shows(offset) }
+  }
 
-pub fn Layout.close(edit self, index: Int) { @splice(index, index + 1, []) }
+  @splice(index, index + 1, [kept])
+}
+
+pub fn Layout.close(edit self, index: Int) {
+  proved require 0 <= index < @spans.size
+  claim @spans == (old @spans).without(index)
+  claim every offset: Int {
+    @shows(offset) == ((old self).shows(offset) and not (old @spans[index]).has(offset))
+  }
+
+  @splice(index, index + 1, [])
+}
 
 // Whether items that replace this span of the source are shown. They are if they're inserted in or
 // next to what's shown, or replace any of it. What only replaces hidden items stays hidden.
 pub fn Layout.shows_replacement(self, span: Span) -> Bool {
+  proved require span.start <= span.end
+  claim result == any other in @spans {
+    if span.start == span.end {
+      other.start <= span.start <= other.end
+    } else {
+      other.start < span.end and span.start < other.end
+    }
+  }
+
   (first, stop) = @touching(span)
   if span.size() == 0 { return first < stop }
   @spans[first..stop].any(other => other.start < span.end and span.start < other.end)
@@ -82,6 +134,20 @@ pub fn Layout.shows_replacement(self, span: Span) -> Bool {
 
 // Moves the borders to follow an edit of the source, which replaced a span with count items.
 pub fn Layout.follow_source_edit(edit self, span: Span, count: Int) {
+  proved require 0 <= span.start <= span.end and count >= 0
+  claim every offset in 0..span.start { @shows(offset) == (old self).shows(offset) }
+  claim every offset in span.start..span.start + count {
+    @shows(offset) == (old self).shows_replacement(span)
+  }
+
+  claim every offset: Int {
+    if offset >= span.end {
+      @shows(offset - span.end + span.start + count) == (old self).shows(offset)
+    }
+  }
+
+  claim @extent() <= max((old self).extent(), span.end) + count - (span.end - span.start)
+
   (first, stop) = @touching(span)
   growth = count - span.size()
   if first < stop and (count == 0 or @shows_replacement(span)) {
@@ -98,8 +164,39 @@ pub fn Layout.follow_source_edit(edit self, span: Span, count: Int) {
 // ended in the one at index last. Within `edited`, the source now has count new items and then all
 // of the hidden ones that it had there. So the spans stay as far apart as they were.
 pub fn Layout.follow_shown_edit(edit self, first: Int, last: Int, edited: Span, count: Int) {
+  proved require 0 <= first <= last < @spans.size and count >= 0 and edited.start <= edited.end
+  proved require @spans[first].start <= edited.start <= @spans[first].end
+  proved require @spans[last].start <= edited.end <= @spans[last].end
+
+  spec hidden = (old self).hidden_before(last) - (old self).hidden_before(first)
+  spec new_end = edited.start + count + hidden
+  claim hidden >= 0 and @spans.size == old @spans.size
+  claim every offset in 0..edited.start { @shows(offset) == (old self).shows(offset) }
+  claim every offset in edited.start..new_end { @shows(offset) == (offset < edited.start + count) }
+  claim every offset: Int {
+    if offset >= edited.end {
+      @shows(offset - edited.end + new_end) == (old self).shows(offset)
+    }
+  }
+
+  claim @extent() == (old self).extent() - edited.end + new_end
+
   var spans = List<Span>(), start = @spans[first].start, end = edited.start + count
   for index in first..last {
+    invariant spans.size == index - first and in_order(spans)
+    invariant end == edited.start + count + @hidden_before(index) - @hidden_before(first)
+    invariant end >= edited.start + count
+      and start == if index == first { @spans[first].start } else { end }
+    invariant every i, span in spans {
+      @spans[first].start <= span.start
+        and span.end < start
+        and if i == 0 {
+          span.start == @spans[first].start and span.end == edited.start + count
+        } else {
+          span.start == span.end
+        }
+    }
+
     spans.push(Span { start, end })
     end += @spans[index + 1].start - @spans[index].end
     start = end
@@ -112,13 +209,74 @@ pub fn Layout.follow_shown_edit(edit self, first: Int, last: Int, edited: Span, 
 
 // Replaces the spans from first up to stop with new ones, and moves the later ones by growth.
 fn Layout.splice(edit self, first: Int, stop: Int, take spans: List<Span>, growth: Int = 0) {
+  proved require 0 <= first <= stop <= @spans.size and in_order(spans)
+  proved require every span in spans {
+    (first == 0 or @spans[first - 1].end < span.start)
+      and (stop == @spans.size or span.end < @spans[stop].start + growth)
+  }
+
+  proved require stop == @spans.size
+    or @spans[stop].start + growth > if first == 0 { -1 } else { @spans[first - 1].end }
+
+  spec before = old @spans
+  spec added = old spans
+  claim @spans.size == before.size - (stop - first) + added.size
+  claim every i, span in @spans {
+    if i < first {
+      span == before[i]
+    } else if i < first + added.size {
+      span == added[i - first]
+    } else {
+      moved = before[i - first - added.size + stop]
+      span.start == moved.start + growth and span.end == moved.end + growth
+    }
+  }
+
+  claim every offset: Int {
+    @shows(offset)
+      == ((any i in 0..first { before[i].has(offset) })
+        or (any span in added { span.has(offset) })
+        or (any i in stop..before.size { before[i].has(offset - growth) }))
+  }
+
   if growth != 0 { move_each(edit @spans[stop..], growth) }
   @totals.replace(first, stop, spans.map(span => span.size()))
   @spans.replace_range(first, stop, spans)
 }
 
 fn move_each(edit spans: [Span], distance: Int) {
+  claim every i, span in old spans {
+    spans[i].start == span.start + distance and spans[i].end == span.end + distance
+  }
+
   for i in 0..spans.size {
     spans[i] = Span { start: spans[i].start + distance, end: spans[i].end + distance }
   }
+}
+
+// The claims above are written in terms of these definitions, which are never compiled.
+
+pub spec fn in_order(spans: [Span]) -> Bool {
+  every j, span in spans {
+    0 <= span.start <= span.end and every i in 0..j { spans[i].end < span.start }
+  }
+}
+
+pub spec fn Span.has(self, offset: Int) -> Bool { @start <= offset < @end }
+
+// Whether the item at an offset is shown.
+pub spec fn Layout.shows(self, offset: Int) -> Bool {
+  any span in @spans { span.has(offset) }
+}
+
+// Where the last span ends.
+pub spec fn Layout.extent(self) -> Int {
+  if @spans.is_empty() { 0 } else { @spans[@spans.size - 1].end }
+}
+
+// The number of hidden items before the span at an index.
+pub spec fn Layout.hidden_before(self, index: Int) -> Int {
+  require 0 <= index < @spans.size
+
+  @spans[index].start - @totals.starts[index]
 }

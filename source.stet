@@ -4,6 +4,7 @@ import ./change { Change, report }
 import ./layout { Layout, Span }
 
 pub type Source<T: Owned + Copy> { pub readonly items: List<T>, pub readonly layout: Layout }
+  claim @layout.extent() <= @items.size
 
 pub fn Source.new(take items: List<T>) -> Source<T> { Source { items, layout: Layout.new() } }
 
@@ -21,6 +22,8 @@ pub fn Source.copy_shown(self, start: Int, end: Int, edit out: List<T>) {
 
 // base is where this source starts in the combined sequence, which the changes are counted from.
 pub fn Source.show(edit self, span: Span, base: Int) -> List<Change> {
+  proved require 0 <= span.start <= span.end <= @items.size
+
   gaps = @layout.gaps(span)
   @layout.show(span)
   gaps.map(gap => {
@@ -30,6 +33,9 @@ pub fn Source.show(edit self, span: Span, base: Int) -> List<Change> {
 
 // Hides some items at each end of the span at an index.
 pub fn Source.shrink(edit self, index: Int, before: Int, after: Int, base: Int) -> List<Change> {
+  proved require 0 <= index < @layout.spans.size and before >= 0 and after >= 0
+  proved require before + after <= @layout.spans[index].end - @layout.spans[index].start
+
   span = @layout.spans[index]
   kept = Span { start: span.start + before, end: span.end - after }
   position = base + @layout.totals.starts[index]
@@ -38,6 +44,8 @@ pub fn Source.shrink(edit self, index: Int, before: Int, after: Int, base: Int) 
 }
 
 pub fn Source.close(edit self, index: Int, base: Int) -> List<Change> {
+  proved require 0 <= index < @layout.spans.size
+
   changes = report(base + @layout.totals.starts[index], @layout.spans[index].size(), 0)
   @layout.close(index)
   changes
@@ -45,6 +53,8 @@ pub fn Source.close(edit self, index: Int, base: Int) -> List<Change> {
 
 // Replaces a span of the source, whether or not it's shown.
 pub fn Source.replace(edit self, span: Span, items: [T], base: Int) -> List<Change> {
+  proved require 0 <= span.start <= span.end <= @items.size
+
   start = @layout.shown_before(span.start)
   removed = @layout.shown_before(span.end) - start
   inserted = if @layout.shows_replacement(span) { items.size } else { 0 }
@@ -57,12 +67,18 @@ pub fn Source.replace(edit self, span: Span, items: [T], base: Int) -> List<Chan
 // Replaces the shown items from position start up to end, and keeps the hidden ones among them. The
 // new items go into the span at index first, which has start inside it or on its border.
 pub fn Source.replace_shown(edit self, first: Int, start: Int, end: Int, items: [T]) {
+  proved require 0 <= first < @layout.spans.size and start <= end <= @layout.size()
+  proved require @layout.totals.starts[first] <= start <= @layout.totals.starts[first + 1]
+
   last = @layout.totals.reached(first, end)
   edited = Span { start: @layout.offset_in(first, start), end: @layout.offset_in(last, end) }
 
   // One replacement moves the rest of the source only once, however many spans are cut.
   var replacement = items.list()
   for index in first..last {
+    invariant replacement.size
+      == items.size + @layout.hidden_before(index) - @layout.hidden_before(first)
+
     replacement.extend(@items[@layout.spans[index].end..@layout.spans[index + 1].start])
   }
 

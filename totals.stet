@@ -2,6 +2,12 @@
 
 // The last entry of starts is where the row ends, so there's one more entry than there are parts.
 pub type Totals { pub readonly starts: List<Int> }
+  claim @starts.size > 0 and @starts[0] == 0
+  claim every j in 0..@starts.size {
+    every i in 0..j { @starts[i] <= @starts[j] }
+  }
+
+pub spec fn Totals.count(self) -> Int { @starts.size - 1 }
 
 pub fn Totals.new() -> Totals { Totals { starts: [0] } }
 
@@ -10,6 +16,7 @@ pub fn Totals.total(self) -> Int { @starts[@starts.size - 1] }
 // Returns the index of the part that holds the item at a position. That's never an empty part.
 pub fn Totals.holder(self, position: Int) -> Int {
   require 0 <= position < @total()
+  claim 0 <= result < @count() and @starts[result] <= position < @starts[result + 1]
 
   @starts.partition_point(start => start <= position) - 1
 }
@@ -22,9 +29,28 @@ pub fn Totals.reached(self, first: Int, end: Int) -> Int {
 // Replaces the parts from first up to stop with new ones of the given sizes.
 pub fn Totals.replace(edit self, first: Int, stop: Int, sizes: [Int]) {
   require 0 <= first <= stop < @starts.size
+  proved require every size in sizes { size >= 0 }
+
+  spec before = old @starts
+  spec after = first + sizes.size
+  claim @starts.size == before.size - (stop - first) + sizes.size
+  claim every i in 0..=first { @starts[i] == before[i] }
+  claim every i in first..after { @starts[i + 1] == @starts[i] + sizes[i - first] }
+  claim every i in after..@starts.size {
+    @starts[i] == before[i - after + stop] + @starts[after] - before[stop]
+  }
 
   var ends = List<Int>(), end = @starts[first]
-  for size in sizes {
+  for at, size in sizes {
+    invariant ends.size == at and end == if at == 0 { @starts[first] } else { ends[at - 1] }
+    invariant every i in 0..at {
+      ends[i] == sizes[i] + if i == 0 { @starts[first] } else { ends[i - 1] }
+    }
+
+    invariant every j in 0..at {
+      @starts[first] <= ends[j] <= end and every i in 0..j { ends[i] <= ends[j] }
+    }
+
     end += size
     ends.push(end)
   }
@@ -34,8 +60,23 @@ pub fn Totals.replace(edit self, first: Int, stop: Int, sizes: [Int]) {
   @starts.replace_range(first + 1, stop + 1, ends)
 }
 
-pub fn Totals.resize(edit self, index: Int, size: Int) { @replace(index, index + 1, [size]) }
+pub fn Totals.resize(edit self, index: Int, size: Int) {
+  proved require size >= 0
+  claim @starts.size == old @starts.size
+  claim every i, start in old @starts {
+    @starts[i]
+      == if i <= index {
+        start
+      } else {
+        start + size - (old @starts[index + 1] - old @starts[index])
+      }
+  }
+
+  @replace(index, index + 1, [size])
+}
 
 simd fn add_to_each(edit numbers: [Int], amount: Int) {
+  claim every i in 0..numbers.size { numbers[i] == (old numbers)[i] + amount }
+
   for i in 0..numbers.size { numbers[i] += amount }
 }
