@@ -8,6 +8,8 @@ pub module
 
 import ./change
 import ./layout { Span }
+import ./proofs/joining { is_counted, joined, joined_grows, joined_is_counted, source_is_joined }
+import ./proofs/picking { span_is_shown }
 import ./source { Source }
 import ./totals { Totals }
 
@@ -57,10 +59,7 @@ Refusal is Shown {
 // The excerpts come source by source, and within a source in order of offset. Their items are only
 // stored in the sources. totals has the position at which each source's excerpts start.
 pub type Sequence<T: Owned + Copy> { sources: List<Source<T>>, totals: Totals }
-  claim @totals.count() == @sources.size
-  claim every i, source in @sources {
-    @totals.starts[i + 1] == @totals.starts[i] + source.layout.size()
-  }
+  claim is_counted(@sources, @totals)
 
 pub fn Sequence.new() -> Sequence<T> { Sequence { sources: [], totals: Totals.new() } }
 
@@ -79,7 +78,11 @@ pub fn Sequence.source_items(self, source: SourceId) -> [T] fails Refusal {
 }
 
 // The number of items in the combined sequence.
-pub fn Sequence.size(self) -> Int { @totals.total() }
+pub fn Sequence.size(self) -> Int {
+  claim result == @contents().size
+
+  @totals.total()
+}
 
 // Returns the item at a position, or none if there isn't one.
 pub fn Sequence.get(self, position: Int) -> read T? {
@@ -89,20 +92,35 @@ pub fn Sequence.get(self, position: Int) -> read T? {
 
 // Returns a copy of the combined sequence.
 pub fn Sequence.list(self) -> List<T> {
+  claim identical(result, @contents())
+
   var items = List<T>()
-  for source in @sources { source.copy_shown(0, source.layout.size(), edit items) }
+  for index, source in @sources {
+    invariant identical(items, joined(@sources[..index]))
+
+    source.copy_shown(0, source.layout.size(), edit items)
+    proof joined_grows(@sources, index)
+  }
+
   items
 }
 
 // Returns a copy of a range of the combined sequence.
 pub fn Sequence.slice(self, start: Int, end: Int) -> List<T> fails Refusal {
+  claim succeeds == (0 <= start <= end <= @contents().size)
+  claim if succeeds { identical(result, @contents()[start..end]) }
+
   check_range(start, end, @size())
 
   var items = List<T>(), position = start
   while position < end {
+    invariant start <= position <= end and identical(items, @contents()[start..position])
+    decreases end - position
+
     index = @totals.holder(position)
     base = @totals.starts[index]
     stop = min(end, @totals.starts[index + 1])
+    proof source_is_joined(@sources, @totals, index)
     @sources[index].copy_shown(position - base, stop - base, edit items)
     position = stop
   }
@@ -345,4 +363,13 @@ fn check_range(start: Int, end: Int, size: Int) fails Refusal {
 
 fn check_count(count: Int) fails Refusal {
   if count < 0 { fail :negative_count(count) }
+}
+
+// The claims above are written in terms of these definitions, which are never compiled.
+
+// The combined sequence: each source's items that lie in an excerpt, source by source.
+pub spec fn Sequence.contents(self) -> [T] {
+  claim result.size == @totals.total() by { joined_is_counted(@sources, @totals, @sources.size) }
+
+  joined(@sources)
 }

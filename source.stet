@@ -2,6 +2,7 @@
 
 import ./change { Change, report }
 import ./layout { Layout, Span }
+import ./proofs/picking { counted_in_gap, pick, span_is_shown }
 
 pub type Source<T: Owned + Copy> { pub readonly items: List<T>, pub readonly layout: Layout }
   claim @layout.extent() <= @items.size
@@ -10,11 +11,18 @@ pub fn Source.new(take items: List<T>) -> Source<T> { Source { items, layout: La
 
 // Appends the shown items from position start up to end.
 pub fn Source.copy_shown(self, start: Int, end: Int, edit out: List<T>) {
+  proved require 0 <= start <= end <= @layout.size()
+  claim identical(out, old out + @shown()[start..end])
+
   var position = start
   while position < end {
+    invariant start <= position <= end and identical(out, old out + @shown()[start..position])
+    decreases end - position
+
     index = @layout.totals.holder(position)
     offset = @layout.offset_in(index, position)
     count = min(end - position, @layout.spans[index].end - offset)
+    proof span_is_shown(@items, @layout, index, offset, offset + count)
     out.extend(@items[offset..offset + count])
     position += count
   }
@@ -84,4 +92,14 @@ pub fn Source.replace_shown(edit self, first: Int, start: Int, end: Int, items: 
 
   @items.replace_range(edited.start, edited.end, replacement)
   @layout.follow_shown_edit(first, last, edited, items.size)
+}
+
+// The claims above are written in terms of these definitions, which are never compiled.
+
+pub spec fn Source.shown(self) -> [T] {
+  claim result.size == @layout.size() by {
+    counted_in_gap(@items, @layout, @layout.spans.size, @items.size)
+  }
+
+  pick(@items, @layout, true, 0, @items.size)
 }

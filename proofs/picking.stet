@@ -1,0 +1,146 @@
+// What it means to read the shown or the hidden items of a source, and the lemmas about that.
+
+import ../layout { Layout }
+
+// The items from offset start up to end that are shown, or else those that are hidden. It looks at
+// each offset once, so it can't repeat an item or change their order.
+pub spec fn pick<T: Exact>(
+  items: [T],
+  layout: Layout,
+  is_shown: Bool,
+  start: Int,
+  end: Int,
+) -> [T] {
+  decreases end - start
+
+  if not 0 <= start < end <= items.size { return [] }
+  earlier = pick(items, layout, is_shown, start, end - 1)
+  if layout.shows(end - 1) == is_shown { earlier + [items[end - 1]] } else { earlier }
+}
+
+pub proof fn pick_splits<T: Exact>(
+  items: [T],
+  layout: Layout,
+  is_shown: Bool,
+  start: Int,
+  middle: Int,
+  end: Int,
+) {
+  require 0 <= start <= middle <= end <= items.size
+  decreases end - middle
+  claim identical(
+    pick(items, layout, is_shown, start, end),
+    pick(items, layout, is_shown, start, middle) + pick(items, layout, is_shown, middle, end),
+  )
+
+  if middle < end { pick_splits(items, layout, is_shown, start, middle, end - 1) }
+}
+
+// Splits a whole source into what's before a range, in it, and after it.
+pub proof fn pick_around<T: Exact>(
+  items: [T],
+  layout: Layout,
+  is_shown: Bool,
+  start: Int,
+  end: Int,
+) {
+  require 0 <= start <= end <= items.size
+  claim identical(
+    pick(items, layout, is_shown, 0, items.size),
+    pick(items, layout, is_shown, 0, start)
+      + pick(items, layout, is_shown, start, end)
+      + pick(items, layout, is_shown, end, items.size),
+  )
+
+  pick_splits(items, layout, is_shown, 0, start, end)
+  pick_splits(items, layout, is_shown, 0, end, items.size)
+}
+
+// A run of items that are all shown, or all hidden, is picked whole or not at all.
+pub proof fn pick_run<T: Exact>(items: [T], layout: Layout, is_shown: Bool, start: Int, end: Int) {
+  require 0 <= start <= end <= items.size
+  require every offset in start..end { layout.shows(offset) == is_shown }
+  decreases end - start
+  claim identical(pick(items, layout, is_shown, start, end), items[start..end])
+  claim pick(items, layout, not is_shown, start, end).size == 0
+
+  if start < end { pick_run(items, layout, is_shown, start, end - 1) }
+}
+
+// A range of items gives the same pick after it has been moved, if the same ones are shown.
+pub proof fn pick_moved<T: Exact>(
+  items: [T],
+  layout: Layout,
+  new_items: [T],
+  new_layout: Layout,
+  is_shown: Bool,
+  start: Int,
+  end: Int,
+  distance: Int,
+) {
+  require 0 <= start <= end <= items.size
+    and 0 <= start + distance
+    and end + distance <= new_items.size
+  require every offset in start..end {
+    identical(new_items[offset + distance], items[offset])
+      and new_layout.shows(offset + distance) == layout.shows(offset)
+  }
+
+  decreases end - start
+  claim identical(
+    pick(new_items, new_layout, is_shown, start + distance, end + distance),
+    pick(items, layout, is_shown, start, end),
+  )
+
+  if start < end {
+    pick_moved(items, layout, new_items, new_layout, is_shown, start, end - 1, distance)
+  }
+}
+
+// The totals are right: they count the items that are shown before any offset of a span.
+pub proof fn counted_in_span<T: Exact>(items: [T], layout: Layout, index: Int, offset: Int) {
+  require layout.extent() <= items.size and 0 <= index < layout.spans.size
+  require layout.spans[index].start <= offset <= layout.spans[index].end
+  decreases index
+  claim pick(items, layout, true, 0, offset).size
+    == layout.totals.starts[index] + offset - layout.spans[index].start
+
+  start = layout.spans[index].start
+  previous_end = if index == 0 { 0 } else { layout.spans[index - 1].end }
+  if index > 0 { counted_in_span(items, layout, index - 1, previous_end) }
+  pick_run(items, layout, false, previous_end, start)
+  pick_run(items, layout, true, start, offset)
+  pick_splits(items, layout, true, 0, previous_end, start)
+  pick_splits(items, layout, true, 0, start, offset)
+}
+
+// The same for an offset in the gap before the span at an index, or after the last span.
+pub proof fn counted_in_gap<T: Exact>(items: [T], layout: Layout, index: Int, offset: Int) {
+  require layout.extent() <= items.size
+    and 0 <= index <= layout.spans.size
+    and 0 <= offset <= items.size
+  require index == 0 or layout.spans[index - 1].end <= offset
+  require index == layout.spans.size or offset <= layout.spans[index].start
+  claim pick(items, layout, true, 0, offset).size == layout.totals.starts[index]
+
+  previous_end = if index == 0 { 0 } else { layout.spans[index - 1].end }
+  if index > 0 { counted_in_span(items, layout, index - 1, previous_end) }
+  pick_run(items, layout, false, previous_end, offset)
+  pick_splits(items, layout, true, 0, previous_end, offset)
+}
+
+// Any part of a span can be found among the shown items, at the position that the totals give.
+pub proof fn span_is_shown<T: Exact>(items: [T], layout: Layout, index: Int, start: Int, end: Int) {
+  require layout.extent() <= items.size and 0 <= index < layout.spans.size
+  require layout.spans[index].start <= start <= end <= layout.spans[index].end
+
+  spec shown = pick(items, layout, true, 0, items.size)
+  spec position = start - layout.hidden_before(index)
+  claim shown.size == layout.size()
+  claim identical(shown[position..position + end - start], items[start..end])
+
+  counted_in_gap(items, layout, layout.spans.size, items.size)
+  counted_in_span(items, layout, index, start)
+  pick_run(items, layout, true, start, end)
+  pick_around(items, layout, true, start, end)
+}
