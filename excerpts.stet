@@ -86,6 +86,8 @@ pub fn Sequence.size(self) -> Int {
 
 // Returns the item at a position, or none if there isn't one.
 pub fn Sequence.get(self, position: Int) -> read T? {
+  claim identical(result, @contents().get(position))
+
   place = try @to_source(position)
   @sources[place.source.index].items[place.offset]
 }
@@ -130,9 +132,26 @@ pub fn Sequence.slice(self, start: Int, end: Int) -> List<T> fails Refusal {
 
 // Lists the excerpts in the order that they're shown.
 pub fn Sequence.excerpts(self) -> List<Excerpt> {
+  claim every excerpt in result { @presents(excerpt) }
+  claim fill(result, @contents().size)
+
   var excerpts = List<Excerpt>()
   for index, source in @sources {
-    for number in 0..source.layout.spans.size { excerpts.push(@excerpt(index, number)) }
+    invariant every excerpt in excerpts { @presents(excerpt) and excerpt.source.index < index }
+    invariant fill(excerpts, @totals.starts[index])
+
+    for number in 0..source.layout.spans.size {
+      invariant fill(excerpts, @totals.starts[index] + source.layout.totals.starts[number])
+      invariant every excerpt in excerpts {
+        @presents(excerpt)
+          and (excerpt.source.index < index
+            or (excerpt.source.index == index
+              and number > 0
+              and excerpt.end <= source.layout.spans[number - 1].end))
+      }
+
+      excerpts.push(@excerpt(index, number))
+    }
   }
 
   excerpts
@@ -141,17 +160,28 @@ pub fn Sequence.excerpts(self) -> List<Excerpt> {
 // Returns the excerpt at a caret. With the side `after`, that's the one that holds the item at this
 // position. It's none if the caret is out of range or there are no excerpts.
 pub fn Sequence.excerpt_at(self, caret: Int, side: Side) -> Excerpt? {
+  claim (result is not none) == (0 <= caret <= @size() and @has_excerpts())
+  claim if result is some(excerpt) {
+    @presents(excerpt) and excerpt.position <= caret <= excerpt.end_position()
+  }
+
   (index, number) = try @locate(caret, side)
   @excerpt(index, number)
 }
 
 // Says where the item at a position is stored, or returns none if there isn't one.
 pub fn Sequence.to_source(self, position: Int) -> Place? {
+  claim (result is not none) == (0 <= position < @contents().size)
+  claim if result is some(place) { @shows(place) and @matches(position, place) }
+
   if 0 <= position < @size() { @caret_to_source(position, :after) } else { none }
 }
 
 // Returns the position of a source's item, or none if it's hidden or doesn't exist.
 pub fn Sequence.to_combined(self, place: Place) -> Int? {
+  claim (result is not none) == @shows(place)
+  claim if result is some(position) { @matches(position, place) }
+
   excerpt = try @excerpt_around(place)
   if place.offset == excerpt.end { return none }
   excerpt.position + (place.offset - excerpt.start)
@@ -317,6 +347,22 @@ fn Sequence.route_edit(edit self, start: Int, end: Int, items: [T], side: Side) 
 
 // Finds the excerpt at a caret, as its source's index and its number within that source.
 fn Sequence.locate(self, caret: Int, side: Side) -> (Int, Int)? {
+  claim (result is not none) == (0 <= caret <= @size() and @has_excerpts())
+  claim if result is some((index, number)) {
+    0 <= index < @sources.size and 0 <= number < @sources[index].layout.spans.size
+  }
+
+  claim if result is some((index, number)) {
+    start = @totals.starts[index] + @sources[index].layout.totals.starts[number]
+    end = @totals.starts[index] + @sources[index].layout.totals.starts[number + 1]
+    start <= caret <= end
+      and if side == :before {
+        caret == 0 or start < caret
+      } else {
+        caret == @size() or caret < end
+      }
+  }
+
   if not 0 <= caret <= @size() { return none }
 
   // At the two ends there's no item to go by, and the outermost excerpt may be empty.
@@ -337,6 +383,12 @@ fn Sequence.locate(self, caret: Int, side: Side) -> (Int, Int)? {
 // Returns an excerpt's number within its source. One whose borders have moved is refused, since the
 // caller would otherwise act on items that it hasn't seen.
 fn Sequence.number_of(self, excerpt: Excerpt) -> Int fails Refusal {
+  claim if succeeds { 0 <= excerpt.source.index < @sources.size }
+  claim if succeeds {
+    @sources[excerpt.source.index].layout.spans.get(result)
+      == Span { start: excerpt.start, end: excerpt.end }
+  }
+
   source = @sources.get(excerpt.source.index) else fail :unknown_source(excerpt.source)
   number = source.layout.span_around(excerpt.start) else fail :stale_excerpt(excerpt)
   span = source.layout.spans[number]
@@ -351,6 +403,13 @@ fn Sequence.excerpt_around(self, place: Place) -> Excerpt? {
 }
 
 fn Sequence.excerpt(self, index: Int, number: Int) -> Excerpt {
+  proved require 0 <= index < @sources.size and 0 <= number < @sources[index].layout.spans.size
+  claim @presents(result) by {
+    source = @sources[index]
+    span_is_shown(source.items, source.layout, number, result.start, result.end)
+    source_is_joined(@sources, @totals, index)
+  }
+
   layout = @sources[index].layout
   Span { start, end } = layout.spans[number]
   position = @totals.starts[index] + layout.totals.starts[number]
@@ -372,4 +431,51 @@ pub spec fn Sequence.contents(self) -> [T] {
   claim result.size == @totals.total() by { joined_is_counted(@sources, @totals, @sources.size) }
 
   joined(@sources)
+}
+
+pub spec fn Sequence.has_excerpts(self) -> Bool {
+  any source in @sources { not source.layout.spans.is_empty() }
+}
+
+// Whether there's an item at a place, and it's in an excerpt.
+pub spec fn Sequence.shows(self, place: Place) -> Bool {
+  @sources.get(place.source.index) is some(source) and source.layout.shows(place.offset)
+}
+
+// Whether the item at a position of the combined sequence is the same as the one at a place.
+pub spec fn Sequence.matches(self, position: Int, place: Place) -> Bool {
+  0 <= position < @contents().size
+    and @sources.get(place.source.index) is some(source)
+    and 0 <= place.offset < source.items.size
+    and identical(@contents()[position], source.items[place.offset])
+}
+
+// Whether the combined sequence has an excerpt's items from its source, at the excerpt's position.
+pub spec fn Sequence.presents(self, excerpt: Excerpt) -> Bool {
+  opaque
+
+  @sources.get(excerpt.source.index) is some(source)
+    and 0 <= excerpt.start <= excerpt.end <= source.items.size
+    and 0 <= excerpt.position
+    and excerpt.end_position() <= @contents().size
+    and identical(
+      @contents()[excerpt.position..excerpt.end_position()],
+      source.items[excerpt.start..excerpt.end],
+    )
+}
+
+pub spec fn Excerpt.end_position(self) -> Int { @position + @end - @start }
+
+// Whether this is in an earlier source than the other, or else ends before the other without
+// touching it.
+pub spec fn Excerpt.precedes(self, other: Excerpt) -> Bool {
+  @source.index < other.source.index or (@source == other.source and @end < other.start)
+}
+
+// Whether the excerpts follow one another from position 0 up to end, in order and apart.
+pub spec fn fill(excerpts: [Excerpt], end: Int) -> Bool {
+  (every i, excerpt in excerpts {
+    excerpt.position == (if i == 0 { 0 } else { excerpts[i - 1].end_position() })
+      and every earlier in 0..i { excerpts[earlier].precedes(excerpt) }
+  }) and end == if excerpts.is_empty() { 0 } else { excerpts[excerpts.size - 1].end_position() }
 }
