@@ -8,8 +8,8 @@ pub module
 
 import ./change
 import ./layout { Span }
-import ./proofs/joining { is_counted, joined, joined_grows, joined_is_counted, source_is_joined }
-import ./proofs/picking { span_is_shown }
+import ./proofs/joining { has_its_share, is_counted, joined }
+import ./proofs/picking
 import ./source { Source }
 import ./totals { Totals }
 
@@ -60,6 +60,9 @@ Refusal is Shown {
 // stored in the sources. totals has the position at which each source's excerpts start.
 pub type Sequence<T: Owned + Copy> { sources: List<Source<T>>, totals: Totals }
   claim is_counted(@sources, @totals)
+  claim every pub method {
+    if fails { identical(self, old self) }
+  }
 
 pub fn Sequence.new() -> Sequence<T> { Sequence { sources: [], totals: Totals.new() } }
 
@@ -101,7 +104,7 @@ pub fn Sequence.list(self) -> List<T> {
     invariant identical(items, joined(@sources[..index]))
 
     source.copy_shown(0, source.layout.size(), edit items)
-    proof joined_grows(@sources, index)
+    proof joining.joined_grows(@sources, index)
   }
 
   items
@@ -122,7 +125,7 @@ pub fn Sequence.slice(self, start: Int, end: Int) -> List<T> fails Refusal {
     index = @totals.holder(position)
     base = @totals.starts[index]
     stop = min(end, @totals.starts[index + 1])
-    proof source_is_joined(@sources, @totals, index)
+    proof joining.source_is_joined(@sources, @totals, index)
     @sources[index].copy_shown(position - base, stop - base, edit items)
     position = stop
   }
@@ -259,12 +262,21 @@ pub fn Sequence.close(edit self, excerpt: Excerpt) -> ignorable List<Change> fai
 // Inserts items at a caret. Where excerpts meet, side says which of them gets the items.
 pub fn Sequence.insert(edit self, caret: Int, items: [T], side: Side) -> ignorable List<Change>
     fails Refusal {
+  claim succeeds == (0 <= caret <= old @size() and (items.is_empty() or (old self).has_excerpts()))
+  claim if succeeds { @is_edit_of(old self, caret, caret, items) }
+  claim if succeeds and (old self).caret_to_source(caret, side) is some(place) {
+    @stores(place, items)
+  }
+
   @route_edit(caret, caret, items, side)
 }
 
 // Deletes a range of the combined sequence from its sources. Hidden items between its excerpts are
 // kept, and an excerpt that loses all its items stays open.
 pub fn Sequence.delete(edit self, start: Int, end: Int) -> ignorable List<Change> fails Refusal {
+  claim succeeds == (0 <= start <= end <= old @size())
+  claim if succeeds { @is_edit_of(old self, start, end, []) }
+
   @route_edit(start, end, [], :after)
 }
 
@@ -272,6 +284,13 @@ pub fn Sequence.delete(edit self, start: Int, end: Int) -> ignorable List<Change
 // is empty, that's an insertion with the side `after`.
 pub fn Sequence.replace(edit self, start: Int, end: Int, items: [T]) -> ignorable List<Change>
     fails Refusal {
+  claim succeeds
+    == (0 <= start <= end <= old @size() and (items.is_empty() or (old self).has_excerpts()))
+  claim if succeeds { @is_edit_of(old self, start, end, items) }
+  claim if succeeds and (old self).caret_to_source(start, :after) is some(place) {
+    @stores(place, items)
+  }
+
   @route_edit(start, end, items, :after)
 }
 
@@ -314,54 +333,63 @@ fn Sequence.show_around(
 // Replaces a range of the combined sequence. The new items go to the excerpt on that side of start.
 fn Sequence.route_edit(edit self, start: Int, end: Int, items: [T], side: Side) -> List<Change>
     fails Refusal {
+  claim succeeds
+    == (0 <= start <= end <= old @size() and (items.is_empty() or (old self).has_excerpts()))
+  claim if succeeds { @is_edit_of(old self, start, end, items) }
+  claim if succeeds and (old self).caret_to_source(start, side) is some(place) {
+    @stores(place, items)
+  }
+
   check_range(start, end, @size())
   if start == end and items.is_empty() { return [] }
   (first, number) = @locate(start, side) else fail :no_excerpts
+  @edit_sources(first, number, start, end, items)
+  [Change { position: start, removed: end - start, inserted: items.size }]
+}
 
+// Gives each source its share of an edit, which begins in an excerpt of the source at index first.
+fn Sequence.edit_sources(edit self, first: Int, number: Int, start: Int, end: Int, items: [T]) {
+  proved require @touches(first, number, start) and start <= end <= @totals.total()
+  spec before = old self
+  claim @is_edit_of(before, start, end, items)
+  claim @sources[first].stores(
+    start - before.totals.starts[first] + before.sources[first].layout.hidden_before(number),
+    items,
+  )
+
+  starts = @totals.starts
   last = @totals.reached(first, end)
-  var sizes = List<Int>()
-  for index in first..last + 1 {
-    invariant @sources.size == old @sources.size and sizes.size == index - first
+  @sources[first].replace_shown(
+    number,
+    start - starts[first],
+    min(end, starts[first + 1]) - starts[first],
+    items,
+  )
+  spec edited_first = @sources[first]
+  for index in first + 1..last + 1 {
+    invariant @sources.size == before.sources.size and identical(@sources[first], edited_first)
     invariant every i, source in @sources {
       if first <= i < index {
-        source.layout.size() == sizes[i - first]
+        has_its_share(before.sources[i], source, starts[i], i == first, start, end, items)
       } else {
-        identical(source, (old @sources)[i])
+        identical(source, before.sources[i])
       }
     }
 
-    base = @totals.starts[index]
-    stop = min(end, @totals.starts[index + 1]) - base
-    if index == first {
-      @sources[index].replace_shown(number, start - base, stop, items)
-    } else if stop > 0 {
-      @sources[index].replace_shown(0, 0, stop, [])
-    }
-
-    sizes.push(@sources[index].layout.size())
+    count = min(end, starts[index + 1]) - starts[index]
+    if count > 0 { @sources[index].replace_shown(0, 0, count, []) }
   }
 
-  @totals.replace(first, last + 1, sizes)
-  [Change { position: start, removed: end - start, inserted: items.size }]
+  proof joining.shares_add_up(
+    before.sources, @sources, @totals, first, start, end, items, @sources.size,
+  )
+  @totals.replace(first, last + 1, @sources[first..last + 1].map(source => source.layout.size()))
 }
 
 // Finds the excerpt at a caret, as its source's index and its number within that source.
 fn Sequence.locate(self, caret: Int, side: Side) -> (Int, Int)? {
   claim (result is not none) == (0 <= caret <= @size() and @has_excerpts())
-  claim if result is some((index, number)) {
-    0 <= index < @sources.size and 0 <= number < @sources[index].layout.spans.size
-  }
-
-  claim if result is some((index, number)) {
-    start = @totals.starts[index] + @sources[index].layout.totals.starts[number]
-    end = @totals.starts[index] + @sources[index].layout.totals.starts[number + 1]
-    start <= caret <= end
-      and if side == :before {
-        caret == 0 or start < caret
-      } else {
-        caret == @size() or caret < end
-      }
-  }
+  claim if result is some((index, number)) { @touches(index, number, caret) }
 
   if not 0 <= caret <= @size() { return none }
 
@@ -406,8 +434,8 @@ fn Sequence.excerpt(self, index: Int, number: Int) -> Excerpt {
   proved require 0 <= index < @sources.size and 0 <= number < @sources[index].layout.spans.size
   claim @presents(result) by {
     source = @sources[index]
-    span_is_shown(source.items, source.layout, number, result.start, result.end)
-    source_is_joined(@sources, @totals, index)
+    picking.span_is_shown(source.items, source.layout, number, result.start, result.end)
+    joining.source_is_joined(@sources, @totals, index)
   }
 
   layout = @sources[index].layout
@@ -428,7 +456,9 @@ fn check_count(count: Int) fails Refusal {
 
 // The combined sequence: each source's items that lie in an excerpt, source by source.
 pub spec fn Sequence.contents(self) -> [T] {
-  claim result.size == @totals.total() by { joined_is_counted(@sources, @totals, @sources.size) }
+  claim result.size == @totals.total() by {
+    joining.joined_is_counted(@sources, @totals, @sources.size)
+  }
 
   joined(@sources)
 }
@@ -478,4 +508,33 @@ pub spec fn fill(excerpts: [Excerpt], end: Int) -> Bool {
     excerpt.position == (if i == 0 { 0 } else { excerpts[i - 1].end_position() })
       and every earlier in 0..i { excerpts[earlier].precedes(excerpt) }
   }) and end == if excerpts.is_empty() { 0 } else { excerpts[excerpts.size - 1].end_position() }
+}
+
+// Whether a source has an excerpt of this number, with a caret inside it or on its border.
+spec fn Sequence.touches(self, index: Int, number: Int, caret: Int) -> Bool {
+  @sources.get(index) is some(source)
+    and 0 <= number < source.layout.spans.size
+    and source.layout.totals.starts[number]
+      <= caret - @totals.starts[index]
+      <= source.layout.totals.starts[number + 1]
+}
+
+// Whether the combined sequence is the one from before with a range replaced, while every source
+// still has the hidden items that it had, in the same order.
+pub spec fn Sequence.is_edit_of(
+  self,
+  before: Sequence<T>,
+  start: Int,
+  end: Int,
+  items: [T],
+) -> Bool {
+  0 <= start <= end <= before.contents().size
+    and identical(@contents(), before.contents()[..start] + items + before.contents()[end..])
+    and @sources.size == before.sources.size
+    and every i, source in @sources { identical(source.hidden(), before.sources[i].hidden()) }
+}
+
+// Whether a source has these items, starting at a place.
+pub spec fn Sequence.stores(self, place: Place, items: [T]) -> Bool {
+  @sources.get(place.source.index) is some(source) and source.stores(place.offset, items)
 }

@@ -164,9 +164,7 @@ pub fn Layout.follow_source_edit(edit self, span: Span, count: Int) {
 // ended in the one at index last. Within `edited`, the source now has count new items and then all
 // of the hidden ones that it had there. So the spans stay as far apart as they were.
 pub fn Layout.follow_shown_edit(edit self, first: Int, last: Int, edited: Span, count: Int) {
-  proved require 0 <= first <= last < @spans.size and count >= 0 and edited.start <= edited.end
-  proved require @spans[first].start <= edited.start <= @spans[first].end
-  proved require @spans[last].start <= edited.end <= @spans[last].end
+  proved require @runs_between(edited, first, last) and count >= 0
 
   spec hidden = (old self).hidden_before(last) - (old self).hidden_before(first)
   spec new_end = edited.start + count + hidden
@@ -279,4 +277,13 @@ pub spec fn Layout.hidden_before(self, index: Int) -> Int {
   require 0 <= index < @spans.size
 
   @spans[index].start - @totals.starts[index]
+}
+
+// Whether a range begins in the span at index first and ends in the one at last, or on their
+// borders.
+pub spec fn Layout.runs_between(self, range: Span, first: Int, last: Int) -> Bool {
+  0 <= first <= last < @spans.size
+    and range.start <= range.end
+    and @spans[first].start <= range.start <= @spans[first].end
+    and @spans[last].start <= range.end <= @spans[last].end
 }

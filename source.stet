@@ -2,7 +2,7 @@
 
 import ./change { Change, report }
 import ./layout { Layout, Span }
-import ./proofs/picking { counted_in_gap, pick, span_is_shown }
+import ./proofs/picking { pick }
 
 pub type Source<T: Owned + Copy> { pub readonly items: List<T>, pub readonly layout: Layout }
   claim @layout.extent() <= @items.size
@@ -22,7 +22,7 @@ pub fn Source.copy_shown(self, start: Int, end: Int, edit out: List<T>) {
     index = @layout.totals.holder(position)
     offset = @layout.offset_in(index, position)
     count = min(end - position, @layout.spans[index].end - offset)
-    proof span_is_shown(@items, @layout, index, offset, offset + count)
+    proof picking.span_is_shown(@items, @layout, index, offset, offset + count)
     out.extend(@items[offset..offset + count])
     position += count
   }
@@ -77,29 +77,81 @@ pub fn Source.replace(edit self, span: Span, items: [T], base: Int) -> List<Chan
 pub fn Source.replace_shown(edit self, first: Int, start: Int, end: Int, items: [T]) {
   proved require 0 <= first < @layout.spans.size and start <= end <= @layout.size()
   proved require @layout.totals.starts[first] <= start <= @layout.totals.starts[first + 1]
+  spec before = old self
+  spec offset = start + before.layout.hidden_before(first)
+  claim @is_edit_of(before, start, end, items)
+  claim @stores(offset, items)
 
   last = @layout.totals.reached(first, end)
   edited = Span { start: @layout.offset_in(first, start), end: @layout.offset_in(last, end) }
-
-  // One replacement moves the rest of the source only once, however many spans are cut.
-  var replacement = items.list()
-  for index in first..last {
-    invariant replacement.size
-      == items.size + @layout.hidden_before(index) - @layout.hidden_before(first)
-
-    replacement.extend(@items[@layout.spans[index].end..@layout.spans[index + 1].start])
+  proof {
+    picking.counted_in_span(@items, @layout, first, edited.start)
+    picking.counted_in_span(@items, @layout, last, edited.end)
   }
 
+  // One replacement moves the rest of the source only once, however many spans are cut.
+  replacement = items.list() + @hidden_within(first, last, edited)
   @items.replace_range(edited.start, edited.end, replacement)
   @layout.follow_shown_edit(first, last, edited, items.size)
+  proof picking.hidden_are_kept(
+    before.items, before.layout, @items, @layout, edited.start, edited.end, items,
+  )
+}
+
+// Copies the hidden items of a range that begins in the span at index first, and ends in the one at
+// last.
+fn Source.hidden_within(self, first: Int, last: Int, range: Span) -> List<T> {
+  proved require @layout.runs_between(range, first, last)
+  claim identical(result, pick(@items, @layout, false, range.start, range.end))
+  claim result.size == @layout.hidden_before(last) - @layout.hidden_before(first)
+
+  spans = @layout.spans
+  var hidden = List<T>()
+  proof picking.pick_run(@items, @layout, true, range.start, min(spans[first].end, range.end))
+  for index in first..last {
+    invariant hidden.size == @layout.hidden_before(index) - @layout.hidden_before(first)
+    invariant identical(
+      hidden,
+      pick(@items, @layout, false, range.start, min(spans[index].end, range.end)),
+    )
+
+    hidden.extend(@items[spans[index].end..spans[index + 1].start])
+    proof picking.gap_is_hidden(
+      @items,
+      @layout,
+      index,
+      range.start,
+      min(spans[index + 1].end, range.end),
+    )
+  }
+
+  hidden
 }
 
 // The claims above are written in terms of these definitions, which are never compiled.
 
 pub spec fn Source.shown(self) -> [T] {
   claim result.size == @layout.size() by {
-    counted_in_gap(@items, @layout, @layout.spans.size, @items.size)
+    picking.counted_in_gap(@items, @layout, @layout.spans.size, @items.size)
   }
 
   pick(@items, @layout, true, 0, @items.size)
+}
+
+pub spec fn Source.hidden(self) -> [T] { pick(@items, @layout, false, 0, @items.size) }
+
+// Whether this hides what `before` did, and shows what it did with a range of positions replaced.
+pub spec fn Source.is_edit_of(self, before: Source<T>, start: Int, end: Int, items: [T]) -> Bool {
+  opaque
+
+  0 <= start <= end <= before.shown().size
+    and identical(@hidden(), before.hidden())
+    and identical(@shown(), before.shown()[..start] + items + before.shown()[end..])
+}
+
+// Whether the source has these items, starting at an offset.
+pub spec fn Source.stores(self, offset: Int, items: [T]) -> Bool {
+  opaque
+
+  0 <= offset <= @items.size - items.size and identical(@items[offset..offset + items.size], items)
 }

@@ -55,3 +55,71 @@ pub proof fn source_is_joined<T: Owned + Copy>(sources: [Source<T>], totals: Tot
   joined_grows(sources, index)
   joined_splits(sources, index + 1)
 }
+
+// Whether a source that starts at position base had its share of an edit of the combined sequence.
+// The first source gets the new items, later ones only lose items, and the rest are as they were.
+pub spec fn has_its_share<T: Owned + Copy>(
+  before: Source<T>,
+  after: Source<T>,
+  base: Int,
+  is_first: Bool,
+  start: Int,
+  end: Int,
+  items: [T],
+) -> Bool {
+  stop = min(end - base, before.layout.size())
+  if is_first {
+    after.is_edit_of(before, start - base, stop, items)
+  } else if start <= base and stop > 0 {
+    after.is_edit_of(before, 0, stop, [])
+  } else {
+    identical(after, before)
+  }
+}
+
+// The shares add up to the whole edit. This says so of the sources up to an index.
+pub proof fn shares_add_up<T: Owned + Copy>(
+  before: [Source<T>],
+  after: [Source<T>],
+  totals: Totals,
+  first: Int,
+  start: Int,
+  end: Int,
+  items: [T],
+  index: Int,
+) {
+  require is_counted(before, totals) and after.size == before.size and 0 <= index <= before.size
+  require 0 <= first < before.size and totals.starts[first] <= start <= totals.starts[first + 1]
+  require start <= end <= totals.total()
+  require every i in 0..before.size {
+    has_its_share(before[i], after[i], totals.starts[i], i == first, start, end, items)
+  }
+
+  decreases index
+
+  spec whole = joined(before)
+  spec stop = totals.starts[index]
+  claim identical(
+    joined(after[..index]),
+    if index <= first {
+      whole[..stop]
+    } else {
+      whole[..start] + items + whole[min(end, stop)..stop]
+    },
+  )
+
+  if index > 0 {
+    shares_add_up(before, after, totals, first, start, end, items, index - 1)
+    joined_grows(after, index - 1)
+    source_is_joined(before, totals, index - 1)
+    prove has_its_share(
+      before[index - 1],
+      after[index - 1],
+      totals.starts[index - 1],
+      index - 1 == first,
+      start,
+      end,
+      items,
+    )
+  }
+}

@@ -97,6 +97,62 @@ pub proof fn pick_moved<T: Exact>(
   }
 }
 
+// If a range of a source is replaced and the rest is shown as it was, only that range's pick
+// changes.
+pub proof fn pick_spliced<T: Exact>(
+  items: [T],
+  layout: Layout,
+  new_items: [T],
+  new_layout: Layout,
+  is_shown: Bool,
+  start: Int,
+  end: Int,
+  new_end: Int,
+) {
+  require 0 <= start <= end <= items.size and start <= new_end <= new_items.size
+  require identical(new_items, items[..start] + new_items[start..new_end] + items[end..])
+  require every offset in 0..start { new_layout.shows(offset) == layout.shows(offset) }
+  require every offset in end..items.size {
+    new_layout.shows(offset - end + new_end) == layout.shows(offset)
+  }
+
+  spec head = pick(items, layout, is_shown, 0, start)
+  spec tail = pick(items, layout, is_shown, end, items.size)
+  claim identical(
+    pick(items, layout, is_shown, 0, items.size),
+    head + pick(items, layout, is_shown, start, end) + tail,
+  )
+  claim identical(
+    pick(new_items, new_layout, is_shown, 0, new_items.size),
+    head + pick(new_items, new_layout, is_shown, start, new_end) + tail,
+  )
+
+  pick_around(items, layout, is_shown, start, end)
+  pick_around(new_items, new_layout, is_shown, start, new_end)
+  pick_moved(items, layout, new_items, new_layout, is_shown, 0, start, 0)
+  pick_moved(items, layout, new_items, new_layout, is_shown, end, items.size, new_end - end)
+}
+
+// Going on from the end of one span into the next picks up the hidden items between them.
+pub proof fn gap_is_hidden<T: Exact>(items: [T], layout: Layout, index: Int, start: Int, end: Int) {
+  require layout.extent() <= items.size and 0 <= index < layout.spans.size - 1
+
+  spec gap_start = layout.spans[index].end
+  spec gap_end = layout.spans[index + 1].start
+
+  require 0 <= start <= gap_start and gap_end <= end <= layout.spans[index + 1].end
+
+  claim identical(
+    pick(items, layout, false, start, end),
+    pick(items, layout, false, start, gap_start) + items[gap_start..gap_end],
+  )
+
+  pick_run(items, layout, false, gap_start, gap_end)
+  pick_run(items, layout, true, gap_end, end)
+  pick_splits(items, layout, false, start, gap_start, gap_end)
+  pick_splits(items, layout, false, start, gap_end, end)
+}
+
 // The totals are right: they count the items that are shown before any offset of a span.
 pub proof fn counted_in_span<T: Exact>(items: [T], layout: Layout, index: Int, offset: Int) {
   require layout.extent() <= items.size and 0 <= index < layout.spans.size
@@ -143,4 +199,48 @@ pub proof fn span_is_shown<T: Exact>(items: [T], layout: Layout, index: Int, sta
   counted_in_span(items, layout, index, start)
   pick_run(items, layout, true, start, end)
   pick_around(items, layout, true, start, end)
+}
+
+// If a range is replaced by some shown items and then the hidden ones that it had, the hidden items
+// of the source stay the same, and the new ones take the place of those that the range showed.
+pub proof fn hidden_are_kept<T: Exact>(
+  items: [T],
+  layout: Layout,
+  new_items: [T],
+  new_layout: Layout,
+  start: Int,
+  end: Int,
+  added: [T],
+) {
+  spec kept = pick(items, layout, false, start, end)
+  spec middle = start + added.size
+  spec new_end = middle + kept.size
+
+  require 0 <= start <= end <= items.size
+  require identical(new_items, items[..start] + added + kept + items[end..])
+  require every offset in 0..start { new_layout.shows(offset) == layout.shows(offset) }
+  require every offset in start..new_end { new_layout.shows(offset) == (offset < middle) }
+  require every offset in end..items.size {
+    new_layout.shows(offset - end + new_end) == layout.shows(offset)
+  }
+
+  spec shown = pick(items, layout, true, 0, items.size)
+  claim identical(
+    pick(new_items, new_layout, false, 0, new_items.size),
+    pick(items, layout, false, 0, items.size),
+  )
+  claim identical(
+    pick(new_items, new_layout, true, 0, new_items.size),
+    shown[..pick(items, layout, true, 0, start).size]
+      + added
+      + shown[pick(items, layout, true, 0, end).size..],
+  )
+
+  pick_run(new_items, new_layout, true, start, middle)
+  pick_run(new_items, new_layout, false, middle, new_end)
+  pick_splits(new_items, new_layout, true, start, middle, new_end)
+  pick_splits(new_items, new_layout, false, start, middle, new_end)
+  pick_splits(items, layout, true, 0, start, end)
+  pick_spliced(items, layout, new_items, new_layout, true, start, end, new_end)
+  pick_spliced(items, layout, new_items, new_layout, false, start, end, new_end)
 }
