@@ -64,10 +64,19 @@ pub type Sequence<T: Owned + Copy> { sources: List<Source<T>>, totals: Totals }
     if fails { identical(self, old self) }
   }
 
-pub fn Sequence.new() -> Sequence<T> { Sequence { sources: [], totals: Totals.new() } }
+pub fn Sequence.new() -> Sequence<T> {
+  claim result.sources.is_empty()
+
+  Sequence { sources: [], totals: Totals.new() }
+}
 
 // Adds a source, none of which is shown yet.
 pub fn Sequence.add_source(edit self, take items: List<T>) -> SourceId {
+  claim result.index == old @sources.size and @sources.size == result.index + 1
+  claim identical(@sources[..result.index], old @sources)
+  claim identical(@sources[result.index].items, old items)
+    and @sources[result.index].layout.spans.is_empty()
+
   index = @sources.size
   @sources.push(Source.new(items))
   @totals.replace(index, index, [0])
@@ -76,6 +85,9 @@ pub fn Sequence.add_source(edit self, take items: List<T>) -> SourceId {
 
 // Returns all of a source's items as they are now, shown or not.
 pub fn Sequence.source_items(self, source: SourceId) -> [T] fails Refusal {
+  claim succeeds == (0 <= source.index < @sources.size)
+  claim if succeeds { identical(result, @sources[source.index].items) }
+
   if not 0 <= source.index < @sources.size { fail :unknown_source(source) }
   @sources[source.index].items
 }
@@ -211,6 +223,11 @@ pub fn Sequence.show(
   end: Int,
   context: Int = 0,
 ) -> ignorable List<Change> fails Refusal {
+  claim succeeds == ((old self).has_range(source, start, end) and context >= 0)
+  claim if succeeds {
+    @has_revealed(old self, source, start - context, end + context)
+  }
+
   check_range(start, end, @source_items(source).size)
   check_count(context)
   @show_around(source.index, Span { start, end }, context, context)
@@ -224,6 +241,11 @@ pub fn Sequence.expand(
   before: Int = 0,
   after: Int = 0,
 ) -> ignorable List<Change> fails Refusal {
+  claim succeeds == ((old self).has_excerpt(excerpt) and before >= 0 and after >= 0)
+  claim if succeeds {
+    @has_revealed(old self, excerpt.source, excerpt.start - before, excerpt.end + after)
+  }
+
   _ = @number_of(excerpt)
   check_count(before)
   check_count(after)
@@ -238,6 +260,12 @@ pub fn Sequence.shrink(
   before: Int = 0,
   after: Int = 0,
 ) -> ignorable List<Change> fails Refusal {
+  spec start = excerpt.start + before
+  spec end = excerpt.end - after
+  claim succeeds
+    == ((old self).has_excerpt(excerpt) and before >= 0 and after >= 0 and start <= end)
+  claim if succeeds { @has_trimmed(old self, excerpt, start, end) }
+
   number = @number_of(excerpt)
   check_count(before)
   check_count(after)
@@ -251,6 +279,11 @@ pub fn Sequence.shrink(
 
 // Removes an excerpt. Its items stay in the source.
 pub fn Sequence.close(edit self, excerpt: Excerpt) -> ignorable List<Change> fails Refusal {
+  claim succeeds == (old self).has_excerpt(excerpt)
+  claim if succeeds {
+    @has_trimmed(old self, excerpt, 0, 0) and not @has_excerpt(excerpt)
+  }
+
   number = @number_of(excerpt)
 
   index = excerpt.source.index
@@ -304,6 +337,12 @@ pub fn Sequence.edit_source(
   end: Int,
   items: [T],
 ) -> ignorable List<Change> fails Refusal {
+  claim succeeds == (old self).has_range(source, start, end)
+  claim if succeeds { @differs_only_in(old self, source) }
+  claim if succeeds {
+    @sources[source.index].is_splice_of((old @sources)[source.index], start, end, items)
+  }
+
   check_range(start, end, @source_items(source).size)
 
   index = source.index
@@ -411,7 +450,7 @@ fn Sequence.locate(self, caret: Int, side: Side) -> (Int, Int)? {
 // Returns an excerpt's number within its source. One whose borders have moved is refused, since the
 // caller would otherwise act on items that it hasn't seen.
 fn Sequence.number_of(self, excerpt: Excerpt) -> Int fails Refusal {
-  claim if succeeds { 0 <= excerpt.source.index < @sources.size }
+  claim succeeds == @has_excerpt(excerpt)
   claim if succeeds {
     @sources[excerpt.source.index].layout.spans.get(result)
       == Span { start: excerpt.start, end: excerpt.end }
@@ -537,4 +576,60 @@ pub spec fn Sequence.is_edit_of(
 // Whether a source has these items, starting at a place.
 pub spec fn Sequence.stores(self, place: Place, items: [T]) -> Bool {
   @sources.get(place.source.index) is some(source) and source.stores(place.offset, items)
+}
+
+pub spec fn Sequence.has_range(self, source: SourceId, start: Int, end: Int) -> Bool {
+  @sources.get(source.index) is some(found) and 0 <= start <= end <= found.items.size
+}
+
+// Whether a source has an excerpt with just these borders.
+pub spec fn Sequence.has_excerpt(self, excerpt: Excerpt) -> Bool {
+  @sources.get(excerpt.source.index) is some(source)
+    and any span in source.layout.spans { span.start == excerpt.start and span.end == excerpt.end }
+}
+
+// Whether every source but one is just as it was before.
+pub spec fn Sequence.differs_only_in(self, before: Sequence<T>, source: SourceId) -> Bool {
+  @sources.size == before.sources.size
+    and 0 <= source.index < @sources.size
+    and every i, other in @sources { i == source.index or identical(other, before.sources[i]) }
+}
+
+// Whether nothing has changed since before, except that a source shows all it has from start up to
+// end.
+pub spec fn Sequence.has_revealed(
+  self,
+  before: Sequence<T>,
+  source: SourceId,
+  start: Int,
+  end: Int,
+) -> Bool {
+  if not @differs_only_in(before, source) { return false }
+  now = @sources[source.index]
+  was = before.sources[source.index]
+  identical(now.items, was.items) and every offset in 0..now.items.size {
+    now.layout.shows(offset) == (was.layout.shows(offset) or start <= offset < end)
+  }
+}
+
+// Whether nothing has changed since before, except that of an excerpt's items, only those from
+// start up to end are still shown.
+pub spec fn Sequence.has_trimmed(
+  self,
+  before: Sequence<T>,
+  excerpt: Excerpt,
+  start: Int,
+  end: Int,
+) -> Bool {
+  if not @differs_only_in(before, excerpt.source) { return false }
+  now = @sources[excerpt.source.index]
+  was = before.sources[excerpt.source.index]
+  identical(now.items, was.items) and every offset in 0..now.items.size {
+    now.layout.shows(offset)
+      == if excerpt.start <= offset < excerpt.end {
+        start <= offset < end
+      } else {
+        was.layout.shows(offset)
+      }
+  }
 }

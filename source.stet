@@ -62,6 +62,7 @@ pub fn Source.close(edit self, index: Int, base: Int) -> List<Change> {
 // Replaces a span of the source, whether or not it's shown.
 pub fn Source.replace(edit self, span: Span, items: [T], base: Int) -> List<Change> {
   proved require 0 <= span.start <= span.end <= @items.size
+  claim @is_splice_of(old self, span.start, span.end, items)
 
   start = @layout.shown_before(span.start)
   removed = @layout.shown_before(span.end) - start
@@ -154,4 +155,17 @@ pub spec fn Source.stores(self, offset: Int, items: [T]) -> Bool {
   opaque
 
   0 <= offset <= @items.size - items.size and identical(@items[offset..offset + items.size], items)
+}
+
+// Whether this is `before` with a range of offsets replaced, where each item outside that range is
+// shown or hidden as it was.
+pub spec fn Source.is_splice_of(self, before: Source<T>, start: Int, end: Int, items: [T]) -> Bool {
+  opaque
+
+  0 <= start <= end <= before.items.size
+    and identical(@items, before.items[..start] + items + before.items[end..])
+    and (every offset in 0..start { @layout.shows(offset) == before.layout.shows(offset) })
+    and every offset in end..before.items.size {
+      @layout.shows(offset - end + start + items.size) == before.layout.shows(offset)
+    }
 }
