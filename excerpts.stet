@@ -6,10 +6,11 @@
 
 pub module
 
-import ./change
+import ./change { explains }
 import ./layout { Span }
 import ./proofs/joining { has_its_share, is_counted, joined }
 import ./proofs/picking
+import ./proofs/reporting
 import ./source { Source }
 import ./totals { Totals }
 
@@ -228,6 +229,8 @@ pub fn Sequence.show(
     @has_revealed(old self, source, start - context, end + context)
   }
 
+  claim if succeeds { @is_explained(old self, result) }
+
   check_range(start, end, @source_items(source).size)
   check_count(context)
   @show_around(source.index, Span { start, end }, context, context)
@@ -245,6 +248,8 @@ pub fn Sequence.expand(
   claim if succeeds {
     @has_revealed(old self, excerpt.source, excerpt.start - before, excerpt.end + after)
   }
+
+  claim if succeeds { @is_explained(old self, result) }
 
   _ = @number_of(excerpt)
   check_count(before)
@@ -265,6 +270,7 @@ pub fn Sequence.shrink(
   claim succeeds
     == ((old self).has_excerpt(excerpt) and before >= 0 and after >= 0 and start <= end)
   claim if succeeds { @has_trimmed(old self, excerpt, start, end) }
+  claim if succeeds { @is_explained(old self, result) }
 
   number = @number_of(excerpt)
   check_count(before)
@@ -273,6 +279,7 @@ pub fn Sequence.shrink(
 
   index = excerpt.source.index
   changes = @sources[index].shrink(number, before, after, @totals.starts[index])
+  proof joining.one_source_changed(old @sources, @sources, @totals, index, changes)
   @totals.resize(index, @sources[index].layout.size())
   changes
 }
@@ -284,10 +291,13 @@ pub fn Sequence.close(edit self, excerpt: Excerpt) -> ignorable List<Change> fai
     @has_trimmed(old self, excerpt, 0, 0) and not @has_excerpt(excerpt)
   }
 
+  claim if succeeds { @is_explained(old self, result) }
+
   number = @number_of(excerpt)
 
   index = excerpt.source.index
   changes = @sources[index].close(number, @totals.starts[index])
+  proof joining.one_source_changed(old @sources, @sources, @totals, index, changes)
   @totals.resize(index, @sources[index].layout.size())
   changes
 }
@@ -301,6 +311,8 @@ pub fn Sequence.insert(edit self, caret: Int, items: [T], side: Side) -> ignorab
     @stores(place, items)
   }
 
+  claim if succeeds { @is_explained(old self, result) }
+
   @route_edit(caret, caret, items, side)
 }
 
@@ -309,6 +321,7 @@ pub fn Sequence.insert(edit self, caret: Int, items: [T], side: Side) -> ignorab
 pub fn Sequence.delete(edit self, start: Int, end: Int) -> ignorable List<Change> fails Refusal {
   claim succeeds == (0 <= start <= end <= old @size())
   claim if succeeds { @is_edit_of(old self, start, end, []) }
+  claim if succeeds { @is_explained(old self, result) }
 
   @route_edit(start, end, [], :after)
 }
@@ -323,6 +336,8 @@ pub fn Sequence.replace(edit self, start: Int, end: Int, items: [T]) -> ignorabl
   claim if succeeds and (old self).caret_to_source(start, :after) is some(place) {
     @stores(place, items)
   }
+
+  claim if succeeds { @is_explained(old self, result) }
 
   @route_edit(start, end, items, :after)
 }
@@ -343,10 +358,13 @@ pub fn Sequence.edit_source(
     @sources[source.index].is_splice_of((old @sources)[source.index], start, end, items)
   }
 
+  claim if succeeds { @is_explained(old self, result) }
+
   check_range(start, end, @source_items(source).size)
 
   index = source.index
   changes = @sources[index].replace(Span { start, end }, items, @totals.starts[index])
+  proof joining.one_source_changed(old @sources, @sources, @totals, index, changes)
   @totals.resize(index, @sources[index].layout.size())
   changes
 }
@@ -361,10 +379,12 @@ fn Sequence.show_around(
 ) -> List<Change> {
   proved require 0 <= index < @sources.size and before >= 0 and after >= 0
   proved require 0 <= span.start <= span.end <= @sources[index].items.size
+  claim @is_explained(old self, result)
 
   start = span.start - min(before, span.start)
   end = span.end + min(after, @sources[index].items.size - span.end)
   changes = @sources[index].show(Span { start, end }, @totals.starts[index])
+  proof joining.one_source_changed(old @sources, @sources, @totals, index, changes)
   @totals.resize(index, @sources[index].layout.size())
   changes
 }
@@ -379,11 +399,15 @@ fn Sequence.route_edit(edit self, start: Int, end: Int, items: [T], side: Side) 
     @stores(place, items)
   }
 
+  claim if succeeds { @is_explained(old self, result) }
+
   check_range(start, end, @size())
   if start == end and items.is_empty() { return [] }
   (first, number) = @locate(start, side) else fail :no_excerpts
   @edit_sources(first, number, start, end, items)
-  [Change { position: start, removed: end - start, inserted: items.size }]
+  changes = change.report(start, end - start, items.size)
+  proof reporting.one_range(changes, (old self).contents(), 0, start, end, items)
+  changes
 }
 
 // Gives each source its share of an edit, which begins in an excerpt of the source at index first.
@@ -632,4 +656,9 @@ pub spec fn Sequence.has_trimmed(
         was.layout.shows(offset)
       }
   }
+}
+
+// Whether the combined sequence is the same as it was before, except where the changes say.
+pub spec fn Sequence.is_explained(self, before: Sequence<T>, changes: [Change]) -> Bool {
+  explains(changes, before.contents(), @contents(), 0)
 }

@@ -58,11 +58,22 @@ pub fn Layout.touching(self, span: Span) -> (Int, Int) {
 
 // Lists the parts of a span that are hidden.
 pub fn Layout.gaps(self, span: Span) -> List<Span> {
-  proved require span.start <= span.end
+  proved require 0 <= span.start <= span.end
+  claim in_sequence(result) and every gap in result { gap.end <= span.end }
+  claim every offset: Int {
+    (any gap in result { gap.has(offset) }) == (span.has(offset) and not @shows(offset))
+  }
 
   (first, stop) = @touching(span)
   var gaps = List<Span>(), start = span.start
-  for shown in @spans[first..stop] {
+  for index in first..stop {
+    invariant start == if index == first { span.start } else { @spans[index - 1].end }
+    invariant in_sequence(gaps) and every gap in gaps { gap.end <= min(start, span.end) }
+    invariant every offset: Int {
+      (any gap in gaps { gap.has(offset) }) == (span.start <= offset < start and not @shows(offset))
+    }
+
+    shown = @spans[index]
     if start < shown.start { gaps.push(Span { start, end: shown.start }) }
     start = shown.end
   }
@@ -257,6 +268,13 @@ fn move_each(edit spans: [Span], distance: Int) {
 pub spec fn in_order(spans: [Span]) -> Bool {
   every j, span in spans {
     0 <= span.start <= span.end and every i in 0..j { spans[i].end < span.start }
+  }
+}
+
+// Unlike in_order, this lets the spans touch.
+pub spec fn in_sequence(spans: [Span]) -> Bool {
+  every j, span in spans {
+    0 <= span.start <= span.end and every i in 0..j { spans[i].end <= span.start }
   }
 }
 

@@ -1,8 +1,9 @@
 // One source's items, and which of them are shown. Offsets and positions are as in layout.stet.
 
-import ./change { Change, report }
+import ./change { Change, explains, report }
 import ./layout { Layout, Span }
 import ./proofs/picking { pick }
+import ./proofs/reporting
 
 pub type Source<T: Owned + Copy> { pub readonly items: List<T>, pub readonly layout: Layout }
   claim @layout.extent() <= @items.size
@@ -28,34 +29,82 @@ pub fn Source.copy_shown(self, start: Int, end: Int, edit out: List<T>) {
   }
 }
 
-// base is where this source starts in the combined sequence, which the changes are counted from.
+// Here and below, base is where this source starts in the combined sequence, which is what the
+// changes' positions are counted in.
 pub fn Source.show(edit self, span: Span, base: Int) -> List<Change> {
   proved require 0 <= span.start <= span.end <= @items.size
+  claim explains(result, (old self).shown(), @shown(), base)
 
   gaps = @layout.gaps(span)
   @layout.show(span)
-  gaps.map(gap => {
+  prove every gap in gaps {
+    @layout.shown_before(gap.start) == pick(@items, @layout, true, 0, gap.start).size
+  } by {
+    picking.counted_before(@items, @layout, gap.start)
+  }
+
+  changes = gaps.map(gap => {
     Change { position: base + @layout.shown_before(gap.start), removed: 0, inserted: gap.size() }
   })
+
+  proof reporting.gaps_are_inserted(
+    @items,
+    old @layout,
+    @layout,
+    gaps,
+    changes,
+    base,
+    gaps.size,
+    @items.size,
+  )
+  changes
 }
 
 // Hides some items at each end of the span at an index.
 pub fn Source.shrink(edit self, index: Int, before: Int, after: Int, base: Int) -> List<Change> {
   proved require 0 <= index < @layout.spans.size and before >= 0 and after >= 0
   proved require before + after <= @layout.spans[index].end - @layout.spans[index].start
+  claim explains(result, (old self).shown(), @shown(), base)
 
   span = @layout.spans[index]
   kept = Span { start: span.start + before, end: span.end - after }
-  position = base + @layout.totals.starts[index]
+  start = @layout.totals.starts[index]
+  at_start = report(base + start, before, 0)
+  at_end = report(base + start + kept.size(), after, 0)
   @layout.narrow(index, kept)
-  report(position, before, 0) + report(position + kept.size(), after, 0)
+
+  proof {
+    end = start + span.end - span.start
+    picking.span_is_trimmed(@items, old @layout, @layout, index, kept.start, kept.end)
+    reporting.both_ends(
+      at_start,
+      at_end,
+      (old self).shown(),
+      base,
+      start,
+      start + before,
+      end - after,
+      end,
+    )
+  }
+
+  at_start + at_end
 }
 
 pub fn Source.close(edit self, index: Int, base: Int) -> List<Change> {
   proved require 0 <= index < @layout.spans.size
+  claim explains(result, (old self).shown(), @shown(), base)
 
-  changes = report(base + @layout.totals.starts[index], @layout.spans[index].size(), 0)
+  span = @layout.spans[index]
+  start = @layout.totals.starts[index]
+  changes = report(base + start, span.size(), 0)
   @layout.close(index)
+
+  proof {
+    picking.span_is_trimmed(@items, old @layout, @layout, index, span.start, span.start)
+    reporting.one_range(changes, (old self).shown(), base, start, start + span.end - span.start, [])
+  }
+
   changes
 }
 
@@ -63,14 +112,31 @@ pub fn Source.close(edit self, index: Int, base: Int) -> List<Change> {
 pub fn Source.replace(edit self, span: Span, items: [T], base: Int) -> List<Change> {
   proved require 0 <= span.start <= span.end <= @items.size
   claim @is_splice_of(old self, span.start, span.end, items)
+  claim explains(result, (old self).shown(), @shown(), base)
 
   start = @layout.shown_before(span.start)
-  removed = @layout.shown_before(span.end) - start
-  inserted = if @layout.shows_replacement(span) { items.size } else { 0 }
-
+  end = @layout.shown_before(span.end)
+  is_shown = @layout.shows_replacement(span)
+  changes = report(base + start, end - start, if is_shown { items.size } else { 0 })
   @layout.follow_source_edit(span, items.size)
   @items.replace_range(span.start, span.end, items.list())
-  report(base + start, removed, inserted)
+
+  proof {
+    before = old self
+    new_end = span.start + items.size
+    picking.counted_before(before.items, before.layout, span.start)
+    picking.counted_before(before.items, before.layout, span.end)
+    picking.pick_splits(before.items, before.layout, true, 0, span.start, span.end)
+    picking.pick_run(@items, @layout, is_shown, span.start, new_end)
+    picking.pick_spliced(
+      before.items, before.layout, @items, @layout, true, span.start, span.end, new_end,
+    )
+    inserted = pick(@items, @layout, true, span.start, new_end)
+    prove identical(@shown(), before.shown()[..start] + inserted + before.shown()[end..])
+    reporting.one_range(changes, before.shown(), base, start, end, inserted)
+  }
+
+  changes
 }
 
 // Replaces the shown items from position start up to end, and keeps the hidden ones among them. The

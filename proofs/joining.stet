@@ -1,7 +1,9 @@
 // What it means to read several sources one after another, and the lemmas about that.
 
+import ../change { Change, explains }
 import ../source { Source }
 import ../totals { Totals }
+import ./reporting
 
 // The shown items of each source in turn.
 pub spec fn joined<T: Owned + Copy>(sources: [Source<T>]) -> [T] {
@@ -122,4 +124,34 @@ pub proof fn shares_add_up<T: Owned + Copy>(
       items,
     )
   }
+}
+
+// If only one source has changed, what explains that one explains the whole.
+pub proof fn one_source_changed<T: Owned + Copy>(
+  before: [Source<T>],
+  after: [Source<T>],
+  totals: Totals,
+  index: Int,
+  changes: [Change],
+) {
+  require is_counted(before, totals) and after.size == before.size and 0 <= index < before.size
+  require every i, source in after { i == index or identical(source, before[i]) }
+
+  spec was = before[index].shown()
+  spec now = after[index].shown()
+
+  require explains(changes, was, now, totals.starts[index])
+
+  claim explains(changes, joined(before), joined(after), 0)
+
+  head = joined(before[..index])
+  prove identical(after[..index], before[..index])
+    and identical(after[index + 1..], before[index + 1..])
+  joined_is_counted(before, totals, index)
+  joined_grows(before, index)
+  joined_grows(after, index)
+  joined_splits(before, index + 1)
+  joined_splits(after, index + 1)
+  reporting.with_head(changes, was, now, totals.starts[index], head)
+  reporting.with_tail(changes, head + was, head + now, 0, joined(before[index + 1..]))
 }

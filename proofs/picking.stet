@@ -185,6 +185,18 @@ pub proof fn counted_in_gap<T: Exact>(items: [T], layout: Layout, index: Int, of
   pick_splits(items, layout, true, 0, previous_end, offset)
 }
 
+pub proof fn counted_before<T: Exact>(items: [T], layout: Layout, offset: Int) {
+  require layout.extent() <= items.size and 0 <= offset <= items.size
+  claim layout.shown_before(offset) == pick(items, layout, true, 0, offset).size
+
+  index = layout.spans.partition_point(span => span.end < offset)
+  if index < layout.spans.size and layout.spans[index].start <= offset {
+    counted_in_span(items, layout, index, offset)
+  } else {
+    counted_in_gap(items, layout, index, offset)
+  }
+}
+
 // Any part of a span can be found among the shown items, at the position that the totals give.
 pub proof fn span_is_shown<T: Exact>(items: [T], layout: Layout, index: Int, start: Int, end: Int) {
   require layout.extent() <= items.size and 0 <= index < layout.spans.size
@@ -243,4 +255,42 @@ pub proof fn hidden_are_kept<T: Exact>(
   pick_splits(items, layout, true, 0, start, end)
   pick_spliced(items, layout, new_items, new_layout, true, start, end, new_end)
   pick_spliced(items, layout, new_items, new_layout, false, start, end, new_end)
+}
+
+// If only a part of a span is still shown, the rest of it is all that has gone from the shown
+// items.
+pub proof fn span_is_trimmed<T: Exact>(
+  items: [T],
+  layout: Layout,
+  new_layout: Layout,
+  index: Int,
+  start: Int,
+  end: Int,
+) {
+  require layout.extent() <= items.size and 0 <= index < layout.spans.size
+
+  spec span = layout.spans[index]
+
+  require span.start <= start <= end <= span.end
+  require every offset in 0..items.size {
+    new_layout.shows(offset)
+      == if span.has(offset) { start <= offset < end } else { layout.shows(offset) }
+  }
+
+  spec shown = pick(items, layout, true, 0, items.size)
+  spec hidden = layout.hidden_before(index)
+  claim identical(
+    pick(items, new_layout, true, 0, items.size),
+    shown[..span.start - hidden] + shown[start - hidden..end - hidden] + shown[span.end - hidden..],
+  )
+
+  span_is_shown(items, layout, index, start, end)
+  counted_in_span(items, layout, index, span.start)
+  pick_run(items, layout, true, span.start, span.end)
+  pick_run(items, new_layout, false, span.start, start)
+  pick_run(items, new_layout, true, start, end)
+  pick_run(items, new_layout, false, end, span.end)
+  pick_splits(items, new_layout, true, span.start, start, end)
+  pick_splits(items, new_layout, true, span.start, end, span.end)
+  pick_spliced(items, layout, items, new_layout, true, span.start, span.end, span.end)
 }
