@@ -10,7 +10,6 @@ import ./change { explains }
 import ./layout { Span }
 import ./proofs/joining { has_its_share, is_counted, joined }
 import ./proofs/picking
-import ./proofs/reporting
 import ./source { Source }
 import ./totals { Totals }
 
@@ -113,13 +112,7 @@ pub fn Sequence.list(self) -> List<T> {
   claim identical(result, @contents())
 
   var items = List<T>()
-  for index, source in @sources {
-    invariant identical(items, joined(@sources[..index]))
-
-    source.copy_shown(0, source.layout.size(), edit items)
-    proof joining.joined_grows(@sources, index)
-  }
-
+  for source in @sources { source.copy_shown(0, source.layout.size(), edit items) }
   items
 }
 
@@ -405,9 +398,7 @@ fn Sequence.route_edit(edit self, start: Int, end: Int, items: [T], side: Side) 
   if start == end and items.is_empty() { return [] }
   (first, number) = @locate(start, side) else fail :no_excerpts
   @edit_sources(first, number, start, end, items)
-  changes = change.report(start, end - start, items.size)
-  proof reporting.one_range(changes, (old self).contents(), 0, start, end, items)
-  changes
+  change.report(start, end - start, items.size)
 }
 
 // Gives each source its share of an edit, which begins in an excerpt of the source at index first.

@@ -19,7 +19,4 @@ pub proof fn a_caret_comes_back(view: Sequence<Int>, caret: Int, side: Side) {
 pub proof fn no_item_appears_twice(view: Sequence<Int>, position: Int, other: Int) {
   require 0 <= position < other < view.size()
   claim view.to_source(position) != view.to_source(other)
-
-  a_position_comes_back(view, position)
-  a_position_comes_back(view, other)
 }

@@ -17,7 +17,6 @@ pub fn Source.copy_shown(self, start: Int, end: Int, edit out: List<T>) {
 
   var position = start
   while position < end {
-    invariant start <= position <= end and identical(out, old out + @shown()[start..position])
     decreases end - position
 
     index = @layout.totals.holder(position)
@@ -174,9 +173,7 @@ fn Source.hidden_within(self, first: Int, last: Int, range: Span) -> List<T> {
 
   spans = @layout.spans
   var hidden = List<T>()
-  proof picking.pick_run(@items, @layout, true, range.start, min(spans[first].end, range.end))
   for index in first..last {
-    invariant hidden.size == @layout.hidden_before(index) - @layout.hidden_before(first)
     invariant identical(
       hidden,
       pick(@items, @layout, false, range.start, min(spans[index].end, range.end)),

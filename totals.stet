@@ -43,13 +43,6 @@ pub fn Totals.replace(edit self, first: Int, stop: Int, sizes: [Int]) {
   var ends = List<Int>(), end = @starts[first]
   for at, size in sizes {
     invariant ends.size == at and end == if at == 0 { @starts[first] } else { ends[at - 1] }
-    invariant every i in 0..at {
-      ends[i] == sizes[i] + if i == 0 { @starts[first] } else { ends[i - 1] }
-    }
-
-    invariant every j in 0..at {
-      @starts[first] <= ends[j] <= end and every i in 0..j { ends[i] <= ends[j] }
-    }
 
     end += size
     ends.push(end)

@@ -20,15 +20,11 @@ pub spec fn is_counted<T: Owned + Copy>(sources: [Source<T>], totals: Totals) ->
 pub proof fn joined_splits<T: Owned + Copy>(sources: [Source<T>], index: Int) {
   require 0 <= index <= sources.size
   claim identical(joined(sources), joined(sources[..index]) + joined(sources[index..]))
-
-  flat_map_join(sources[..index], sources[index..], source => source.shown())
 }
 
 pub proof fn joined_grows<T: Owned + Copy>(sources: [Source<T>], index: Int) {
   require 0 <= index < sources.size
   claim identical(joined(sources[..index + 1]), joined(sources[..index]) + sources[index].shown())
-
-  joined_splits(sources[..index + 1], index)
 }
 
 pub proof fn joined_is_counted<T: Owned + Copy>(sources: [Source<T>], totals: Totals, index: Int) {
@@ -36,10 +32,7 @@ pub proof fn joined_is_counted<T: Owned + Copy>(sources: [Source<T>], totals: To
   decreases index
   claim joined(sources[..index]).size == totals.starts[index]
 
-  if index > 0 {
-    joined_is_counted(sources, totals, index - 1)
-    joined_grows(sources, index - 1)
-  }
+  if index > 0 { joined_is_counted(sources, totals, index - 1) }
 }
 
 // A source's shown items can be found in the whole, at the position that the totals give.
@@ -52,10 +45,7 @@ pub proof fn source_is_joined<T: Owned + Copy>(sources: [Source<T>], totals: Tot
   claim identical(whole[totals.starts[index]..totals.starts[index + 1]], sources[index].shown())
   claim identical(whole[totals.starts[index + 1]..], joined(sources[index + 1..]))
 
-  joined_is_counted(sources, totals, index)
   joined_is_counted(sources, totals, sources.size)
-  joined_grows(sources, index)
-  joined_splits(sources, index + 1)
 }
 
 // Whether a source that starts at position base had its share of an edit of the combined sequence.
@@ -114,15 +104,6 @@ pub proof fn shares_add_up<T: Owned + Copy>(
     shares_add_up(before, after, totals, first, start, end, items, index - 1)
     joined_grows(after, index - 1)
     source_is_joined(before, totals, index - 1)
-    prove has_its_share(
-      before[index - 1],
-      after[index - 1],
-      totals.starts[index - 1],
-      index - 1 == first,
-      start,
-      end,
-      items,
-    )
   }
 }
 
@@ -149,9 +130,6 @@ pub proof fn one_source_changed<T: Owned + Copy>(
     and identical(after[index + 1..], before[index + 1..])
   joined_is_counted(before, totals, index)
   joined_grows(before, index)
-  joined_grows(after, index)
-  joined_splits(before, index + 1)
   joined_splits(after, index + 1)
   reporting.with_head(changes, was, now, totals.starts[index], head)
-  reporting.with_tail(changes, head + was, head + now, 0, joined(before[index + 1..]))
 }

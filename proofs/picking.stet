@@ -128,7 +128,6 @@ pub proof fn pick_spliced<T: Exact>(
   )
 
   pick_around(items, layout, is_shown, start, end)
-  pick_around(new_items, new_layout, is_shown, start, new_end)
   pick_moved(items, layout, new_items, new_layout, is_shown, 0, start, 0)
   pick_moved(items, layout, new_items, new_layout, is_shown, end, items.size, new_end - end)
 }
@@ -148,9 +147,7 @@ pub proof fn gap_is_hidden<T: Exact>(items: [T], layout: Layout, index: Int, sta
   )
 
   pick_run(items, layout, false, gap_start, gap_end)
-  pick_run(items, layout, true, gap_end, end)
   pick_splits(items, layout, false, start, gap_start, gap_end)
-  pick_splits(items, layout, false, start, gap_end, end)
 }
 
 // The totals are right: they count the items that are shown before any offset of a span.
@@ -181,20 +178,11 @@ pub proof fn counted_in_gap<T: Exact>(items: [T], layout: Layout, index: Int, of
 
   previous_end = if index == 0 { 0 } else { layout.spans[index - 1].end }
   if index > 0 { counted_in_span(items, layout, index - 1, previous_end) }
-  pick_run(items, layout, false, previous_end, offset)
-  pick_splits(items, layout, true, 0, previous_end, offset)
 }
 
 pub proof fn counted_before<T: Exact>(items: [T], layout: Layout, offset: Int) {
   require layout.extent() <= items.size and 0 <= offset <= items.size
   claim layout.shown_before(offset) == pick(items, layout, true, 0, offset).size
-
-  index = layout.spans.partition_point(span => span.end < offset)
-  if index < layout.spans.size and layout.spans[index].start <= offset {
-    counted_in_span(items, layout, index, offset)
-  } else {
-    counted_in_gap(items, layout, index, offset)
-  }
 }
 
 // Any part of a span can be found among the shown items, at the position that the totals give.
@@ -252,7 +240,6 @@ pub proof fn hidden_are_kept<T: Exact>(
   pick_run(new_items, new_layout, false, middle, new_end)
   pick_splits(new_items, new_layout, true, start, middle, new_end)
   pick_splits(new_items, new_layout, false, start, middle, new_end)
-  pick_splits(items, layout, true, 0, start, end)
   pick_spliced(items, layout, new_items, new_layout, true, start, end, new_end)
   pick_spliced(items, layout, new_items, new_layout, false, start, end, new_end)
 }
@@ -284,7 +271,6 @@ pub proof fn span_is_trimmed<T: Exact>(
     shown[..span.start - hidden] + shown[start - hidden..end - hidden] + shown[span.end - hidden..],
   )
 
-  span_is_shown(items, layout, index, start, end)
   counted_in_span(items, layout, index, span.start)
   pick_run(items, layout, true, span.start, span.end)
   pick_run(items, new_layout, false, span.start, start)

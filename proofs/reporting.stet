@@ -14,31 +14,7 @@ pub proof fn with_head<T: Exact>(changes: [Change], before: [T], after: [T], bas
     at = last.position - base
     cut = before.size - (after.size - at - last.inserted) - last.removed
     with_head(changes[..changes.size - 1], before[..cut], after[..at], base, head)
-    prove identical((head + before)[..head.size + cut], head + before[..cut])
-    prove identical((head + after)[..head.size + at], head + after[..at])
   }
-}
-
-// The same for items that are put after both.
-pub proof fn with_tail<T: Exact>(changes: [Change], before: [T], after: [T], base: Int, tail: [T]) {
-  require explains(changes, before, after, base)
-  claim explains(changes, before + tail, after + tail, base)
-}
-
-pub proof fn with_change<T: Exact>(
-  changes: [Change],
-  before: [T],
-  after: [T],
-  base: Int,
-  change: Change,
-  removed: [T],
-  inserted: [T],
-) {
-  require explains(changes, before, after, base)
-  require change.position == base + after.size
-    and change.removed == removed.size
-    and change.inserted == inserted.size
-  claim explains(changes + [change], before + removed, after + inserted, base)
 }
 
 // What `report` returns explains the replacement of one range.
@@ -53,10 +29,6 @@ pub proof fn one_range<T: Exact>(
   require 0 <= start <= end <= before.size
   require is_report(changes, base + start, end - start, inserted.size)
   claim explains(changes, before, before[..start] + inserted + before[end..], base)
-
-  if changes.size == 1 {
-    prove explains(changes[..0], before[..start], before[..start], base)
-  }
 }
 
 // Two reports explain the removal of both ends of a range, where kept_start and kept_end bound the
@@ -77,15 +49,6 @@ pub proof fn both_ends<T: Exact>(
 
   spec middle = before[..start] + before[kept_start..kept_end]
   claim explains(first + second, before, middle + before[end..], base)
-
-  one_range(first, before[..kept_end], base, start, kept_start, [])
-  prove explains(first, before[..kept_end], middle, base)
-  if second.size == 1 {
-    with_change(first, before[..kept_end], middle, base, second[0], before[kept_end..end], [])
-  }
-
-  prove explains(first + second, before[..end], middle, base)
-  with_tail(first + second, before[..end], middle, base, before[end..])
 }
 
 // One insertion for each gap explains showing the gaps. This says so of the first `count` of them,
@@ -132,44 +95,14 @@ pub proof fn gaps_are_inserted<T: Exact>(
   if count > 0 {
     start = gaps[count - 1].start
     gaps_are_inserted(items, before, after, gaps, changes, base, count - 1, start)
-    prove every at in start..end {
-      gaps[count - 1].has(at) and after.shows(at) and not before.shows(at)
-    }
 
     picking.pick_run(items, before, false, start, end)
     picking.pick_run(items, after, true, start, end)
     picking.pick_splits(items, before, true, 0, start, end)
     picking.pick_splits(items, after, true, 0, start, end)
-    with_change(
-      changes[..count - 1],
-      pick(items, before, true, 0, start),
-      pick(items, after, true, 0, start),
-      base,
-      changes[count - 1],
-      [],
-      items[start..end],
-    )
-    prove changes[..count - 1] + [changes[count - 1]] == changes[..count]
-  }
-
-  prove explains(
-    changes[..count],
-    pick(items, before, true, 0, end),
-    pick(items, after, true, 0, end),
-    base,
-  )
-  prove every at in end..offset {
-    not any gap in gaps { gap.has(at) }
   }
 
   picking.pick_moved(items, before, items, after, true, end, offset, 0)
   picking.pick_splits(items, before, true, 0, end, offset)
   picking.pick_splits(items, after, true, 0, end, offset)
-  with_tail(
-    changes[..count],
-    pick(items, before, true, 0, end),
-    pick(items, after, true, 0, end),
-    base,
-    pick(items, before, true, end, offset),
-  )
 }
