@@ -14,3 +14,11 @@
 5. A position translates to the same item in its source, and back again.
 6. If I apply the reported changes to my own copy of the combined sequence, it's up to date.
 7. A call that's refused changes nothing.
+
+## Other rules
+- Changes are about items. A call that only opens or closes an empty excerpt, or merges two by deleting what's hidden between them, reports none.
+- Replacing items with equal ones is still reported as a change.
+- Shrinking by more than an excerpt has is refused, while context and expanding stop at the ends of the source.
+- An edit that removes and inserts nothing succeeds, even with no excerpts.
+- Merging is for good: excerpts don't split again, so shrinking or closing acts on the merged one.
+- A source can't be removed. Close its excerpts and delete its items instead.

@@ -1,2 +1,65 @@
 # excerpts
-Presents chosen stretches of many sequences as one editable sequence.
+Presents chosen stretches of many sequences as one editable sequence, such as the search results from many documents. Edits pass through to the sources, borders stay in place as the sources change, and excerpts that grow into each other merge. The items can be bytes, characters, lines or any other type that can be copied.
+
+Add it to a program with `stet add DIR local/excerpts`, where DIR is this folder.
+
+```stet
+import local/excerpts { Sequence }
+
+fn main() {
+  var view = Sequence<u8>.new()
+  fruit = view.add_source(copy "apple, pear, plum".bytes)
+  trees = view.add_source(copy "oak, pear tree".bytes)
+  view.show(fruit, 8, 10, context: 1)
+  view.show(trees, 5, 14)
+  Console.print(view.list().utf8_lossy())  // pearpear tree
+
+  view.replace(0, 9, "fig")  // This runs across both excerpts.
+  Console.print(view.source_items(fruit).utf8_lossy())  // apple, fig, plum
+  Console.print(view.source_items(trees).utf8_lossy())  // oak, tree
+}
+```
+
+demo/main.stet is a longer example, which fixes a word in three documents.
+
+## Calls
+A *position* counts items in the combined sequence, and an *offset* counts them in a source. A *caret* is a point between two items. A range runs from `start` up to `end`, which it leaves out. Excerpts come in the order that their sources were added, and then by offset.
+
+| Call | What it does |
+|-|-|
+| `add_source(items)`, `source_items(source)` | Hands over a source, and reads all of it as it is now. |
+| `show(source, start, end, context)` | Shows a range, with up to `context` more items on each side. |
+| `expand(excerpt, before, after)` | Shows more at each end, as far as the source goes. |
+| `shrink(excerpt, before, after)`, `close(excerpt)` | Hides some of an excerpt, or removes it. |
+| `size()`, `get(position)`, `slice(start, end)`, `list()` | Reads the combined sequence. |
+| `excerpts()`, `excerpt_at(caret, side)` | Gives each excerpt's source, offsets and position. |
+| `to_source(position)`, `to_combined(place)` | Translates an item's position. A hidden item has none. |
+| `caret_to_source(caret, side)`, `caret_to_combined(place)` | Translates a caret. |
+| `insert(caret, items, side)`, `delete(start, end)`, `replace(start, end, items)` | Edits the sources through the combined sequence. A replacement goes where its first item was. |
+| `edit_source(source, start, end, items)` | Replaces a range of a source, shown or not. |
+
+- **Changes.** Each call that edits, shows or hides returns a list of `Change { position, removed, inserted }`. They go from left to right, and each position allows for the changes before it.
+- **Sides.** Where excerpts meet, `:before` means the first one that the caret touches, and `:after` the last. To write in an empty excerpt between those, use `edit_source` at its offset.
+- **An `Excerpt` is a snapshot** that names its source and offsets, and is refused if no excerpt has those any more. So get it again after an edit or a merge. To widen every excerpt, pass each one's range to `show` with some context, which doesn't mind that they merge on the way.
+- **Refusals.** A bad range, source or count fails with a `Refusal`, as does inserting when there's no excerpt.
+
+Translating takes a few binary searches. An edit also moves the rest of its source, and adds to a number for each later excerpt of that source and each later source. With 100,000 excerpts in 20 MB, bench/main.stet measured under 0.2 µs to translate there and back. An edit took about 2 µs with 1,000 sources, 7 µs with 100,000, and 200 µs with one.
+
+## What's proved
+- The combined sequence, however it's read, is its excerpts read from the current sources.
+- Excerpts in one source never touch or overlap, and no item appears twice.
+- Inserting, deleting or replacing changes just that range of the combined sequence, and every source keeps all its hidden items, in order. The new items are stored where `caret_to_source` said that the caret was.
+- `edit_source` replaces just that range, and every other item stays shown or hidden as it was.
+- Showing, expanding, shrinking and closing show or hide just the items asked for, and alter no source's items.
+- Every position translates to a shown item that's the same, every shown item translates to a position, and the two undo each other. A caret that's translated to its source comes back too.
+- Applying the reported changes to a copy of the combined sequence brings it up to date.
+- A call with valid arguments isn't refused, and a refused call changes nothing.
+
+The proofs are checked for items of Int, and cover calls that return. Some indexes and sums are checked as the code runs.
+
+## What's only tested
+These are checked by examples, and by random sessions against a plain model in tests/model.tests.
+- Which excerpt a side chooses, and which carets of a source translate to none.
+- Where the borders are after an edit of the combined sequence, and that empty excerpts stay open.
+- Whether the items that `edit_source` writes are shown.
+- That the reported changes name no more items than they have to.

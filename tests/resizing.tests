@@ -57,3 +57,12 @@ test "a bad count or source is refused" {
   expect view.close(Excerpt { ..excerpt, source: SourceId { index: 2 } }) fails :unknown_source(_)
   expect picture(view) == picture(sample())
 }
+
+test "every excerpt can be widened from one list of snapshots, though they merge" {
+  var view = sample()
+  for excerpt in view.excerpts() {
+    view.show(excerpt.source, excerpt.start, excerpt.end, context: 2)
+  }
+
+  expect picture(view) == "[abcdefghi]j 01[234567]89"
+}
