@@ -40,6 +40,18 @@ fn run(source_count: Int) {
     view.replace(position, position + 2, "xyz")
   })
 
+  time_calls("edit source", 10_000, step => {
+    hit = scattered(step)
+    start = hit % per_source * bytes_per_excerpt
+    view.edit_source(SourceId { index: hit / per_source }, start, start + 2, "xyz")
+  })
+
+  time_calls("slice", excerpt_count, step => {
+    position = scattered(step) * 50
+    checksum += view.slice(position, position + 50).size
+  })
+
+  time_calls("excerpts", 1, _ => { checksum += view.excerpts().size })
   time_calls("list", 1, _ => { checksum += view.list().size })
   time_calls("delete all", 1, _ => { view.delete(0, view.size()) })
   Console.print("  checksum     {checksum}")

@@ -1,6 +1,6 @@
 // Searches three documents for a word, and fixes the results in one place. The items are lines.
 
-import excerpts { Change, Sequence }
+import excerpts { Change, Sequence, SourceId }
 
 const documents: List<(Text, Text)> = [
   ("paint.txt", "Sand the door.\nPick a colour.\nStir well.\nTest the colour.\nWait.\nPaint."),
@@ -53,4 +53,12 @@ fn main() {
   }
 
   print_excerpts("Expanded, to show that the lines hidden between those two are still there", view)
+
+  // When a document is edited somewhere else, only the lines that changed have to be drawn again.
+  Console.print("== Redrawn, after notes.txt was edited directly")
+  for change in view.edit_source(SourceId { index: 2 }, 1, 2, ["Call Ana and Bo."]) {
+    for line in view.slice(change.position, change.position + change.inserted) {
+      Console.print("  {line}")
+    }
+  }
 }

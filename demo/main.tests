@@ -29,6 +29,8 @@ test "the demo fixes its hits, and loses no hidden line" {
       Call Ana.
       Ask about the color.
       Wednesday
+    == Redrawn, after notes.txt was edited directly
+      Call Ana and Bo.
 
     """)
 }
