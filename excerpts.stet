@@ -6,6 +6,10 @@
 
 pub module
 
+must be proved
+must only panic explicitly
+must terminate
+
 import ./change { explains }
 import ./layout { Span }
 import ./proofs/joining { has_its_share, is_counted, joined }

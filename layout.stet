@@ -6,7 +6,11 @@ import ./totals { Totals }
 // The offsets from start up to end.
 pub data Span { start: Int, end: Int }
 
-pub fn Span.size(self) -> Int { @end - @start }
+pub fn Span.size(self) -> Int {
+  proved require 0 <= @start <= @end
+
+  @end - @start
+}
 
 // The spans are in order, with at least one hidden item between each two. A span may be empty.
 // totals has the position at which each one starts.
@@ -24,6 +28,9 @@ pub fn Layout.size(self) -> Int { @totals.total() }
 
 // Returns the offset of a position that's inside the span at this index, or on its border.
 pub fn Layout.offset_in(self, index: Int, position: Int) -> Int {
+  proved require 0 <= index < @spans.size
+  proved require @totals.starts[index] <= position <= @totals.starts[index + 1]
+
   @spans[index].start + (position - @totals.starts[index])
 }
 
@@ -38,6 +45,11 @@ pub fn Layout.span_around(self, offset: Int) -> Int? {
 
 // Counts the items that are shown before an offset.
 pub fn Layout.shown_before(self, offset: Int) -> Int {
+  proved require offset >= 0
+  claim never panics
+  claim terminates
+  claim 0 <= result <= @size()
+
   index = @spans.partition_point(span => span.end < offset)
   if index == @spans.size { return @size() }
   @totals.starts[index] + max(offset - @spans[index].start, 0)
@@ -129,7 +141,7 @@ pub fn Layout.close(edit self, index: Int) {
 // Whether items that replace this span of the source are shown. They are if they're inserted in or
 // next to what's shown, or replace any of it. What only replaces hidden items stays hidden.
 pub fn Layout.shows_replacement(self, span: Span) -> Bool {
-  proved require span.start <= span.end
+  proved require 0 <= span.start <= span.end
   claim result == any other in @spans {
     if span.start == span.end {
       other.start <= span.start <= other.end
@@ -145,7 +157,8 @@ pub fn Layout.shows_replacement(self, span: Span) -> Bool {
 
 // Moves the borders to follow an edit of the source, which replaced a span with count items.
 pub fn Layout.follow_source_edit(edit self, span: Span, count: Int) {
-  proved require 0 <= span.start <= span.end and count >= 0
+  proved require 0 <= span.start <= span.end <= Size.max_items() and 0 <= count <= Size.max_items()
+  proved require @extent() <= Size.max_items()
   claim every offset in 0..span.start { @shows(offset) == (old self).shows(offset) }
   claim every offset in span.start..span.start + count {
     @shows(offset) == (old self).shows_replacement(span)
@@ -175,7 +188,8 @@ pub fn Layout.follow_source_edit(edit self, span: Span, count: Int) {
 // ended in the one at index last. Within `edited`, the source now has count new items and then all
 // of the hidden ones that it had there. So the spans stay as far apart as they were.
 pub fn Layout.follow_shown_edit(edit self, first: Int, last: Int, edited: Span, count: Int) {
-  proved require @runs_between(edited, first, last) and count >= 0
+  proved require @runs_between(edited, first, last) and 0 <= count <= Size.max_items()
+  proved require @extent() <= Size.max_items()
 
   spec hidden = (old self).hidden_before(last) - (old self).hidden_before(first)
   spec new_end = edited.start + count + hidden
@@ -219,6 +233,7 @@ pub fn Layout.follow_shown_edit(edit self, first: Int, last: Int, edited: Span, 
 // Replaces the spans from first up to stop with new ones, and moves the later ones by growth.
 fn Layout.splice(edit self, first: Int, stop: Int, take spans: List<Span>, growth: Int = 0) {
   proved require 0 <= first <= stop <= @spans.size and in_order(spans)
+  proved require @extent() + growth <= Int.max_value()
   proved require every span in spans {
     (first == 0 or @spans[first - 1].end < span.start)
       and (stop == @spans.size or span.end < @spans[stop].start + growth)
@@ -254,6 +269,10 @@ fn Layout.splice(edit self, first: Int, stop: Int, take spans: List<Span>, growt
 }
 
 fn move_each(edit spans: [Span], distance: Int) {
+  proved require every span in spans {
+    0 <= span.start + distance <= span.end + distance <= Int.max_value()
+  }
+
   claim every i, span in old spans {
     spans[i].start == span.start + distance and spans[i].end == span.end + distance
   }

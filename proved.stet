@@ -1,6 +1,7 @@
 // Laws about more than one call. This file is only here for its proofs.
 
-import ./excerpts { Place, Sequence, Side }
+import ./excerpts { Excerpt, Place, Sequence, Side }
+import ./totals
 
 pub proof fn a_position_comes_back(view: Sequence<Int>, position: Int) {
   claim if view.to_source(position) is some(place) { view.to_combined(place) == position }
@@ -19,4 +20,50 @@ pub proof fn a_caret_comes_back(view: Sequence<Int>, caret: Int, side: Side) {
 pub proof fn no_item_appears_twice(view: Sequence<Int>, position: Int, other: Int) {
   require 0 <= position < other < view.size()
   claim view.to_source(position) != view.to_source(other)
+}
+
+// The `must` lines in excerpts.stet allow any call of `panic`. These two allow just the one. Each
+// arm makes its call on any sequence, with any arguments.
+pub fn reading_never_panics(view: Sequence<Int>, call: u8, place: Place, end: Int, side: Side) {
+  claim never panics
+
+  at = place.offset
+  match call {
+    0 => _ = view.source_items(place.source)
+    1 => _ = view.size()
+    2 => _ = view.get(at)
+    3 => _ = view.list()
+    4 => _ = view.slice(at, end)
+    5 => _ = view.excerpts()
+    6 => _ = view.excerpt_at(at, side)
+    7 => _ = view.to_source(at)
+    8 => _ = view.to_combined(place)
+    9 => _ = view.caret_to_source(at, side)
+    else => _ = view.caret_to_combined(place)
+  }
+}
+
+pub fn changing_only_panics_when_full(
+  edit view: Sequence<Int>,
+  call: u8,
+  excerpt: Excerpt,
+  before: Int,
+  after: Int,
+  items: [Int],
+  side: Side,
+) {
+  claim never panics except [totals.too_many_items]
+
+  Excerpt { source, start, end, .. } = excerpt
+  match call {
+    0 => _ = view.add_source(items)
+    1 => _ = view.show(source, start, end, before)
+    2 => _ = view.expand(excerpt, before, after)
+    3 => _ = view.shrink(excerpt, before, after)
+    4 => _ = view.close(excerpt)
+    5 => _ = view.insert(start, items, side)
+    6 => _ = view.delete(start, end)
+    7 => _ = view.replace(start, end, items)
+    else => _ = view.edit_source(source, start, end, items)
+  }
 }

@@ -21,7 +21,7 @@ pub fn Source.copy_shown(self, start: Int, end: Int, edit out: List<T>) {
 
     index = @layout.totals.holder(position)
     offset = @layout.offset_in(index, position)
-    count = min(end - position, @layout.spans[index].end - offset)
+    count = min(end, @layout.totals.starts[index + 1]) - position
     proof picking.span_is_shown(@items, @layout, index, offset, offset + count)
     out.extend(@items[offset..offset + count])
     position += count
@@ -30,7 +30,7 @@ pub fn Source.copy_shown(self, start: Int, end: Int, edit out: List<T>) {
 
 // Here and below, base is where this source starts in the combined sequence, which is what the
 // changes' positions are counted in.
-pub fn Source.show(edit self, span: Span, base: Int) -> List<Change> {
+pub fn Source.show(edit self, span: Span, base: Size) -> List<Change> {
   proved require 0 <= span.start <= span.end <= @items.size
   claim explains(result, (old self).shown(), @shown(), base)
 
@@ -60,7 +60,7 @@ pub fn Source.show(edit self, span: Span, base: Int) -> List<Change> {
 }
 
 // Hides some items at each end of the span at an index.
-pub fn Source.shrink(edit self, index: Int, before: Int, after: Int, base: Int) -> List<Change> {
+pub fn Source.shrink(edit self, index: Int, before: Int, after: Int, base: Size) -> List<Change> {
   proved require 0 <= index < @layout.spans.size and before >= 0 and after >= 0
   proved require before + after <= @layout.spans[index].end - @layout.spans[index].start
   claim explains(result, (old self).shown(), @shown(), base)
@@ -90,7 +90,7 @@ pub fn Source.shrink(edit self, index: Int, before: Int, after: Int, base: Int) 
   at_start + at_end
 }
 
-pub fn Source.close(edit self, index: Int, base: Int) -> List<Change> {
+pub fn Source.close(edit self, index: Int, base: Size) -> List<Change> {
   proved require 0 <= index < @layout.spans.size
   claim explains(result, (old self).shown(), @shown(), base)
 
@@ -108,7 +108,7 @@ pub fn Source.close(edit self, index: Int, base: Int) -> List<Change> {
 }
 
 // Replaces a span of the source, whether or not it's shown.
-pub fn Source.replace(edit self, span: Span, items: [T], base: Int) -> List<Change> {
+pub fn Source.replace(edit self, span: Span, items: [T], base: Size) -> List<Change> {
   proved require 0 <= span.start <= span.end <= @items.size
   claim @is_splice_of(old self, span.start, span.end, items)
   claim explains(result, (old self).shown(), @shown(), base)

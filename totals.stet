@@ -3,6 +3,7 @@
 // The last entry of starts is where the row ends, so there's one more entry than there are parts.
 pub type Totals { pub readonly starts: List<Int> }
   claim @starts.size > 0 and @starts[0] == 0
+  claim every start in @starts { 0 <= start <= Size.largest() }
   claim every j in 0..@starts.size {
     every i in 0..j { @starts[i] <= @starts[j] }
   }
@@ -16,13 +17,18 @@ pub fn Totals.total(self) -> Int { @starts[@starts.size - 1] }
 // Returns the index of the part that holds the item at a position. That's never an empty part.
 pub fn Totals.holder(self, position: Int) -> Int {
   require 0 <= position < @total()
-  claim 0 <= result < @count() and @starts[result] <= position < @starts[result + 1]
+
+  // These avoid `count()`, since `stet add` only sees that a caller's loop ends from plain claims.
+  claim 0 <= result < @starts.size - 1
+  claim @starts[result] <= position < @starts[result + 1]
 
   @starts.partition_point(start => start <= position) - 1
 }
 
 // Returns the index of the part in which a range ends, given the part in which it begins.
 pub fn Totals.reached(self, first: Int, end: Int) -> Int {
+  proved require 0 <= first < @count() and end <= @total()
+
   if end <= @starts[first + 1] { first } else { @holder(end - 1) }
 }
 
@@ -44,17 +50,19 @@ pub fn Totals.replace(edit self, first: Int, stop: Int, sizes: [Int]) {
   for at, size in sizes {
     invariant ends.size == at and end == if at == 0 { @starts[first] } else { ends[at - 1] }
 
+    if size > Size.largest() - end { too_many_items() }
     end += size
     ends.push(end)
   }
 
   growth = end - @starts[stop]
+  if growth > Size.largest() - @total() { too_many_items() }
   if growth != 0 { add_to_each(edit @starts[stop + 1..], growth) }
   @starts.replace_range(first + 1, stop + 1, ends)
 }
 
 pub fn Totals.resize(edit self, index: Int, size: Int) {
-  proved require size >= 0
+  proved require 0 <= index < @count() and size >= 0
   claim @starts.size == old @starts.size
   claim every i, start in old @starts {
     @starts[i]
@@ -68,7 +76,11 @@ pub fn Totals.resize(edit self, index: Int, size: Int) {
   @replace(index, index + 1, [size])
 }
 
+// A position has to fit in a Size. No memory holds that many items, but a proof can't know that.
+pub fn too_many_items() -> never { panic("more than 2^56 items are shown") }
+
 simd fn add_to_each(edit numbers: [Int], amount: Int) {
+  proved require every number in numbers { 0 <= number + amount <= Size.largest() }
   claim every i in 0..numbers.size { numbers[i] == (old numbers)[i] + amount }
 
   for i in 0..numbers.size { numbers[i] += amount }

@@ -18,3 +18,11 @@ test "each part starts at the sum of the sizes before it" (steps: List<Step>) {
     expect totals.starts == List.filled_by(model.size + 1, i => model[..i].sum())
   }
 }
+
+test "the parts can add up to the largest Size" {
+  var totals = Totals.new()
+  totals.replace(0, 0, [1, Size.largest() - 1])
+  totals.resize(0, 0)
+  totals.resize(0, 1)
+  expect totals.total() == Size.largest()
+}
