@@ -145,22 +145,31 @@ pub fn Sequence.slice(self, start: Int, end: Int) -> List<T> fails Refusal {
 
 // Lists the excerpts in the order that they're shown.
 pub fn Sequence.excerpts(self) -> List<Excerpt> {
-  claim every excerpt in result { @presents(excerpt) }
+  claim every excerpt in result { @is_current(excerpt) and @presents(excerpt) }
+  claim every excerpt: Excerpt {
+    if @is_current(excerpt) { result.has(excerpt) }
+  }
+
   claim fill(result, @contents().size)
 
   var excerpts = List<Excerpt>()
   for index, source in @sources {
     invariant every excerpt in excerpts { @presents(excerpt) and excerpt.source.index < index }
     invariant fill(excerpts, @totals.starts[index])
+    invariant every excerpt in excerpts { @is_current(excerpt) }
+    invariant every excerpt: Excerpt {
+      if @is_current(excerpt) and excerpt.source.index < index { excerpts.has(excerpt) }
+    }
 
     for number in 0..source.layout.spans.size {
       invariant fill(excerpts, @totals.starts[index] + source.layout.totals.starts[number])
+      invariant every excerpt in excerpts { @is_current(excerpt) }
+      invariant every excerpt: Excerpt {
+        if @is_current(excerpt) and @comes_before(excerpt, index, number) { excerpts.has(excerpt) }
+      }
+
       invariant every excerpt in excerpts {
-        @presents(excerpt)
-          and (excerpt.source.index < index
-            or (excerpt.source.index == index
-              and number > 0
-              and excerpt.end <= source.layout.spans[number - 1].end))
+        @presents(excerpt) and @comes_before(excerpt, index, number)
       }
 
       excerpts.push(@excerpt(index, number))
@@ -490,6 +499,7 @@ fn Sequence.excerpt_around(self, place: Place) -> Excerpt? {
 
 fn Sequence.excerpt(self, index: Int, number: Int) -> Excerpt {
   proved require 0 <= index < @sources.size and 0 <= number < @sources[index].layout.spans.size
+  claim @is_current(result)
   claim @presents(result) by {
     source = @sources[index]
     picking.span_is_shown(source.items, source.layout, number, result.start, result.end)
@@ -536,6 +546,30 @@ pub spec fn Sequence.matches(self, position: Int, place: Place) -> Bool {
     and @sources.get(place.source.index) is some(source)
     and 0 <= place.offset < source.items.size
     and identical(@contents()[position], source.items[place.offset])
+}
+
+// The position at which a source's excerpt of this number starts, and the one before it ends.
+spec fn Sequence.border(self, index: Int, number: Int) -> Int {
+  require 0 <= index < @sources.size and 0 <= number <= @sources[index].layout.spans.size
+
+  @totals.starts[index] + @sources[index].layout.totals.starts[number]
+}
+
+// Whether an excerpt is open now, with just these offsets and at this position. It may be empty.
+pub spec fn Sequence.is_current(self, excerpt: Excerpt) -> Bool {
+  @sources.get(excerpt.source.index) is some(source) and any number, span in source.layout.spans {
+    span.start == excerpt.start
+      and span.end == excerpt.end
+      and excerpt.position == @border(excerpt.source.index, number)
+  }
+}
+
+// Whether an excerpt is in a source before the one at an index, or among that one's first `count`.
+spec fn Sequence.comes_before(self, excerpt: Excerpt, index: Int, count: Int) -> Bool {
+  require 0 <= index < @sources.size and 0 <= count <= @sources[index].layout.spans.size
+
+  if excerpt.source.index != index { return excerpt.source.index < index }
+  count > 0 and excerpt.end <= @sources[index].layout.spans[count - 1].end
 }
 
 // Whether the combined sequence has an excerpt's items from its source, at the excerpt's position.
