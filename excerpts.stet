@@ -183,9 +183,7 @@ pub fn Sequence.excerpts(self) -> List<Excerpt> {
 // position. It's none if the caret is out of range or there are no excerpts.
 pub fn Sequence.excerpt_at(self, caret: Int, side: Side) -> Excerpt? {
   claim (result is not none) == (0 <= caret <= @size() and @has_excerpts())
-  claim if result is some(excerpt) {
-    @presents(excerpt) and excerpt.position <= caret <= excerpt.end_position()
-  }
+  claim if result is some(excerpt) { @presents(excerpt) and @is_chosen(excerpt, caret, side) }
 
   (index, number) = try @locate(caret, side)
   @excerpt(index, number)
@@ -195,6 +193,7 @@ pub fn Sequence.excerpt_at(self, caret: Int, side: Side) -> Excerpt? {
 pub fn Sequence.to_source(self, position: Int) -> Place? {
   claim (result is not none) == (0 <= position < @contents().size)
   claim if result is some(place) { @shows(place) and @matches(position, place) }
+  claim if result is some(place) { @stands_for(position, place) }
 
   if 0 <= position < @size() { @caret_to_source(position, :after) } else { none }
 }
@@ -202,7 +201,7 @@ pub fn Sequence.to_source(self, position: Int) -> Place? {
 // Returns the position of a source's item, or none if it's hidden or doesn't exist.
 pub fn Sequence.to_combined(self, place: Place) -> Int? {
   claim (result is not none) == @shows(place)
-  claim if result is some(position) { @matches(position, place) }
+  claim if result is some(position) { @matches(position, place) and @stands_for(position, place) }
 
   excerpt = try @excerpt_around(place)
   if place.offset == excerpt.end { return none }
@@ -211,12 +210,24 @@ pub fn Sequence.to_combined(self, place: Place) -> Int? {
 
 // Translates a caret to its source. It's none if it's out of range or there are no excerpts.
 pub fn Sequence.caret_to_source(self, caret: Int, side: Side) -> Place? {
+  claim (result is not none) == (0 <= caret <= @size() and @has_excerpts())
+  claim if result is some(place) {
+    @stands_for(caret, place) and every other: Place {
+      if @stands_for(caret, other) {
+        if side == :before { not other.precedes(place) } else { not place.precedes(other) }
+      }
+    }
+  }
+
   excerpt = try @excerpt_at(caret, side)
   Place { source: excerpt.source, offset: excerpt.start + (caret - excerpt.position) }
 }
 
 // Translates a caret in a source. It's none unless it's inside an excerpt or on its border.
 pub fn Sequence.caret_to_combined(self, place: Place) -> Int? {
+  claim (result is not none) == @is_open(place)
+  claim every caret: Int { (result == caret) == @stands_for(caret, place) }
+
   excerpt = try @excerpt_around(place)
   excerpt.position + (place.offset - excerpt.start)
 }
@@ -457,16 +468,30 @@ fn Sequence.edit_sources(edit self, first: Int, number: Int, start: Int, end: In
 fn Sequence.locate(self, caret: Int, side: Side) -> (Int, Int)? {
   claim (result is not none) == (0 <= caret <= @size() and @has_excerpts())
   claim if result is some((index, number)) { @touches(index, number, caret) }
+  claim if result is some((index, number)) {
+    every i, source in @sources {
+      every n in 0..source.layout.spans.size {
+        if @touches(i, n, caret) {
+          if side == :before { (index, number) <= (i, n) } else { (i, n) <= (index, number) }
+        }
+      }
+    }
+  }
 
   if not 0 <= caret <= @size() { return none }
 
+  proof if not @has_excerpts() { joining.nothing_between(@sources, @totals, 0, @sources.size) }
+
   // At the two ends there's no item to go by, and the outermost excerpt may be empty.
   if caret == 0 and side == :before {
-    return (try @sources.find_where(source => not source.layout.spans.is_empty()), 0)
+    first = try @sources.find_where(source => not source.layout.spans.is_empty())
+    proof joining.nothing_between(@sources, @totals, 0, first)
+    return (first, 0)
   }
 
   if caret == @size() and side == :after {
     last = try @sources.find_last_where(source => not source.layout.spans.is_empty())
+    proof joining.nothing_between(@sources, @totals, last + 1, @sources.size)
     return (last, @sources[last].layout.spans.size - 1)
   }
 
@@ -540,6 +565,23 @@ pub spec fn Sequence.shows(self, place: Place) -> Bool {
   @sources.get(place.source.index) is some(source) and source.layout.shows(place.offset)
 }
 
+// Whether a caret in a source is inside an excerpt or on its border.
+pub spec fn Sequence.is_open(self, place: Place) -> Bool {
+  @sources.get(place.source.index) is some(source) and source.layout.is_open(place.offset)
+}
+
+// Whether a caret of the combined sequence and a place are equally far into the same excerpt.
+pub spec fn Sequence.stands_for(self, caret: Int, place: Place) -> Bool {
+  @sources.get(place.source.index) is some(source) and any number, span in source.layout.spans {
+    span.start <= place.offset <= span.end
+      and caret - @border(place.source.index, number) == place.offset - span.start
+  }
+}
+
+pub spec fn Place.precedes(self, other: Place) -> Bool {
+  @source.index < other.source.index or (@source == other.source and @offset < other.offset)
+}
+
 // Whether the item at a position of the combined sequence is the same as the one at a place.
 pub spec fn Sequence.matches(self, position: Int, place: Place) -> Bool {
   0 <= position < @contents().size
@@ -561,6 +603,15 @@ pub spec fn Sequence.is_current(self, excerpt: Excerpt) -> Bool {
     span.start == excerpt.start
       and span.end == excerpt.end
       and excerpt.position == @border(excerpt.source.index, number)
+  }
+}
+
+// Whether an excerpt is the first that a caret touches, or for the side `after`, the last.
+pub spec fn Sequence.is_chosen(self, excerpt: Excerpt, caret: Int, side: Side) -> Bool {
+  @is_current(excerpt) and excerpt.has_caret(caret) and every other: Excerpt {
+    if @is_current(other) and other.has_caret(caret) and other != excerpt {
+      if side == :before { excerpt.precedes(other) } else { other.precedes(excerpt) }
+    }
   }
 }
 
@@ -587,6 +638,8 @@ pub spec fn Sequence.presents(self, excerpt: Excerpt) -> Bool {
 }
 
 pub spec fn Excerpt.end_position(self) -> Int { @position + @end - @start }
+
+pub spec fn Excerpt.has_caret(self, caret: Int) -> Bool { @position <= caret <= @end_position() }
 
 // Whether this is in an earlier source than the other, or else ends before the other without
 // touching it.

@@ -304,6 +304,12 @@ pub spec fn Layout.shows(self, offset: Int) -> Bool {
   any span in @spans { span.has(offset) }
 }
 
+// Whether the caret at an offset is inside a span or on its border. That's all there is to an empty
+// span, so this and `shows` together settle what the spans are.
+pub spec fn Layout.is_open(self, offset: Int) -> Bool {
+  any span in @spans { span.start <= offset <= span.end }
+}
+
 // Where the last span ends.
 pub spec fn Layout.extent(self) -> Int {
   if @spans.is_empty() { 0 } else { @spans[@spans.size - 1].end }

@@ -22,6 +22,14 @@ pub proof fn no_item_appears_twice(view: Sequence<Int>, position: Int, other: In
   claim view.to_source(position) != view.to_source(other)
 }
 
+// With the first two laws, this leaves just one way to translate: position n is the nth shown item.
+pub proof fn items_keep_their_order(view: Sequence<Int>, position: Int, other: Int) {
+  require 0 <= position < other < view.size()
+  claim view.to_source(position) is some(place)
+    and view.to_source(other) is some(later)
+    and place.precedes(later)
+}
+
 // The `must` lines in excerpts.stet allow any call of `panic`. These two allow just the one. Each
 // arm makes its call on any sequence, with any arguments.
 pub fn reading_never_panics(view: Sequence<Int>, call: u8, place: Place, end: Int, side: Side) {

@@ -35,6 +35,21 @@ pub proof fn joined_is_counted<T: Owned + Copy>(sources: [Source<T>], totals: To
   if index > 0 { joined_is_counted(sources, totals, index - 1) }
 }
 
+// Sources that have no excerpts take up no positions.
+pub proof fn nothing_between<T: Owned + Copy>(
+  sources: [Source<T>],
+  totals: Totals,
+  first: Int,
+  stop: Int,
+) {
+  require is_counted(sources, totals) and 0 <= first <= stop <= sources.size
+  require every i in first..stop { sources[i].layout.spans.is_empty() }
+  decreases stop
+  claim totals.starts[stop] == totals.starts[first]
+
+  if first < stop { nothing_between(sources, totals, first, stop - 1) }
+}
+
 // A source's shown items can be found in the whole, at the position that the totals give.
 pub proof fn source_is_joined<T: Owned + Copy>(sources: [Source<T>], totals: Totals, index: Int) {
   require is_counted(sources, totals) and 0 <= index < sources.size

@@ -130,6 +130,10 @@ fn Trial.compare_positions(edit self) {
   }
 
   for caret in [-1, 0, @rng.below(items.size + 1), items.size, items.size + 1] {
+    touched = @model.excerpts()
+      .filter(excerpt => 0 <= caret - excerpt.position <= excerpt.end - excerpt.start)
+    expect @view.excerpt_at(caret, :before) == touched.first()
+    expect @view.excerpt_at(caret, :after) == touched.last()
     for side in Side.all {
       expect @view.caret_to_source(caret, side) == @model.caret_place(caret, side)
     }
