@@ -10,8 +10,10 @@ must be proved
 must only panic explicitly
 must terminate
 
+part proofs/placing
+
 import ./change { explains }
-import ./layout { Span }
+import ./layout { Span, moved }
 import ./proofs/joining { has_its_share, is_counted, joined }
 import ./proofs/picking
 import ./source { Source }
@@ -324,6 +326,7 @@ pub fn Sequence.insert(edit self, caret: Int, items: [T], side: Side) -> ignorab
     fails Refusal {
   claim succeeds == (0 <= caret <= old @size() and (items.is_empty() or (old self).has_excerpts()))
   claim if succeeds { @is_edit_of(old self, caret, caret, items) }
+  claim if succeeds { @keeps_excerpts(old self, caret, caret, items.size, side) }
   claim if succeeds and (old self).caret_to_source(caret, side) is some(place) {
     @stores(place, items)
   }
@@ -338,6 +341,7 @@ pub fn Sequence.insert(edit self, caret: Int, items: [T], side: Side) -> ignorab
 pub fn Sequence.delete(edit self, start: Int, end: Int) -> ignorable List<Change> fails Refusal {
   claim succeeds == (0 <= start <= end <= old @size())
   claim if succeeds { @is_edit_of(old self, start, end, []) }
+  claim if succeeds { @keeps_excerpts(old self, start, end, 0, :after) }
   claim if succeeds { @is_explained(old self, result) }
 
   @route_edit(start, end, [], :after)
@@ -350,6 +354,7 @@ pub fn Sequence.replace(edit self, start: Int, end: Int, items: [T]) -> ignorabl
   claim succeeds
     == (0 <= start <= end <= old @size() and (items.is_empty() or (old self).has_excerpts()))
   claim if succeeds { @is_edit_of(old self, start, end, items) }
+  claim if succeeds { @keeps_excerpts(old self, start, end, items.size, :after) }
   claim if succeeds and (old self).caret_to_source(start, :after) is some(place) {
     @stores(place, items)
   }
@@ -412,6 +417,7 @@ fn Sequence.route_edit(edit self, start: Int, end: Int, items: [T], side: Side) 
   claim succeeds
     == (0 <= start <= end <= old @size() and (items.is_empty() or (old self).has_excerpts()))
   claim if succeeds { @is_edit_of(old self, start, end, items) }
+  claim if succeeds { @keeps_excerpts(old self, start, end, items.size, side) }
   claim if succeeds and (old self).caret_to_source(start, side) is some(place) {
     @stores(place, items)
   }
@@ -421,6 +427,7 @@ fn Sequence.route_edit(edit self, start: Int, end: Int, items: [T], side: Side) 
   check_range(start, end, @size())
   if start == end and items.is_empty() { return [] }
   (first, number) = @locate(start, side) else fail :no_excerpts
+  prove @is_chosen(@excerpt(first, number), start, side)
   @edit_sources(first, number, start, end, items)
   change.report(start, end - start, items.size)
 }
@@ -430,6 +437,7 @@ fn Sequence.edit_sources(edit self, first: Int, number: Int, start: Int, end: In
   proved require @touches(first, number, start) and start <= end <= @totals.total()
   spec before = old self
   claim @is_edit_of(before, start, end, items)
+  claim @has_moved_borders(before, before.excerpt(first, number), start, end, items.size)
   claim @sources[first].stores(
     start - before.totals.starts[first] + before.sources[first].layout.hidden_before(number),
     items,
@@ -448,7 +456,7 @@ fn Sequence.edit_sources(edit self, first: Int, number: Int, start: Int, end: In
     invariant @sources.size == before.sources.size and identical(@sources[first], edited_first)
     invariant every i, source in @sources {
       if first <= i < index {
-        has_its_share(before.sources[i], source, starts[i], i == first, start, end, items)
+        has_its_share(before.sources[i], source, starts[i], i == first, number, start, end, items)
       } else {
         identical(source, before.sources[i])
       }
@@ -459,9 +467,10 @@ fn Sequence.edit_sources(edit self, first: Int, number: Int, start: Int, end: In
   }
 
   proof joining.shares_add_up(
-    before.sources, @sources, @totals, first, start, end, items, @sources.size,
+    before.sources, @sources, @totals, first, number, start, end, items, @sources.size,
   )
   @totals.replace(first, last + 1, @sources[first..last + 1].map(source => source.layout.size()))
+  proof borders_move(before, self, first, number, start, end, items)
 }
 
 // Finds the excerpt at a caret, as its source's index and its number within that source.
@@ -677,6 +686,47 @@ pub spec fn Sequence.is_edit_of(
     and identical(@contents(), before.contents()[..start] + items + before.contents()[end..])
     and @sources.size == before.sources.size
     and every i, source in @sources { identical(source.hidden(), before.sources[i].hidden()) }
+}
+
+// Whether the excerpts are those from before, after a range was replaced by count items, which went
+// to the excerpt on one side of start.
+pub spec fn Sequence.keeps_excerpts(
+  self,
+  before: Sequence<T>,
+  start: Int,
+  end: Int,
+  count: Int,
+  side: Side,
+) -> Bool {
+  if start == end and count == 0 { return identical(self, before) }
+  any target: Excerpt {
+    before.is_chosen(target, start, side) and @has_moved_borders(before, target, start, end, count)
+  }
+}
+
+// Whether every excerpt from before is still open, in its own source and after as many hidden
+// items. The borders up to the target's start stay where they were, and the rest move with the
+// edit.
+pub spec fn Sequence.has_moved_borders(
+  self,
+  before: Sequence<T>,
+  target: Excerpt,
+  start: Int,
+  end: Int,
+  count: Int,
+) -> Bool {
+  @sources.size == before.sources.size and every index, source in before.sources {
+    @sources[index].layout.has_gaps_of(source.layout)
+      and every number in 0..=source.layout.spans.size {
+        was = before.border(index, number)
+        @border(index, number)
+          == if before.comes_before(target, index, number) {
+            moved(was, start, end, count)
+          } else {
+            was
+          }
+      }
+  }
 }
 
 // Whether a source has these items, starting at a place.

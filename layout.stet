@@ -203,6 +203,13 @@ pub fn Layout.follow_shown_edit(edit self, first: Int, last: Int, edited: Span, 
   }
 
   claim @extent() == (old self).extent() - edited.end + new_end
+  claim @is_edit_of(
+    old self,
+    first,
+    edited.start - (old self).hidden_before(first),
+    edited.end - (old self).hidden_before(last),
+    count,
+  )
 
   var spans = List<Span>(), start = @spans[first].start, end = edited.start + count
   for index in first..last {
@@ -217,6 +224,7 @@ pub fn Layout.follow_shown_edit(edit self, first: Int, last: Int, edited: Span, 
           span.start == @spans[first].start and span.end == edited.start + count
         } else {
           span.start == span.end
+            and span.end == edited.start + count + @hidden_before(first + i) - @hidden_before(first)
         }
     }
 
@@ -329,4 +337,31 @@ pub spec fn Layout.runs_between(self, range: Span, first: Int, last: Int) -> Boo
     and range.start <= range.end
     and @spans[first].start <= range.start <= @spans[first].end
     and @spans[last].start <= range.end <= @spans[last].end
+}
+
+// Whether this has as many spans as `before`, each with as many hidden items before it.
+pub spec fn Layout.has_gaps_of(self, before: Layout) -> Bool {
+  @spans.size == before.spans.size
+    and every i in 0..@spans.size { @hidden_before(i) == before.hidden_before(i) }
+}
+
+// Whether this has the spans of `before`, after the positions from start up to end were replaced by
+// count items in the span at index first.
+pub spec fn Layout.is_edit_of(
+  self,
+  before: Layout,
+  first: Int,
+  start: Int,
+  end: Int,
+  count: Int,
+) -> Bool {
+  @has_gaps_of(before) and every i, was in before.totals.starts {
+    @totals.starts[i] == if i <= first { was } else { moved(was, start, end, count) }
+  }
+}
+
+// Where a later border goes when the positions from start up to end are replaced by count items.
+// One that was in that range ends up just after the new items.
+pub spec fn moved(border: Int, start: Int, end: Int, count: Int) -> Int {
+  start + count + max(border - end, 0)
 }

@@ -145,7 +145,7 @@ pub fn Source.replace_shown(edit self, first: Int, start: Int, end: Int, items: 
   proved require @layout.totals.starts[first] <= start <= @layout.totals.starts[first + 1]
   spec before = old self
   spec offset = start + before.layout.hidden_before(first)
-  claim @is_edit_of(before, start, end, items)
+  claim @is_edit_of(before, first, start, end, items)
   claim @stores(offset, items)
 
   last = @layout.totals.reached(first, end)
@@ -205,12 +205,21 @@ pub spec fn Source.shown(self) -> [T] {
 pub spec fn Source.hidden(self) -> [T] { pick(@items, @layout, false, 0, @items.size) }
 
 // Whether this hides what `before` did, and shows what it did with a range of positions replaced.
-pub spec fn Source.is_edit_of(self, before: Source<T>, start: Int, end: Int, items: [T]) -> Bool {
+// It has the same spans, and the one at index first has the new items.
+pub spec fn Source.is_edit_of(
+  self,
+  before: Source<T>,
+  first: Int,
+  start: Int,
+  end: Int,
+  items: [T],
+) -> Bool {
   opaque
 
   0 <= start <= end <= before.shown().size
     and identical(@hidden(), before.hidden())
     and identical(@shown(), before.shown()[..start] + items + before.shown()[end..])
+    and @layout.is_edit_of(before.layout, first, start, end, items.size)
 }
 
 // Whether the source has these items, starting at an offset.

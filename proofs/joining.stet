@@ -64,21 +64,23 @@ pub proof fn source_is_joined<T: Owned + Copy>(sources: [Source<T>], totals: Tot
 }
 
 // Whether a source that starts at position base had its share of an edit of the combined sequence.
-// The first source gets the new items, later ones only lose items, and the rest are as they were.
+// The first source gets the new items, in its excerpt of this number. Later ones only lose items,
+// and the rest are as they were.
 pub spec fn has_its_share<T: Owned + Copy>(
   before: Source<T>,
   after: Source<T>,
   base: Int,
   is_first: Bool,
+  number: Int,
   start: Int,
   end: Int,
   items: [T],
 ) -> Bool {
   stop = min(end - base, before.layout.size())
   if is_first {
-    after.is_edit_of(before, start - base, stop, items)
+    after.is_edit_of(before, number, start - base, stop, items)
   } else if start <= base and stop > 0 {
-    after.is_edit_of(before, 0, stop, [])
+    after.is_edit_of(before, 0, 0, stop, [])
   } else {
     identical(after, before)
   }
@@ -90,6 +92,7 @@ pub proof fn shares_add_up<T: Owned + Copy>(
   after: [Source<T>],
   totals: Totals,
   first: Int,
+  number: Int,
   start: Int,
   end: Int,
   items: [T],
@@ -99,7 +102,7 @@ pub proof fn shares_add_up<T: Owned + Copy>(
   require 0 <= first < before.size and totals.starts[first] <= start <= totals.starts[first + 1]
   require start <= end <= totals.total()
   require every i in 0..before.size {
-    has_its_share(before[i], after[i], totals.starts[i], i == first, start, end, items)
+    has_its_share(before[i], after[i], totals.starts[i], i == first, number, start, end, items)
   }
 
   decreases index
@@ -116,7 +119,7 @@ pub proof fn shares_add_up<T: Owned + Copy>(
   )
 
   if index > 0 {
-    shares_add_up(before, after, totals, first, start, end, items, index - 1)
+    shares_add_up(before, after, totals, first, number, start, end, items, index - 1)
     joined_grows(after, index - 1)
     source_is_joined(before, totals, index - 1)
   }
