@@ -194,8 +194,7 @@ pub fn Sequence.excerpt_at(self, caret: Int, side: Side) -> Excerpt? {
 // Says where the item at a position is stored, or returns none if there isn't one.
 pub fn Sequence.to_source(self, position: Int) -> Place? {
   claim (result is not none) == (0 <= position < @contents().size)
-  claim if result is some(place) { @shows(place) and @matches(position, place) }
-  claim if result is some(place) { @stands_for(position, place) }
+  claim if result is some(place) { @holds(position, place) and @matches(position, place) }
 
   if 0 <= position < @size() { @caret_to_source(position, :after) } else { none }
 }
@@ -203,7 +202,7 @@ pub fn Sequence.to_source(self, position: Int) -> Place? {
 // Returns the position of a source's item, or none if it's hidden or doesn't exist.
 pub fn Sequence.to_combined(self, place: Place) -> Int? {
   claim (result is not none) == @shows(place)
-  claim if result is some(position) { @matches(position, place) and @stands_for(position, place) }
+  claim if result is some(position) { @holds(position, place) and @matches(position, place) }
 
   excerpt = try @excerpt_around(place)
   if place.offset == excerpt.end { return none }
@@ -327,6 +326,7 @@ pub fn Sequence.insert(edit self, caret: Int, items: [T], side: Side) -> ignorab
   claim succeeds == (0 <= caret <= old @size() and (items.is_empty() or (old self).has_excerpts()))
   claim if succeeds { @is_edit_of(old self, caret, caret, items) }
   claim if succeeds { @keeps_excerpts(old self, caret, caret, items.size, side) }
+  claim if succeeds { @keeps_items(old self, caret, caret, items.size) }
   claim if succeeds and (old self).caret_to_source(caret, side) is some(place) {
     @stores(place, items)
   }
@@ -342,6 +342,7 @@ pub fn Sequence.delete(edit self, start: Int, end: Int) -> ignorable List<Change
   claim succeeds == (0 <= start <= end <= old @size())
   claim if succeeds { @is_edit_of(old self, start, end, []) }
   claim if succeeds { @keeps_excerpts(old self, start, end, 0, :after) }
+  claim if succeeds { @keeps_items(old self, start, end, 0) }
   claim if succeeds { @is_explained(old self, result) }
 
   @route_edit(start, end, [], :after)
@@ -355,6 +356,7 @@ pub fn Sequence.replace(edit self, start: Int, end: Int, items: [T]) -> ignorabl
     == (0 <= start <= end <= old @size() and (items.is_empty() or (old self).has_excerpts()))
   claim if succeeds { @is_edit_of(old self, start, end, items) }
   claim if succeeds { @keeps_excerpts(old self, start, end, items.size, :after) }
+  claim if succeeds { @keeps_items(old self, start, end, items.size) }
   claim if succeeds and (old self).caret_to_source(start, :after) is some(place) {
     @stores(place, items)
   }
@@ -418,6 +420,7 @@ fn Sequence.route_edit(edit self, start: Int, end: Int, items: [T], side: Side) 
     == (0 <= start <= end <= old @size() and (items.is_empty() or (old self).has_excerpts()))
   claim if succeeds { @is_edit_of(old self, start, end, items) }
   claim if succeeds { @keeps_excerpts(old self, start, end, items.size, side) }
+  claim if succeeds { @keeps_items(old self, start, end, items.size) }
   claim if succeeds and (old self).caret_to_source(start, side) is some(place) {
     @stores(place, items)
   }
@@ -438,6 +441,10 @@ fn Sequence.edit_sources(edit self, first: Int, number: Int, start: Int, end: In
   spec before = old self
   claim @is_edit_of(before, start, end, items)
   claim @has_moved_borders(before, before.excerpt(first, number), start, end, items.size)
+  claim @keeps_items(before, start, end, items.size) by {
+    items_stay(before, self, before.excerpt(first, number), start, end, items.size)
+  }
+
   claim @sources[first].stores(
     start - before.totals.starts[first] + before.sources[first].layout.hidden_before(number),
     items,
@@ -587,6 +594,11 @@ pub spec fn Sequence.stands_for(self, caret: Int, place: Place) -> Bool {
   }
 }
 
+// Whether the item at a position of the combined sequence is stored at a place.
+pub spec fn Sequence.holds(self, position: Int, place: Place) -> Bool {
+  @shows(place) and @stands_for(position, place)
+}
+
 pub spec fn Place.precedes(self, other: Place) -> Bool {
   @source.index < other.source.index or (@source == other.source and @offset < other.offset)
 }
@@ -727,6 +739,39 @@ pub spec fn Sequence.has_moved_borders(
           }
       }
   }
+}
+
+// Whether each shown item outside a range that was replaced by count items is still in its own
+// source, after as many hidden items. `is_edit_of` keeps those, so it's between the same two.
+pub spec fn Sequence.keeps_items(
+  self,
+  before: Sequence<T>,
+  start: Int,
+  end: Int,
+  count: Int,
+) -> Bool {
+  opaque
+
+  every position: Int {
+    every was: Place {
+      every now: Place {
+        if not start <= position < end
+            and before.holds(position, was)
+            and @holds(
+              if position < start { position } else { moved(position, start, end, count) },
+              now,
+            ) {
+          now.source == was.source and @hidden_before(now) == before.hidden_before(was)
+        }
+      }
+    }
+  }
+}
+
+// Counts the hidden items that come before a place in its source.
+pub spec fn Sequence.hidden_before(self, place: Place) -> Int {
+  source = @sources.get(place.source.index) else return 0
+  picking.pick(source.items, source.layout, false, 0, place.offset).size
 }
 
 // Whether a source has these items, starting at a place.

@@ -67,6 +67,14 @@ pub proof fn pick_run<T: Exact>(items: [T], layout: Layout, is_shown: Bool, star
   if start < end { pick_run(items, layout, is_shown, start, end - 1) }
 }
 
+pub proof fn shown_or_hidden<T: Exact>(items: [T], layout: Layout, end: Int) {
+  require 0 <= end <= items.size
+  decreases end
+  claim pick(items, layout, true, 0, end).size + pick(items, layout, false, 0, end).size == end
+
+  if end > 0 { shown_or_hidden(items, layout, end - 1) }
+}
+
 // A range of items gives the same pick after it has been moved, if the same ones are shown.
 pub proof fn pick_moved<T: Exact>(
   items: [T],

@@ -55,3 +55,58 @@ proof fn borders_move<T: Owned + Copy>(
     }
   }
 }
+
+// The number, within its source, of the excerpt that holds an item.
+spec fn Sequence.number_holding(self, position: Int, place: Place) -> Int {
+  opaque
+
+  require @holds(position, place)
+
+  spec index = place.source.index
+  claim 0 <= index < @sources.size and 0 <= result < @sources[index].layout.spans.size
+  claim @border(index, result) <= position < @border(index, result + 1)
+  claim @hidden_before(place) == @sources[index].layout.hidden_before(result) by {
+    source = @sources[index]
+    picking.counted_in_span(source.items, source.layout, result, place.offset)
+    picking.shown_or_hidden(source.items, source.layout, place.offset)
+  }
+
+  @sources[place.source.index].layout.spans.find_where(span => span.has(place.offset)) else 0
+}
+
+// If the borders have moved with an edit, each item outside it is still in the same excerpt.
+proof fn items_stay<T: Owned + Copy>(
+  before: Sequence<T>,
+  after: Sequence<T>,
+  target: Excerpt,
+  start: Int,
+  end: Int,
+  count: Int,
+) {
+  require before.is_current(target) and target.has_caret(start) and start <= end and count >= 0
+  require after.has_moved_borders(before, target, start, end, count)
+  claim after.keeps_items(before, start, end, count)
+
+  prove every position: Int {
+    every was: Place {
+      every now: Place {
+        if not start <= position < end
+            and before.holds(position, was)
+            and after.holds(
+              if position < start { position } else { moved(position, start, end, count) },
+              now,
+            ) {
+          now.source == was.source and after.hidden_before(now) == before.hidden_before(was)
+        }
+      }
+    }
+  } by {
+    new_position = if position < start { position } else { moved(position, start, end, count) }
+    index = was.source.index
+    number = before.number_holding(position, was)
+    prove after.border(index, number) <= new_position < after.border(index, number + 1)
+    new_number = after.number_holding(new_position, now)
+    prove now.source.index == index
+    prove new_number == number
+  }
+}
