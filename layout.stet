@@ -142,13 +142,7 @@ pub fn Layout.close(edit self, index: Int) {
 // next to what's shown, or replace any of it. What only replaces hidden items stays hidden.
 pub fn Layout.shows_replacement(self, span: Span) -> Bool {
   proved require 0 <= span.start <= span.end
-  claim result == any other in @spans {
-    if span.start == span.end {
-      other.start <= span.start <= other.end
-    } else {
-      other.start < span.end and span.start < other.end
-    }
-  }
+  claim result == @is_hit(span.start, span.end)
 
   (first, stop) = @touching(span)
   if span.size() == 0 { return first < stop }
@@ -161,7 +155,7 @@ pub fn Layout.follow_source_edit(edit self, span: Span, count: Int) {
   proved require @extent() <= Size.max_items()
   claim every offset in 0..span.start { @shows(offset) == (old self).shows(offset) }
   claim every offset in span.start..span.start + count {
-    @shows(offset) == (old self).shows_replacement(span)
+    @shows(offset) == (old self).is_hit(span.start, span.end)
   }
 
   claim every offset: Int {
@@ -170,6 +164,7 @@ pub fn Layout.follow_source_edit(edit self, span: Span, count: Int) {
     }
   }
 
+  claim @has_carets_of(old self, span.start, span.end, span.start + count)
   claim @extent() <= max((old self).extent(), span.end) + count - (span.end - span.start)
 
   (first, stop) = @touching(span)
@@ -271,6 +266,13 @@ fn Layout.splice(edit self, first: Int, stop: Int, take spans: List<Span>, growt
         or (any i in stop..before.size { before[i].has(offset - growth) }))
   }
 
+  claim every offset: Int {
+    @is_open(offset)
+      == ((any i in 0..first { before[i].has_caret(offset) })
+        or (any span in added { span.has_caret(offset) })
+        or (any i in stop..before.size { before[i].has_caret(offset - growth) }))
+  }
+
   if growth != 0 { move_each(edit @spans[stop..], growth) }
   @totals.replace(first, stop, spans.map(span => span.size()))
   @spans.replace_range(first, stop, spans)
@@ -307,6 +309,8 @@ pub spec fn in_sequence(spans: [Span]) -> Bool {
 
 pub spec fn Span.has(self, offset: Int) -> Bool { @start <= offset < @end }
 
+pub spec fn Span.has_caret(self, offset: Int) -> Bool { @start <= offset <= @end }
+
 // Whether the item at an offset is shown.
 pub spec fn Layout.shows(self, offset: Int) -> Bool {
   any span in @spans { span.has(offset) }
@@ -315,7 +319,26 @@ pub spec fn Layout.shows(self, offset: Int) -> Bool {
 // Whether the caret at an offset is inside a span or on its border. That's all there is to an empty
 // span, so this and `shows` together settle what the spans are.
 pub spec fn Layout.is_open(self, offset: Int) -> Bool {
-  any span in @spans { span.start <= offset <= span.end }
+  any span in @spans { span.has_caret(offset) }
+}
+
+// Whether an edit of the offsets from start up to end hits a span. An insertion does if it's inside
+// one or on its border, and any other edit does if it takes in some of one, or all of an empty one.
+pub spec fn Layout.is_hit(self, start: Int, end: Int) -> Bool {
+  if start == end { return @is_open(start) }
+  any span in @spans { span.start < end and start < span.end }
+}
+
+// Whether the open carets are those of `before`, after a range that now stops at new_end was
+// replaced. So no span has been lost, and the only carets to open are those of an edit that hit
+// one.
+pub spec fn Layout.has_carets_of(self, before: Layout, start: Int, end: Int, new_end: Int) -> Bool {
+  every offset: Int {
+    @is_open(offset)
+      == ((offset <= start and before.is_open(offset))
+        or (start <= offset <= new_end and before.is_hit(start, end))
+        or (offset >= new_end and before.is_open(offset - new_end + end)))
+  }
 }
 
 // Where the last span ends.

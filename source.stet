@@ -230,13 +230,17 @@ pub spec fn Source.stores(self, offset: Int, items: [T]) -> Bool {
 }
 
 // Whether this is `before` with a range of offsets replaced, where each item outside that range is
-// shown or hidden as it was.
+// shown or hidden as it was. The new items are shown if the edit hit a span, and otherwise hidden.
 pub spec fn Source.is_splice_of(self, before: Source<T>, start: Int, end: Int, items: [T]) -> Bool {
   opaque
 
   0 <= start <= end <= before.items.size
     and identical(@items, before.items[..start] + items + before.items[end..])
     and (every offset in 0..start { @layout.shows(offset) == before.layout.shows(offset) })
+    and (every offset in start..start + items.size {
+      @layout.shows(offset) == before.layout.is_hit(start, end)
+    })
+    and @layout.has_carets_of(before.layout, start, end, start + items.size)
     and every offset in end..before.items.size {
       @layout.shows(offset - end + start + items.size) == before.layout.shows(offset)
     }

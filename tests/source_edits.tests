@@ -43,6 +43,16 @@ test "an excerpt outlives its items, and takes new ones" {
   expect picture(view) == "[X] 0123[45]6789"
 }
 
+test "an empty excerpt takes a replacement that surrounds it, but not one beside it" {
+  var view = sample()
+  view.show(digits, 8, 8)
+  expect view.edit_source(digits, 8, 9, "YZ") == []
+  expect view.edit_source(digits, 7, 8, "WX") == []
+  expect picture(view) == "a[bc]de[fg]hij 0123[45]6WX[]YZ9"
+  expect view.edit_source(digits, 8, 10, "-") == changed(6, 0, 1)
+  expect picture(view) == "a[bc]de[fg]hij 0123[45]6W[-]Z9"
+}
+
 test "a bad source or range is refused" {
   var view = sample()
   expect view.edit_source(SourceId { index: 2 }, 0, 0, "X") fails :unknown_source(_)
