@@ -288,6 +288,13 @@ pub fn Sequence.shrink(
   claim succeeds
     == ((old self).has_excerpt(excerpt) and before >= 0 and after >= 0 and start <= end)
   claim if succeeds { @has_trimmed(old self, excerpt, start, end) }
+  claim if succeeds {
+    every other: Excerpt {
+      @has_excerpt(other)
+        == (other.covers_just(excerpt.source, start, end) or (old self).has_another(other, excerpt))
+    }
+  }
+
   claim if succeeds { @is_explained(old self, result) }
 
   number = @number_of(excerpt)
@@ -305,8 +312,11 @@ pub fn Sequence.shrink(
 // Removes an excerpt. Its items stay in the source.
 pub fn Sequence.close(edit self, excerpt: Excerpt) -> ignorable List<Change> fails Refusal {
   claim succeeds == (old self).has_excerpt(excerpt)
+  claim if succeeds { @has_trimmed(old self, excerpt, 0, 0) }
   claim if succeeds {
-    @has_trimmed(old self, excerpt, 0, 0) and not @has_excerpt(excerpt)
+    every other: Excerpt {
+      @has_excerpt(other) == (old self).has_another(other, excerpt)
+    }
   }
 
   claim if succeeds { @is_explained(old self, result) }
@@ -662,6 +672,10 @@ pub spec fn Excerpt.end_position(self) -> Int { @position + @end - @start }
 
 pub spec fn Excerpt.has_caret(self, caret: Int) -> Bool { @position <= caret <= @end_position() }
 
+pub spec fn Excerpt.covers_just(self, source: SourceId, start: Int, end: Int) -> Bool {
+  @source == source and @start == start and @end == end
+}
+
 // Whether this is in an earlier source than the other, or else ends before the other without
 // touching it.
 pub spec fn Excerpt.precedes(self, other: Excerpt) -> Bool {
@@ -789,6 +803,11 @@ pub spec fn Sequence.has_excerpt(self, excerpt: Excerpt) -> Bool {
     and any span in source.layout.spans { span.start == excerpt.start and span.end == excerpt.end }
 }
 
+// Whether `other` is an open excerpt, and isn't the same one as `excerpt`.
+pub spec fn Sequence.has_another(self, other: Excerpt, excerpt: Excerpt) -> Bool {
+  @has_excerpt(other) and not other.covers_just(excerpt.source, excerpt.start, excerpt.end)
+}
+
 // Whether every source but one is just as it was before.
 pub spec fn Sequence.differs_only_in(self, before: Sequence<T>, source: SourceId) -> Bool {
   @sources.size == before.sources.size
@@ -797,7 +816,7 @@ pub spec fn Sequence.differs_only_in(self, before: Sequence<T>, source: SourceId
 }
 
 // Whether nothing has changed since before, except that a source shows all it has from start up to
-// end.
+// end, with the carets at both ends. So an empty range opens an empty excerpt.
 pub spec fn Sequence.has_revealed(
   self,
   before: Sequence<T>,
@@ -808,9 +827,13 @@ pub spec fn Sequence.has_revealed(
   if not @differs_only_in(before, source) { return false }
   now = @sources[source.index]
   was = before.sources[source.index]
-  identical(now.items, was.items) and every offset in 0..now.items.size {
-    now.layout.shows(offset) == (was.layout.shows(offset) or start <= offset < end)
-  }
+  identical(now.items, was.items)
+    and (every offset in 0..now.items.size {
+      now.layout.shows(offset) == (was.layout.shows(offset) or start <= offset < end)
+    })
+    and every offset in 0..=now.items.size {
+      now.layout.is_open(offset) == (was.layout.is_open(offset) or start <= offset <= end)
+    }
 }
 
 // Whether nothing has changed since before, except that of an excerpt's items, only those from

@@ -109,6 +109,10 @@ pub fn Layout.show(edit self, span: Span) {
     @shows(offset) == ((old self).shows(offset) or span.has(offset))
   }
 
+  claim every offset: Int {
+    @is_open(offset) == ((old self).is_open(offset) or span.has_caret(offset))
+  }
+
   claim @extent() == max((old self).extent(), span.end)
 
   (first, stop) = @touching(span)

@@ -1,6 +1,7 @@
 // Laws about more than one call. This file is only here for its proofs.
 
-import ./excerpts { Excerpt, Place, Sequence, Side }
+import ./excerpts { Excerpt, Place, Sequence, Side, SourceId }
+import ./layout { Layout, Span }
 import ./totals
 
 pub proof fn a_position_comes_back(view: Sequence<Int>, position: Int) {
@@ -28,6 +29,21 @@ pub proof fn items_keep_their_order(view: Sequence<Int>, position: Int, other: I
   claim view.to_source(position) is some(place)
     and view.to_source(other) is some(later)
     and place.precedes(later)
+}
+
+// Several claims say just which items are shown and which carets are open. That settles the
+// excerpts, since each is a longest run of shown items, or else an open caret with none beside it.
+pub proof fn excerpts_are_the_longest_runs(layout: Layout, run: Span) {
+  claim layout.spans.has(run)
+    == (run.start <= run.end
+      and layout.is_open(run.start)
+      and every offset in run.start - 1..=run.end { layout.shows(offset) == run.has(offset) })
+
+  if layout.spans.first_where(span => span.has_caret(run.start)) is some(span) {
+    prove layout.shows(run.start - 1) == (span.start < run.start)
+    prove not layout.shows(span.end)
+    prove if run.start <= run.end < span.end { layout.shows(run.end) }
+  }
 }
 
 // The `must` lines in excerpts.stet allow any call of `panic`. These two allow just the one. Each
