@@ -1,4 +1,6 @@
 fn layout_of(spans: [(Int, Int)]) -> Layout {
+  require spans.all(((start, end)) => 0 <= start <= end)
+
   var layout = Layout.new()
   for (start, end) in spans { layout.show(Span { start, end }) }
   layout
