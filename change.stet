@@ -23,6 +23,15 @@ pub spec fn is_report(changes: [Change], position: Int, removed: Int, inserted: 
     and only.inserted == inserted
 }
 
+// Changes that explain a difference, and all go one way, name no more items than they have to.
+pub spec fn only_insert(changes: [Change]) -> Bool {
+  every change in changes { change.removed == 0 and change.inserted > 0 }
+}
+
+pub spec fn only_remove(changes: [Change]) -> Bool {
+  every change in changes { change.removed > 0 and change.inserted == 0 }
+}
+
 // Whether two lists, which start at position base, are the same except where the changes say. Then
 // making those changes to a copy of before, with the new items read from after, gives after.
 pub spec fn explains<T: Exact>(changes: [Change], before: [T], after: [T], base: Int) -> Bool {

@@ -12,7 +12,7 @@ must terminate
 
 part proofs/placing
 
-import ./change { explains }
+import ./change { explains, is_report, only_insert, only_remove }
 import ./layout { Span, moved }
 import ./proofs/joining { has_its_share, is_counted, joined }
 import ./proofs/picking
@@ -248,6 +248,7 @@ pub fn Sequence.show(
   }
 
   claim if succeeds { @is_explained(old self, result) }
+  claim if succeeds { only_insert(result) }
 
   check_range(start, end, @source_items(source).size)
   check_count(context)
@@ -268,6 +269,7 @@ pub fn Sequence.expand(
   }
 
   claim if succeeds { @is_explained(old self, result) }
+  claim if succeeds { only_insert(result) }
 
   _ = @number_of(excerpt)
   check_count(before)
@@ -296,6 +298,7 @@ pub fn Sequence.shrink(
   }
 
   claim if succeeds { @is_explained(old self, result) }
+  claim if succeeds { only_remove(result) }
 
   number = @number_of(excerpt)
   check_count(before)
@@ -320,6 +323,7 @@ pub fn Sequence.close(edit self, excerpt: Excerpt) -> ignorable List<Change> fai
   }
 
   claim if succeeds { @is_explained(old self, result) }
+  claim if succeeds { only_remove(result) }
 
   number = @number_of(excerpt)
 
@@ -342,6 +346,7 @@ pub fn Sequence.insert(edit self, caret: Int, items: [T], side: Side) -> ignorab
   }
 
   claim if succeeds { @is_explained(old self, result) }
+  claim if succeeds { is_report(result, caret, 0, items.size) }
 
   @route_edit(caret, caret, items, side)
 }
@@ -354,6 +359,7 @@ pub fn Sequence.delete(edit self, start: Int, end: Int) -> ignorable List<Change
   claim if succeeds { @keeps_excerpts(old self, start, end, 0, :after) }
   claim if succeeds { @keeps_items(old self, start, end, 0) }
   claim if succeeds { @is_explained(old self, result) }
+  claim if succeeds { is_report(result, start, end - start, 0) }
 
   @route_edit(start, end, [], :after)
 }
@@ -372,6 +378,7 @@ pub fn Sequence.replace(edit self, start: Int, end: Int, items: [T]) -> ignorabl
   }
 
   claim if succeeds { @is_explained(old self, result) }
+  claim if succeeds { is_report(result, start, end - start, items.size) }
 
   @route_edit(start, end, items, :after)
 }
@@ -393,10 +400,17 @@ pub fn Sequence.edit_source(
   }
 
   claim if succeeds { @is_explained(old self, result) }
+  claim if succeeds {
+    first = (old self).shown_before(Place { source, offset: start })
+    stop = (old self).shown_before(Place { source, offset: end })
+    is_shown = (old @sources)[source.index].layout.is_hit(start, end)
+    is_report(result, first, stop - first, if is_shown { items.size } else { 0 })
+  }
 
   check_range(start, end, @source_items(source).size)
 
   index = source.index
+  proof joining.joined_is_counted(@sources, @totals, index)
   changes = @sources[index].replace(Span { start, end }, items, @totals.starts[index])
   proof joining.one_source_changed(old @sources, @sources, @totals, index, changes)
   @totals.resize(index, @sources[index].layout.size())
@@ -436,6 +450,7 @@ fn Sequence.route_edit(edit self, start: Int, end: Int, items: [T], side: Side) 
   }
 
   claim if succeeds { @is_explained(old self, result) }
+  claim if succeeds { is_report(result, start, end - start, items.size) }
 
   check_range(start, end, @size())
   if start == end and items.is_empty() { return [] }
@@ -780,6 +795,13 @@ pub spec fn Sequence.keeps_items(
       }
     }
   }
+}
+
+// Counts the shown items that come before a place, in its source and in earlier ones.
+pub spec fn Sequence.shown_before(self, place: Place) -> Int {
+  source = @sources.get(place.source.index) else return 0
+  joined(@sources[..place.source.index]).size
+    + picking.pick(source.items, source.layout, true, 0, place.offset).size
 }
 
 // Counts the hidden items that come before a place in its source.

@@ -71,7 +71,7 @@ pub fn Layout.touching(self, span: Span) -> (Int, Int) {
 // Lists the parts of a span that are hidden.
 pub fn Layout.gaps(self, span: Span) -> List<Span> {
   proved require 0 <= span.start <= span.end
-  claim in_sequence(result) and every gap in result { gap.end <= span.end }
+  claim in_sequence(result) and every gap in result { gap.start < gap.end <= span.end }
   claim every offset: Int {
     (any gap in result { gap.has(offset) }) == (span.has(offset) and not @shows(offset))
   }
@@ -80,7 +80,8 @@ pub fn Layout.gaps(self, span: Span) -> List<Span> {
   var gaps = List<Span>(), start = span.start
   for index in first..stop {
     invariant start == if index == first { span.start } else { @spans[index - 1].end }
-    invariant in_sequence(gaps) and every gap in gaps { gap.end <= min(start, span.end) }
+    invariant in_sequence(gaps)
+      and every gap in gaps { gap.start < gap.end <= min(start, span.end) }
     invariant every offset: Int {
       (any gap in gaps { gap.has(offset) }) == (span.start <= offset < start and not @shows(offset))
     }

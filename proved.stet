@@ -1,5 +1,6 @@
 // Laws about more than one call. This file is only here for its proofs.
 
+import ./change { Change, explains }
 import ./excerpts { Excerpt, Place, Sequence, Side, SourceId }
 import ./layout { Layout, Span }
 import ./totals
@@ -43,6 +44,52 @@ pub proof fn excerpts_are_the_longest_runs(layout: Layout, run: Span) {
     prove layout.shows(run.start - 1) == (span.start < run.start)
     prove not layout.shows(span.end)
     prove if run.start <= run.end < span.end { layout.shows(run.end) }
+  }
+}
+
+// What a caller gets by making each change in turn to its own copy, with the new items read from
+// `after`. It's none if a change is out of range.
+spec fn applied(changes: [Change], before: [Int], after: [Int]) -> [Int]? {
+  decreases changes.size
+
+  Change { position, removed, inserted } = changes.last() else return before
+  mirror = try applied(changes[..changes.size - 1], before, after)
+  if not 0 <= position <= position + removed <= mirror.size { return none }
+  if not position <= position + inserted <= after.size { return none }
+  mirror[..position] + after[position..position + inserted] + mirror[position + removed..]
+}
+
+// Each call claims that its changes explain what it did. This is what that's worth to a caller.
+pub proof fn changes_update_a_copy(changes: [Change], before: Sequence<Int>, after: Sequence<Int>) {
+  require after.is_explained(before, changes)
+  claim applied(changes, before.contents(), after.contents()) is some(mirror)
+    and mirror == after.contents()
+
+  changes_update_a_prefix(
+    changes,
+    before.contents(),
+    after.contents(),
+    before.contents().size,
+    after.contents().size,
+  )
+}
+
+proof fn changes_update_a_prefix(
+  changes: [Change],
+  before: [Int],
+  after: [Int],
+  end: Int,
+  new_end: Int,
+) {
+  require 0 <= end <= before.size and 0 <= new_end <= after.size
+  require explains(changes, before[..end], after[..new_end], 0)
+  decreases changes.size
+  claim applied(changes, before, after) is some(mirror)
+    and mirror == after[..new_end] + before[end..]
+
+  if changes.last() is some(last) {
+    cut = end - (new_end - last.position - last.inserted) - last.removed
+    changes_update_a_prefix(changes[..changes.size - 1], before, after, cut, last.position)
   }
 }
 

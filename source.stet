@@ -1,6 +1,6 @@
 // One source's items, and which of them are shown. Offsets and positions are as in layout.stet.
 
-import ./change { Change, explains, report }
+import ./change { Change, explains, is_report, only_insert, report }
 import ./layout { Layout, Span }
 import ./proofs/picking { pick }
 import ./proofs/reporting
@@ -32,7 +32,7 @@ pub fn Source.copy_shown(self, start: Int, end: Int, edit out: List<T>) {
 // changes' positions are counted in.
 pub fn Source.show(edit self, span: Span, base: Size) -> List<Change> {
   proved require 0 <= span.start <= span.end <= @items.size
-  claim explains(result, (old self).shown(), @shown(), base)
+  claim explains(result, (old self).shown(), @shown(), base) and only_insert(result)
 
   gaps = @layout.gaps(span)
   @layout.show(span)
@@ -112,6 +112,11 @@ pub fn Source.replace(edit self, span: Span, items: [T], base: Size) -> List<Cha
   proved require 0 <= span.start <= span.end <= @items.size
   claim @is_splice_of(old self, span.start, span.end, items)
   claim explains(result, (old self).shown(), @shown(), base)
+
+  spec first = pick(old @items, old @layout, true, 0, span.start).size
+  spec stop = pick(old @items, old @layout, true, 0, span.end).size
+  spec count = if (old @layout).is_hit(span.start, span.end) { items.size } else { 0 }
+  claim is_report(result, base + first, stop - first, count)
 
   start = @layout.shown_before(span.start)
   end = @layout.shown_before(span.end)
