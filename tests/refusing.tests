@@ -1,0 +1,49 @@
+// The claims say when a call is refused. These tests say which refusal it gets, and how that reads.
+
+import excerpts { BadRange, Excerpt, Refusal, SourceId }
+import ./helpers { letters, sample }
+
+test "a bad range is given back with the size that it had to fit" {
+  var view = sample()
+  in_combined = Refusal.bad_range(BadRange { start: 2, end: 11, size: 6 })
+  expect view.slice(2, 11) fails in_combined
+  expect view.delete(2, 11) fails in_combined
+  expect view.replace(2, 11, "X") fails in_combined
+  expect view.insert(7, "", :after) fails :bad_range(BadRange { start: 7, end: 7, size: 6 })
+
+  in_source = Refusal.bad_range(BadRange { start: 2, end: 11, size: 10 })
+  expect view.show(letters, 2, 11) fails in_source
+  expect view.edit_source(letters, 2, 11, "X") fails in_source
+}
+
+test "a bad source or excerpt is given back as it was passed" {
+  var view = sample()
+  excerpt = view.excerpts()[1]
+  too_short = Refusal.too_short(excerpt)
+  expect view.shrink(excerpt, 2, 1) fails too_short
+
+  far = each(Int.min_value(), -1, 6, Int.max_value())
+  moved = each(Excerpt { ..excerpt, start: far }, Excerpt { ..excerpt, end: far })
+  source = SourceId { index: far }
+  (bad, refusal) = each(
+    (moved, Refusal.stale_excerpt(moved)),
+    (Excerpt { ..excerpt, source }, Refusal.unknown_source(source)),
+  )
+  expect view.expand(bad) fails refusal
+  expect view.shrink(bad) fails refusal
+  expect view.close(bad) fails refusal
+  expect view.source_items(source) fails :unknown_source(_)
+}
+
+const sample_excerpt = Excerpt { source: letters, start: 5, end: 7, position: 2 }
+
+fn message(refusal: Refusal) -> Text { "{refusal}" }
+
+test message {
+  :unknown_source(SourceId { index: 3 })              => "there's no source number 3"
+  :bad_range(BadRange { start: 2, end: 11, size: 6 }) => "2..11 isn't a range within 0..6"
+  :negative_count(-2)                                 => "a number of items can't be negative, but -2 was given"
+  :no_excerpts                                        => "there's no excerpt to put the items in"
+  :stale_excerpt(sample_excerpt)                      => "5..7 is no longer an excerpt"
+  :too_short(sample_excerpt)                          => "5..7 is too short to shrink by that much"
+}
