@@ -131,6 +131,7 @@ pub fn Sequence.slice(self, start: Int, end: Int) -> List<T> fails Refusal {
 
   var items = List<T>(), position = start
   while position < end {
+    // What has been copied so far is the range up to position.
     invariant start <= position <= end and identical(items, @contents()[start..position])
     decreases end - position
 
@@ -520,8 +521,6 @@ fn Sequence.locate(self, caret: Int, side: Side) -> (Int, Int)? {
   }
 
   if not 0 <= caret <= @size() { return none }
-
-  proof if not @has_excerpts() { joining.nothing_between(@sources, @totals, 0, @sources.size) }
 
   // At the two ends there's no item to go by, and the outermost excerpt may be empty.
   if caret == 0 and side == :before {

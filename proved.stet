@@ -41,9 +41,7 @@ pub proof fn excerpts_are_the_longest_runs(layout: Layout, run: Span) {
       and every offset in run.start - 1..=run.end { layout.shows(offset) == run.has(offset) })
 
   if layout.spans.first_where(span => span.has_caret(run.start)) is some(span) {
-    prove layout.shows(run.start - 1) == (span.start < run.start)
     prove not layout.shows(span.end)
-    prove if run.start <= run.end < span.end { layout.shows(run.end) }
   }
 }
 

@@ -137,6 +137,8 @@ pub fn Source.replace(edit self, span: Span, items: [T], base: Size) -> List<Cha
     )
     inserted = pick(@items, @layout, true, span.start, new_end)
     prove identical(@shown(), before.shown()[..start] + inserted + before.shown()[end..])
+
+    // That's one range replaced, which is what was reported.
     reporting.one_range(changes, before.shown(), base, start, end, inserted)
   }
 
@@ -155,6 +157,8 @@ pub fn Source.replace_shown(edit self, first: Int, start: Int, end: Int, items: 
 
   last = @layout.totals.reached(first, end)
   edited = Span { start: @layout.offset_in(first, start), end: @layout.offset_in(last, end) }
+
+  // The two ends of `edited` have start and end shown items before them.
   proof {
     picking.counted_in_span(@items, @layout, first, edited.start)
     picking.counted_in_span(@items, @layout, last, edited.end)

@@ -37,21 +37,11 @@ proof fn borders_move<T: Owned + Copy>(
     base = before.totals.starts[i]
     prove after.totals.starts[i]
         == if i > first { moved(base, start, end, items.size) } else { base } by {
+      // A source starts where the shown items of the earlier ones end.
       joining.shares_add_up(
         before.sources, after.sources, before.totals, first, number, start, end, items, i,
       )
       joining.joined_is_counted(after.sources, after.totals, i)
-      joining.joined_is_counted(before.sources, before.totals, before.sources.size)
-    }
-
-    now = after.sources[i].layout
-    stop = min(end - base, source.layout.size())
-    if i == first {
-      prove now.is_edit_of(source.layout, number, start - base, stop, items.size)
-    } else if start <= base and stop > 0 {
-      prove now.is_edit_of(source.layout, 0, 0, stop, 0)
-    } else {
-      prove identical(now, source.layout)
     }
   }
 }
