@@ -5,6 +5,7 @@
 - **What becomes of an excerpt whose items are all deleted?** It stays open and empty, so that there's still a place to type in that source. Only closing it, or a merge, removes it.
 - **Which excerpt gets an insertion where two meet?** The caller says which side is meant.
 - **Is what's written straight into a source shown?** It is if it's inserted inside an excerpt or on its border, or if it replaces any part of one. So replacing a whole source that has an excerpt shows all of it.
+- **Should an excerpt keep an identity?** Today an `Excerpt` names only a source and two offsets. If an edit moves a different excerpt to just those offsets, an old snapshot expands, shrinks or closes that one. Refusing it would take an id or a version in `Excerpt`.
 
 ## Rules that must always hold
 1. What I read is my excerpts, as they stand in the sources right now.
@@ -14,6 +15,8 @@
 5. A position translates to the same item in its source, and back again.
 6. If I apply the reported changes to my own copy of the combined sequence, it's up to date.
 7. A call that's refused changes nothing.
+8. An excerpt stays open until I close it or it merges, even with nothing in it.
+9. No argument that I pass can make a call crash or hang, short of running out of room.
 
 ## Other rules
 - Changes are about items. A call that only opens or closes an empty excerpt, or merges two by deleting what's hidden between them, reports none.

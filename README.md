@@ -46,20 +46,32 @@ A *position* counts items in the combined sequence, and an *offset* counts them 
 Translating takes a few binary searches. An edit also moves the rest of its source, and adds to a number for each later excerpt of that source and each later source. With 100,000 excerpts in 20 MB, bench/main.stet measured under 0.2 µs to translate there and back. An edit took about 2 µs with 1,000 sources, 7 µs with 100,000, and 200 µs with one.
 
 ## What's proved
+**Reading**
 - The combined sequence, however it's read, is its excerpts read from the current sources.
 - Excerpts in one source never touch or overlap, and no item appears twice.
-- Inserting, deleting or replacing changes just that range of the combined sequence, and every source keeps all its hidden items, in order. The new items are stored where `caret_to_source` said that the caret was.
-- `edit_source` replaces just that range, and every other item stays shown or hidden as it was.
-- Showing, expanding, shrinking and closing show or hide just the items asked for, and alter no source's items.
-- Every position translates to a shown item that's the same, every shown item translates to a position, and the two undo each other. A caret that's translated to its source comes back too.
-- Applying the reported changes to a copy of the combined sequence brings it up to date.
-- A call with valid arguments isn't refused, and a refused call changes nothing.
+- `excerpts()` lists just the excerpts that are open, empty ones too, in order and with their true offsets and positions.
+- Position n translates to the nth shown item, every shown item translates back, and a hidden one translates to none.
+- Where excerpts meet, `:before` picks the first one that the caret touches and `:after` the last, counting empty ones. A caret that's translated to its source comes back, and one in a source translates just if it's inside an excerpt or on its border.
 
-The proofs are checked for items of Int, and cover calls that return. Some indexes and sums are checked as the code runs.
+**Changing**
+- Inserting, deleting or replacing changes just that range of the combined sequence, and the new items go to the excerpt that the side picks.
+- Such an edit keeps all of every source's hidden items, in order. Each shown item outside the range stays in its own source, between the same hidden items. So does each excerpt, even one that's emptied, and none is opened or merged.
+- `edit_source` replaces just that range, and every other item stays shown or hidden as it was. The new items are shown just if they're inserted inside an excerpt or on its border, or if the range overlaps an excerpt or surrounds an empty one. Excerpts may merge or be emptied, but none is lost or made up.
+- Showing, expanding, shrinking and closing show or hide just the items asked for, and alter no source's items. Every other excerpt stays as it was, unless it's reached and merges. Showing an empty range or shrinking to nothing leaves an excerpt open there.
+- Applying the reported changes to a copy of the combined sequence brings it up to date. An edit reports just the shown range that it replaced. Showing and expanding report only insertions, and shrinking and closing only removals.
+
+**Every call**
+- A call is refused just if its arguments aren't valid, and a refused call changes nothing.
+- Whatever its arguments, a call ends, no index is out of range and no sum overflows. Reading never panics, and changing has just one `panic`, which is for showing more than 2^56 items. That's the one that `stet add` reports.
+
+## Where the proofs stop
+- They're checked for items of Int, and for the calls that the benchmark and the demo make, for u8 and Text too. The code only copies and moves items, and never looks at one. To have a claim proved for your own type, put it on a function of yours that makes the call.
+- They don't cover running out of memory, or how long a call takes.
+- They go by an `Excerpt`'s source and offsets. If an edit moves another excerpt to just those offsets, an old snapshot names that one, and isn't refused.
 
 ## What's only tested
-These are checked by examples, and by random sessions against a plain model in tests/model.tests.
-- Which excerpt a side chooses, and which carets of a source translate to none.
-- Where the borders are after an edit of the combined sequence, and that empty excerpts stay open.
-- Whether the items that `edit_source` writes are shown.
-- That the reported changes name no more items than they have to.
+- Which `Refusal` a bad call gets, what it holds and its message.
+- That the panic doesn't come before 2^56 items, which is tested on the running totals alone.
+- What the demo prints.
+
+The proved rules are also tested by examples, and by random sessions against a plain model in tests/model.tests, which shares no code with the package or its claims.

@@ -46,6 +46,14 @@ test "an excerpt that has moved, grown, merged or closed is refused" {
   expect picture(view) == before
 }
 
+test "a snapshot names whichever excerpt has its offsets now" {
+  var view = sample()
+  second = view.excerpts()[1]
+  view.edit_source(letters, 0, 0, "WXYZ")
+  view.close(second)
+  expect picture(view) == "WXYZabcde[fg]hij 0123[45]6789"
+}
+
 test "a bad count or source is refused" {
   var view = sample()
   excerpt = view.excerpts()[0]
