@@ -61,7 +61,7 @@ Translating takes a few binary searches. An edit also moves the rest of its sour
 - Applying the reported changes to a copy of the combined sequence brings it up to date. An edit reports just the shown range that it replaced. Showing and expanding report only insertions, and shrinking and closing only removals.
 
 **Every call**
-- A call is refused just if its arguments aren't valid, and a refused call changes nothing.
+- A call is refused just if an argument isn't valid, or new items have no excerpt to go in. A refused call changes nothing.
 - Whatever its arguments, a call ends, no index is out of range and no sum overflows. Reading never panics, and changing has just one `panic`, which is for showing more than 2^56 items. That's the one that `stet add` reports.
 
 ## Where the proofs stop
