@@ -62,16 +62,18 @@ Translating takes a few binary searches. An edit also moves the rest of its sour
 
 **Every call**
 - A call is refused just if an argument isn't valid, or new items have no excerpt to go in. A refused call changes nothing.
-- Whatever its arguments, a call ends, no index is out of range and no sum overflows. Reading never panics, and changing has just one `panic`, which is for showing more than 2^56 items. That's the one that `stet add` reports.
+- Whatever its arguments, a call ends, no index is out of range and no sum overflows. Reading never panics, and changing has just one `panic`, which is for showing more than 2^56 items.
 
 ## Where the proofs stop
 - They're checked for items of Int, and for the calls that the benchmark and the demo make, for u8 and Text too. The code only copies and moves items, and never looks at one. To have a claim proved for your own type, put it on a function of yours that makes the call.
+- Your program keeps the package's run-time checks, so `stet add` reports about 90 "unproved guards" beside the one `panic`. proved.stet is what proves that those guards never fail. Because of the `panic`, code under `must not panic` can't change a sequence.
 - They don't cover running out of memory, or how long a call takes.
 - They go by an `Excerpt`'s source and offsets. If an edit moves another excerpt to just those offsets, an old snapshot names that one, and isn't refused.
 
 ## What's only tested
 - Which `Refusal` a bad call gets, what it holds and its message.
 - That the panic doesn't come before 2^56 items, which is tested on the running totals alone.
+- That a program which imports the package can be released. test/importing.sh tries each call, and the example above.
 - What the demo prints.
 
 The proved rules are also tested by examples, and by random sessions against a plain model in tests/model.tests, which shares no code with the package or its claims.

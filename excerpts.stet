@@ -7,7 +7,6 @@
 pub module
 
 must be proved
-must only panic explicitly
 must terminate
 
 part proofs/placing

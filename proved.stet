@@ -1,5 +1,9 @@
 // Laws about more than one call. This file is only here for its proofs.
 
+// This covers every module that's imported below. It can't go in excerpts.stet, where a user's
+// release would check it again for their item type, without the claims that it rests on, and fail.
+must only panic explicitly
+
 import ./change { Change, explains }
 import ./excerpts { Excerpt, Place, Sequence, Side, SourceId }
 import ./layout { Layout, Span }
@@ -91,8 +95,8 @@ proof fn changes_update_a_prefix(
   }
 }
 
-// The `must` lines in excerpts.stet allow any call of `panic`. These two allow just the one. Each
-// arm makes its call on any sequence, with any arguments.
+// The `must` line above allows any call of `panic`. These two allow just the one. Each arm makes
+// its call on any sequence, with any arguments.
 pub fn reading_never_panics(view: Sequence<Int>, call: u8, place: Place, end: Int, side: Side) {
   claim never panics
 
