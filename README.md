@@ -61,7 +61,7 @@ Translating takes a few binary searches. An edit also moves the rest of its sour
 - Applying the reported changes to a copy of the combined sequence brings it up to date. An edit reports just the shown range that it replaced. Showing and expanding report only insertions, and shrinking and closing only removals.
 
 **Every call**
-- A call is refused just if an argument isn't valid, or new items have no excerpt to go in. A refused call changes nothing.
+- A call is refused just if an argument isn't valid, or new items have no excerpt to go in. The `Refusal` names something that really is wrong, with the values that were passed. A refused call changes nothing.
 - Whatever its arguments, a call ends, no index is out of range and no sum overflows. Reading never panics, and changing has just one `panic`, which is for showing more than 2^56 items.
 
 ## Where the proofs stop
@@ -71,7 +71,7 @@ Translating takes a few binary searches. An edit also moves the rest of its sour
 - They go by an `Excerpt`'s source and offsets. If an edit moves another excerpt to just those offsets, an old snapshot names that one, and isn't refused.
 
 ## What's only tested
-- Which `Refusal` a bad call gets, what it holds and its message.
+- A `Refusal`'s message.
 - That the panic doesn't come before 2^56 items, which is tested on the running totals alone.
 - That a program which imports the package can be released. test/importing.sh tries each call, and the example above.
 - What the demo prints.

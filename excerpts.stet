@@ -91,6 +91,7 @@ pub fn Sequence.add_source(edit self, take items: List<T>) -> SourceId {
 // Returns all of a source's items as they are now, shown or not.
 pub fn Sequence.source_items(self, source: SourceId) -> [T] fails Refusal {
   claim succeeds == (0 <= source.index < @sources.size)
+  claim if fails why { why == :unknown_source(source) }
   claim if succeeds { identical(result, @sources[source.index].items) }
 
   if not 0 <= source.index < @sources.size { fail :unknown_source(source) }
@@ -124,6 +125,7 @@ pub fn Sequence.list(self) -> List<T> {
 // Returns a copy of a range of the combined sequence.
 pub fn Sequence.slice(self, start: Int, end: Int) -> List<T> fails Refusal {
   claim succeeds == (0 <= start <= end <= @contents().size)
+  claim if fails why { why.blames_range(start, end, @contents().size) }
   claim if succeeds { identical(result, @contents()[start..end]) }
 
   check_range(start, end, @size())
@@ -243,6 +245,10 @@ pub fn Sequence.show(
   context: Int = 0,
 ) -> ignorable List<Change> fails Refusal {
   claim succeeds == ((old self).has_range(source, start, end) and context >= 0)
+  claim if fails why {
+    why.blames_source_range(self, source, start, end) or why.blames_count(context)
+  }
+
   claim if succeeds {
     @has_revealed(old self, source, start - context, end + context)
   }
@@ -264,6 +270,10 @@ pub fn Sequence.expand(
   after: Int = 0,
 ) -> ignorable List<Change> fails Refusal {
   claim succeeds == ((old self).has_excerpt(excerpt) and before >= 0 and after >= 0)
+  claim if fails why {
+    why.blames_excerpt(self, excerpt) or why.blames_count(before) or why.blames_count(after)
+  }
+
   claim if succeeds {
     @has_revealed(old self, excerpt.source, excerpt.start - before, excerpt.end + after)
   }
@@ -289,6 +299,13 @@ pub fn Sequence.shrink(
   spec end = excerpt.end - after
   claim succeeds
     == ((old self).has_excerpt(excerpt) and before >= 0 and after >= 0 and start <= end)
+  claim if fails why {
+    why.blames_excerpt(self, excerpt)
+      or why.blames_count(before)
+      or why.blames_count(after)
+      or (why == :too_short(excerpt) and start > end)
+  }
+
   claim if succeeds { @has_trimmed(old self, excerpt, start, end) }
   claim if succeeds {
     every other: Excerpt {
@@ -315,6 +332,7 @@ pub fn Sequence.shrink(
 // Removes an excerpt. Its items stay in the source.
 pub fn Sequence.close(edit self, excerpt: Excerpt) -> ignorable List<Change> fails Refusal {
   claim succeeds == (old self).has_excerpt(excerpt)
+  claim if fails why { why.blames_excerpt(self, excerpt) }
   claim if succeeds { @has_trimmed(old self, excerpt, 0, 0) }
   claim if succeeds {
     every other: Excerpt {
@@ -338,6 +356,7 @@ pub fn Sequence.close(edit self, excerpt: Excerpt) -> ignorable List<Change> fai
 pub fn Sequence.insert(edit self, caret: Int, items: [T], side: Side) -> ignorable List<Change>
     fails Refusal {
   claim succeeds == (0 <= caret <= old @size() and (items.is_empty() or (old self).has_excerpts()))
+  claim if fails why { why.blames_edit(self, caret, caret, items) }
   claim if succeeds { @is_edit_of(old self, caret, caret, items) }
   claim if succeeds { @keeps_excerpts(old self, caret, caret, items.size, side) }
   claim if succeeds { @keeps_items(old self, caret, caret, items.size) }
@@ -355,6 +374,7 @@ pub fn Sequence.insert(edit self, caret: Int, items: [T], side: Side) -> ignorab
 // kept, and an excerpt that loses all its items stays open.
 pub fn Sequence.delete(edit self, start: Int, end: Int) -> ignorable List<Change> fails Refusal {
   claim succeeds == (0 <= start <= end <= old @size())
+  claim if fails why { why.blames_range(start, end, @contents().size) }
   claim if succeeds { @is_edit_of(old self, start, end, []) }
   claim if succeeds { @keeps_excerpts(old self, start, end, 0, :after) }
   claim if succeeds { @keeps_items(old self, start, end, 0) }
@@ -370,6 +390,7 @@ pub fn Sequence.replace(edit self, start: Int, end: Int, items: [T]) -> ignorabl
     fails Refusal {
   claim succeeds
     == (0 <= start <= end <= old @size() and (items.is_empty() or (old self).has_excerpts()))
+  claim if fails why { why.blames_edit(self, start, end, items) }
   claim if succeeds { @is_edit_of(old self, start, end, items) }
   claim if succeeds { @keeps_excerpts(old self, start, end, items.size, :after) }
   claim if succeeds { @keeps_items(old self, start, end, items.size) }
@@ -394,6 +415,7 @@ pub fn Sequence.edit_source(
   items: [T],
 ) -> ignorable List<Change> fails Refusal {
   claim succeeds == (old self).has_range(source, start, end)
+  claim if fails why { why.blames_source_range(self, source, start, end) }
   claim if succeeds { @differs_only_in(old self, source) }
   claim if succeeds {
     @sources[source.index].is_splice_of((old @sources)[source.index], start, end, items)
@@ -442,6 +464,7 @@ fn Sequence.route_edit(edit self, start: Int, end: Int, items: [T], side: Side) 
     fails Refusal {
   claim succeeds
     == (0 <= start <= end <= old @size() and (items.is_empty() or (old self).has_excerpts()))
+  claim if fails why { why.blames_edit(self, start, end, items) }
   claim if succeeds { @is_edit_of(old self, start, end, items) }
   claim if succeeds { @keeps_excerpts(old self, start, end, items.size, side) }
   claim if succeeds { @keeps_items(old self, start, end, items.size) }
@@ -543,6 +566,7 @@ fn Sequence.locate(self, caret: Int, side: Side) -> (Int, Int)? {
 // caller would otherwise act on items that it hasn't seen.
 fn Sequence.number_of(self, excerpt: Excerpt) -> Int fails Refusal {
   claim succeeds == @has_excerpt(excerpt)
+  claim if fails why { why.blames_excerpt(self, excerpt) }
   claim if succeeds {
     @sources[excerpt.source.index].layout.spans.get(result)
       == Span { start: excerpt.start, end: excerpt.end }
@@ -881,4 +905,52 @@ pub spec fn Sequence.has_trimmed(
 // Whether the combined sequence is the same as it was before, except where the changes say.
 pub spec fn Sequence.is_explained(self, before: Sequence<T>, changes: [Change]) -> Bool {
   explains(changes, before.contents(), @contents(), 0)
+}
+
+// Each of these says that a refusal names an argument as it was passed, and that it really is bad.
+
+pub spec fn Refusal.blames_count(self, count: Int) -> Bool {
+  self is :negative_count(named) and named == count and count < 0
+}
+
+pub spec fn Refusal.blames_range(self, start: Int, end: Int, size: Int) -> Bool {
+  self is :bad_range(named)
+    and named.start == start
+    and named.end == end
+    and named.size == size
+    and not 0 <= start <= end <= size
+}
+
+pub spec fn Refusal.blames_source_range<T: Owned + Copy>(
+  self,
+  view: Sequence<T>,
+  source: SourceId,
+  start: Int,
+  end: Int,
+) -> Bool {
+  found = view.sources.get(source.index) else return self == :unknown_source(source)
+  @blames_range(start, end, found.items.size)
+}
+
+pub spec fn Refusal.blames_excerpt<T: Owned + Copy>(
+  self,
+  view: Sequence<T>,
+  excerpt: Excerpt,
+) -> Bool {
+  if view.sources.get(excerpt.source.index) is none {
+    return self == :unknown_source(excerpt.source)
+  }
+
+  self == :stale_excerpt(excerpt) and not view.has_excerpt(excerpt)
+}
+
+pub spec fn Refusal.blames_edit<T: Owned + Copy>(
+  self,
+  view: Sequence<T>,
+  start: Int,
+  end: Int,
+  items: [T],
+) -> Bool {
+  @blames_range(start, end, view.contents().size)
+    or (self == :no_excerpts and not items.is_empty() and not view.has_excerpts())
 }
