@@ -62,7 +62,7 @@ Translating takes a few binary searches. An edit also moves the rest of its sour
 
 **Every call**
 - A call is refused just if an argument isn't valid, or new items have no excerpt to go in. The `Refusal` names something that really is wrong, with the values that were passed. A refused call changes nothing.
-- Whatever its arguments, a call ends, no index is out of range and no sum overflows. Reading never panics, and changing has just one `panic`, which is for showing more than 2^56 items.
+- Whatever its arguments, a call ends, no index is out of range and no sum overflows. Reading never panics, and changing has just one `panic`, which is for showing more than 2^56 items. The running totals, which raise it, never do so for a count that fits.
 
 ## Where the proofs stop
 - They're checked for items of Int, and for the calls that the benchmark and the demo make, for u8 and Text too. The code only copies and moves items, and never looks at one. To have a claim proved for your own type, put it on a function of yours that makes the call.
@@ -72,7 +72,6 @@ Translating takes a few binary searches. An edit also moves the rest of its sour
 
 ## What's only tested
 - A `Refusal`'s message.
-- That the panic doesn't come before 2^56 items, which is tested on the running totals alone.
 - That a program which imports the package can be released. test/importing.sh tries each call, and the example above.
 - What the demo prints.
 

@@ -46,9 +46,14 @@ pub fn Totals.replace(edit self, first: Int, stop: Int, sizes: [Int]) {
     @starts[i] == before[i - after + stop] + @starts[after] - before[stop]
   }
 
+  // A row that fits is never turned away.
+  spec kept = (old self).total() - (before[stop] - before[first])
+  claim before too_many_items() { kept + sizes.sum() > 1 << 56 }
+
   var ends = List<Int>(), end = @starts[first]
   for at, size in sizes {
     invariant ends.size == at and end == if at == 0 { @starts[first] } else { ends[at - 1] }
+    invariant end == @starts[first] + sizes[..at].sum()
 
     if size > Size.largest() - end { too_many_items() }
     end += size
