@@ -43,7 +43,9 @@ A *position* counts items in the combined sequence, and an *offset* counts them 
 - **An `Excerpt` is a snapshot** that names its source and offsets, and is refused if no excerpt has those any more. So get it again after an edit or a merge. To widen every excerpt, pass each one's range to `show` with some context, which doesn't mind that they merge on the way.
 - **Refusals.** A bad range, source or count fails with a `Refusal`, as does inserting when there's no excerpt.
 
-Translating takes a few binary searches. An edit also moves the rest of its source, and adds to a number for each later excerpt of that source and each later source. With 100,000 excerpts in 20 MB, bench/main.stet measured under 0.2 µs to translate there and back. An edit took about 2 µs with 1,000 sources, 7 µs with 100,000, and 200 µs with one.
+Translating takes a few binary searches. An edit also moves the rest of its source, and adds to a number for each later excerpt of that source and each later source. With 100,000 excerpts in 20 MB, bench/main.stet measured under 0.5 µs to translate there and back. An edit took about 3 µs with 1,000 sources, 17 µs with 100,000, and 600 µs with one.
+
+Some calls also pass over sources that have no excerpt: `list` and `excerpts`, finding the outermost excerpt for a caret at either end, and an edit that runs across sources. With 100,000 sources and just two excerpts, such a caret took 100 µs and such an edit 400 µs.
 
 ## What's proved
 **Reading**

@@ -1,6 +1,6 @@
 // Times each kind of call on 100,000 excerpts, spread over many sources or few.
 
-import excerpts { Sequence, SourceId }
+import excerpts { Sequence, Side, SourceId }
 
 const excerpt_count = 100_000
 const bytes_per_excerpt = 200
@@ -57,6 +57,32 @@ fn run(source_count: Int) {
   Console.print("  checksum     {checksum}")
 }
 
+// Some calls pass over the sources that have no excerpt. Here that's all but two.
+fn run_sparse(source_count: Int) {
+  Console.print("{source_count} sources, of which two have an excerpt")
+
+  var view = Sequence<u8>.new(), checksum = 0
+  for index in 0..source_count {
+    has_hit = index == source_count / 3 or index == source_count * 2 / 3
+    source = view.add_source(List.filled(bytes_per_excerpt, u8('a')))
+    if has_hit { view.show(source, 0, bytes_per_excerpt) }
+  }
+
+  time_calls("outer caret", 1000, step => {
+    (caret, side) = if step % 2 == 0 { (0, Side.before) } else { (view.size(), Side.after) }
+    place = view.caret_to_source(caret, side) else panic("there are excerpts")
+    checksum += place.offset
+  })
+
+  time_calls("delete seam", 100, _ => {
+    seam = view.size() / 2
+    view.delete(seam - 1, seam + 1)
+  })
+
+  Console.print("  checksum     {checksum}")
+}
+
 fn main() {
   for source_count in [100_000, 1000, 1] { run(source_count) }
+  run_sparse(100_000)
 }
