@@ -1,11 +1,11 @@
 # Notes
 
 ## Open questions about the spec
+- **Should an excerpt keep an identity?** Today an `Excerpt` names only a source and two offsets. If an edit moves a different excerpt to just those offsets, an old snapshot expands, shrinks or closes that one, though no source's items are harmed. Search hits tend to be the same size, so it isn't rare: with a hit on one line in 20, and up to 20 lines inserted above them, 2% to 4% of old snapshots named another excerpt. An id in `Excerpt` would end that, and could follow the excerpt through edits. It would break callers that build an `Excerpt`, and needs a rule for which id survives a merge.
 - **What is context counted in?** The items can be anything, so it's a number of items. For context in lines, make the lines the items.
-- **What becomes of an excerpt whose items are all deleted?** It stays open and empty, so that there's still a place to type in that source. Only closing it, or a merge, removes it.
+- **What becomes of an excerpt whose items are all deleted?** It stays open and empty, so that there's still a place to type in that source. Only closing it, or a merge, removes it. But if it's between two others, only `edit_source` can write in it. `insert` goes to a neighbor, which may be in another source. The alternative is an insertion that names its excerpt.
 - **Which excerpt gets an insertion where two meet?** The caller says which side is meant.
-- **Is what's written straight into a source shown?** It is if it's inserted inside an excerpt or on its border, or if it replaces any part of one. So replacing a whole source that has an excerpt shows all of it.
-- **Should an excerpt keep an identity?** Today an `Excerpt` names only a source and two offsets. If an edit moves a different excerpt to just those offsets, an old snapshot expands, shrinks or closes that one. Refusing it would take an id or a version in `Excerpt`.
+- **Is what's written straight into a source shown?** It is if it's inserted inside an excerpt or on its border, or if it replaces any part of one. An empty excerpt has to be surrounded. So replacing a whole source, as on a reload, shows all of it, unless its only excerpts are empty and at its ends. To keep the borders, a caller has to pass each difference as its own edit.
 
 ## Rules that must always hold
 1. What I read is my excerpts, as they stand in the sources right now.

@@ -40,7 +40,7 @@ A *position* counts items in the combined sequence, and an *offset* counts them 
 
 - **Changes.** Each call that edits, shows or hides returns a list of `Change { position, removed, inserted }`. They go from left to right, and each position allows for the changes before it.
 - **Sides.** Where excerpts meet, `:before` means the first one that the caret touches, and `:after` the last. To write in an empty excerpt between those, use `edit_source` at its offset.
-- **An `Excerpt` is a snapshot** that names its source and offsets, and is refused if no excerpt has those any more. So get it again after an edit or a merge. To widen every excerpt, pass each one's range to `show` with some context, which doesn't mind that they merge on the way.
+- **An `Excerpt` is a snapshot** that names its source and offsets, and is refused if no excerpt has those any more. An edit can also move a different excerpt to them. So get it again after an edit or a merge. To widen every excerpt, pass each one's range to `show` with some context, which doesn't mind that they merge on the way.
 - **Refusals.** A bad range, source or count fails with a `Refusal`, as does inserting when there's no excerpt.
 
 Translating takes a few binary searches. An edit also moves the rest of its source, and adds to a number for each later excerpt of that source and each later source. With 100,000 excerpts in 20 MB, bench/main.stet measured under 0.5 µs to translate there and back. An edit took about 3 µs with 1,000 sources, 17 µs with 100,000, and 600 µs with one.
@@ -67,7 +67,7 @@ Some calls also pass over sources that have no excerpt: `list` and `excerpts`, f
 - Whatever its arguments, a call ends, no index is out of range and no sum overflows. Reading never panics, and changing has just one `panic`, which is for showing more than 2^56 items. The running totals, which raise it, never do so for a count that fits.
 
 ## Where the proofs stop
-- They're checked for items of Int, and for the calls that the benchmark and the demo make, for u8 and Text too. The code only copies and moves items, and never looks at one. To have a claim proved for your own type, put it on a function of yours that makes the call.
+- They're checked for items of Int. The calls that the benchmark and the demo make are checked for u8 and Text too, except for panics. The code only copies and moves items, and never looks at one. To have a claim proved for your own type, put it on a function of yours that makes the call. There, write `contents()` for the combined sequence, since a claim can only use `list()` if your code calls it too.
 - Your program keeps the package's run-time checks, so `stet add` reports about 90 "unproved guards" beside the one `panic`. proved.stet is what proves that those guards never fail. Because of the `panic`, code under `must not panic` can't change a sequence.
 - They don't cover running out of memory, or how long a call takes.
 - They go by an `Excerpt`'s source and offsets. If an edit moves another excerpt to just those offsets, an old snapshot names that one, and isn't refused.

@@ -26,8 +26,8 @@ pub data SourceId { index: Int }
 // A stretch of a source that's shown, from offset start up to end. position is where it begins in
 // the combined sequence.
 //
-// It's a snapshot. A call that takes one goes by its source, start and end, so it can be used until
-// those change, whatever happens to its position.
+// It's a snapshot. A call that takes one acts on whichever excerpt has its source, start and end
+// now. After an edit that may be a different one, so get it again.
 pub data Excerpt { source: SourceId, start: Int, end: Int, position: Int }
 
 // An offset in a source.
@@ -562,8 +562,7 @@ fn Sequence.locate(self, caret: Int, side: Side) -> (Int, Int)? {
   (index, @sources[index].layout.totals.holder(position - @totals.starts[index]))
 }
 
-// Returns an excerpt's number within its source. One whose borders have moved is refused, since the
-// caller would otherwise act on items that it hasn't seen.
+// Returns the number, within its source, of the excerpt that has just these borders now.
 fn Sequence.number_of(self, excerpt: Excerpt) -> Int fails Refusal {
   claim succeeds == @has_excerpt(excerpt)
   claim if fails why { why.blames_excerpt(self, excerpt) }

@@ -41,6 +41,14 @@ test "after everything is deleted, each excerpt can be typed in again" {
   expect picture(view) == "a[X]de[Y]hij 0123[Z]6789"
 }
 
+test "an insertion where a middle excerpt was emptied goes to a neighbor" {
+  var view = sample()
+  view.delete(2, 4)
+  view.insert(2, "A", :after)
+  view.insert(2, "B", :before)
+  expect picture(view) == "a[bcB]de[]hij 0123[A45]6789"
+}
+
 test "with no excerpts, items have nowhere to go" {
   var view = unshown()
   expect view.insert(0, "X", each(Side.all)) fails :no_excerpts

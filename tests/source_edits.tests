@@ -1,5 +1,5 @@
 import excerpts { SourceId }
-import ./helpers { changed, digits, letters, picture, sample }
+import ./helpers { changed, digits, letters, picture, sample, unshown }
 
 test "an edit of hidden items moves the excerpts after it, and reports nothing" {
   var view = sample()
@@ -51,6 +51,16 @@ test "an empty excerpt takes a replacement that surrounds it, but not one beside
   expect picture(view) == "a[bc]de[fg]hij 0123[45]6WX[]YZ9"
   expect view.edit_source(digits, 8, 10, "-") == changed(6, 0, 1)
   expect picture(view) == "a[bc]de[fg]hij 0123[45]6W[-]Z9"
+}
+
+test "replacing a whole source shows it, unless its only excerpts are empty and at its ends" {
+  var view = unshown()
+  view.show(letters, 0, 0)
+  view.show(letters, 10, 10)
+  view.show(digits, 0, 1)
+  expect view.edit_source(letters, 0, 10, "XY") == []
+  expect view.edit_source(digits, 0, 10, "XY") == changed(0, 1, 2)
+  expect picture(view) == "[]XY[] [XY]"
 }
 
 test "a bad source or range is refused" {
