@@ -547,6 +547,8 @@ fn Sequence.locate(self, caret: Int, side: Side) -> (Int, Int)? {
   // At the two ends there's no item to go by, and the outermost excerpt may be empty.
   if caret == 0 and side == :before {
     first = try @sources.find_where(source => not source.layout.spans.is_empty())
+
+    // The earlier sources show nothing, so this one starts at position 0.
     proof joining.nothing_between(@sources, @totals, 0, first)
     return (first, 0)
   }

@@ -136,6 +136,8 @@ pub fn Source.replace(edit self, span: Span, items: [T], base: Size) -> List<Cha
       before.items, before.layout, @items, @layout, true, span.start, span.end, new_end,
     )
     inserted = pick(@items, @layout, true, span.start, new_end)
+
+    // Of the shown items, only those from start up to end have changed.
     prove identical(@shown(), before.shown()[..start] + inserted + before.shown()[end..])
 
     // That's one range replaced, which is what was reported.
