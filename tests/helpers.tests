@@ -26,16 +26,36 @@ pub fn changed(position: Int, removed: Int, inserted: Int) -> List<Change> {
 
 // Draws each source with its excerpts in brackets, as in "a[bc]defghij 0123456789".
 pub fn picture(view: Sequence<u8>) -> Text {
-  [letters, digits]
-    .map(source => {
-      var items = view.source_items(source).list()
-      for excerpt in reverse view.excerpts() {
-        if excerpt.source != source { continue }
-        items.insert(excerpt.end, ']')
-        items.insert(excerpt.start, '[')
-      }
+  var drawings = List<Text>()
+  loop {
+    source = SourceId { index: drawings.size }
+    var items = view.source_items(source).list() catch :unknown_source(_) { break }
+    for excerpt in reverse view.excerpts() {
+      if excerpt.source != source { continue }
+      items.insert(excerpt.end, ']')
+      items.insert(excerpt.start, '[')
+    }
 
-      items.into_text_lossy()
-    })
-    .join(" ")
+    drawings.push(items.into_text_lossy())
+  }
+
+  drawings.join(" ")
+}
+
+// Builds the sequence that `picture` would draw like this.
+pub fn pictured(drawings: Str) -> Sequence<u8> {
+  var view = Sequence<u8>.new()
+  for drawing in drawings.split(' ') {
+    source = view.add_source(drawing.bytes.filter(byte => byte != '[' and byte != ']'))
+    var start = 0, offset = 0
+    for byte in drawing.bytes {
+      match byte {
+        '[' => start = offset
+        ']' => view.show(source, start, offset)
+        else => offset += 1
+      }
+    }
+  }
+
+  view
 }
