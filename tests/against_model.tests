@@ -2,14 +2,16 @@
 
 import excerpts { Change, Excerpt, Place, Sequence, Side, SourceId }
 import random
-import ./model { Model }
+import ./model { Model, Stretch }
 
-// Every item is a different number, so one that's out of place or repeated can't go unseen.
+// Every item is a different number, so one that's out of place or repeated can't go unseen. `kept`
+// has every snapshot that the session has seen, with the model's name for the excerpt that it's of.
 type Trial {
   view: Sequence<Int> = Sequence.new(),
   model: Model = Model {},
   rng: random.Rng,
   items_made: Int = 0,
+  kept: Set<(Int, Excerpt)> = Set(),
 }
 
 type Step = add_source | show | edit_source | insert | delete | replace | expand | shrink | close
@@ -45,7 +47,7 @@ fn Trial.make_call(edit self, step: Step) -> List<Change> {
     :show => {
       (source, start, end) = @pick_source_range()
       context = @rng.below(3) / 2
-      @model.documents[source.index].mark(start - context, end + context, true)
+      @model.show(source, start - context, end + context)
       @view.show(source, start, end, context)
     }
     :edit_source => {
@@ -79,22 +81,33 @@ fn Trial.edit_combined(edit self, step: Step) -> List<Change> {
   }
 }
 
+// Picks a snapshot of any age. Most are of an excerpt that's still open.
+fn Trial.pick_kept(edit self) -> (Int, Excerpt)? {
+  open = @model.excerpts().map(excerpt => excerpt.name)
+  may_be_gone = @rng.below(4) == 0
+  @rng.choice(@kept.keys().filter(((name, _)) => may_be_gone or open.has(name)))
+}
+
 fn Trial.resize_excerpt(edit self, step: Step) -> List<Change> {
-  excerpt = @rng.choice(@model.excerpts()) else return []
-  Excerpt { start, end, .. } = excerpt
+  (name, excerpt) = @pick_kept() else return []
   before = @rng.below(4)
   after = @rng.below(4)
-  edit document = @model.documents[excerpt.source.index]
+  Stretch { source, start, end, .. } = @model.find(name) else {
+    expect @view.expand(excerpt, before, after) fails :stale_excerpt(_)
+    expect @view.shrink(excerpt, before, after) fails :stale_excerpt(_)
+    expect @view.close(excerpt) fails :stale_excerpt(_)
+    return []
+  }
 
   if step == :expand {
-    document.mark(start - before, end + after, true)
+    @model.show(source, start - before, end + after)
     @view.expand(excerpt, before, after)
   } else if step == :close {
-    document.mark(start, end, false)
+    @model.documents[source.index].mark(start, end, none)
     @view.close(excerpt)
   } else if before + after <= end - start {
-    document.mark(start, end, false)
-    document.mark(start + before, end - after, true)
+    @model.documents[source.index].mark(start, end, none)
+    @model.documents[source.index].mark(start + before, end - after, name)
     @view.shrink(excerpt, before, after)
   } else {
     expect @view.shrink(excerpt, before, after) fails :too_short(_)
@@ -109,15 +122,26 @@ fn Trial.take_step(edit self, step: Step) {
   expect_exact(changes, before, after)
 
   expect @view.list() == after and @view.size() == after.size
-  expect @view.excerpts() == @model.excerpts()
   (start, end) = @pick_range(after.size)
   expect @view.slice(start, end) == after[start..end]
   for index, document in @model.documents {
     expect @view.source_items(SourceId { index }) == document.items
   }
 
+  @compare_excerpts()
   @compare_positions()
   @compare_places()
+}
+
+fn Trial.compare_excerpts(edit self) {
+  excerpts = @view.excerpts()
+  stretches = @model.excerpts()
+  expect excerpts.size == stretches.size
+  for i, stretch in stretches {
+    Excerpt { source, start, end, position, .. } = excerpts[i]
+    expect stretch == Stretch { name: stretch.name, source, start, end, position }
+    @kept.add((stretch.name, excerpts[i]))
+  }
 }
 
 fn Trial.compare_positions(edit self) {
@@ -130,7 +154,7 @@ fn Trial.compare_positions(edit self) {
   }
 
   for caret in [-1, 0, @rng.below(items.size + 1), items.size, items.size + 1] {
-    touched = @model.excerpts()
+    touched = @view.excerpts()
       .filter(excerpt => 0 <= caret - excerpt.position <= excerpt.end - excerpt.start)
     expect @view.excerpt_at(caret, :before) == touched.first()
     expect @view.excerpt_at(caret, :after) == touched.last()

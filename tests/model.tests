@@ -1,17 +1,20 @@
 // A slow, plain version of the package. It keeps no ranges or totals, only a flag on each item and
-// on each caret, so excerpts that touch are one without being merged.
+// a name on each caret, so excerpts that touch are one without being merged.
 
-import excerpts { Excerpt, Place, Side, SourceId }
+import excerpts { Place, Side, SourceId }
 
-// Caret i is just before item i, and there's one more after the last item. A caret is open if it's
-// inside an excerpt or on its border, which is all that there is to an empty excerpt.
-pub data Document { items: List<Int>, is_shown: List<Bool>, is_open: List<Bool> }
+// Caret i is just before item i, and there's one more after the last item. A caret that's inside an
+// excerpt or on its border has that excerpt's name, which is all that there is to an empty excerpt.
+pub data Document { items: List<Int>, is_shown: List<Bool>, names: List<Int?> }
 
-pub data Model { documents: List<Document> = [] }
+pub data Model { documents: List<Document> = [], names_made: Int = 0 }
+
+// The model's idea of an excerpt.
+pub data Stretch { name: Int, source: SourceId, start: Int, end: Int, position: Int }
 
 pub fn Model.add(edit self, items: [Int]) {
   is_shown = List.filled(items.size, false)
-  @documents.push(Document { items, is_shown, is_open: is_shown + [false] })
+  @documents.push(Document { items, is_shown, names: List.filled(items.size + 1, none) })
 }
 
 // The source and offset of each item of the combined sequence.
@@ -30,15 +33,16 @@ pub fn Model.list(self) -> List<Int> {
   @places().map(((index, offset)) => @documents[index].items[offset])
 }
 
-pub fn Model.excerpts(self) -> List<Excerpt> {
-  var excerpts = List<Excerpt>(), position = 0
+pub fn Model.excerpts(self) -> List<Stretch> {
+  var excerpts = List<Stretch>(), position = 0
   for index, document in @documents {
-    for caret, is_open in document.is_open {
+    source = SourceId { index }
+    for caret, named in document.names {
       if caret > 0 and document.is_shown[caret - 1] {
         excerpts[excerpts.size - 1].end += 1
         position += 1
-      } else if is_open {
-        excerpts.push(Excerpt { source: SourceId { index }, start: caret, end: caret, position })
+      } else if named is some(name) {
+        excerpts.push(Stretch { name, source, start: caret, end: caret, position })
       }
     }
   }
@@ -46,12 +50,16 @@ pub fn Model.excerpts(self) -> List<Excerpt> {
   excerpts
 }
 
+pub fn Model.find(self, name: Int) -> Stretch? {
+  @excerpts().first_where(excerpt => excerpt.name == name)
+}
+
 // Every place that a caret of the combined sequence could stand for, in order.
 pub fn Model.carets(self) -> List<(Int, Place)> {
   var carets = List<(Int, Place)>(), position = 0
   for index, document in @documents {
-    for offset, is_open in document.is_open {
-      if is_open {
+    for offset, name in document.names {
+      if name is not none {
         carets.push((position, Place { source: SourceId { index }, offset }))
       }
 
@@ -77,27 +85,50 @@ pub fn Model.replace(edit self, start: Int, end: Int, items: [Int], target: Plac
   @documents[target.source.index].replace(target.offset, target.offset, items)
 }
 
-// Shows or hides whatever the document has from start up to end, with the carets on both borders.
-pub fn Document.mark(edit self, start: Int, end: Int, is_shown: Bool) {
+// Shows whatever a source has from start up to end. That only gets a new name if it reaches no
+// excerpt.
+pub fn Model.show(edit self, source: SourceId, start: Int, end: Int) {
+  @names_made += 1
+  edit document = @documents[source.index]
+  reached = document.names[max(start, 0)..min(end, document.items.size) + 1]
+  document.mark(start, end, first_name(reached) else @names_made)
+}
+
+// Gives an excerpt whatever the document has from start up to end, with the carets on both borders.
+// With no name, it hides them.
+pub fn Document.mark(edit self, start: Int, end: Int, name: Int?) {
   for offset in 0..=@items.size {
-    if start <= offset <= end { @is_open[offset] = is_shown }
-    if start <= offset < end and offset < @items.size { @is_shown[offset] = is_shown }
+    if start <= offset <= end { @names[offset] = name }
+    if start <= offset < end and offset < @items.size { @is_shown[offset] = name is not none }
   }
+
+  @spread_names()
 }
 
 pub fn Document.replace(edit self, start: Int, end: Int, items: [Int]) {
   is_shown = if start == end {
-    @is_open[start]
+    @names[start] is not none
   } else {
-    @is_shown[start..end].has(true) or @is_open[start + 1..end].has(true)
+    @is_shown[start..end].has(true) or first_name(@names[start + 1..end]) is not none
   }
 
   // The two outer carets stay open if they were, and with no new items they become one.
-  var carets = List.filled(items.size + 1, is_shown)
-  if @is_open[start] { carets[0] = true }
-  if @is_open[end] { carets[items.size] = true }
+  inner = if is_shown { first_name(@names[start..end + 1]) } else { none }
+  var carets = List.filled(items.size + 1, inner)
+  carets[items.size] = inner else @names[end]
+  carets[0] = @names[start] else carets[0]
 
   @items.replace_range(start, end, items.list())
   @is_shown.replace_range(start, end, List.filled(items.size, is_shown))
-  @is_open.replace_range(start, end + 1, carets)
+  @names.replace_range(start, end + 1, carets)
+  @spread_names()
 }
+
+// Excerpts that have become one take the name of the one that came first.
+fn Document.spread_names(edit self) {
+  for offset, is_shown in @is_shown {
+    if is_shown { @names[offset + 1] = @names[offset] }
+  }
+}
+
+fn first_name(names: [Int?]) -> Int? { names.filter_map(name => name).first() }
