@@ -1,7 +1,6 @@
 # Notes
 
 ## Open questions about the spec
-- **Should an excerpt keep an identity?** Today an `Excerpt` names only a source and two offsets. If an edit moves a different excerpt to just those offsets, an old snapshot expands, shrinks or closes that one, though no source's items are harmed. Search hits tend to be the same size, so it isn't rare: with a hit on one line in 20, and up to 20 lines inserted above them, 2% to 4% of old snapshots named another excerpt. An id in `Excerpt` would end that, and could follow the excerpt through edits. It would break callers that build an `Excerpt`, and needs a rule for which id survives a merge.
 - **What is context counted in?** The items can be anything, so it's a number of items. For context in lines, make the lines the items.
 - **What becomes of an excerpt whose items are all deleted?** It stays open and empty, so that there's still a place to type in that source. Only closing it, or a merge, removes it. But if it's between two others, only `edit_source` can write in it. `insert` goes to a neighbor, which may be in another source. The alternative is an insertion that names its excerpt.
 - **Which excerpt gets an insertion where two meet?** The caller says which side is meant.
@@ -17,6 +16,8 @@
 7. A call that's refused changes nothing.
 8. An excerpt stays open until I close it or it merges, even with nothing in it.
 9. No argument that I pass can make a call crash or hang, short of running out of room.
+10. An `Excerpt` that I kept acts on the excerpt that I got it for, or is refused. It never acts on another.
+11. A sequence never gives one id to two excerpts, even after a close.
 
 ## Other rules
 - Changes are about items. A call that only opens or closes an empty excerpt, or merges two by deleting what's hidden between them, reports none.
@@ -24,4 +25,5 @@
 - Shrinking by more than an excerpt has is refused, while context and expanding stop at the ends of the source.
 - An edit that removes and inserts nothing succeeds, even with no excerpts.
 - Merging is for good: excerpts don't split again, so shrinking or closing acts on the merged one.
+- A refusal gives back the snapshot that was passed, so its message has that snapshot's offsets, however old they are.
 - A source can't be removed. Close its excerpts and delete its items instead.

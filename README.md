@@ -32,7 +32,7 @@ A *position* counts items in the combined sequence, and an *offset* counts them 
 | `expand(excerpt, before, after)` | Shows more at each end, as far as the source goes. |
 | `shrink(excerpt, before, after)`, `close(excerpt)` | Hides some of an excerpt, or removes it. |
 | `size()`, `get(position)`, `slice(start, end)`, `list()` | Reads the combined sequence. |
-| `excerpts()`, `excerpt_at(caret, side)` | Gives each excerpt's source, offsets and position. |
+| `excerpts()`, `excerpt_at(caret, side)` | Gives each excerpt's id, source, offsets and position. |
 | `to_source(position)`, `to_combined(place)` | Translates an item's position. A hidden item has none. |
 | `caret_to_source(caret, side)`, `caret_to_combined(place)` | Translates a caret. |
 | `insert(caret, items, side)`, `delete(start, end)`, `replace(start, end, items)` | Edits the sources through the combined sequence. A replacement goes where its first item was. |
@@ -40,7 +40,9 @@ A *position* counts items in the combined sequence, and an *offset* counts them 
 
 - **Changes.** Each call that edits, shows or hides returns a list of `Change { position, removed, inserted }`. They go from left to right, and each position allows for the changes before it.
 - **Sides.** Where excerpts meet, `:before` means the first one that the caret touches, and `:after` the last. To write in an empty excerpt between those, use `edit_source` at its offset.
-- **An `Excerpt` is a snapshot** that names its source and offsets, and is refused if no excerpt has those any more. An edit can also move a different excerpt to them. So get it again after an edit or a merge. To widen every excerpt, pass each one's range to `show` with some context, which doesn't mind that they merge on the way.
+- **Ids.** An excerpt keeps its `id` through every edit, and when it's expanded, shrunk, emptied or reached by `show`. You can compare ids with `==` and use them as a Map's keys. A sequence never gives one to two excerpts. When excerpts merge, the result has the id of the one that came first in the source, and the others are *gone*, like closed ones.
+- **An `Excerpt` is a snapshot** that you can keep. A call acts on that excerpt as it is now, however old the snapshot, and refuses one that's gone as stale. To widen every excerpt, pass each one's current range to `show` with some context, which doesn't mind that they merge on the way.
+- **Keep each snapshot with its own sequence.** One from another sequence may not be detected, and can act on an unrelated excerpt. A copy of a sequence has the same ids for the excerpts that were open then, but counts as another sequence for any that are opened later.
 - **Refusals.** A bad range, source or count fails with a `Refusal`, as does inserting when there's no excerpt.
 
 Translating takes a few binary searches. An edit also moves the rest of its source, and adds to a number for each later excerpt of that source and each later source. With 100,000 excerpts in 20 MB, bench/main.stet measured under 0.5 µs to translate there and back. An edit took about 3 µs with 1,000 sources, 17 µs with 100,000, and 600 µs with one.
@@ -70,7 +72,6 @@ Some calls also pass over sources that have no excerpt: `list` and `excerpts`, f
 - They're checked for items of Int. The calls that the benchmark and the demo make are checked for u8 and Text too, except for panics. The code only copies and moves items, and never looks at one. To have a claim proved for your own type, put it on a function of yours that makes the call. There, write `contents()` for the combined sequence, since a claim can only use `list()` if your code calls it too.
 - Your program keeps the package's run-time checks, so `stet add` reports about 90 "unproved guards" beside the one `panic`. proved.stet is what proves that those guards never fail. Because of the `panic`, code under `must not panic` can't change a sequence.
 - They don't cover running out of memory, or how long a call takes.
-- They go by an `Excerpt`'s source and offsets. If an edit moves another excerpt to just those offsets, an old snapshot names that one, and isn't refused.
 
 ## What's only tested
 - A `Refusal`'s message.

@@ -23,12 +23,21 @@ pub type Change = change.Change
 // Sources are numbered from 0 in the order that they were added, so index suits a list of names.
 pub data SourceId { index: Int }
 
+// Identifies an excerpt from when it's opened until it's gone, which is when it's closed or merges
+// into one that comes before it. A sequence never gives one id to two excerpts.
+pub type ExcerptId { source: SourceId, serial: Int }
+
+pub ExcerptId is Equal
+
+pub ExcerptId is Shown {
+  fn text(self) -> Text { "{@source.index}.{@serial}" }
+}
+
 // A stretch of a source that's shown, from offset start up to end. position is where it begins in
 // the combined sequence.
 //
-// It's a snapshot. A call that takes one acts on whichever excerpt has its source, start and end
-// now. After an edit that may be a different one, so get it again.
-pub data Excerpt { source: SourceId, start: Int, end: Int, position: Int }
+// It's a snapshot. A call that takes one acts on the excerpt that has its id, as that is now.
+pub data Excerpt { id: ExcerptId, source: SourceId, start: Int, end: Int, position: Int }
 
 // An offset in a source.
 pub data Place { source: SourceId, offset: Int }
@@ -269,22 +278,23 @@ pub fn Sequence.expand(
   before: Int = 0,
   after: Int = 0,
 ) -> ignorable List<Change> fails Refusal {
-  claim succeeds == ((old self).has_excerpt(excerpt) and before >= 0 and after >= 0)
+  spec named = (old self).with_id(excerpt.id)
+  claim succeeds == (named is not none and before >= 0 and after >= 0)
   claim if fails why {
     why.blames_excerpt(self, excerpt) or why.blames_count(before) or why.blames_count(after)
   }
 
-  claim if succeeds {
-    @has_revealed(old self, excerpt.source, excerpt.start - before, excerpt.end + after)
+  claim if succeeds and named is some(target) {
+    @has_revealed(old self, target.source, target.start - before, target.end + after)
   }
 
   claim if succeeds { @is_explained(old self, result) }
   claim if succeeds { only_insert(result) }
 
-  _ = @number_of(excerpt)
+  (index, number) = @look_up(excerpt)
   check_count(before)
   check_count(after)
-  @show_around(excerpt.source.index, Span { start: excerpt.start, end: excerpt.end }, before, after)
+  @show_around(index, @sources[index].layout.spans[number], before, after)
 }
 
 // Hides `before` items at the start of an excerpt, and `after` at its end. It stays open even if
@@ -295,34 +305,37 @@ pub fn Sequence.shrink(
   before: Int = 0,
   after: Int = 0,
 ) -> ignorable List<Change> fails Refusal {
-  spec start = excerpt.start + before
-  spec end = excerpt.end - after
-  claim succeeds
-    == ((old self).has_excerpt(excerpt) and before >= 0 and after >= 0 and start <= end)
+  spec named = (old self).with_id(excerpt.id)
+  spec is_too_short = named is some(target) and before + after > target.end - target.start
+  claim succeeds == (named is not none and before >= 0 and after >= 0 and not is_too_short)
   claim if fails why {
     why.blames_excerpt(self, excerpt)
       or why.blames_count(before)
       or why.blames_count(after)
-      or (why == :too_short(excerpt) and start > end)
+      or (why == :too_short(excerpt) and is_too_short)
   }
 
-  claim if succeeds { @has_trimmed(old self, excerpt, start, end) }
-  claim if succeeds {
-    every other: Excerpt {
+  claim if succeeds and named is some(target) {
+    start = target.start + before
+    end = target.end - after
+    @has_trimmed(old self, target, start, end) and every other: Excerpt {
       @has_excerpt(other)
-        == (other.covers_just(excerpt.source, start, end) or (old self).has_another(other, excerpt))
+        == if other.id == target.id {
+          other.covers_just(target.source, start, end)
+        } else {
+          (old self).has_excerpt(other)
+        }
     }
   }
 
   claim if succeeds { @is_explained(old self, result) }
   claim if succeeds { only_remove(result) }
 
-  number = @number_of(excerpt)
+  (index, number) = @look_up(excerpt)
   check_count(before)
   check_count(after)
-  if after > excerpt.end - excerpt.start - before { fail :too_short(excerpt) }
+  if after > @sources[index].layout.spans[number].size() - before { fail :too_short(excerpt) }
 
-  index = excerpt.source.index
   changes = @sources[index].shrink(number, before, after, @totals.starts[index])
   proof joining.one_source_changed(old @sources, @sources, @totals, index, changes)
   @totals.resize(index, @sources[index].layout.size())
@@ -331,21 +344,18 @@ pub fn Sequence.shrink(
 
 // Removes an excerpt. Its items stay in the source.
 pub fn Sequence.close(edit self, excerpt: Excerpt) -> ignorable List<Change> fails Refusal {
-  claim succeeds == (old self).has_excerpt(excerpt)
+  spec named = (old self).with_id(excerpt.id)
+  claim succeeds == (named is not none)
   claim if fails why { why.blames_excerpt(self, excerpt) }
-  claim if succeeds { @has_trimmed(old self, excerpt, 0, 0) }
-  claim if succeeds {
-    every other: Excerpt {
-      @has_excerpt(other) == (old self).has_another(other, excerpt)
-    }
+  claim if named is some(target) { @has_trimmed(old self, target, 0, 0) }
+  claim every other: Excerpt {
+    @has_excerpt(other) == ((old self).has_excerpt(other) and other.id != excerpt.id)
   }
 
   claim if succeeds { @is_explained(old self, result) }
   claim if succeeds { only_remove(result) }
 
-  number = @number_of(excerpt)
-
-  index = excerpt.source.index
+  (index, number) = @look_up(excerpt)
   changes = @sources[index].close(number, @totals.starts[index])
   proof joining.one_source_changed(old @sources, @sources, @totals, index, changes)
   @totals.resize(index, @sources[index].layout.size())
@@ -564,20 +574,19 @@ fn Sequence.locate(self, caret: Int, side: Side) -> (Int, Int)? {
   (index, @sources[index].layout.totals.holder(position - @totals.starts[index]))
 }
 
-// Returns the number, within its source, of the excerpt that has just these borders now.
-fn Sequence.number_of(self, excerpt: Excerpt) -> Int fails Refusal {
-  claim succeeds == @has_excerpt(excerpt)
+// Finds the excerpt that a snapshot is of, as its source's index and its number within that source.
+fn Sequence.look_up(self, excerpt: Excerpt) -> (Int, Int) fails Refusal {
+  claim succeeds == (@with_id(excerpt.id) is not none)
   claim if fails why { why.blames_excerpt(self, excerpt) }
   claim if succeeds {
-    @sources[excerpt.source.index].layout.spans.get(result)
-      == Span { start: excerpt.start, end: excerpt.end }
+    result.0 == excerpt.id.source.index
+      and @sources[result.0].layout.serials.get(result.1) == excerpt.id.serial
   }
 
-  source = @sources.get(excerpt.source.index) else fail :unknown_source(excerpt.source)
-  number = source.layout.span_around(excerpt.start) else fail :stale_excerpt(excerpt)
-  span = source.layout.spans[number]
-  if span.start != excerpt.start or span.end != excerpt.end { fail :stale_excerpt(excerpt) }
-  number
+  id = excerpt.id
+  source = @sources.get(id.source.index) else fail :unknown_source(id.source)
+  number = source.layout.find(id.serial, excerpt.start) else fail :stale_excerpt(excerpt)
+  (id.source.index, number)
 }
 
 // Returns the excerpt that has a place inside it or on its border.
@@ -598,7 +607,8 @@ fn Sequence.excerpt(self, index: Int, number: Int) -> Excerpt {
   layout = @sources[index].layout
   Span { start, end } = layout.spans[number]
   position = @totals.starts[index] + layout.totals.starts[number]
-  Excerpt { source: SourceId { index }, start, end, position }
+  id = ExcerptId { source: SourceId { index }, serial: layout.serials[number] }
+  Excerpt { id, source: id.source, start, end, position }
 }
 
 fn check_range(start: Int, end: Int, size: Int) fails Refusal {
@@ -666,13 +676,25 @@ spec fn Sequence.border(self, index: Int, number: Int) -> Int {
   @totals.starts[index] + @sources[index].layout.totals.starts[number]
 }
 
-// Whether an excerpt is open now, with just these offsets and at this position. It may be empty.
+// Whether an excerpt is open now, with just this id and these offsets, and at this position. It may
+// be empty.
 pub spec fn Sequence.is_current(self, excerpt: Excerpt) -> Bool {
   @sources.get(excerpt.source.index) is some(source) and any number, span in source.layout.spans {
-    span.start == excerpt.start
-      and span.end == excerpt.end
+    excerpt.is_of(span, source.layout.serials[number])
       and excerpt.position == @border(excerpt.source.index, number)
   }
+}
+
+// The open excerpt that has an id, as it is now.
+pub spec fn Sequence.with_id(self, id: ExcerptId) -> Excerpt? {
+  claim every excerpt: Excerpt {
+    (result == excerpt) == (@is_current(excerpt) and excerpt.id == id)
+  }
+
+  source = try @sources.get(id.source.index)
+  number = try source.layout.serials.find_where(serial => serial == id.serial)
+  Span { start, end } = source.layout.spans[number]
+  Excerpt { id, source: id.source, start, end, position: @border(id.source.index, number) }
 }
 
 // Whether an excerpt is the first that a caret touches, or for the side `after`, the last.
@@ -709,6 +731,10 @@ pub spec fn Sequence.presents(self, excerpt: Excerpt) -> Bool {
 pub spec fn Excerpt.end_position(self) -> Int { @position + @end - @start }
 
 pub spec fn Excerpt.has_caret(self, caret: Int) -> Bool { @position <= caret <= @end_position() }
+
+spec fn Excerpt.is_of(self, span: Span, serial: Int) -> Bool {
+  @covers_just(@id.source, span.start, span.end) and @id.serial == serial
+}
 
 pub spec fn Excerpt.covers_just(self, source: SourceId, start: Int, end: Int) -> Bool {
   @source == source and @start == start and @end == end
@@ -842,15 +868,11 @@ pub spec fn Sequence.has_range(self, source: SourceId, start: Int, end: Int) -> 
   @sources.get(source.index) is some(found) and 0 <= start <= end <= found.items.size
 }
 
-// Whether a source has an excerpt with just these borders.
+// Whether a source has an excerpt with just this id and these borders, at whatever position.
 pub spec fn Sequence.has_excerpt(self, excerpt: Excerpt) -> Bool {
-  @sources.get(excerpt.source.index) is some(source)
-    and any span in source.layout.spans { span.start == excerpt.start and span.end == excerpt.end }
-}
-
-// Whether `other` is an open excerpt, and isn't the same one as `excerpt`.
-pub spec fn Sequence.has_another(self, other: Excerpt, excerpt: Excerpt) -> Bool {
-  @has_excerpt(other) and not other.covers_just(excerpt.source, excerpt.start, excerpt.end)
+  @sources.get(excerpt.source.index) is some(source) and any number, span in source.layout.spans {
+    excerpt.is_of(span, source.layout.serials[number])
+  }
 }
 
 // Whether every source but one is just as it was before.
@@ -938,11 +960,9 @@ pub spec fn Refusal.blames_excerpt<T: Owned + Copy>(
   view: Sequence<T>,
   excerpt: Excerpt,
 ) -> Bool {
-  if view.sources.get(excerpt.source.index) is none {
-    return self == :unknown_source(excerpt.source)
-  }
-
-  self == :stale_excerpt(excerpt) and not view.has_excerpt(excerpt)
+  source = excerpt.id.source
+  if view.sources.get(source.index) is none { return self == :unknown_source(source) }
+  self == :stale_excerpt(excerpt) and view.with_id(excerpt.id) is none
 }
 
 pub spec fn Refusal.blames_edit<T: Owned + Copy>(

@@ -14,14 +14,29 @@ pub fn Span.size(self) -> Int {
 
 // The spans are in order, with at least one hidden item between each two. A span may be empty.
 // totals has the position at which each one starts.
-pub type Layout { pub readonly spans: List<Span>, pub readonly totals: Totals }
+//
+// serials has a number for each span, which stays with it however it's moved or resized. They're
+// given out in order, and never again.
+pub type Layout {
+  pub readonly spans: List<Span>,
+  pub readonly totals: Totals,
+  pub readonly serials: List<Int>,
+  pub readonly next_serial: Int,
+}
   claim in_order(@spans)
   claim @totals.count() == @spans.size
   claim every i, span in @spans {
     @totals.starts[i + 1] == @totals.starts[i] + span.end - span.start
   }
 
-pub fn Layout.new() -> Layout { Layout { spans: [], totals: Totals.new() } }
+  claim @serials.size == @spans.size
+  claim every j, serial in @serials {
+    serial < @next_serial and every i in 0..j { @serials[i] != serial }
+  }
+
+pub fn Layout.new() -> Layout {
+  Layout { spans: [], totals: Totals.new(), serials: [], next_serial: 0 }
+}
 
 // The number of items that are shown.
 pub fn Layout.size(self) -> Int { @totals.total() }
@@ -41,6 +56,16 @@ pub fn Layout.span_around(self, offset: Int) -> Int? {
 
   index = @spans.partition_point(span => span.end < offset)
   if index < @spans.size and @spans[index].start <= offset { index } else { none }
+}
+
+// Returns the index of the span that has a serial. That only takes a binary search if it still has
+// the offset where it was last seen.
+pub fn Layout.find(self, serial: Int, last_seen: Int) -> Int? {
+  claim if result is some(index) { 0 <= index < @spans.size }
+  claim every i, other in @serials { (result == i) == (other == serial) }
+
+  if @span_around(last_seen) is some(index) and @serials[index] == serial { return index }
+  @serials.find(serial)
 }
 
 // Counts the items that are shown before an offset.
@@ -238,9 +263,12 @@ pub fn Layout.follow_shown_edit(edit self, first: Int, last: Int, edited: Span, 
   @splice(first, last + 1, spans, growth)
 }
 
-// Replaces the spans from first up to stop with new ones, and moves the later ones by growth.
+// Replaces the spans from first up to stop with new ones, and moves the later ones by growth. The
+// new ones take over their serials in order, so spans that merge keep the first one's. A span that
+// replaces none gets a new serial.
 fn Layout.splice(edit self, first: Int, stop: Int, take spans: List<Span>, growth: Int = 0) {
   proved require 0 <= first <= stop <= @spans.size and in_order(spans)
+  proved require spans.size <= max(stop - first, 1)
   proved require @extent() + growth <= Int.max_value()
   proved require every span in spans {
     (first == 0 or @spans[first - 1].end < span.start)
@@ -278,10 +306,20 @@ fn Layout.splice(edit self, first: Int, stop: Int, take spans: List<Span>, growt
         or (any i in stop..before.size { before[i].has_caret(offset - growth) }))
   }
 
+  if spans.size > stop - first {
+    @serials.insert(first, @next_serial)
+    @next_serial = @next_serial.checked_add(1) else too_many_excerpts()
+  } else {
+    @serials.remove_range(first + spans.size, stop)
+  }
+
   if growth != 0 { move_each(edit @spans[stop..], growth) }
   @totals.replace(first, stop, spans.map(span => span.size()))
   @spans.replace_range(first, stop, spans)
 }
+
+// That would take centuries, but a proof can't know that.
+fn too_many_excerpts() -> never { panic("2^63 excerpts have been opened in one source") }
 
 fn move_each(edit spans: [Span], distance: Int) {
   proved require every span in spans {

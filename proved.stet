@@ -125,7 +125,7 @@ pub fn changing_only_panics_when_full(
   items: [Int],
   side: Side,
 ) {
-  claim never panics except [totals.too_many_items]
+  claim never panics except [totals.too_many_items, layout.too_many_excerpts]
 
   Excerpt { source, start, end, .. } = excerpt
   match call {

@@ -19,17 +19,16 @@ release_call() {
 must only panic explicitly
 must terminate
 
-import local/excerpts { Excerpt, Place, Sequence, SourceId }
+import local/excerpts { Place, Sequence, SourceId }
 
 data Row { name: Text, weight: F64 }
-data Given { at: Int, source: SourceId, place: Place, excerpt: Excerpt, rows: List<Row> }
+data Given { at: Int, source: SourceId, place: Place, rows: List<Row> }
 
 fn main() {
   at = Env.args().size
   source = SourceId { index: at }
   place = Place { source, offset: at }
-  excerpt = Excerpt { source, start: at, end: at, position: at }
-  given = Given { at, source, place, excerpt, rows: [Row { name: "bolt", weight: 1.5 }] }
+  given = Given { at, source, place, rows: [Row { name: "bolt", weight: 1.5 }] }
   Console.print("{given}")
 
   $declaration = Sequence<Row>.new()
@@ -43,6 +42,10 @@ END
 
 reads() { release_call 'view' "$1"; }
 edits() { release_call 'var view' "$1"; }
+
+# An excerpt's id can only come from a sequence. This one's items are of another type, so that the
+# program still makes just one call on rows.
+excerpt='Sequence<Bool>.new().excerpt_at(at, :after) else return'
 
 echo new > "$work/called"
 edits 'add_source(given.rows)'
@@ -58,9 +61,9 @@ reads 'to_combined(place)'
 reads 'caret_to_source(at, :before)'
 reads 'caret_to_combined(place)'
 edits 'show(source, 0, at, context: at)'
-edits 'expand(excerpt, at, at)'
-edits 'shrink(excerpt, at, at)'
-edits 'close(excerpt)'
+edits "expand($excerpt, at, at)"
+edits "shrink($excerpt, at, at)"
+edits "close($excerpt)"
 edits 'insert(at, given.rows, :before)'
 edits 'delete(0, at)'
 edits 'replace(0, at, given.rows)'

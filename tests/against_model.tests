@@ -142,6 +142,11 @@ fn Trial.compare_excerpts(edit self) {
     expect stretch == Stretch { name: stretch.name, source, start, end, position }
     @kept.add((stretch.name, excerpts[i]))
   }
+
+  // Over the whole session, each name has had one id, and each id one name.
+  pairs = Set.of(@kept.map(((name, excerpt)) => (name, excerpt.id)))
+  expect Set.of(pairs.map(pair => pair.0)).size == pairs.size
+  expect Set.of(pairs.map(pair => pair.1)).size == pairs.size
 }
 
 fn Trial.compare_positions(edit self) {

@@ -1,7 +1,7 @@
 // The claims say when a call is refused. These tests say which refusal it gets, and how that reads.
 
 import excerpts { BadRange, Excerpt, Refusal, SourceId }
-import ./helpers { letters, sample }
+import ./helpers { letters, pictured, sample }
 
 test "a bad range is given back with the size that it had to fit" {
   var view = sample()
@@ -22,20 +22,21 @@ test "a bad source or excerpt is given back as it was passed" {
   too_short = Refusal.too_short(excerpt)
   expect view.shrink(excerpt, 2, 1) fails too_short
 
-  far = each(Int.min_value(), -1, 6, Int.max_value())
-  moved = each(Excerpt { ..excerpt, start: far }, Excerpt { ..excerpt, end: far })
-  source = SourceId { index: far }
+  view.close(excerpt)
+  foreign = pictured("a b [c]").excerpts()[0]
   (bad, refusal) = each(
-    (moved, Refusal.stale_excerpt(moved)),
-    (Excerpt { ..excerpt, source }, Refusal.unknown_source(source)),
+    (excerpt, Refusal.stale_excerpt(excerpt)),
+    (foreign, Refusal.unknown_source(foreign.source)),
   )
   expect view.expand(bad) fails refusal
   expect view.shrink(bad) fails refusal
   expect view.close(bad) fails refusal
+
+  source = SourceId { index: each(Int.min_value(), -1, 6, Int.max_value()) }
   expect view.source_items(source) fails :unknown_source(_)
 }
 
-const sample_excerpt = Excerpt { source: letters, start: 5, end: 7, position: 2 }
+fn sample_excerpt() -> Excerpt { sample().excerpts()[1] }
 
 fn message(refusal: Refusal) -> Text { "{refusal}" }
 
@@ -44,6 +45,6 @@ test message {
   :bad_range(BadRange { start: 2, end: 11, size: 6 }) => "2..11 isn't a range within 0..6"
   :negative_count(-2)                                 => "a number of items can't be negative, but -2 was given"
   :no_excerpts                                        => "there's no excerpt to put the items in"
-  :stale_excerpt(sample_excerpt)                      => "5..7 is no longer an excerpt"
-  :too_short(sample_excerpt)                          => "5..7 is too short to shrink by that much"
+  :stale_excerpt(sample_excerpt())                    => "5..7 is no longer an excerpt"
+  :too_short(sample_excerpt())                        => "5..7 is too short to shrink by that much"
 }

@@ -1,5 +1,4 @@
-import excerpts { Excerpt, SourceId }
-import ./helpers { changed, letters, picture, sample }
+import ./helpers { changed, letters, picture, pictured, sample }
 
 test "an excerpt that grows into another merges with it" {
   var view = sample()
@@ -29,29 +28,16 @@ test "closing an excerpt leaves its source alone, and the other snapshots usable
   expect picture(view) == "abcdefghij 0123456789"
 }
 
-test "an excerpt that has moved, grown, merged or closed is refused" {
+test "an excerpt that has been closed, or merged into an earlier one, is refused" {
   var view = sample()
   stale = view.excerpts()[1]
-  _ = match each(0..4) {
-    0 => view.edit_source(letters, 0, 1, "")
-    1 => view.insert(3, "X", :after)
-    2 => view.show(letters, 3, 5)
-    else => view.close(stale)
-  }
+  _ = if each(true, false) { view.show(letters, 3, 5) } else { view.close(stale) }
 
   before = picture(view)
   expect view.expand(stale, 1, 1) fails :stale_excerpt(_)
   expect view.shrink(stale, 1, 0) fails :stale_excerpt(_)
   expect view.close(stale) fails :stale_excerpt(_)
   expect picture(view) == before
-}
-
-test "a snapshot names whichever excerpt has its offsets now" {
-  var view = sample()
-  second = view.excerpts()[1]
-  view.edit_source(letters, 0, 0, "WXYZ")
-  view.close(second)
-  expect picture(view) == "WXYZabcde[fg]hij 0123[45]6789"
 }
 
 test "a bad count or source is refused" {
@@ -62,7 +48,7 @@ test "a bad count or source is refused" {
   expect view.shrink(excerpt, before, after) fails :negative_count(-1)
   expect view.shrink(excerpt, 2, 1) fails :too_short(_)
   expect view.shrink(excerpt, Int.max_value(), Int.max_value()) fails :too_short(_)
-  expect view.close(Excerpt { ..excerpt, source: SourceId { index: 2 } }) fails :unknown_source(_)
+  expect view.close(pictured("a b [c]").excerpts()[0]) fails :unknown_source(_)
   expect picture(view) == picture(sample())
 }
 
