@@ -33,6 +33,7 @@ A *position* counts items in the combined sequence, and an *offset* counts them 
 | `shrink(excerpt, before, after)`, `close(excerpt)` | Hides some of an excerpt, or removes it. |
 | `size()`, `get(position)`, `slice(start, end)`, `list()` | Reads the combined sequence. |
 | `excerpts()`, `excerpt_at(caret, side)` | Gives each excerpt's id, source, offsets and position. |
+| `current(excerpt)` | Brings a snapshot up to date. An excerpt that's gone has none. |
 | `to_source(position)`, `to_combined(place)` | Translates an item's position. A hidden item has none. |
 | `caret_to_source(caret, side)`, `caret_to_combined(place)` | Translates a caret. |
 | `insert(caret, items, side)`, `delete(start, end)`, `replace(start, end, items)` | Edits the sources through the combined sequence. A replacement goes where its first item was. |

@@ -202,6 +202,16 @@ pub fn Sequence.excerpt_at(self, caret: Int, side: Side) -> Excerpt? {
   @excerpt(index, number)
 }
 
+// Returns a snapshot's excerpt as it is now, or none if it's gone.
+pub fn Sequence.current(self, excerpt: Excerpt) -> Excerpt? {
+  claim every now: Excerpt {
+    (result == now) == (@is_current(now) and now.id == excerpt.id)
+  }
+
+  (index, number) = @look_up(excerpt) catch _ { return none }
+  @excerpt(index, number)
+}
+
 // Says where the item at a position is stored, or returns none if there isn't one.
 pub fn Sequence.to_source(self, position: Int) -> Place? {
   claim (result is not none) == (0 <= position < @contents().size)

@@ -97,12 +97,13 @@ proof fn changes_update_a_prefix(
 
 // The `must` line above allows any call of `panic`. These two allow just the one. Each arm makes
 // its call on any sequence, with any arguments.
-pub fn reading_never_panics(view: Sequence<Int>, call: u8, place: Place, end: Int, side: Side) {
+pub fn reading_never_panics(view: Sequence<Int>, call: u8, excerpt: Excerpt, side: Side) {
   claim never panics
 
-  at = place.offset
+  Excerpt { source, start: at, end, .. } = excerpt
+  place = Place { source, offset: at }
   match call {
-    0 => _ = view.source_items(place.source)
+    0 => _ = view.source_items(source)
     1 => _ = view.size()
     2 => _ = view.get(at)
     3 => _ = view.list()
@@ -112,6 +113,7 @@ pub fn reading_never_panics(view: Sequence<Int>, call: u8, place: Place, end: In
     7 => _ = view.to_source(at)
     8 => _ = view.to_combined(place)
     9 => _ = view.caret_to_source(at, side)
+    10 => _ = view.current(excerpt)
     else => _ = view.caret_to_combined(place)
   }
 }

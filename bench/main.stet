@@ -35,6 +35,7 @@ fn run(source_count: Int) {
     checksum += view.to_combined(place) else panic("the item is shown")
   })
 
+  kept = view.excerpts()
   time_calls("replace", 10_000, step => {
     position = scattered(step) * 50
     view.replace(position, position + 2, "xyz")
@@ -44,6 +45,11 @@ fn run(source_count: Int) {
     hit = scattered(step)
     start = hit % per_source * bytes_per_excerpt
     view.edit_source(SourceId { index: hit / per_source }, start, start + 2, "xyz")
+  })
+
+  time_calls("current", 10_000, step => {
+    excerpt = view.current(kept[scattered(step)]) else panic("no excerpt has merged")
+    checksum += excerpt.start
   })
 
   time_calls("slice", excerpt_count, step => {

@@ -56,6 +56,7 @@ reads 'list()'
 reads 'slice(0, at)'
 reads 'excerpts()'
 reads 'excerpt_at(at, :after)'
+reads "current($excerpt)"
 reads 'to_source(at)'
 reads 'to_combined(place)'
 reads 'caret_to_source(at, :before)'

@@ -143,6 +143,11 @@ fn Trial.compare_excerpts(edit self) {
     @kept.add((stretch.name, excerpts[i]))
   }
 
+  for (name, excerpt) in @kept {
+    found = stretches.find_where(stretch => stretch.name == name)
+    expect @view.current(excerpt) == found.map(i => excerpts[i])
+  }
+
   // Over the whole session, each name has had one id, and each id one name.
   pairs = Set.of(@kept.map(((name, excerpt)) => (name, excerpt.id)))
   expect Set.of(pairs.map(pair => pair.0)).size == pairs.size

@@ -7,6 +7,7 @@ test "a kept excerpt closes its own result, though another has moved to its offs
   var view = pictured("a[b]cd[e]fgh")
   kept = view.excerpts()[1]
   view.edit_source(letters, 0, 0, "XYZ")
+  expect view.current(kept) == Excerpt { ..kept, start: 7, end: 8, position: 1 }
 
   changes = view.close(kept)
   expect picture(view) == "XYZa[b]cdefgh"
@@ -36,6 +37,7 @@ test "excerpts that merge keep the id of the one that came first in the source" 
   expect picture(view) == "[abdef]gh" and ids(view) == [b.id]
 
   gone = each(d, f)
+  expect view.current(gone) is none
   expect view.close(gone) fails :stale_excerpt(_)
 }
 
@@ -57,7 +59,12 @@ test "replacing a whole source leaves just its first excerpt" {
   [first, second] = view.excerpts() else panic("there are two excerpts")
   expect view.edit_source(letters, 0, 8, "12345") == changed(0, 2, 5)
   expect picture(view) == "[12345]" and ids(view) == [first.id]
+  expect view.current(second) is none
   expect view.close(second) fails :stale_excerpt(_)
+}
+
+test "an excerpt of a source that this sequence lacks has no current snapshot" {
+  expect pictured("[a]").current(pictured("a [b]").excerpts()[0]) is none
 }
 
 test "ids can be a map's keys, across sources" {
