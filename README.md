@@ -37,10 +37,11 @@ A *position* counts items in the combined sequence, and an *offset* counts them 
 | `to_source(position)`, `to_combined(place)` | Translates an item's position. A hidden item has none. |
 | `caret_to_source(caret, side)`, `caret_to_combined(place)` | Translates a caret. |
 | `insert(caret, items, side)`, `delete(start, end)`, `replace(start, end, items)` | Edits the sources through the combined sequence. A replacement goes where its first item was. |
+| `insert_into(excerpt, distance, items)` | Inserts into that excerpt, at a distance from 0 to its current size. |
 | `edit_source(source, start, end, items)` | Replaces a range of a source, shown or not. |
 
 - **Changes.** Each call that edits, shows or hides returns a list of `Change { position, removed, inserted }`. They go from left to right, and each position allows for the changes before it.
-- **Sides.** Where excerpts meet, `:before` means the first one that the caret touches, and `:after` the last. To write in an empty excerpt between those, use `edit_source` at its offset.
+- **Sides.** Where excerpts meet, `:before` means the first one that the caret touches, and `:after` the last. To write in an empty excerpt between those, use `insert_into`.
 - **Ids.** An excerpt keeps its `id` through every edit, and when it's expanded, shrunk, emptied or reached by `show`. You can compare ids with `==` and use them as a Map's keys. A sequence never gives one to two excerpts. When excerpts merge, the result has the id of the one that came first in the source, and the others are *gone*, like closed ones.
 - **An `Excerpt` is a snapshot** that you can keep. A call acts on that excerpt as it is now, however old the snapshot, and refuses one that's gone as stale. To widen every excerpt, pass each one's current range to `show` with some context, which doesn't mind that they merge on the way.
 - **Keep each snapshot with its own sequence.** One from another sequence may not be detected, and can act on an unrelated excerpt. A copy of a sequence has the same ids for the excerpts that were open then, but counts as another sequence for any that are opened later.

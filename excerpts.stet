@@ -390,6 +390,47 @@ pub fn Sequence.insert(edit self, caret: Int, items: [T], side: Side) -> ignorab
   @route_edit(caret, caret, items, side)
 }
 
+// Inserts items into an excerpt, after the first `distance` of those that it has now. Unlike
+// `insert`, this can reach an empty excerpt that lies between two others.
+pub fn Sequence.insert_into(
+  edit self,
+  excerpt: Excerpt,
+  distance: Int,
+  items: [T],
+) -> ignorable List<Change> fails Refusal {
+  spec named = (old self).with_id(excerpt.id)
+  claim succeeds == (named is some(target) and 0 <= distance <= target.end - target.start)
+  claim if fails why {
+    why.blames_excerpt(self, excerpt)
+      or (named is some(target) and why.blames_range(distance, distance, target.end - target.start))
+  }
+
+  claim if items.is_empty() { identical(self, old self) }
+  claim if succeeds and named is some(target) {
+    caret = target.position + distance
+    @is_edit_of(old self, caret, caret, items)
+      and @has_moved_borders(old self, target, caret, caret, items.size)
+      and @keeps_items(old self, caret, caret, items.size)
+      and @is_explained(old self, result)
+      and is_report(result, caret, 0, items.size)
+  }
+
+  // The items go into that excerpt's source, and no other.
+  claim if succeeds and named is some(target) {
+    @differs_only_in(old self, target.source)
+      and @sources[target.source.index].stores(target.start + distance, items)
+  }
+
+  (index, number) = @look_up(excerpt)
+  Excerpt { start, end, position, .. } = @excerpt(index, number)
+  check_range(distance, distance, end - start)
+  if items.is_empty() { return [] }
+
+  at = position + distance
+  @edit_sources(index, number, at, at, items)
+  change.report(at, 0, items.size)
+}
+
 // Deletes a range of the combined sequence from its sources. Hidden items between its excerpts are
 // kept, and an excerpt that loses all its items stays open.
 pub fn Sequence.delete(edit self, start: Int, end: Int) -> ignorable List<Change> fails Refusal {

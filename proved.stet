@@ -139,6 +139,7 @@ pub fn changing_only_panics_when_full(
     5 => _ = view.insert(start, items, side)
     6 => _ = view.delete(start, end)
     7 => _ = view.replace(start, end, items)
+    8 => _ = view.insert_into(excerpt, before, items)
     else => _ = view.edit_source(source, start, end, items)
   }
 }

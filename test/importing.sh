@@ -66,6 +66,7 @@ edits "expand($excerpt, at, at)"
 edits "shrink($excerpt, at, at)"
 edits "close($excerpt)"
 edits 'insert(at, given.rows, :before)'
+edits "insert_into($excerpt, at, given.rows)"
 edits 'delete(0, at)'
 edits 'replace(0, at, given.rows)'
 edits 'edit_source(source, 0, at, given.rows)'

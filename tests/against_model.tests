@@ -14,7 +14,17 @@ type Trial {
   kept: Set<(Int, Excerpt)> = Set(),
 }
 
-type Step = add_source | show | edit_source | insert | delete | replace | expand | shrink | close
+type Step =
+  | add_source
+  | show
+  | edit_source
+  | insert
+  | delete
+  | replace
+  | expand
+  | shrink
+  | close
+  | insert_into
 
 fn Trial.new_items(edit self, most: Int) -> List<Int> {
   first = @items_made
@@ -58,6 +68,7 @@ fn Trial.make_call(edit self, step: Step) -> List<Change> {
     }
     :insert | :delete | :replace => @edit_combined(step)
     :expand | :shrink | :close => @resize_excerpt(step)
+    :insert_into => @insert_into_excerpt()
   }
 }
 
@@ -113,6 +124,25 @@ fn Trial.resize_excerpt(edit self, step: Step) -> List<Change> {
     expect @view.shrink(excerpt, before, after) fails :too_short(_)
     []
   }
+}
+
+fn Trial.insert_into_excerpt(edit self) -> List<Change> {
+  (name, excerpt) = @pick_kept() else return []
+  items = @new_items(4)
+  Stretch { source, start, end, .. } = @model.find(name) else {
+    expect @view.insert_into(excerpt, 0, items) fails :stale_excerpt(_)
+    return []
+  }
+
+  // This may be just outside the excerpt, at either end.
+  offset = start - 1 + @rng.below(end - start + 3)
+  if not start <= offset <= end {
+    expect @view.insert_into(excerpt, offset - start, items) fails :bad_range(_)
+    return []
+  }
+
+  @model.documents[source.index].replace(offset, offset, items)
+  @view.insert_into(excerpt, offset - start, items)
 }
 
 fn Trial.take_step(edit self, step: Step) {

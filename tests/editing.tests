@@ -1,5 +1,5 @@
 import excerpts { Side }
-import ./helpers { changed, letters, picture, sample, unshown }
+import ./helpers { changed, letters, picture, pictured, sample, unshown }
 
 test "an edit goes to the source of the excerpt that it's in" {
   var view = sample()
@@ -47,6 +47,18 @@ test "an insertion where a middle excerpt was emptied goes to a neighbor" {
   view.insert(2, "A", :after)
   view.insert(2, "B", :before)
   expect picture(view) == "a[bcB]de[]hij 0123[A45]6789"
+}
+
+test "an insertion that names its excerpt reaches an emptied one between two others" {
+  var view = pictured("a[b]c d[e]f g[h]i")
+  middle = view.excerpts()[1]
+  view.delete(1, 2)
+  expect view.insert_into(middle, 0, "XY") == changed(1, 0, 2)
+  expect picture(view) == "a[b]c d[XY]f g[h]i"
+  expect view.insert_into(middle, 2, "Z") == changed(3, 0, 1)
+  expect view.insert_into(middle, each(4, -1), "W") fails :bad_range(_)
+  expect view.insert_into(middle, 3, "") == []
+  expect picture(view) == "a[b]c d[XYZ]f g[h]i"
 }
 
 test "with no excerpts, items have nowhere to go" {

@@ -51,6 +51,7 @@ test "showing a closed excerpt's range again opens a different excerpt" {
   expect view.expand(closed, 1, 1) fails :stale_excerpt(_)
   expect view.shrink(closed, 1, 1) fails :stale_excerpt(_)
   expect view.close(closed) fails :stale_excerpt(_)
+  expect view.insert_into(closed, each(0, 9), each("X", "")) fails :stale_excerpt(_)
   expect picture(view) == "ab[cd]ef"
 }
 

@@ -14,6 +14,10 @@ test "a bad range is given back with the size that it had to fit" {
   in_source = Refusal.bad_range(BadRange { start: 2, end: 11, size: 10 })
   expect view.show(letters, 2, 11) fails in_source
   expect view.edit_source(letters, 2, 11, "X") fails in_source
+
+  distance = each(Int.min_value(), -1, 3, Int.max_value())
+  in_excerpt = Refusal.bad_range(BadRange { start: distance, end: distance, size: 2 })
+  expect view.insert_into(view.excerpts()[1], distance, each("X", "")) fails in_excerpt
 }
 
 test "a bad source or excerpt is given back as it was passed" {
@@ -31,6 +35,7 @@ test "a bad source or excerpt is given back as it was passed" {
   expect view.expand(bad) fails refusal
   expect view.shrink(bad) fails refusal
   expect view.close(bad) fails refusal
+  expect view.insert_into(bad, 0, "X") fails refusal
 
   source = SourceId { index: each(Int.min_value(), -1, 6, Int.max_value()) }
   expect view.source_items(source) fails :unknown_source(_)
