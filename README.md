@@ -55,16 +55,22 @@ Some calls also pass over sources that have no excerpt: `list` and `excerpts`, f
 **Reading**
 - The combined sequence, however it's read, is its excerpts read from the current sources.
 - Excerpts in one source never touch or overlap, and no item appears twice.
-- `excerpts()` lists just the excerpts that are open, empty ones too, in order and with their true offsets and positions.
+- `excerpts()` lists just the excerpts that are open, empty ones too, in order and with their true ids, offsets and positions.
 - Position n translates to the nth shown item, every shown item translates back, and a hidden one translates to none.
 - Where excerpts meet, `:before` picks the first one that the caret touches and `:after` the last, counting empty ones. A caret that's translated to its source comes back, and one in a source translates just if it's inside an excerpt or on its border.
 
 **Changing**
-- Inserting, deleting or replacing changes just that range of the combined sequence, and the new items go to the excerpt that the side picks.
+- Inserting, deleting or replacing changes just that range of the combined sequence, and the new items go to the excerpt that the side picks, or that `insert_into` names.
 - Such an edit keeps all of every source's hidden items, in order. Each shown item outside the range stays in its own source, between the same hidden items. So does each excerpt, even one that's emptied, and none is opened or merged.
 - `edit_source` replaces just that range, and every other item stays shown or hidden as it was. The new items are shown just if they're inserted inside an excerpt or on its border, or if the range overlaps an excerpt or surrounds an empty one. Excerpts may merge or be emptied, but none is lost or made up.
 - Showing, expanding, shrinking and closing show or hide just the items asked for, and alter no source's items. Every other excerpt stays as it was, unless it's reached and merges. Showing an empty range or shrinking to nothing leaves an excerpt open there.
 - Applying the reported changes to a copy of the combined sequence brings it up to date. An edit reports just the shown range that it replaced. Showing and expanding report only insertions, and shrinking and closing only removals.
+
+**Ids**
+- No two open excerpts share an id, and no call brings back an id that's gone.
+- `current`, `expand`, `shrink`, `close` and `insert_into` find the excerpt that has the snapshot's id, whatever the snapshot's offsets. They refuse it as stale, or return none, just if its source has no such excerpt.
+- Shrinking, closing and edits of the combined sequence leave each remaining excerpt its id. After `show`, `expand` or `edit_source`, each excerpt has the id of the first old one that's now within it, or a new id if there's none.
+- `insert_into` puts its items at that distance into that excerpt, and leaves every other source as it was.
 
 **Every call**
 - A call is refused just if an argument isn't valid, or new items have no excerpt to go in. The `Refusal` names something that really is wrong, with the values that were passed. A refused call changes nothing.

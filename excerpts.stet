@@ -78,6 +78,8 @@ pub type Sequence<T: Owned + Copy> { sources: List<Source<T>>, totals: Totals }
     if fails { identical(self, old self) }
   }
 
+  claim every pub method { @reuses_no_id(old self) }
+
 pub fn Sequence.new() -> Sequence<T> {
   claim result.sources.is_empty()
 
@@ -748,6 +750,22 @@ pub spec fn Sequence.with_id(self, id: ExcerptId) -> Excerpt? {
   Excerpt { id, source: id.source, start, end, position: @border(id.source.index, number) }
 }
 
+// Whether an id has been given to an excerpt, which may be gone by now.
+pub spec fn Sequence.has_given(self, id: ExcerptId) -> Bool {
+  claim if @with_id(id) is not none { result }
+
+  @sources.get(id.source.index) is some(source) and id.serial < source.layout.next_serial
+}
+
+// Whether each id that had been given before still counts as given, and is still gone if it was.
+pub spec fn Sequence.reuses_no_id(self, before: Sequence<T>) -> Bool {
+  every id: ExcerptId {
+    if before.has_given(id) {
+      @has_given(id) and if before.with_id(id) is none { @with_id(id) is none }
+    }
+  }
+}
+
 // Whether an excerpt is the first that a caret touches, or for the side `after`, the last.
 pub spec fn Sequence.is_chosen(self, excerpt: Excerpt, caret: Int, side: Side) -> Bool {
   @is_current(excerpt) and excerpt.has_caret(caret) and every other: Excerpt {
@@ -934,7 +952,8 @@ pub spec fn Sequence.differs_only_in(self, before: Sequence<T>, source: SourceId
 }
 
 // Whether nothing has changed since before, except that a source shows all it has from start up to
-// end, with the carets at both ends. So an empty range opens an empty excerpt.
+// end, with the carets at both ends. So an empty range opens an empty excerpt. Each excerpt has the
+// id of the first one that it took in, or else a new id.
 pub spec fn Sequence.has_revealed(
   self,
   before: Sequence<T>,
@@ -946,6 +965,7 @@ pub spec fn Sequence.has_revealed(
   now = @sources[source.index]
   was = before.sources[source.index]
   identical(now.items, was.items)
+    and now.layout.has_serials_of(was.layout, 0, 0, 0)
     and (every offset in 0..now.items.size {
       now.layout.shows(offset) == (was.layout.shows(offset) or start <= offset < end)
     })

@@ -140,6 +140,7 @@ pub fn Layout.show(edit self, span: Span) {
   }
 
   claim @extent() == max((old self).extent(), span.end)
+  claim @has_serials_of(old self, 0, 0, 0)
 
   (first, stop) = @touching(span)
   @splice(first, stop, [@merged(span)])
@@ -195,6 +196,7 @@ pub fn Layout.follow_source_edit(edit self, span: Span, count: Int) {
   }
 
   claim @has_carets_of(old self, span.start, span.end, span.start + count)
+  claim @has_serials_of(old self, span.start, span.end, count)
   claim @extent() <= max((old self).extent(), span.end) + count - (span.end - span.start)
 
   (first, stop) = @touching(span)
@@ -384,6 +386,26 @@ pub spec fn Layout.has_carets_of(self, before: Layout, start: Int, end: Int, new
   }
 }
 
+// Whether each span has the serial of the first span of `before` that's now within it, or a new one
+// if there's none. Since then, the offsets from start up to end were replaced by count items.
+pub spec fn Layout.has_serials_of(self, before: Layout, start: Int, end: Int, count: Int) -> Bool {
+  opaque
+
+  every i, span in @spans {
+    earliest = before.spans.find_where(was => {
+      span.has_caret(
+        if was.start <= start { was.start } else { moved(was.start, start, end, count) }
+      )
+    })
+
+    if earliest is some(index) {
+      @serials[i] == before.serials[index]
+    } else {
+      @serials[i] >= before.next_serial
+    }
+  }
+}
+
 // Where the last span ends.
 pub spec fn Layout.extent(self) -> Int {
   if @spans.is_empty() { 0 } else { @spans[@spans.size - 1].end }
@@ -405,9 +427,11 @@ pub spec fn Layout.runs_between(self, range: Span, first: Int, last: Int) -> Boo
     and @spans[last].start <= range.end <= @spans[last].end
 }
 
-// Whether this has as many spans as `before`, each with as many hidden items before it.
+// Whether this has the spans of `before`, each with its serial and as many hidden items before it.
 pub spec fn Layout.has_gaps_of(self, before: Layout) -> Bool {
   @spans.size == before.spans.size
+    and @serials == before.serials
+    and @next_serial == before.next_serial
     and every i in 0..@spans.size { @hidden_before(i) == before.hidden_before(i) }
 }
 

@@ -36,6 +36,11 @@ pub proof fn items_keep_their_order(view: Sequence<Int>, position: Int, other: I
     and place.precedes(later)
 }
 
+pub proof fn no_two_excerpts_share_an_id(view: Sequence<Int>, excerpt: Excerpt, other: Excerpt) {
+  require view.is_current(excerpt) and view.is_current(other) and excerpt != other
+  claim excerpt.id != other.id
+}
+
 // Several claims say just which items are shown and which carets are open. That settles the
 // excerpts, since each is a longest run of shown items, or else an open caret with none beside it.
 pub proof fn excerpts_are_the_longest_runs(layout: Layout, run: Span) {

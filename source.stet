@@ -252,6 +252,7 @@ pub spec fn Source.is_splice_of(self, before: Source<T>, start: Int, end: Int, i
       @layout.shows(offset) == before.layout.is_hit(start, end)
     })
     and @layout.has_carets_of(before.layout, start, end, start + items.size)
+    and @layout.has_serials_of(before.layout, start, end, items.size)
     and every offset in end..before.items.size {
       @layout.shows(offset - end + start + items.size) == before.layout.shows(offset)
     }
