@@ -74,11 +74,12 @@ Some calls also pass over sources that have no excerpt: `list` and `excerpts`, f
 
 **Every call**
 - A call is refused just if an argument isn't valid, or new items have no excerpt to go in. The `Refusal` names something that really is wrong, with the values that were passed. A refused call changes nothing.
-- Whatever its arguments, a call ends, no index is out of range and no sum overflows. Reading never panics, and changing has just one `panic`, which is for showing more than 2^56 items. The running totals, which raise it, never do so for a count that fits.
+- Whatever its arguments, a call ends, no index is out of range and no sum overflows.
+- Reading never panics. A change only does if it runs out of room: when the shown items, together with the new ones or with all of one source's, number more than 2^56, or when a source has used up its 2^63 ids.
 
 ## Where the proofs stop
 - They're checked for items of Int. The calls that the benchmark and the demo make are checked for u8 and Text too, except for panics. The code only copies and moves items, and never looks at one. To have a claim proved for your own type, put it on a function of yours that makes the call. There, write `contents()` for the combined sequence, since a claim can only use `list()` if your code calls it too.
-- Your program keeps the package's run-time checks, so `stet add` reports about 90 "unproved guards" beside the one `panic`. proved.stet is what proves that those guards never fail. Because of the `panic`, code under `must not panic` can't change a sequence.
+- Your program keeps the package's run-time checks, so `stet add` reports about 90 "unproved guards" beside those two panics. proved.stet is what proves that those guards never fail. Because of the panics, code under `must not panic` can't change a sequence.
 - They don't cover running out of memory, or how long a call takes.
 
 ## What's only tested

@@ -276,6 +276,8 @@ pub fn Sequence.show(
 
   claim if succeeds { @is_explained(old self, result) }
   claim if succeeds { only_insert(result) }
+  claim before totals.too_many_items() { (old self).is_short_of_room(0) }
+  claim before layout.too_many_excerpts() { (old self).is_out_of_ids() }
 
   check_range(start, end, @source_items(source).size)
   check_count(context)
@@ -302,6 +304,8 @@ pub fn Sequence.expand(
 
   claim if succeeds { @is_explained(old self, result) }
   claim if succeeds { only_insert(result) }
+  claim before totals.too_many_items() { (old self).is_short_of_room(0) }
+  claim before layout.too_many_excerpts() { (old self).is_out_of_ids() }
 
   (index, number) = @look_up(excerpt)
   check_count(before)
@@ -388,6 +392,8 @@ pub fn Sequence.insert(edit self, caret: Int, items: [T], side: Side) -> ignorab
 
   claim if succeeds { @is_explained(old self, result) }
   claim if succeeds { is_report(result, caret, 0, items.size) }
+  claim before totals.too_many_items() { old @size() + items.size > 1 << 56 }
+  claim layout.too_many_excerpts never called
 
   @route_edit(caret, caret, items, side)
 }
@@ -512,7 +518,11 @@ fn Sequence.show_around(
 ) -> List<Change> {
   proved require 0 <= index < @sources.size and before >= 0 and after >= 0
   proved require 0 <= span.start <= span.end <= @sources[index].items.size
-  claim @is_explained(old self, result)
+  claim @has_revealed(old self, SourceId { index }, span.start - before, span.end + after)
+  claim @is_explained(old self, result) and only_insert(result)
+  claim @reuses_no_id(old self)
+  claim before totals.too_many_items() { (old self).is_short_of_room(0) }
+  claim before layout.too_many_excerpts() { (old self).is_out_of_ids() }
 
   start = span.start - min(before, span.start)
   end = span.end + min(after, @sources[index].items.size - span.end)
@@ -537,6 +547,8 @@ fn Sequence.route_edit(edit self, start: Int, end: Int, items: [T], side: Side) 
 
   claim if succeeds { @is_explained(old self, result) }
   claim if succeeds { is_report(result, start, end - start, items.size) }
+  claim before totals.too_many_items() { old @size() + items.size > 1 << 56 }
+  claim layout.too_many_excerpts never called
 
   check_range(start, end, @size())
   if start == end and items.is_empty() { return [] }
@@ -560,6 +572,9 @@ fn Sequence.edit_sources(edit self, first: Int, number: Int, start: Int, end: In
     start - before.totals.starts[first] + before.sources[first].layout.hidden_before(number),
     items,
   )
+
+  claim before totals.too_many_items() { old @size() + items.size > 1 << 56 }
+  claim layout.too_many_excerpts never called
 
   starts = @totals.starts
   last = @totals.reached(first, end)
@@ -586,6 +601,17 @@ fn Sequence.edit_sources(edit self, first: Int, number: Int, start: Int, end: In
 
   proof joining.shares_add_up(
     before.sources, @sources, @totals, first, number, start, end, items, @sources.size,
+  )
+  proof joining.shares_are_counted(
+    before.sources,
+    @sources,
+    @totals,
+    first,
+    number,
+    start,
+    end,
+    items,
+    last + 1,
   )
   @totals.replace(first, last + 1, @sources[first..last + 1].map(source => source.layout.size()))
   proof borders_move(before, self, first, number, start, end, items)
@@ -681,6 +707,17 @@ pub spec fn Sequence.contents(self) -> [T] {
   }
 
   joined(@sources)
+}
+
+// Whether the combined sequence would pass 2^56 items with `count` more, or a whole source's worth.
+pub spec fn Sequence.is_short_of_room(self, count: Int) -> Bool {
+  room = (1 << 56) - @contents().size
+  count > room or any source in @sources { source.items.size > room }
+}
+
+// Whether some source has had so many excerpts that no Int is left to number another.
+pub spec fn Sequence.is_out_of_ids(self) -> Bool {
+  any source in @sources { source.layout.next_serial == Int.max_value() }
 }
 
 pub spec fn Sequence.has_excerpts(self) -> Bool {

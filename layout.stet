@@ -140,7 +140,10 @@ pub fn Layout.show(edit self, span: Span) {
   }
 
   claim @extent() == max((old self).extent(), span.end)
+  claim @size() <= old @size() + span.end - span.start
   claim @has_serials_of(old self, 0, 0, 0)
+  claim before totals.too_many_items() { old @size() + span.end - span.start > 1 << 56 }
+  claim before too_many_excerpts() { old @next_serial == Int.max_value() }
 
   (first, stop) = @touching(span)
   @splice(first, stop, [@merged(span)])
@@ -151,6 +154,7 @@ pub fn Layout.narrow(edit self, index: Int, kept: Span) {
   proved require 0 <= index < @spans.size
   proved require @spans[index].start <= kept.start <= kept.end <= @spans[index].end
   claim @spans == (old @spans).with_item_at(index, kept)
+  claim @serials == old @serials and @next_serial == old @next_serial
   claim every offset: Int {
     @shows(offset)
       == if (old @spans[index]).has(offset) { kept.has(offset) } else { (old self).shows(offset) }
@@ -162,6 +166,7 @@ pub fn Layout.narrow(edit self, index: Int, kept: Span) {
 pub fn Layout.close(edit self, index: Int) {
   proved require 0 <= index < @spans.size
   claim @spans == (old @spans).without(index)
+  claim @serials == (old @serials).without(index) and @next_serial == old @next_serial
   claim every offset: Int {
     @shows(offset) == ((old self).shows(offset) and not (old @spans[index]).has(offset))
   }
@@ -198,6 +203,9 @@ pub fn Layout.follow_source_edit(edit self, span: Span, count: Int) {
   claim @has_carets_of(old self, span.start, span.end, span.start + count)
   claim @has_serials_of(old self, span.start, span.end, count)
   claim @extent() <= max((old self).extent(), span.end) + count - (span.end - span.start)
+  claim @size() <= old @size() + count
+  claim before totals.too_many_items() { old @size() + count > 1 << 56 }
+  claim too_many_excerpts never called
 
   (first, stop) = @touching(span)
   growth = count - span.size()
@@ -237,6 +245,9 @@ pub fn Layout.follow_shown_edit(edit self, first: Int, last: Int, edited: Span, 
     edited.end - (old self).hidden_before(last),
     count,
   )
+
+  claim before totals.too_many_items() { old @size() + count > 1 << 56 }
+  claim too_many_excerpts never called
 
   var spans = List<Span>(), start = @spans[first].start, end = edited.start + count
   for index in first..last {
@@ -306,6 +317,14 @@ fn Layout.splice(edit self, first: Int, stop: Int, take spans: List<Span>, growt
       == ((any i in 0..first { before[i].has_caret(offset) })
         or (any span in added { span.has_caret(offset) })
         or (any i in stop..before.size { before[i].has_caret(offset - growth) }))
+  }
+
+  spec kept = old @size() - (old @totals.starts[stop] - old @totals.starts[first])
+  spec size = kept + added.sum(span => span.end - span.start)
+  claim @size() == size
+  claim before totals.too_many_items() { size > 1 << 56 }
+  claim before too_many_excerpts() {
+    added.size > stop - first and old @next_serial == Int.max_value()
   }
 
   if spans.size > stop - first {

@@ -100,8 +100,9 @@ proof fn changes_update_a_prefix(
   }
 }
 
-// The `must` line above allows any call of `panic`. These two allow just the one. Each arm makes
-// its call on any sequence, with any arguments.
+// The `must` line above allows any call of `panic`. These two only allow running out of room. Each
+// arm makes its call on any sequence, with any arguments, and test/every_call.sh sees that no call
+// is left out.
 pub fn reading_never_panics(view: Sequence<Int>, call: u8, excerpt: Excerpt, side: Side) {
   claim never panics
 
@@ -119,6 +120,7 @@ pub fn reading_never_panics(view: Sequence<Int>, call: u8, excerpt: Excerpt, sid
     8 => _ = view.to_combined(place)
     9 => _ = view.caret_to_source(at, side)
     10 => _ = view.current(excerpt)
+    11 => _ = Sequence<Int>.new()
     else => _ = view.caret_to_combined(place)
   }
 }
@@ -133,6 +135,8 @@ pub fn changing_only_panics_when_full(
   side: Side,
 ) {
   claim never panics except [totals.too_many_items, layout.too_many_excerpts]
+  claim before totals.too_many_items() { (old view).is_short_of_room(items.size) }
+  claim before layout.too_many_excerpts() { (old view).is_out_of_ids() }
 
   Excerpt { source, start, end, .. } = excerpt
   match call {

@@ -78,11 +78,14 @@ pub fn Totals.resize(edit self, index: Int, size: Int) {
       }
   }
 
+  spec kept = (old self).total() - (old @starts[index + 1] - old @starts[index])
+  claim before too_many_items() { kept + size > 1 << 56 }
+
   @replace(index, index + 1, [size])
 }
 
 // A position has to fit in a Size. No memory holds that many items, but a proof can't know that.
-pub fn too_many_items() -> never { panic("more than 2^56 items are shown") }
+fn too_many_items() -> never { panic("more than 2^56 items are shown") }
 
 simd fn add_to_each(edit numbers: [Int], amount: Int) {
   proved require every number in numbers { 0 <= number + amount <= Size.largest() }

@@ -125,6 +125,37 @@ pub proof fn shares_add_up<T: Owned + Copy>(
   }
 }
 
+// The sources from first up to stop have gained no more than the edit's new items.
+pub proof fn shares_are_counted<T: Owned + Copy>(
+  before: [Source<T>],
+  after: [Source<T>],
+  totals: Totals,
+  first: Int,
+  number: Int,
+  start: Int,
+  end: Int,
+  items: [T],
+  stop: Int,
+) {
+  require is_counted(before, totals)
+    and after.size == before.size
+    and 0 <= first < stop <= before.size
+  require every i in first..stop {
+    has_its_share(before[i], after[i], totals.starts[i], i == first, number, start, end, items)
+  }
+
+  decreases stop
+  claim after[first..stop].map(source => source.layout.size()).sum()
+    <= totals.starts[stop] - totals.starts[first] + items.size
+
+  if first < stop - 1 {
+    shares_are_counted(before, after, totals, first, number, start, end, items, stop - 1)
+  }
+
+  prove after[stop - 1].shown().size
+    <= before[stop - 1].shown().size + if stop - 1 == first { items.size } else { 0 }
+}
+
 // If only one source has changed, what explains that one explains the whole.
 pub proof fn one_source_changed<T: Owned + Copy>(
   before: [Source<T>],

@@ -1,5 +1,5 @@
 import excerpts { Change, Sequence, SourceId }
-import ./helpers { digits, letters, picture, unshown }
+import ./helpers { changed, digits, letters, picture, unshown }
 
 test "a new sequence is empty" {
   view = Sequence<Text>.new()
@@ -42,6 +42,13 @@ test "showing reports just the items that were hidden" {
     Change { position: 1, removed: 0, inserted: 2 },
     Change { position: 5, removed: 0, inserted: 3 },
   ]
+}
+
+test "two million items can be shown at once" {
+  var view = Sequence<u8>.new()
+  source = view.add_source(List.filled(2_000_000, u8('a')))
+  expect view.show(source, 0, 2_000_000) == changed(0, 0, 2_000_000)
+  expect view.size() == 2_000_000
 }
 
 test "a bad source, range or context is refused" {
