@@ -78,7 +78,7 @@ Some calls also pass over sources that have no excerpt: `list` and `excerpts`, f
 - Reading never panics. A change only does if it runs out of room: when the shown items, together with the new ones or with all of one source's, number more than 2^56, or when a source has used up its 2^63 ids.
 
 ## Where the proofs stop
-- They're checked for items of Int. The calls that the benchmark and the demo make are checked for u8 and Text too, except for panics. The code only copies and moves items, and never looks at one. To have a claim proved for your own type, put it on a function of yours that makes the call. There, write `contents()` for the combined sequence, since a claim can only use `list()` if your code calls it too.
+- What's proved of each call, including that no guard fails, is checked for items of Int, u8 and Text. The laws that relate several calls or excerpts, such as that a position translates back, are checked for Int. The code only copies and moves items, and never looks at one. To have a claim proved for your own type, put it on a function of yours that makes the call. There, write `contents()` for the combined sequence, since a claim can only use `list()` if your code calls it too.
 - Your program keeps the package's run-time checks, so `stet add` reports about 90 "unproved guards" beside those two panics. proved.stet is what proves that those guards never fail. Because of the panics, code under `must not panic` can't change a sequence.
 - They don't cover running out of memory, or how long a call takes.
 

@@ -568,6 +568,7 @@ fn Sequence.edit_sources(edit self, first: Int, number: Int, start: Int, end: In
     items_stay(before, self, before.excerpt(first, number), start, end, items.size)
   }
 
+  claim if start == end { @differs_only_in(before, SourceId { index: first }) }
   claim @sources[first].stores(
     start - before.totals.starts[first] + before.sources[first].layout.hidden_before(number),
     items,

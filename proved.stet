@@ -100,55 +100,68 @@ proof fn changes_update_a_prefix(
   }
 }
 
-// The `must` line above allows any call of `panic`. These two only allow running out of room. Each
-// arm makes its call on any sequence, with any arguments, and test/every_call.sh sees that no call
-// is left out.
-pub fn reading_never_panics(view: Sequence<Int>, call: u8, excerpt: Excerpt, side: Side) {
-  claim never panics
-
-  Excerpt { source, start: at, end, .. } = excerpt
-  place = Place { source, offset: at }
-  match call {
-    0 => _ = view.source_items(source)
-    1 => _ = view.size()
-    2 => _ = view.get(at)
-    3 => _ = view.list()
-    4 => _ = view.slice(at, end)
-    5 => _ = view.excerpts()
-    6 => _ = view.excerpt_at(at, side)
-    7 => _ = view.to_source(at)
-    8 => _ = view.to_combined(place)
-    9 => _ = view.caret_to_source(at, side)
-    10 => _ = view.current(excerpt)
-    11 => _ = Sequence<Int>.new()
-    else => _ = view.caret_to_combined(place)
-  }
-}
-
-pub fn changing_only_panics_when_full(
-  edit view: Sequence<Int>,
+// A sequence, and all that a call on it could be given.
+pub data Trial<T: Owned + Copy> {
+  view: Sequence<T>,
   call: u8,
   excerpt: Excerpt,
   before: Int,
   after: Int,
-  items: [Int],
+  items: List<T>,
   side: Side,
-) {
-  claim never panics except [totals.too_many_items, layout.too_many_excerpts]
-  claim before totals.too_many_items() { (old view).is_short_of_room(items.size) }
-  claim before layout.too_many_excerpts() { (old view).is_out_of_ids() }
+}
 
-  Excerpt { source, start, end, .. } = excerpt
-  match call {
-    0 => _ = view.add_source(items)
-    1 => _ = view.show(source, start, end, before)
-    2 => _ = view.expand(excerpt, before, after)
-    3 => _ = view.shrink(excerpt, before, after)
-    4 => _ = view.close(excerpt)
-    5 => _ = view.insert(start, items, side)
-    6 => _ = view.delete(start, end)
-    7 => _ = view.replace(start, end, items)
-    8 => _ = view.insert_into(excerpt, before, items)
-    else => _ = view.edit_source(source, start, end, items)
+// The `must` line above allows any call of `panic`. These two only allow running out of room. Each
+// arm makes its call on any sequence, with any arguments, and test/every_call.sh sees that no call
+// is left out.
+fn Trial.reading_never_panics(self) {
+  claim never panics
+
+  Excerpt { source, start: at, end, .. } = @excerpt
+  place = Place { source, offset: at }
+  match @call {
+    0 => _ = @view.source_items(source)
+    1 => _ = @view.size()
+    2 => _ = @view.get(at)
+    3 => _ = @view.list()
+    4 => _ = @view.slice(at, end)
+    5 => _ = @view.excerpts()
+    6 => _ = @view.excerpt_at(at, @side)
+    7 => _ = @view.to_source(at)
+    8 => _ = @view.to_combined(place)
+    9 => _ = @view.caret_to_source(at, @side)
+    10 => _ = @view.current(@excerpt)
+    11 => _ = Sequence<T>.new()
+    else => _ = @view.caret_to_combined(place)
   }
+}
+
+fn Trial.changing_only_panics_when_full(edit self) {
+  claim never panics except [totals.too_many_items, layout.too_many_excerpts]
+  claim before totals.too_many_items() { (old @view).is_short_of_room(old @items.size) }
+  claim before layout.too_many_excerpts() { (old @view).is_out_of_ids() }
+
+  Excerpt { source, start, end, .. } = @excerpt
+  match @call {
+    0 => _ = @view.add_source(@items)
+    1 => _ = @view.show(source, start, end, @before)
+    2 => _ = @view.expand(@excerpt, @before, @after)
+    3 => _ = @view.shrink(@excerpt, @before, @after)
+    4 => _ = @view.close(@excerpt)
+    5 => _ = @view.insert(start, @items, @side)
+    6 => _ = @view.delete(start, end)
+    7 => _ = @view.replace(start, end, @items)
+    8 => _ = @view.insert_into(@excerpt, @before, @items)
+    else => _ = @view.edit_source(source, start, end, @items)
+  }
+}
+
+// Generic code is only proved for the types that it's given.
+pub fn no_guard_fails(edit numbers: Trial<Int>, edit bytes: Trial<u8>, edit lines: Trial<Text>) {
+  numbers.reading_never_panics()
+  numbers.changing_only_panics_when_full()
+  bytes.reading_never_panics()
+  bytes.changing_only_panics_when_full()
+  lines.reading_never_panics()
+  lines.changing_only_panics_when_full()
 }
