@@ -600,21 +600,37 @@ fn Sequence.edit_sources(edit self, first: Int, number: Int, start: Int, end: In
     if count > 0 { @sources[index].replace_shown(0, 0, count, []) }
   }
 
+  sizes = @sources[first..last + 1].map(source => source.layout.size())
+  prove sizes.sum() <= starts[last + 1] - starts[first] + items.size by {
+    joining.shares_are_counted(
+      before.sources,
+      @sources,
+      @totals,
+      first,
+      number,
+      start,
+      end,
+      items,
+      last + 1,
+    )
+  }
+
+  @totals.replace(first, last + 1, sizes)
+
+  // The totals are right again for the sources before the edit, in it and after it.
+  prove every i, source in @sources {
+    @totals.starts[i + 1] == @totals.starts[i] + source.layout.size()
+  } by {
+    if first <= i <= last {
+      prove sizes[i - first] == source.layout.size()
+    } else {
+      prove before.totals.starts[i + 1] == before.totals.starts[i] + source.layout.size()
+    }
+  }
+
   proof joining.shares_add_up(
-    before.sources, @sources, @totals, first, number, start, end, items, @sources.size,
+    before.sources, @sources, before.totals, first, number, start, end, items, @sources.size,
   )
-  proof joining.shares_are_counted(
-    before.sources,
-    @sources,
-    @totals,
-    first,
-    number,
-    start,
-    end,
-    items,
-    last + 1,
-  )
-  @totals.replace(first, last + 1, @sources[first..last + 1].map(source => source.layout.size()))
   proof borders_move(before, self, first, number, start, end, items)
 }
 
