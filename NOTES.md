@@ -1,10 +1,7 @@
 # Notes
 
 ## Open questions about the spec
-- **What is context counted in?** The items can be anything, so it's a number of items. For context in lines, make the lines the items.
-- **What becomes of an excerpt whose items are all deleted?** It stays open and empty, so that there's still a place to type in that source. Only closing it, or a merge, removes it.
-- **Which excerpt gets an insertion where two meet?** The caller says which side is meant.
-- **Is what's written straight into a source shown?** It is if it's inserted inside an excerpt or on its border, or if it replaces any part of one. An empty excerpt has to be surrounded. So replacing a whole source, as on a reload, shows all of it, unless its only excerpts are empty and at its ends. To keep the borders, a caller has to pass each difference as its own edit.
+None.
 
 ## Rules that must always hold
 1. What I read is my excerpts, as they stand in the sources right now.
@@ -21,11 +18,15 @@
 12. What I insert into a named excerpt goes into that excerpt and its source, and nowhere else.
 
 ## Other rules
+- Context is a number of items. For context in lines, make the lines the items.
+- An excerpt whose items are all deleted stays open and empty, so that there's still a place to type in that source.
+- Where excerpts meet, the side that the caller gives decides which of them gets what `insert` adds.
+- What's written straight into a source is shown if it's inserted inside an excerpt or on its border, or if it replaces any part of one. An empty excerpt has to be surrounded. So replacing a whole source that has excerpts shows all of it, unless they're all empty and at its ends.
 - Changes are about items. A call that only opens or closes an empty excerpt, or merges two by deleting what's hidden between them, reports none.
 - Replacing items with equal ones is still reported as a change.
 - Shrinking by more than an excerpt has is refused, while context and expanding stop at the ends of the source.
 - An edit at a valid position that removes and inserts nothing succeeds, even with no excerpts.
-- Merging is for good: excerpts don't split again, so shrinking or closing acts on the merged one.
+- Merging is for good: excerpts don't split again. A snapshot of the first one now shrinks or closes the whole of the merged excerpt.
 - A refusal gives back the snapshot that was passed, so its message has that snapshot's offsets, however old they are.
 - `insert_into` refuses a gone excerpt as stale, whatever the distance. A bad distance is a bad range within the excerpt's size. Both are refused even with no items.
 - A source can't be removed. Close its excerpts and delete its items instead.

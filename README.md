@@ -45,6 +45,7 @@ A *position* counts items in the combined sequence, and an *offset* counts them 
 - **Ids.** An excerpt keeps its `id` through every edit, and when it's expanded, shrunk, emptied or reached by `show`. You can compare ids with `==` and use them as a Map's keys. A sequence never gives one to two excerpts. When excerpts merge, the result has the id of the one that came first in the source, and the others are *gone*, like closed ones.
 - **An `Excerpt` is a snapshot** that you can keep. A call acts on that excerpt as it is now, however old the snapshot, and refuses one that's gone as stale. To widen every excerpt, pass each one's current range to `show` with some context, which doesn't mind that they merge on the way.
 - **Keep each snapshot with its own sequence.** One from another sequence may not be detected, and can act on an unrelated excerpt. A copy of a sequence has the same ids for the excerpts that were open then, but counts as another sequence for any that are opened later.
+- **Don't reload a file by replacing its whole source.** That shows all of the file as one excerpt, which has the first one's id, and the others are gone. It only stays hidden if the source has no excerpts, or just empty ones at its ends. To keep your excerpts, pass each difference to `edit_source` as its own edit.
 - **Refusals.** A bad range, source or count fails with a `Refusal`, as does inserting when there's no excerpt.
 
 Translating takes a few binary searches. An edit also moves the rest of its source, and adds to a number for each later excerpt of that source and each later source. With 100,000 excerpts in 20 MB, bench/main.stet measured under 0.5 µs to translate there and back. An edit took about 3 µs with 1,000 sources, 17 µs with 100,000, and 600 µs with one.
