@@ -43,12 +43,14 @@ A *position* counts items in the combined sequence, and an *offset* counts them 
 - **Changes.** Each call that edits, shows or hides returns a list of `Change { position, removed, inserted }`. They go from left to right, and each position allows for the changes before it.
 - **Sides.** Where excerpts meet, `:before` means the first one that the caret touches, and `:after` the last. To write in an empty excerpt between those, use `insert_into`.
 - **Ids.** An excerpt keeps its `id` through every edit, and when it's expanded, shrunk, emptied or reached by `show`. You can compare ids with `==` and use them as a Map's keys. A sequence never gives one to two excerpts. When excerpts merge, the result has the id of the one that came first in the source, and the others are *gone*, like closed ones.
-- **An `Excerpt` is a snapshot** that you can keep. A call acts on that excerpt as it is now, however old the snapshot, and refuses one that's gone as stale. To widen every excerpt, pass each one's current range to `show` with some context, which doesn't mind that they merge on the way.
+- **An `Excerpt` is a snapshot** that you can keep. A call acts on that excerpt as it is now, however old the snapshot, and refuses one that's gone as stale. To widen every excerpt, pass each range that `excerpts()` lists to `show` with some context, which doesn't mind that they merge on the way.
 - **Keep each snapshot with its own sequence.** One from another sequence may not be detected, and can act on an unrelated excerpt. A copy of a sequence has the same ids for the excerpts that were open then, but counts as another sequence for any that are opened later.
 - **Don't reload a file by replacing its whole source.** That shows all of the file as one excerpt, which has the first one's id, and the others are gone. It only stays hidden if the source has no excerpts, or just empty ones at its ends. To keep your excerpts, pass each difference to `edit_source` as its own edit.
 - **Refusals.** A bad range, source or count fails with a `Refusal`, as does inserting when there's no excerpt.
 
 Translating takes a few binary searches. An edit also moves the rest of its source, and adds to a number for each later excerpt of that source and each later source. With 100,000 excerpts in 20 MB, bench/main.stet measured under 0.5 µs to translate there and back. An edit took about 3 µs with 1,000 sources, 17 µs with 100,000, and 600 µs with one.
+
+Finding a snapshot's excerpt takes a binary search if it hasn't moved, and otherwise a scan of the ids in its own source. With all 100,000 excerpts in one source, that scan took about 6 µs.
 
 Some calls also pass over sources that have no excerpt: `list` and `excerpts`, finding the outermost excerpt for a caret at either end, and an edit that runs across sources. With 100,000 sources and just two excerpts, such a caret took 100 µs and such an edit 400 µs.
 
@@ -80,11 +82,11 @@ Some calls also pass over sources that have no excerpt: `list` and `excerpts`, f
 
 ## Where the proofs stop
 - What's proved of each call, including that no guard fails, is checked for items of Int, u8 and Text. The laws that relate several calls or excerpts, such as that a position translates back, are checked for Int. The code only copies and moves items, and never looks at one. To have a claim proved for your own type, put it on a function of yours that makes the call. There, write `contents()` for the combined sequence, since a claim can only use `list()` if your code calls it too.
-- Your program keeps the package's run-time checks, so `stet add` reports about 90 "unproved guards" beside those two panics. proved.stet is what proves that those guards never fail. Because of the panics, code under `must not panic` can't change a sequence.
+- Your program keeps the package's run-time checks, so `stet add` reports about 100 "unproved guards" beside those two panics. proved.stet is what proves that those guards never fail. Because of the panics, code under `must not panic` can't change a sequence.
 - They don't cover running out of memory, or how long a call takes.
 
 ## What's only tested
-- A `Refusal`'s message.
+- A `Refusal`'s message, and that an id can be printed and used as a Map's key.
 - That a program which imports the package can be released. test/importing.sh tries each call, and the example above.
 - What the demo prints.
 

@@ -917,9 +917,9 @@ pub spec fn Sequence.keeps_excerpts(
   }
 }
 
-// Whether every excerpt from before is still open, in its own source and after as many hidden
-// items. The borders up to the target's start stay where they were, and the rest move with the
-// edit.
+// Whether every excerpt from before is still open, with its id, in its own source and after as many
+// hidden items. The borders up to the target's start stay where they were, and the rest move with
+// the edit.
 pub spec fn Sequence.has_moved_borders(
   self,
   before: Sequence<T>,
