@@ -16,6 +16,9 @@ None.
 10. An `Excerpt` that I kept acts on the excerpt that I got it for, or is refused. It never acts on another.
 11. A sequence never gives one id to two excerpts, even after a close.
 12. What I insert into a named excerpt goes into that excerpt and its source, and nowhere else.
+13. Undo leaves every source, hidden items included, exactly as it was before that step, and redo as it was after, whatever I've shown or closed in between.
+14. If I do nothing but edit the combined sequence and undo that, every excerpt is as it was, with its id.
+15. A source that isn't listed as unsaved has exactly the items that it had when last marked, or else added.
 
 ## Other rules
 - Context is a number of items. For context in lines, make the lines the items.
@@ -30,3 +33,13 @@ None.
 - A refusal gives back the snapshot that was passed, so its message has that snapshot's offsets, however old they are.
 - `insert_into` refuses a gone excerpt as stale, whatever the distance. A bad distance is a bad range within the excerpt's size. Both are refused even with no items.
 - A source can't be removed. Close its excerpts and delete its items instead.
+- Each call that removes or inserts items is a step of one history, even if they're hidden or replaced by equal ones. No other call is a step. There's no limit on steps.
+- Undo takes back the latest step that stands, and redo makes the latest undone one again. Either is refused if there's none.
+- A new edit drops all that could be redone. Inside a group it does so at once.
+- Forgetting the history frees its memory, and leaves nothing to undo or redo. The same sources are unsaved afterward.
+- A group's edits are one step, which is counted when the outermost group ends. A group with no edit is no step.
+- While a group is open, undo, redo and forgetting are refused for that reason, even if there's also no step to take. Ending a group when none is open is refused.
+- An edit has a piece in each excerpt that it changed. Undo and redo write each piece straight into its source, with the excerpts as they are now. So they reach hidden items, and bring back no excerpt that's gone.
+- The changes that undo and redo report cover no shown item that was left in place. They never touch, and none is empty. Items that a step both inserts and removes aren't reported.
+- A source is saved just when the edits that stand in it are those that stood when it was last marked, or else added. Items are never compared. So a mark between two of a group's edits of that source can't be reached again.
+- Unsaved sources are listed in the order that they were added.
