@@ -1,0 +1,22 @@
+data Stretch { kept: List<u8>, old_items: List<u8>, new_items: List<u8> }
+
+test "a patch makes its edit, and its inverse takes it back" (
+  stretches: List<Stretch>,
+  tail: List<u8>,
+) {
+  var before = List<u8>(), after = List<u8>(), pieces = List<Piece<u8>>()
+  for Stretch { kept, old_items, new_items } in stretches {
+    before += kept
+    after += kept
+    pieces.push(Piece { old_start: before.size, old_items, new_start: after.size, new_items })
+    before += old_items
+    after += new_items
+  }
+
+  patch = Patch.new(pieces)
+  var items = before + tail
+  patch.apply(edit items)
+  expect items == after + tail
+  patch.inverse().apply(edit items)
+  expect items == before + tail
+}
