@@ -12,6 +12,8 @@ must terminate
 part proofs/placing
 
 import ./change { explains, is_report, only_insert, only_remove }
+import ./diff { Diff }
+import ./history { Direction, Entry, History }
 import ./layout { Span, moved }
 import ./proofs/joining { has_its_share, is_counted, joined }
 import ./proofs/picking
@@ -56,6 +58,8 @@ pub type Refusal =
   | no_excerpts
   | stale_excerpt(Excerpt)
   | too_short(Excerpt)
+  | nothing_to_undo
+  | nothing_to_redo
 
 Refusal is Shown {
   fn text(self) -> Text {
@@ -66,13 +70,15 @@ Refusal is Shown {
       :no_excerpts => "there's no excerpt to put the items in"
       :stale_excerpt(excerpt) => "{excerpt.start}..{excerpt.end} is no longer an excerpt"
       :too_short(excerpt) => "{excerpt.start}..{excerpt.end} is too short to shrink by that much"
+      :nothing_to_undo => "there's nothing to undo"
+      :nothing_to_redo => "there's nothing to redo"
     }
   }
 }
 
 // The excerpts come source by source, and within a source in order of offset. Their items are only
 // stored in the sources. totals has the position at which each source's excerpts start.
-pub type Sequence<T: Owned + Copy> { sources: List<Source<T>>, totals: Totals }
+pub type Sequence<T: Owned + Copy> { sources: List<Source<T>>, totals: Totals, history: History<T> }
   claim is_counted(@sources, @totals)
   claim every pub method {
     if fails { identical(self, old self) }
@@ -83,7 +89,7 @@ pub type Sequence<T: Owned + Copy> { sources: List<Source<T>>, totals: Totals }
 pub fn Sequence.new() -> Sequence<T> {
   claim result.sources.is_empty()
 
-  Sequence { sources: [], totals: Totals.new() }
+  Sequence { sources: [], totals: Totals.new(), history: History.new() }
 }
 
 // Adds a source, none of which is shown yet.
@@ -501,11 +507,63 @@ pub fn Sequence.edit_source(
   check_range(start, end, @source_items(source).size)
 
   index = source.index
+  if start < end or not items.is_empty() {
+    @history.record(index, @sources[index].patch_for(Span { start, end }, items))
+    @history.finish_step()
+  }
+
   proof joining.joined_is_counted(@sources, @totals, index)
   changes = @sources[index].replace(Span { start, end }, items, @totals.starts[index])
   proof joining.one_source_changed(old @sources, @sources, @totals, index, changes)
   @totals.resize(index, @sources[index].layout.size())
   changes
+}
+
+// The number of steps that can be undone.
+pub fn Sequence.undo_count(self) -> Int { @history.undo_count }
+
+// The number of steps that can be redone.
+pub fn Sequence.redo_count(self) -> Int { @history.redo_count() }
+
+// Takes back the latest step that stands, even where its items have been hidden since. For what's
+// shown, each piece of the step counts as a call of `edit_source`.
+pub fn Sequence.undo(edit self) -> ignorable List<Change> fails Refusal {
+  if @undo_count() == 0 { fail :nothing_to_undo }
+  @replay(:undo)
+}
+
+// Makes the latest undone step again, in the same way.
+pub fn Sequence.redo(edit self) -> ignorable List<Change> fails Refusal {
+  if @redo_count() == 0 { fail :nothing_to_redo }
+  @replay(:redo)
+}
+
+// Writes the next step in a direction to the sources.
+fn Sequence.replay(edit self, direction: Direction) -> List<Change> {
+  step = @history.next_step(direction)
+  var first = step[0].source, stop = first + 1
+  for entry in step {
+    first = min(first, entry.source)
+    stop = max(stop, entry.source + 1)
+  }
+
+  // Each source has its own series of diffs, so that the totals only have to be updated once.
+  var series = @sources[first..stop].map(source => [Diff.unchanged(source.layout.size())].list())
+  for i in 0..step.size {
+    Entry { source, patch } = if direction == :undo {
+      step[step.size - 1 - i].inverse()
+    } else {
+      step[i]
+    }
+
+    @sources[source].apply(patch, edit series[source - first])
+  }
+
+  var whole = Diff.unchanged(@totals.starts[first])
+  for diffs in take series { whole.append(Diff.of_series(diffs)) }
+  @totals.replace(first, stop, @sources[first..stop].map(source => source.layout.size()))
+  @history.pass_step(direction)
+  whole.changes()
 }
 
 // Shows a span of the source at an index, and as much of what's asked for around it as there is.
@@ -579,12 +637,13 @@ fn Sequence.edit_sources(edit self, first: Int, number: Int, start: Int, end: In
 
   starts = @totals.starts
   last = @totals.reached(first, end)
-  @sources[first].replace_shown(
+  patch = @sources[first].replace_shown(
     number,
     start - starts[first],
     min(end, starts[first + 1]) - starts[first],
     items,
   )
+  @history.record(first, patch)
   spec edited_first = @sources[first]
   for index in first + 1..last + 1 {
     invariant @sources.size == before.sources.size and identical(@sources[first], edited_first)
@@ -597,8 +656,12 @@ fn Sequence.edit_sources(edit self, first: Int, number: Int, start: Int, end: In
     }
 
     count = min(end, starts[index + 1]) - starts[index]
-    if count > 0 { @sources[index].replace_shown(0, 0, count, []) }
+    if count > 0 {
+      @history.record(index, @sources[index].replace_shown(0, 0, count, []))
+    }
   }
+
+  @history.finish_step()
 
   sizes = @sources[first..last + 1].map(source => source.layout.size())
   prove sizes.sum() <= starts[last + 1] - starts[first] + items.size by {

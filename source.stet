@@ -1,7 +1,9 @@
 // One source's items, and which of them are shown. Offsets and positions are as in layout.stet.
 
 import ./change { Change, explains, is_report, only_insert, report }
+import ./diff { Diff }
 import ./layout { Layout, Span }
+import ./patch { Patch, Piece }
 import ./proofs/picking { pick }
 import ./proofs/reporting
 
@@ -147,9 +149,30 @@ pub fn Source.replace(edit self, span: Span, items: [T], base: Size) -> List<Cha
   changes
 }
 
+// Returns the patch that `replace` would amount to.
+pub fn Source.patch_for(self, span: Span, items: [T]) -> Patch<T> {
+  old_items = @items[span.start..span.end]
+  Patch.new([Piece { old_start: span.start, old_items, new_start: span.start, new_items: items }])
+}
+
+// Writes each piece of a patch as `replace` would, and appends what it did to the shown items.
+pub fn Source.apply(edit self, patch: Patch<T>, edit diffs: List<Diff>) {
+  for piece in patch.pieces {
+    // The borders have already followed the earlier pieces, so this one is at its new start.
+    span = Span { start: piece.new_start, end: piece.new_start + piece.old_items.size }
+    start = @layout.shown_before(span.start)
+    end = @layout.shown_before(span.end)
+    count = if @layout.shows_replacement(span) { piece.new_items.size } else { 0 }
+    diffs.push(Diff.of_replacement(@layout.size(), start, end, count))
+    @layout.follow_source_edit(span, piece.new_items.size)
+  }
+
+  patch.apply(edit @items)
+}
+
 // Replaces the shown items from position start up to end, and keeps the hidden ones among them. The
 // new items go into the span at index first, which has start inside it or on its border.
-pub fn Source.replace_shown(edit self, first: Int, start: Int, end: Int, items: [T]) {
+pub fn Source.replace_shown(edit self, first: Int, start: Int, end: Int, items: [T]) -> Patch<T> {
   proved require 0 <= first < @layout.spans.size and start <= end <= @layout.size()
   proved require @layout.totals.starts[first] <= start <= @layout.totals.starts[first + 1]
   spec before = old self
@@ -166,6 +189,8 @@ pub fn Source.replace_shown(edit self, first: Int, start: Int, end: Int, items: 
     picking.counted_in_span(@items, @layout, last, edited.end)
   }
 
+  pieces = @pieces_within(first, last, edited, items)
+
   // One replacement moves the rest of the source only once, however many spans are cut.
   replacement = items.list() + @hidden_within(first, last, edited)
   @items.replace_range(edited.start, edited.end, replacement)
@@ -173,6 +198,23 @@ pub fn Source.replace_shown(edit self, first: Int, start: Int, end: Int, items: 
   proof picking.hidden_are_kept(
     before.items, before.layout, @items, @layout, edited.start, edited.end, items,
   )
+  Patch.new(pieces)
+}
+
+// Returns a piece for each span that changes when the shown items of a range are replaced. The
+// range begins in the span at index first, which gets the new items, and ends in the one at last.
+fn Source.pieces_within(self, first: Int, last: Int, range: Span, items: [T]) -> List<Piece<T>> {
+  var pieces = List<Piece<T>>(), growth = 0
+  for index in first..last + 1 {
+    start = max(@layout.spans[index].start, range.start)
+    old_items = @items[start..min(@layout.spans[index].end, range.end)]
+    new_items = if index == first { items } else { [] }
+    if old_items.is_empty() and new_items.is_empty() { continue }
+    pieces.push(Piece { old_start: start, old_items, new_start: start + growth, new_items })
+    growth += new_items.size - old_items.size
+  }
+
+  pieces
 }
 
 // Copies the hidden items of a range that begins in the span at index first, and ends in the one at

@@ -1,4 +1,4 @@
-import excerpts { Change, Sequence, SourceId }
+import excerpts { Change, ExcerptId, Sequence, SourceId }
 
 pub const letters = SourceId { index: 0 }
 pub const digits = SourceId { index: 1 }
@@ -23,6 +23,8 @@ pub fn sample() -> Sequence<u8> {
 pub fn changed(position: Int, removed: Int, inserted: Int) -> List<Change> {
   [Change { position, removed, inserted }]
 }
+
+pub fn ids(view: Sequence<u8>) -> List<ExcerptId> { view.excerpts().map(excerpt => excerpt.id) }
 
 // Draws each source with its excerpts in brackets, as in "a[bc]defghij 0123456789".
 pub fn picture(view: Sequence<u8>) -> Text {

@@ -1,7 +1,5 @@
-import excerpts { Excerpt, ExcerptId, Sequence }
-import ./helpers { changed, letters, picture, pictured }
-
-fn ids(view: Sequence<u8>) -> List<ExcerptId> { view.excerpts().map(excerpt => excerpt.id) }
+import excerpts { Excerpt }
+import ./helpers { changed, ids, letters, picture, pictured }
 
 test "a kept excerpt closes its own result, though another has moved to its offsets" {
   var view = pictured("a[b]cd[e]fgh")

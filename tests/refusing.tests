@@ -52,4 +52,6 @@ test message {
   :no_excerpts                                        => "there's no excerpt to put the items in"
   :stale_excerpt(sample_excerpt())                    => "5..7 is no longer an excerpt"
   :too_short(sample_excerpt())                        => "5..7 is too short to shrink by that much"
+  :nothing_to_undo                                    => "there's nothing to undo"
+  :nothing_to_redo                                    => "there's nothing to redo"
 }

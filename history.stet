@@ -1,0 +1,51 @@
+// The edits that can be undone or redone.
+
+import ./patch { Patch }
+
+pub type Direction = undo | redo
+
+// An edit's share in the source at an index.
+pub data Entry<T: Owned + Copy> { source: Int, patch: Patch<T> }
+
+pub fn Entry.inverse(self) -> Entry<T> { Entry { source: @source, patch: @patch.inverse() } }
+
+// The entries are in the order that they were made. Step n has those from borders[n] up to
+// borders[n + 1]. The first undo_count steps stand, and the rest have been undone.
+pub type History<T: Owned + Copy> {
+  entries: List<Entry<T>>,
+  borders: List<Int>,
+  pub readonly undo_count: Int,
+}
+
+pub fn History.new() -> History<T> { History { entries: [], borders: [0], undo_count: 0 } }
+
+pub fn History.redo_count(self) -> Int { @borders.size - 1 - @undo_count }
+
+// Adds a source's share of a new edit, which drops all that could be redone.
+pub fn History.record(edit self, source: Int, take patch: Patch<T>) {
+  if @redo_count() > 0 {
+    @entries.truncate(@borders[@undo_count])
+    @borders.truncate(@undo_count + 1)
+  }
+
+  @entries.push(Entry { source, patch })
+}
+
+// Makes a step of what has been recorded since the last one, if anything has.
+pub fn History.finish_step(edit self) {
+  if @entries.size > @borders[@borders.size - 1] {
+    @borders.push(@entries.size)
+    @undo_count += 1
+  }
+}
+
+// The entries of the step that's next in a direction, in the order that they were made.
+pub fn History.next_step(self, direction: Direction) -> [Entry<T>] {
+  step = if direction == :undo { @undo_count - 1 } else { @undo_count }
+  @entries[@borders[step]..@borders[step + 1]]
+}
+
+// Notes that the next step in a direction has been written to the sources.
+pub fn History.pass_step(edit self, direction: Direction) {
+  @undo_count += if direction == :undo { -1 } else { 1 }
+}
