@@ -60,6 +60,8 @@ pub type Refusal =
   | too_short(Excerpt)
   | nothing_to_undo
   | nothing_to_redo
+  | group_is_open
+  | no_open_group
 
 Refusal is Shown {
   fn text(self) -> Text {
@@ -72,6 +74,8 @@ Refusal is Shown {
       :too_short(excerpt) => "{excerpt.start}..{excerpt.end} is too short to shrink by that much"
       :nothing_to_undo => "there's nothing to undo"
       :nothing_to_redo => "there's nothing to redo"
+      :group_is_open => "that can't be done while a group is open"
+      :no_open_group => "there's no open group to end"
     }
   }
 }
@@ -528,14 +532,35 @@ pub fn Sequence.redo_count(self) -> Int { @history.redo_count() }
 // Takes back the latest step that stands, even where its items have been hidden since. For what's
 // shown, each piece of the step counts as a call of `edit_source`.
 pub fn Sequence.undo(edit self) -> ignorable List<Change> fails Refusal {
+  @check_no_group()
   if @undo_count() == 0 { fail :nothing_to_undo }
   @replay(:undo)
 }
 
 // Makes the latest undone step again, in the same way.
 pub fn Sequence.redo(edit self) -> ignorable List<Change> fails Refusal {
+  @check_no_group()
   if @redo_count() == 0 { fail :nothing_to_redo }
   @replay(:redo)
+}
+
+// Begins a group, whose edits are all one step. Groups nest.
+pub fn Sequence.begin_group(edit self) { @history.begin_group() }
+
+// Ends the innermost group. If that's also the outermost and has any edit, its step is counted now.
+pub fn Sequence.end_group(edit self) fails Refusal {
+  if @history.open_groups == 0 { fail :no_open_group }
+  @history.end_group()
+}
+
+// Drops all that could be undone or redone, and frees its memory.
+pub fn Sequence.forget_history(edit self) fails Refusal {
+  @check_no_group()
+  @history.forget()
+}
+
+fn Sequence.check_no_group(self) fails Refusal {
+  if @history.open_groups > 0 { fail :group_is_open }
 }
 
 // Writes the next step in a direction to the sources.

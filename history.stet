@@ -10,14 +10,18 @@ pub data Entry<T: Owned + Copy> { source: Int, patch: Patch<T> }
 pub fn Entry.inverse(self) -> Entry<T> { Entry { source: @source, patch: @patch.inverse() } }
 
 // The entries are in the order that they were made. Step n has those from borders[n] up to
-// borders[n + 1]. The first undo_count steps stand, and the rest have been undone.
+// borders[n + 1]. The first undo_count steps stand, and the rest have been undone. Any entries
+// after the last border belong to a group that's still open.
 pub type History<T: Owned + Copy> {
   entries: List<Entry<T>>,
   borders: List<Int>,
   pub readonly undo_count: Int,
+  pub readonly open_groups: Int,
 }
 
-pub fn History.new() -> History<T> { History { entries: [], borders: [0], undo_count: 0 } }
+pub fn History.new() -> History<T> {
+  History { entries: [], borders: [0], undo_count: 0, open_groups: 0 }
+}
 
 pub fn History.redo_count(self) -> Int { @borders.size - 1 - @undo_count }
 
@@ -31,12 +35,31 @@ pub fn History.record(edit self, source: Int, take patch: Patch<T>) {
   @entries.push(Entry { source, patch })
 }
 
-// Makes a step of what has been recorded since the last one, if anything has.
+// Makes a step of what has been recorded since the last one, if anything has and no group is open.
 pub fn History.finish_step(edit self) {
-  if @entries.size > @borders[@borders.size - 1] {
+  if @open_groups == 0 and @entries.size > @borders[@borders.size - 1] {
     @borders.push(@entries.size)
     @undo_count += 1
   }
+}
+
+pub fn History.begin_group(edit self) {
+  @open_groups = @open_groups.checked_add(1) else too_many_groups()
+}
+
+// That would take centuries, but a proof can't know that.
+fn too_many_groups() -> never { panic("2^63 groups are open") }
+
+pub fn History.end_group(edit self) {
+  @open_groups -= 1
+  @finish_step()
+}
+
+pub fn History.forget(edit self) {
+  // Unlike `clear`, this frees the lists' memory.
+  @entries = []
+  @borders = [0]
+  @undo_count = 0
 }
 
 // The entries of the step that's next in a direction, in the order that they were made.

@@ -54,4 +54,6 @@ test message {
   :too_short(sample_excerpt())                        => "5..7 is too short to shrink by that much"
   :nothing_to_undo                                    => "there's nothing to undo"
   :nothing_to_redo                                    => "there's nothing to redo"
+  :group_is_open                                      => "that can't be done while a group is open"
+  :no_open_group                                      => "there's no open group to end"
 }

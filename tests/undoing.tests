@@ -96,3 +96,17 @@ test "only a call that removes or inserts items drops what could be redone" {
   view.edit_source(letters, 3, 4, "")
   expect view.undo_count() == 1 and view.redo_count() == 0
 }
+
+test "forgetting the history keeps the sources, and leaves nothing to undo or redo" {
+  var view = pictured("[abc]")
+  view.delete(0, 1)
+  view.delete(0, 1)
+  view.undo()
+  view.forget_history()
+  expect picture(view) == "[bc]" and view.undo_count() == 0 and view.redo_count() == 0
+
+  view.delete(1, 2)
+  view.undo()
+  expect picture(view) == "[bc]"
+  expect view.undo() fails :nothing_to_undo
+}

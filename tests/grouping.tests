@@ -1,0 +1,47 @@
+import ./helpers { changed, picture, pictured }
+
+test "nested groups are one step, whose changes go from left to right" {
+  var view = pictured("[abcde] [fg]")
+  view.begin_group()
+  view.replace(6, 7, "XY")
+  view.begin_group()
+  view.replace(0, 1, "PQ")
+  view.end_group()
+  expect view.undo() fails :group_is_open
+  expect view.undo_count() == 0 and view.redo_count() == 0
+
+  view.delete(4, 5)
+  view.replace(1, 3, "R")
+  view.end_group()
+  expect picture(view) == "[PRce] [fXY]" and view.undo_count() == 1
+  expect view.end_group() fails :no_open_group
+
+  expect view.undo() == changed(0, 2, 2) + changed(3, 0, 1) + changed(6, 2, 1)
+  expect picture(view) == "[abcde] [fg]"
+  expect view.redo() == changed(0, 2, 2) + changed(3, 1, 0) + changed(5, 1, 2)
+}
+
+test "an open group refuses undo, redo and forgetting, and its first edit drops what could be redone" {
+  var view = pictured("[abc]")
+  view.delete(0, 1)
+  view.delete(0, 1)
+  view.undo()
+  view.begin_group()
+  expect view.undo() fails :group_is_open
+  expect view.redo() fails :group_is_open
+  expect view.forget_history() fails :group_is_open
+  expect view.undo_count() == 1 and view.redo_count() == 1
+
+  view.delete(1, 2)
+  expect view.undo_count() == 1 and view.redo_count() == 0
+}
+
+test "a group with no edit is no step" {
+  var view = pictured("[ab]")
+  view.delete(0, 1)
+  view.undo()
+  view.begin_group()
+  view.delete(1, 1)
+  view.end_group()
+  expect view.undo_count() == 0 and view.redo_count() == 1
+}
