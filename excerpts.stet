@@ -106,6 +106,7 @@ pub fn Sequence.add_source(edit self, take items: List<T>) -> SourceId {
   index = @sources.size
   @sources.push(Source.new(items))
   @totals.replace(index, index, [0])
+  @history.add_source()
   SourceId { index }
 }
 
@@ -557,6 +558,23 @@ pub fn Sequence.end_group(edit self) fails Refusal {
 pub fn Sequence.forget_history(edit self) fails Refusal {
   @check_no_group()
   @history.forget()
+}
+
+// Marks a source as saved. It counts as saved whenever the edits that stand in it are those that
+// stand now.
+pub fn Sequence.mark_saved(edit self, source: SourceId) fails Refusal {
+  if not 0 <= source.index < @sources.size { fail :unknown_source(source) }
+  @history.mark_saved(source.index)
+}
+
+// Lists the sources that need saving, in the order that they were added.
+pub fn Sequence.unsaved_sources(self) -> List<SourceId> {
+  var unsaved = List<SourceId>()
+  for index in 0..@sources.size {
+    if not @history.is_saved(index) { unsaved.push(SourceId { index }) }
+  }
+
+  unsaved
 }
 
 fn Sequence.check_no_group(self) fails Refusal {

@@ -2,7 +2,10 @@
 
 import ./patch { Patch }
 
-pub type Direction = undo | redo
+pub table Direction | sign: Int {
+  undo              | -1
+  redo              | 1
+}
 
 // An edit's share in the source at an index.
 pub data Entry<T: Owned + Copy> { source: Int, patch: Patch<T> }
@@ -12,18 +15,28 @@ pub fn Entry.inverse(self) -> Entry<T> { Entry { source: @source, patch: @patch.
 // The entries are in the order that they were made. Step n has those from borders[n] up to
 // borders[n + 1]. The first undo_count steps stand, and the rest have been undone. Any entries
 // after the last border belong to a group that's still open.
+//
+// leads has, for each source, how many more of its entries stand than when it was marked as saved.
+// That's negative if some have been undone, and none once a new edit has taken their place.
 pub type History<T: Owned + Copy> {
   entries: List<Entry<T>>,
   borders: List<Int>,
   pub readonly undo_count: Int,
   pub readonly open_groups: Int,
+  leads: List<Int?>,
 }
 
 pub fn History.new() -> History<T> {
-  History { entries: [], borders: [0], undo_count: 0, open_groups: 0 }
+  History { entries: [], borders: [0], undo_count: 0, open_groups: 0, leads: [] }
 }
 
 pub fn History.redo_count(self) -> Int { @borders.size - 1 - @undo_count }
+
+pub fn History.add_source(edit self) { @leads.push(0) }
+
+pub fn History.mark_saved(edit self, source: Int) { @leads[source] = 0 }
+
+pub fn History.is_saved(self, source: Int) -> Bool { @leads[source] == 0 }
 
 // Adds a source's share of a new edit, which drops all that could be redone.
 pub fn History.record(edit self, source: Int, take patch: Patch<T>) {
@@ -33,6 +46,11 @@ pub fn History.record(edit self, source: Int, take patch: Patch<T>) {
   }
 
   @entries.push(Entry { source, patch })
+  @leads[source] = if @leads[source] is some(lead) and lead < 0 {
+    none
+  } else {
+    moved(@leads[source], 1)
+  }
 }
 
 // Makes a step of what has been recorded since the last one, if anything has and no group is open.
@@ -70,5 +88,12 @@ pub fn History.next_step(self, direction: Direction) -> [Entry<T>] {
 
 // Notes that the next step in a direction has been written to the sources.
 pub fn History.pass_step(edit self, direction: Direction) {
-  @undo_count += if direction == :undo { -1 } else { 1 }
+  for source in @next_step(direction).map(entry => entry.source) {
+    @leads[source] = moved(@leads[source], direction.sign)
+  }
+
+  @undo_count += direction.sign
 }
+
+// A lead that overflows could never get back to 0, since no history holds that many entries.
+fn moved(lead: Int?, distance: Int) -> Int? { (try lead).checked_add(distance) }

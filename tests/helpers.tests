@@ -26,6 +26,10 @@ pub fn changed(position: Int, removed: Int, inserted: Int) -> List<Change> {
 
 pub fn ids(view: Sequence<u8>) -> List<ExcerptId> { view.excerpts().map(excerpt => excerpt.id) }
 
+pub fn unsaved(view: Sequence<u8>) -> List<Int> {
+  view.unsaved_sources().map(source => source.index)
+}
+
 // Draws each source with its excerpts in brackets, as in "a[bc]defghij 0123456789".
 pub fn picture(view: Sequence<u8>) -> Text {
   var drawings = List<Text>()

@@ -39,6 +39,8 @@ test "a bad source or excerpt is given back as it was passed" {
 
   source = SourceId { index: each(Int.min_value(), -1, 6, Int.max_value()) }
   expect view.source_items(source) fails :unknown_source(_)
+  unknown = Refusal.unknown_source(source)
+  expect view.mark_saved(source) fails unknown
 }
 
 fn sample_excerpt() -> Excerpt { sample().excerpts()[1] }

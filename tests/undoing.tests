@@ -1,13 +1,14 @@
-import ./helpers { changed, ids, letters, picture, pictured }
+import ./helpers { changed, ids, letters, picture, pictured, unsaved }
 
 test "an edit across sources is one step, and undoing it restores each excerpt" {
   var view = pictured("a[bc]d[ef]g h[]i j[kl]m")
   excerpts = view.excerpts()
   view.replace(1, 5, "X")
-  expect picture(view) == "a[bX]d[]g h[]i j[l]m"
+  expect picture(view) == "a[bX]d[]g h[]i j[l]m" and unsaved(view) == [0, 2]
 
   expect view.undo() == changed(1, 1, 4)
   expect picture(view) == "a[bc]d[ef]g h[]i j[kl]m" and view.excerpts() == excerpts
+  expect unsaved(view).is_empty()
   expect view.undo() fails :nothing_to_undo
 
   expect view.redo() == changed(1, 4, 1)
@@ -34,7 +35,7 @@ test "undo and redo reach items that have been hidden since, and reopen no excer
   view.replace(0, 2, "XYZ")
   view.close(closed)
   expect view.undo().is_empty()
-  expect picture(view) == "abcd e[f]g"
+  expect picture(view) == "abcd e[f]g" and unsaved(view).is_empty()
 
   view.show(letters, 2, 3)
   shown = ids(view)
@@ -55,19 +56,22 @@ test "edits of a source are steps, and excerpts that they merged stay merged" {
   expect view.current(second) is none
 
   expect view.undo().is_empty()
-  expect picture(view) == "a[bcde]fgh" and view.redo_count() == 2
+  expect picture(view) == "a[bcde]fgh" and view.redo_count() == 2 and unsaved(view).is_empty()
 }
 
 test "an emptied excerpt between two others gets its own items back" {
   var view = pictured("a[b]c d[e]f g[h]i")
   kept = view.excerpts()[1]
   view.delete(1, 2)
+  expect unsaved(view) == [1]
   view.insert_into(kept, 0, "XY")
+  expect unsaved(view) == [1]
 
   expect view.undo() == changed(1, 2, 0)
-  expect picture(view) == "a[b]c d[]f g[h]i"
+  expect picture(view) == "a[b]c d[]f g[h]i" and unsaved(view) == [1]
   expect view.undo() == changed(1, 0, 1)
   expect picture(view) == "a[b]c d[e]f g[h]i" and view.current(kept) == kept
+  expect unsaved(view).is_empty()
 }
 
 test "replacing items with equal ones is a step" {
