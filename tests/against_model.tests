@@ -25,6 +25,12 @@ type Step =
   | shrink
   | close
   | insert_into
+  | undo
+  | redo
+  | begin_group
+  | end_group
+  | forget_history
+  | mark_saved
 
 fn Trial.new_items(edit self, most: Int) -> List<Int> {
   first = @items_made
@@ -63,13 +69,84 @@ fn Trial.make_call(edit self, step: Step) -> List<Change> {
     :edit_source => {
       (source, start, end) = @pick_source_range()
       items = @new_items(4)
-      @model.documents[source.index].replace(start, end, items)
+      @model.edit_source(source, start, end, items)
       @view.edit_source(source, start, end, items)
     }
     :insert | :delete | :replace => @edit_combined(step)
     :expand | :shrink | :close => @resize_excerpt(step)
     :insert_into => @insert_into_excerpt()
+    :undo => @undo()
+    :redo => @redo()
+    :begin_group => {
+      @model.open_groups += 1
+      @view.begin_group()
+      []
+    }
+    :end_group => {
+      @end_group()
+      []
+    }
+    :forget_history => {
+      @forget_history()
+      []
+    }
+    :mark_saved => {
+      index = @rng.below(@model.documents.size)
+      edit document = @model.documents[index]
+      document.marked = document.standing
+      document.marked_items = document.items
+      @view.mark_saved(SourceId { index })
+      []
+    }
   }
+}
+
+fn Trial.undo(edit self) -> List<Change> {
+  if @model.open_groups > 0 {
+    expect @view.undo() fails :group_is_open
+  } else if @model.done.is_empty() {
+    expect @view.undo() fails :nothing_to_undo
+  } else {
+    @model.undo()
+    return @view.undo()
+  }
+
+  []
+}
+
+fn Trial.redo(edit self) -> List<Change> {
+  if @model.open_groups > 0 {
+    expect @view.redo() fails :group_is_open
+  } else if @model.undone.is_empty() {
+    expect @view.redo() fails :nothing_to_redo
+  } else {
+    @model.redo()
+    return @view.redo()
+  }
+
+  []
+}
+
+fn Trial.end_group(edit self) {
+  if @model.open_groups == 0 {
+    expect @view.end_group() fails :no_open_group
+    return
+  }
+
+  @model.open_groups -= 1
+  @model.finish_step()
+  @view.end_group()
+}
+
+fn Trial.forget_history(edit self) {
+  if @model.open_groups > 0 {
+    expect @view.forget_history() fails :group_is_open
+    return
+  }
+
+  @model.done.clear()
+  @model.undone.clear()
+  @view.forget_history()
 }
 
 fn Trial.edit_combined(edit self, step: Step) -> List<Change> {
@@ -141,7 +218,7 @@ fn Trial.insert_into_excerpt(edit self) -> List<Change> {
     return []
   }
 
-  @model.documents[source.index].replace(offset, offset, items)
+  @model.edit_source(source, offset, offset, items)
   @view.insert_into(excerpt, offset - start, items)
 }
 
@@ -150,6 +227,7 @@ fn Trial.take_step(edit self, step: Step) {
   changes = @make_call(step)
   after = @model.list()
   expect_exact(changes, before, after)
+  if step is :undo | :redo { expect_apart(changes) }
 
   expect @view.list() == after and @view.size() == after.size
   (start, end) = @pick_range(after.size)
@@ -161,6 +239,22 @@ fn Trial.take_step(edit self, step: Step) {
   @compare_excerpts()
   @compare_positions()
   @compare_places()
+  @compare_history()
+}
+
+fn Trial.compare_history(self) {
+  expect @view.undo_count() == @model.done.size and @view.redo_count() == @model.undone.size
+
+  var unsaved = List<SourceId>()
+  for index, document in @model.documents {
+    if document.standing == document.marked {
+      expect document.items == document.marked_items
+    } else {
+      unsaved.push(SourceId { index })
+    }
+  }
+
+  expect @view.unsaved_sources() == unsaved
 }
 
 fn Trial.compare_excerpts(edit self) {
@@ -229,6 +323,17 @@ fn expect_exact(changes: [Change], before: [Int], after: [Int]) {
   expect mirror == after
 }
 
+fn expect_apart(changes: [Change]) {
+  for i in 1..changes.size {
+    expect changes[i - 1].position + changes[i - 1].inserted < changes[i].position
+  }
+}
+
+// Takes up to `most` steps, each of which is one of the choices.
+fn Trial.take_some(edit self, most: Int, choices: [Step]) {
+  for _ in 0..@rng.below(most + 1) { @take_step(choices[@rng.below(choices.size)]) }
+}
+
 fn trial_of(seed: Int) -> Trial {
   var trial = Trial { rng: random.new(seed) }
   for step in [Step.add_source, :show, :show, :add_source, :show, :show] { trial.take_step(step) }
@@ -245,5 +350,42 @@ test "a Sequence agrees with the model through a long session" {
   for _ in 0..200 {
     step = Step.all[trial.rng.below(Step.all.size)]
     if step != :add_source or trial.model.documents.size < 4 { trial.take_step(step) }
+  }
+}
+
+// In the sessions above, a group is often open, and few steps are undone in a row.
+test "a Sequence agrees with the model through runs of undoing and redoing" {
+  edits = [Step.insert, :delete, :replace, :insert_into, :edit_source, :show, :mark_saved]
+  others = [Step.show, :expand, :shrink, :close, :mark_saved]
+  var trial = trial_of(each(0..40))
+  for _ in 0..4 {
+    trial.take_some(3, edits)
+    trial.take_step(:begin_group)
+    trial.take_some(12, edits)
+    trial.take_step(:end_group)
+    trial.take_some(3, edits)
+    for direction in [Step.undo, :redo, :undo] {
+      for _ in 0..trial.rng.below(7) {
+        trial.take_some(1, others)
+        trial.take_step(direction)
+      }
+    }
+  }
+}
+
+test "undoing edits of the combined sequence leaves every excerpt as it was" (seed: u32) {
+  var trial = trial_of(seed), earlier = List<List<Excerpt>>()
+  trial.take_some(8, [:show])
+  for _ in 0..5 {
+    excerpts = trial.view.excerpts()
+    trial.take_step(:begin_group)
+    trial.take_some(3, [:insert, :delete, :replace, :insert_into])
+    trial.take_step(:end_group)
+    if trial.view.undo_count() > earlier.size { earlier.push(excerpts) }
+  }
+
+  for excerpts in reverse earlier {
+    trial.view.undo()
+    expect trial.view.excerpts() == excerpts
   }
 }

@@ -5,16 +5,46 @@ import excerpts { Place, Side, SourceId }
 
 // Caret i is just before item i, and there's one more after the last item. A caret that's inside an
 // excerpt or on its border has that excerpt's name, which is all that there is to an empty excerpt.
-pub data Document { items: List<Int>, is_shown: List<Bool>, names: List<Int?> }
+//
+// standing has the number of each piece that stands, and marked has those that stood at the mark.
+pub data Document {
+  items: List<Int>,
+  is_shown: List<Bool>,
+  names: List<Int?>,
+  standing: List<Int> = [],
+  marked: List<Int> = [],
+  marked_items: List<Int>,
+}
 
-pub data Model { documents: List<Document> = [], names_made: Int = 0 }
+// `before` and `after` are all of the document's items.
+pub data Piece {
+  number: Int,
+  document: Int,
+  start: Int,
+  old_items: List<Int>,
+  new_items: List<Int>,
+  before: List<Int>,
+  after: List<Int>,
+}
+
+// A step is a list of pieces, and `pending` has those that aren't in a step yet.
+pub data Model {
+  documents: List<Document> = [],
+  names_made: Int = 0,
+  pieces_made: Int = 0,
+  done: List<List<Piece>> = [],
+  undone: List<List<Piece>> = [],
+  pending: List<Piece> = [],
+  open_groups: Int = 0,
+}
 
 // The model's idea of an excerpt.
 pub data Stretch { name: Int, source: SourceId, start: Int, end: Int, position: Int }
 
 pub fn Model.add(edit self, items: [Int]) {
   is_shown = List.filled(items.size, false)
-  @documents.push(Document { items, is_shown, names: List.filled(items.size + 1, none) })
+  names: List<Int?> = List.filled(items.size + 1, none)
+  @documents.push(Document { items, is_shown, names, marked_items: items })
 }
 
 // The source and offset of each item of the combined sequence.
@@ -75,14 +105,69 @@ pub fn Model.caret_place(self, caret: Int, side: Side) -> Place? {
   if side == :before { try places.first() } else { try places.last() }
 }
 
-// Deletes the items one at a time, and then inserts the new ones at the caret that was chosen.
+// Edits each excerpt in turn, from the last. The new items go to the caret that was chosen.
 pub fn Model.replace(edit self, start: Int, end: Int, items: [Int], target: Place) {
-  places = @places()
-  for (index, offset) in reverse places[start..end] {
-    @documents[index].replace(offset, offset + 1, [])
+  for excerpt in reverse @excerpts() {
+    shift = excerpt.start - excerpt.position
+    first = (start + shift).clamp(excerpt.start, excerpt.end)
+    stop = (end + shift).clamp(excerpt.start, excerpt.end)
+    is_target = target == Place { source: excerpt.source, offset: first }
+    @write_piece(excerpt.source.index, first, stop, if is_target { items } else { [] })
   }
 
-  @documents[target.source.index].replace(target.offset, target.offset, items)
+  @finish_step()
+}
+
+pub fn Model.edit_source(edit self, source: SourceId, start: Int, end: Int, items: [Int]) {
+  @write_piece(source.index, start, end, items)
+  @finish_step()
+}
+
+fn Model.write_piece(edit self, index: Int, start: Int, end: Int, items: [Int]) {
+  if start == end and items.is_empty() { return }
+  @pieces_made += 1
+  edit document = @documents[index]
+  before = document.items
+  document.replace(start, end, items)
+  document.standing.push(@pieces_made)
+  @undone.clear()
+  @pending.push(Piece {
+    number: @pieces_made,
+    document: index,
+    start,
+    old_items: before[start..end],
+    new_items: items,
+    before,
+    after: document.items,
+  })
+}
+
+pub fn Model.finish_step(edit self) {
+  if @open_groups == 0 and not @pending.is_empty() { @done.push(replace(edit @pending, [])) }
+}
+
+pub fn Model.undo(edit self) {
+  step = @done.pop() else panic("there's a step to undo")
+  for piece in reverse step {
+    edit document = @documents[piece.document]
+    document.replace(piece.start, piece.start + piece.new_items.size, piece.old_items)
+    document.standing.retain(number => number != piece.number)
+    expect document.items == piece.before
+  }
+
+  @undone.push(step)
+}
+
+pub fn Model.redo(edit self) {
+  step = @undone.pop() else panic("there's a step to redo")
+  for piece in step {
+    edit document = @documents[piece.document]
+    document.replace(piece.start, piece.start + piece.old_items.size, piece.new_items)
+    document.standing.push(piece.number)
+    expect document.items == piece.after
+  }
+
+  @done.push(step)
 }
 
 // Shows whatever a source has from start up to end. That only gets a new name if it reaches no
