@@ -47,6 +47,8 @@ fn run(source_count: Int) {
     view.edit_source(SourceId { index: hit / per_source }, start, start + 2, "xyz")
   })
 
+  time_calls("undo", 1000, _ => { view.undo() })
+  time_calls("redo", 1000, _ => { view.redo() })
   time_calls("current", 10_000, step => {
     excerpt = view.current(kept[scattered(step)]) else panic("no excerpt has merged")
     checksum += excerpt.start
@@ -60,6 +62,8 @@ fn run(source_count: Int) {
   time_calls("excerpts", 1, _ => { checksum += view.excerpts().size })
   time_calls("list", 1, _ => { checksum += view.list().size })
   time_calls("delete all", 1, _ => { view.delete(0, view.size()) })
+  time_calls("undo that", 1, _ => { view.undo() })
+  time_calls("redo that", 1, _ => { view.redo() })
   Console.print("  checksum     {checksum}")
 }
 
@@ -88,7 +92,30 @@ fn run_sparse(source_count: Int) {
   Console.print("  checksum     {checksum}")
 }
 
+// Undoes and redoes a replace-all, whose replacements were made in no useful order.
+fn run_group(source_count: Int, source_size: Int) {
+  Console.print("A group of 100000 replacements, in {source_count} sources of {source_size} bytes")
+
+  var view = Sequence<u8>.new(), checksum = 0
+  for _ in 0..source_count {
+    view.show(view.add_source(List.filled(source_size, u8('a'))), 0, source_size)
+  }
+
+  view.begin_group()
+  time_calls("replace", excerpt_count, step => {
+    position = scattered(step) * (view.size() - 2) / excerpt_count
+    view.replace(position, position + 2, "xyz")
+  })
+
+  view.end_group()
+
+  time_calls("undo", 1, _ => { checksum += view.undo().size })
+  time_calls("redo", 1, _ => { checksum += view.redo().size })
+  Console.print("  checksum     {checksum}")
+}
+
 fn main() {
   for source_count in [100_000, 1000, 1] { run(source_count) }
   run_sparse(100_000)
+  for source_count in [1000, 1] { run_group(source_count, 20_000) }
 }
