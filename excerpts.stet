@@ -13,7 +13,7 @@ part proofs/placing
 
 import ./change { explains, is_report, only_insert, only_remove }
 import ./diff { Diff }
-import ./history { Direction, Entry, History }
+import ./history { Direction, History, Plan }
 import ./layout { Span, moved }
 import ./proofs/joining { has_its_share, is_counted, joined }
 import ./proofs/picking
@@ -535,14 +535,14 @@ pub fn Sequence.redo_count(self) -> Int { @history.redo_count() }
 pub fn Sequence.undo(edit self) -> ignorable List<Change> fails Refusal {
   @check_no_group()
   if @undo_count() == 0 { fail :nothing_to_undo }
-  @replay(:undo)
+  @travel(:undo)
 }
 
 // Makes the latest undone step again, in the same way.
 pub fn Sequence.redo(edit self) -> ignorable List<Change> fails Refusal {
   @check_no_group()
   if @redo_count() == 0 { fail :nothing_to_redo }
-  @replay(:redo)
+  @travel(:redo)
 }
 
 // Begins a group, whose edits are all one step. Groups nest.
@@ -581,32 +581,17 @@ fn Sequence.check_no_group(self) fails Refusal {
   if @history.open_groups > 0 { fail :group_is_open }
 }
 
-// Writes the next step in a direction to the sources.
-fn Sequence.replay(edit self, direction: Direction) -> List<Change> {
-  step = @history.next_step(direction)
-  var first = step[0].source, stop = first + 1
-  for entry in step {
-    first = min(first, entry.source)
-    stop = max(stop, entry.source + 1)
+// Undoes or redoes a step.
+fn Sequence.travel(edit self, direction: Direction) -> List<Change> {
+  Plan { first, patches } = @history.travel(direction)
+  stop = first + patches.size
+  var diff = Diff.unchanged(@totals.starts[first])
+  for index in first..stop {
+    diff.append(@sources[index].apply_all(patches[index - first]))
   }
 
-  // Each source has its own series of diffs, so that the totals only have to be updated once.
-  var series = @sources[first..stop].map(source => [Diff.unchanged(source.layout.size())].list())
-  for i in 0..step.size {
-    Entry { source, patch } = if direction == :undo {
-      step[step.size - 1 - i].inverse()
-    } else {
-      step[i]
-    }
-
-    @sources[source].apply(patch, edit series[source - first])
-  }
-
-  var whole = Diff.unchanged(@totals.starts[first])
-  for diffs in take series { whole.append(Diff.of_series(diffs)) }
   @totals.replace(first, stop, @sources[first..stop].map(source => source.layout.size()))
-  @history.pass_step(direction)
-  whole.changes()
+  diff.changes()
 }
 
 // Shows a span of the source at an index, and as much of what's asked for around it as there is.

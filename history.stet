@@ -8,9 +8,11 @@ pub table Direction | sign: Int {
 }
 
 // An edit's share in the source at an index.
-pub data Entry<T: Owned + Copy> { source: Int, patch: Patch<T> }
+data Entry<T: Owned + Copy> { source: Int, patch: Patch<T> }
 
-pub fn Entry.inverse(self) -> Entry<T> { Entry { source: @source, patch: @patch.inverse() } }
+// What has to be written to undo or redo a step. Each source from the one at index first on has a
+// list of patches, in the order to apply them.
+pub data Plan<T: Owned + Copy> { first: Int, patches: List<List<Patch<T>>> }
 
 // The entries are in the order that they were made. Step n has those from borders[n] up to
 // borders[n + 1]. The first undo_count steps stand, and the rest have been undone. Any entries
@@ -80,19 +82,35 @@ pub fn History.forget(edit self) {
   @undo_count = 0
 }
 
-// The entries of the step that's next in a direction, in the order that they were made.
-pub fn History.next_step(self, direction: Direction) -> [Entry<T>] {
+// Undoes or redoes a step here, and returns what the caller has to do to the sources.
+pub fn History.travel(edit self, direction: Direction) -> Plan<T> {
   step = if direction == :undo { @undo_count - 1 } else { @undo_count }
-  @entries[@borders[step]..@borders[step + 1]]
-}
-
-// Notes that the next step in a direction has been written to the sources.
-pub fn History.pass_step(edit self, direction: Direction) {
-  for source in @next_step(direction).map(entry => entry.source) {
-    @leads[source] = moved(@leads[source], direction.sign)
+  plan = @plan(@borders[step], @borders[step + 1], direction)
+  for i, patches in plan.patches {
+    @leads[plan.first + i] = moved(@leads[plan.first + i], direction.sign * patches.size)
   }
 
   @undo_count += direction.sign
+  plan
+}
+
+// Sorts the entries from start up to end by source. Sources don't affect one another, and it's
+// faster to finish each one while it's in the cache.
+fn History.plan(self, start: Int, end: Int, direction: Direction) -> Plan<T> {
+  var first = @entries[start].source, last = first
+  for entry in @entries[start..end] {
+    first = min(first, entry.source)
+    last = max(last, entry.source)
+  }
+
+  var patches = List.filled(last - first + 1, List<Patch<T>>())
+  for done in 0..end - start {
+    Entry { source, patch } =
+      @entries[if direction == :undo { end - 1 - done } else { start + done }]
+    patches[source - first].push(if direction == :undo { patch.inverse() } else { patch })
+  }
+
+  Plan { first, patches }
 }
 
 // A lead that overflows could never get back to 0, since no history holds that many entries.

@@ -155,8 +155,15 @@ pub fn Source.patch_for(self, span: Span, items: [T]) -> Patch<T> {
   Patch.new([Piece { old_start: span.start, old_items, new_start: span.start, new_items: items }])
 }
 
+// Applies each patch in turn, and returns the net effect on the shown items.
+pub fn Source.apply_all(edit self, patches: [Patch<T>]) -> Diff {
+  var diffs: List<Diff> = [Diff.unchanged(@layout.size())]
+  for patch in patches { @apply(patch, edit diffs) }
+  Diff.of_series(diffs)
+}
+
 // Writes each piece of a patch as `replace` would, and appends what it did to the shown items.
-pub fn Source.apply(edit self, patch: Patch<T>, edit diffs: List<Diff>) {
+fn Source.apply(edit self, patch: Patch<T>, edit diffs: List<Diff>) {
   for piece in patch.pieces {
     // The borders have already followed the earlier pieces, so this one is at its new start.
     span = Span { start: piece.new_start, end: piece.new_start + piece.old_items.size }
