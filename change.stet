@@ -32,6 +32,14 @@ pub spec fn only_remove(changes: [Change]) -> Bool {
   every change in changes { change.removed > 0 and change.inserted == 0 }
 }
 
+// Whether no change is empty, and each starts at least one item after the previous one ends.
+pub spec fn are_apart(changes: [Change]) -> Bool {
+  every i, change in changes {
+    change.removed + change.inserted > 0
+      and (i == 0 or changes[i - 1].position + changes[i - 1].inserted < change.position)
+  }
+}
+
 // Whether two lists, which start at position base, are the same except where the changes say. Then
 // making those changes to a copy of before, with the new items read from after, gives after.
 pub spec fn explains<T: Exact>(changes: [Change], before: [T], after: [T], base: Int) -> Bool {

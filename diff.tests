@@ -1,15 +1,18 @@
+// Tests don't look at proof-only values.
+fn unread() -> ProofOnly<Lists<Int>> { proof_only(Lists { before: [], after: [] }) }
+
 // Each replacement is a start, an end and a number of new items.
-fn diff_of(size: Int, replacements: [(Int, Int, Int)]) -> Diff {
-  var diffs: List<Diff> = [Diff.unchanged(size)], now = size
+fn diff_of(size: Int, replacements: [(Int, Int, Int)]) -> Diff<Int> {
+  var diffs: List<Diff<Int>> = [Diff.unchanged(size, unread())], now = size
   for (start, end, count) in replacements {
-    diffs.push(Diff.of_replacement(now, start, end, count))
+    diffs.push(Diff.of_replacement(now, start, end, count, unread()))
     now += count - (end - start)
   }
 
   Diff.of_series(diffs)
 }
 
-fn triples(diff: Diff) -> List<(Int, Int, Int)> {
+fn triples(diff: Diff<Int>) -> List<(Int, Int, Int)> {
   diff.changes().map(change => (change.position, change.removed, change.inserted))
 }
 
@@ -28,7 +31,7 @@ test "items that are inserted and removed again aren't reported" {
 
 test "changes that meet where two lists are joined are one change" {
   var diff = diff_of(3, [(2, 3, 0)])
-  diff.append(Diff.unchanged(0))
+  diff.append(Diff.unchanged(0, unread()))
   diff.append(diff_of(3, [(0, 1, 2), (3, 4, 0)]))
   expect triples(diff) == [(2, 2, 2), (5, 1, 0)]
 }

@@ -11,9 +11,9 @@ must terminate
 
 part proofs/placing
 
-import ./change { explains, is_report, only_insert, only_remove }
-import ./diff { Diff }
-import ./history { Direction, History, Plan }
+import ./change { are_apart, explains, is_report, only_insert, only_remove }
+import ./diff { Diff, Lists }
+import ./history { Direction, History }
 import ./layout { Span, moved }
 import ./proofs/joining { has_its_share, is_counted, joined }
 import ./proofs/picking
@@ -84,14 +84,18 @@ Refusal is Shown {
 // stored in the sources. totals has the position at which each source's excerpts start.
 pub type Sequence<T: Owned + Copy> { sources: List<Source<T>>, totals: Totals, history: History<T> }
   claim is_counted(@sources, @totals)
+  claim @history.source_count() == @sources.size and is_tracked(@sources, @history)
+  claim if @history.is_mid_step() { @history.open_groups > 0 }
   claim every pub method {
     if fails { identical(self, old self) }
   }
 
   claim every pub method { @reuses_no_id(old self) }
+  claim every pub method except [mark_saved] { @history.keeps_marks(old @history) }
 
 pub fn Sequence.new() -> Sequence<T> {
   claim result.sources.is_empty()
+  claim result.history.step_count() == 0 and result.history.open_groups == 0
 
   Sequence { sources: [], totals: Totals.new(), history: History.new() }
 }
@@ -102,11 +106,12 @@ pub fn Sequence.add_source(edit self, take items: List<T>) -> SourceId {
   claim identical(@sources[..result.index], old @sources)
   claim identical(@sources[result.index].items, old items)
     and @sources[result.index].layout.spans.is_empty()
+  claim @history.has_added(old @history, old items)
 
   index = @sources.size
   @sources.push(Source.new(items))
   @totals.replace(index, index, [0])
-  @history.add_source()
+  @history.add_source(proof_only(@sources[index].snapshot()))
   SourceId { index }
 }
 
@@ -289,6 +294,7 @@ pub fn Sequence.show(
   claim if succeeds { only_insert(result) }
   claim before totals.too_many_items() { (old self).is_short_of_room(0) }
   claim before layout.too_many_excerpts() { (old self).is_out_of_ids() }
+  claim identical(@history, old @history)
 
   check_range(start, end, @source_items(source).size)
   check_count(context)
@@ -317,6 +323,7 @@ pub fn Sequence.expand(
   claim if succeeds { only_insert(result) }
   claim before totals.too_many_items() { (old self).is_short_of_room(0) }
   claim before layout.too_many_excerpts() { (old self).is_out_of_ids() }
+  claim identical(@history, old @history)
 
   (index, number) = @look_up(excerpt)
   check_count(before)
@@ -357,6 +364,7 @@ pub fn Sequence.shrink(
 
   claim if succeeds { @is_explained(old self, result) }
   claim if succeeds { only_remove(result) }
+  claim identical(@history, old @history)
 
   (index, number) = @look_up(excerpt)
   check_count(before)
@@ -381,6 +389,7 @@ pub fn Sequence.close(edit self, excerpt: Excerpt) -> ignorable List<Change> fai
 
   claim if succeeds { @is_explained(old self, result) }
   claim if succeeds { only_remove(result) }
+  claim identical(@history, old @history)
 
   (index, number) = @look_up(excerpt)
   changes = @sources[index].close(number, @totals.starts[index])
@@ -403,6 +412,7 @@ pub fn Sequence.insert(edit self, caret: Int, items: [T], side: Side) -> ignorab
 
   claim if succeeds { @is_explained(old self, result) }
   claim if succeeds { is_report(result, caret, 0, items.size) }
+  claim if succeeds { @has_recorded(old self, 0, items.size) }
   claim before totals.too_many_items() { old @size() + items.size > 1 << 56 }
   claim layout.too_many_excerpts never called
 
@@ -434,6 +444,8 @@ pub fn Sequence.insert_into(
       and is_report(result, caret, 0, items.size)
   }
 
+  claim if succeeds { @has_recorded(old self, 0, items.size) }
+
   // The items go into that excerpt's source, and no other.
   claim if succeeds and named is some(target) {
     @differs_only_in(old self, target.source)
@@ -460,6 +472,7 @@ pub fn Sequence.delete(edit self, start: Int, end: Int) -> ignorable List<Change
   claim if succeeds { @keeps_items(old self, start, end, 0) }
   claim if succeeds { @is_explained(old self, result) }
   claim if succeeds { is_report(result, start, end - start, 0) }
+  claim if succeeds { @has_recorded(old self, end - start, 0) }
 
   @route_edit(start, end, [], :after)
 }
@@ -480,6 +493,7 @@ pub fn Sequence.replace(edit self, start: Int, end: Int, items: [T]) -> ignorabl
 
   claim if succeeds { @is_explained(old self, result) }
   claim if succeeds { is_report(result, start, end - start, items.size) }
+  claim if succeeds { @has_recorded(old self, end - start, items.size) }
 
   @route_edit(start, end, items, :after)
 }
@@ -509,18 +523,20 @@ pub fn Sequence.edit_source(
     is_report(result, first, stop - first, if is_shown { items.size } else { 0 })
   }
 
+  claim if succeeds { @has_recorded(old self, end - start, items.size) }
+
   check_range(start, end, @source_items(source).size)
 
   index = source.index
+  proof joining.joined_is_counted(@sources, @totals, index)
+  (changes, patch) = @sources[index].replace(Span { start, end }, items, @totals.starts[index])
+  proof joining.one_source_changed(old @sources, @sources, @totals, index, changes)
+  @totals.resize(index, @sources[index].layout.size())
   if start < end or not items.is_empty() {
-    @history.record(index, @sources[index].patch_for(Span { start, end }, items))
+    @history.record(index, patch)
     @history.finish_step()
   }
 
-  proof joining.joined_is_counted(@sources, @totals, index)
-  changes = @sources[index].replace(Span { start, end }, items, @totals.starts[index])
-  proof joining.one_source_changed(old @sources, @sources, @totals, index, changes)
-  @totals.resize(index, @sources[index].layout.size())
   changes
 }
 
@@ -528,11 +544,23 @@ pub fn Sequence.edit_source(
 pub fn Sequence.undo_count(self) -> Int { @history.undo_count }
 
 // The number of steps that can be redone.
-pub fn Sequence.redo_count(self) -> Int { @history.redo_count() }
+pub fn Sequence.redo_count(self) -> Int {
+  claim result == @history.step_count() - @history.undo_count
+
+  @history.redo_count()
+}
 
 // Takes back the latest step that stands, even where its items have been hidden since. For what's
 // shown, each piece of the step counts as a call of `edit_source`.
 pub fn Sequence.undo(edit self) -> ignorable List<Change> fails Refusal {
+  claim succeeds == (old @history.open_groups == 0 and old @undo_count() > 0)
+  claim if fails why {
+    why == if @history.open_groups > 0 { :group_is_open } else { :nothing_to_undo }
+  }
+
+  claim if succeeds { @has_traveled(old self, -1) }
+  claim if succeeds { @is_explained(old self, result) and are_apart(result) }
+
   @check_no_group()
   if @undo_count() == 0 { fail :nothing_to_undo }
   @travel(:undo)
@@ -540,22 +568,46 @@ pub fn Sequence.undo(edit self) -> ignorable List<Change> fails Refusal {
 
 // Makes the latest undone step again, in the same way.
 pub fn Sequence.redo(edit self) -> ignorable List<Change> fails Refusal {
+  claim succeeds == (old @history.open_groups == 0 and old @redo_count() > 0)
+  claim if fails why {
+    why == if @history.open_groups > 0 { :group_is_open } else { :nothing_to_redo }
+  }
+
+  claim if succeeds { @has_traveled(old self, 1) }
+  claim if succeeds { @is_explained(old self, result) and are_apart(result) }
+
   @check_no_group()
   if @redo_count() == 0 { fail :nothing_to_redo }
   @travel(:redo)
 }
 
 // Begins a group, whose edits are all one step. Groups nest.
-pub fn Sequence.begin_group(edit self) { @history.begin_group() }
+pub fn Sequence.begin_group(edit self) {
+  claim identical(@sources, old @sources) and @history.open_groups == old @history.open_groups + 1
+  claim @history.has_steps_of(old @history) and @history.has_sources_of(old @history)
+
+  @history.begin_group()
+}
 
 // Ends the innermost group. If that's also the outermost and has any edit, its step is counted now.
 pub fn Sequence.end_group(edit self) fails Refusal {
+  claim succeeds == (old @history.open_groups > 0)
+  claim if fails why { why == :no_open_group }
+  claim identical(@sources, old @sources)
+  claim if succeeds { @history.open_groups == old @history.open_groups - 1 }
+  claim if succeeds { @history.has_finished_step(old @history) }
+
   if @history.open_groups == 0 { fail :no_open_group }
   @history.end_group()
 }
 
 // Drops all that could be undone or redone, and frees its memory.
 pub fn Sequence.forget_history(edit self) fails Refusal {
+  claim succeeds == (old @history.open_groups == 0)
+  claim if fails why { why == :group_is_open }
+  claim identical(@sources, old @sources) and @history.has_sources_of(old @history)
+  claim if succeeds { @history.step_count() == 0 and @history.open_groups == 0 }
+
   @check_no_group()
   @history.forget()
 }
@@ -563,12 +615,29 @@ pub fn Sequence.forget_history(edit self) fails Refusal {
 // Marks a source as saved. It counts as saved whenever the edits that stand in it are those that
 // stand now.
 pub fn Sequence.mark_saved(edit self, source: SourceId) fails Refusal {
+  claim succeeds == (0 <= source.index < @sources.size)
+  claim if fails why { why == :unknown_source(source) }
+  claim identical(@sources, old @sources)
+  claim if succeeds { @history.has_marked(old @history, source.index) }
+
   if not 0 <= source.index < @sources.size { fail :unknown_source(source) }
   @history.mark_saved(source.index)
 }
 
 // Lists the sources that need saving, in the order that they were added.
 pub fn Sequence.unsaved_sources(self) -> List<SourceId> {
+  claim every index: Int {
+    (any source in result { source.index == index })
+      == (0 <= index < @sources.size and not @history.counts_as_saved(index))
+  }
+
+  claim every i in 1..result.size { result[i - 1].index < result[i].index }
+
+  // No work is lost by saving only these.
+  claim every index, source in @sources {
+    result.has(SourceId { index }) or identical(source.items, @history.items_saved(index))
+  }
+
   var unsaved = List<SourceId>()
   for index in 0..@sources.size {
     if not @history.is_saved(index) { unsaved.push(SourceId { index }) }
@@ -583,15 +652,100 @@ fn Sequence.check_no_group(self) fails Refusal {
 
 // Undoes or redoes a step.
 fn Sequence.travel(edit self, direction: Direction) -> List<Change> {
-  Plan { first, patches } = @history.travel(direction)
-  stop = first + patches.size
-  var diff = Diff.unchanged(@totals.starts[first])
-  for index in first..stop {
-    diff.append(@sources[index].apply_all(patches[index - first]))
+  proved require @history.open_groups == 0
+  proved require 0 <= @history.undo_count + direction.sign <= @history.step_count()
+  spec before = old self
+  claim @has_traveled(before, direction.sign)
+  claim @is_explained(before, result) and are_apart(result)
+  claim @reuses_no_id(before)
+  claim before totals.too_many_items() {
+    (old self).is_too_large_after(old @history.undo_count + direction.sign)
   }
 
-  @totals.replace(first, stop, @sources[first..stop].map(source => source.layout.size()))
-  diff.changes()
+  claim layout.too_many_excerpts never called
+
+  plan = @history.travel(direction)
+  first = plan.first
+  stop = first + plan.patches.size
+  var diffs = List<Diff<T>>()
+  for index in first..stop {
+    invariant @sources.size == before.sources.size and diffs.size == index - first
+    invariant every i, source in @sources {
+      if first <= i < index {
+        identical(source.items, @history.items_now(i))
+          and source.layout.opens_none_since(before.sources[i].layout)
+          and source.differs_by(before.sources[i], diffs[i - first])
+      } else {
+        identical(source, before.sources[i])
+      }
+    }
+
+    diffs.push(
+      @sources[index].apply_all(plan.patches[index - first], proof_only(@history.snapshot(index)))
+    )
+  }
+
+  sizes = @sources[first..stop].map(source => source.layout.size())
+  proof shown_are_stored(before, @sources, @history.undo_count, first, stop, @sources.size)
+  @totals.replace(first, stop, sizes)
+  @net_changes(first, diffs, proof_only(before))
+}
+
+// Joins the diffs of the sources from the one at index first on, which are all that have changed.
+fn Sequence.net_changes(
+  self,
+  first: Int,
+  diffs: [Diff<T>],
+  before: ProofOnly<Sequence<T>>,
+) -> List<Change> {
+  proved require 0 <= first <= first + diffs.size <= @sources.size
+    and before.sources.size == @sources.size
+  proved require every i, source in @sources {
+    if first <= i < first + diffs.size {
+      source.differs_by(before.sources[i], diffs[i - first])
+    } else {
+      identical(source, before.sources[i])
+    }
+  }
+
+  claim @is_explained(before, result) and are_apart(result)
+
+  proof joining.joined_is_counted(@sources, @totals, first)
+  prove identical(@sources[..first], before.sources[..first])
+  spec head = joined(@sources[..first])
+  var whole =
+    Diff<T>.unchanged(@totals.starts[first], proof_only(Lists { before: head, after: head }))
+  for i, diff in diffs {
+    invariant identical(whole.lists.before, joined(before.sources[..first + i]))
+    invariant identical(whole.lists.after, joined(@sources[..first + i]))
+
+    proof {
+      joining.joined_grows(@sources, first + i)
+      joining.joined_grows(before.sources, first + i)
+      joining.joined_is_counted(@sources, @totals, first + i + 1)
+      joining.joined_is_counted(before.sources, before.totals, first + i + 1)
+    }
+
+    whole.append(diff)
+  }
+
+  stop = first + diffs.size
+  proof {
+    joining.joined_is_counted(@sources, @totals, stop)
+    joining.joined_is_counted(@sources, @totals, @sources.size)
+    joining.joined_splits(@sources, stop)
+    joining.joined_splits(before.sources, stop)
+    prove identical(@sources[stop..], before.sources[stop..])
+  }
+
+  spec tail = joined(@sources[stop..])
+  whole.append(
+    Diff.unchanged(
+      @totals.total() - @totals.starts[stop],
+      proof_only(Lists { before: tail, after: tail }),
+    )
+  )
+  whole.changes()
 }
 
 // Shows a span of the source at an index, and as much of what's asked for around it as there is.
@@ -633,6 +787,7 @@ fn Sequence.route_edit(edit self, start: Int, end: Int, items: [T], side: Side) 
 
   claim if succeeds { @is_explained(old self, result) }
   claim if succeeds { is_report(result, start, end - start, items.size) }
+  claim if succeeds { @has_recorded(old self, end - start, items.size) }
   claim before totals.too_many_items() { old @size() + items.size > 1 << 56 }
   claim layout.too_many_excerpts never called
 
@@ -654,6 +809,7 @@ fn Sequence.edit_sources(edit self, first: Int, number: Int, start: Int, end: In
     items_stay(before, self, before.excerpt(first, number), start, end, items.size)
   }
 
+  claim @history.has_recorded_edit(before.history)
   claim if start == end { @differs_only_in(before, SourceId { index: first }) }
   claim @sources[first].stores(
     start - before.totals.starts[first] + before.sources[first].layout.hidden_before(number),
@@ -675,6 +831,8 @@ fn Sequence.edit_sources(edit self, first: Int, number: Int, start: Int, end: In
   spec edited_first = @sources[first]
   for index in first + 1..last + 1 {
     invariant @sources.size == before.sources.size and identical(@sources[first], edited_first)
+    invariant @history.source_count() == @sources.size and is_tracked(@sources, @history)
+    invariant @history.is_recording_since(before.history)
     invariant every i, source in @sources {
       if first <= i < index {
         has_its_share(before.sources[i], source, starts[i], i == first, number, start, end, items)
@@ -817,6 +975,35 @@ pub spec fn Sequence.contents(self) -> [T] {
   joined(@sources)
 }
 
+// Whether the history knows just what items each source has.
+spec fn is_tracked<T: Owned + Copy>(sources: [Source<T>], history: History<T>) -> Bool {
+  opaque
+
+  every i, source in sources { identical(history.items_now(i), source.items) }
+}
+
+// Whether the history has one more edit than before, or is just the same if no item was removed or
+// inserted.
+pub spec fn Sequence.has_recorded(self, before: Sequence<T>, removed: Int, inserted: Int) -> Bool {
+  if removed == 0 and inserted == 0 { return identical(@history, before.history) }
+  @history.has_recorded_edit(before.history)
+}
+
+// Whether `distance` more steps stand than before, and each source has all the items that it
+// had when those steps last stood.
+pub spec fn Sequence.has_traveled(self, before: Sequence<T>, distance: Int) -> Bool {
+  @history.has_traveled(before.history, distance)
+    and @sources.size == before.sources.size
+    and every i, source in @sources {
+      identical(source.items, before.history.items_after(@history.undo_count, i))
+    }
+}
+
+// Whether the sources hold more than 2^56 items between them when this many steps stand.
+pub spec fn Sequence.is_too_large_after(self, steps: Int) -> Bool {
+  @history.size_after(steps, @sources.size) > 1 << 56
+}
+
 // Whether the combined sequence would pass 2^56 items with `count` more, or a whole source's worth.
 pub spec fn Sequence.is_short_of_room(self, count: Int) -> Bool {
   room = (1 << 56) - @contents().size
@@ -827,6 +1014,8 @@ pub spec fn Sequence.is_short_of_room(self, count: Int) -> Bool {
 pub spec fn Sequence.is_out_of_ids(self) -> Bool {
   any source in @sources { source.layout.next_serial == Int.max_value() }
 }
+
+pub spec fn Sequence.is_out_of_groups(self) -> Bool { @history.open_groups == Int.max_value() }
 
 pub spec fn Sequence.has_excerpts(self) -> Bool {
   any source in @sources { not source.layout.spans.is_empty() }

@@ -1,6 +1,6 @@
 // The edits that can be undone or redone.
 
-import ./patch { Patch }
+import ./patch { Patch, Snapshot, connect }
 
 pub table Direction | sign: Int {
   undo              | -1
@@ -14,40 +14,102 @@ data Entry<T: Owned + Copy> { source: Int, patch: Patch<T> }
 // list of patches, in the order to apply them.
 pub data Plan<T: Owned + Copy> { first: Int, patches: List<List<Patch<T>>> }
 
+// A source's items, and how many entries stand in it, including any that have been forgotten.
+spec data Version<T: Owned + Copy> { snapshot: Snapshot<T>, edits: Int }
+
 // The entries are in the order that they were made. Step n has those from borders[n] up to
 // borders[n + 1]. The first undo_count steps stand, and the rest have been undone. Any entries
 // after the last border belong to a group that's still open.
 //
 // leads has, for each source, how many more of its entries stand than when it was marked as saved.
 // That's negative if some have been undone, and none once a new edit has taken their place.
+//
+// The last two fields are only there for proofs, and take no memory. versions[k] has each source as
+// it is when the first k entries stand, and saved has each as it was when it was marked.
 pub type History<T: Owned + Copy> {
   entries: List<Entry<T>>,
   borders: List<Int>,
   pub readonly undo_count: Int,
   pub readonly open_groups: Int,
   leads: List<Int?>,
+  versions: ProofOnly<List<List<Version<T>>>>,
+  saved: ProofOnly<List<Version<T>>>,
 }
+  claim 0 <= @undo_count < @borders.size and @open_groups >= 0
+  claim every n, border in @borders {
+    0 <= border <= @entries.size and every earlier in 0..n { @borders[earlier] < border }
+  }
+
+  claim @undo_count == @borders.size - 1 or @borders[@borders.size - 1] == @entries.size
+  claim @versions.size == @entries.size + 1 and @saved.size == @leads.size
+  claim every row in @versions { row.size == @leads.size }
+  claim are_linked(@entries, @versions, @leads.size)
+  claim are_counted(@versions, @leads.size)
+  claim are_marked(@leads, @saved, @versions, standing(@entries.size, @borders, @undo_count))
 
 pub fn History.new() -> History<T> {
-  History { entries: [], borders: [0], undo_count: 0, open_groups: 0, leads: [] }
+  claim result.source_count() == 0 and result.undo_count == 0 and result.step_count() == 0
+  claim result.open_groups == 0 and not result.is_mid_step()
+
+  History {
+    entries: [],
+    borders: [0],
+    undo_count: 0,
+    open_groups: 0,
+    leads: [],
+    versions: proof_only([[]]),
+    saved: proof_only([]),
+  }
 }
 
 pub fn History.redo_count(self) -> Int { @borders.size - 1 - @undo_count }
 
-pub fn History.add_source(edit self) { @leads.push(0) }
+pub fn History.add_source(edit self, snapshot: ProofOnly<Snapshot<T>>) {
+  claim @has_added(old self, snapshot.items)
 
-pub fn History.mark_saved(edit self, source: Int) { @leads[source] = 0 }
+  @leads.push(0)
+  spec version = Version { snapshot, edits: 0 }
+  @versions = proof_only(@versions.map(row => row + [version]))
+  @saved = proof_only(@saved + [version])
+}
 
-pub fn History.is_saved(self, source: Int) -> Bool { @leads[source] == 0 }
+pub fn History.mark_saved(edit self, source: Int) {
+  proved require 0 <= source < @source_count()
+  claim @has_marked(old self, source)
+
+  @leads[source] = 0
+  @saved = proof_only(@saved.with_item_at(source, (old self).now()[source]))
+}
+
+pub fn History.is_saved(self, source: Int) -> Bool {
+  proved require 0 <= source < @source_count()
+  claim result == @counts_as_saved(source)
+  claim if result { identical(@items_now(source), @items_saved(source)) }
+
+  @leads[source] == 0
+}
 
 // Adds a source's share of a new edit, which drops all that could be redone.
 pub fn History.record(edit self, source: Int, take patch: Patch<T>) {
+  proved require 0 <= source < @source_count() and identical(patch.before.items, @items_now(source))
+  claim @is_recording_since(old self) and @source_count() == (old self).source_count()
+  claim every i in 0..@source_count() {
+    identical(
+      @items_now(i),
+      if i == source { (old patch).after.items } else { (old self).items_now(i) },
+    ) and @counts_as_saved(i) == (i != source and (old self).counts_as_saved(i))
+  }
+
+  spec now = @now()
+  spec next =
+    now.with_item_at(source, Version { snapshot: patch.after, edits: now[source].edits + 1 })
   if @redo_count() > 0 {
     @entries.truncate(@borders[@undo_count])
     @borders.truncate(@undo_count + 1)
   }
 
   @entries.push(Entry { source, patch })
+  @versions = proof_only(@versions[..@entries.size] + [next])
   @leads[source] = if @leads[source] is some(lead) and lead < 0 {
     none
   } else {
@@ -57,6 +119,8 @@ pub fn History.record(edit self, source: Int, take patch: Patch<T>) {
 
 // Makes a step of what has been recorded since the last one, if anything has and no group is open.
 pub fn History.finish_step(edit self) {
+  claim @has_finished_step(old self) and @open_groups == old @open_groups
+
   if @open_groups == 0 and @entries.size > @borders[@borders.size - 1] {
     @borders.push(@entries.size)
     @undo_count += 1
@@ -64,6 +128,10 @@ pub fn History.finish_step(edit self) {
 }
 
 pub fn History.begin_group(edit self) {
+  claim @open_groups == old @open_groups + 1
+  claim @has_steps_of(old self) and @has_sources_of(old self)
+  claim before too_many_groups() { old @open_groups == Int.max_value() }
+
   @open_groups = @open_groups.checked_add(1) else too_many_groups()
 }
 
@@ -71,11 +139,19 @@ pub fn History.begin_group(edit self) {
 fn too_many_groups() -> never { panic("2^63 groups are open") }
 
 pub fn History.end_group(edit self) {
+  proved require @open_groups > 0
+  claim @has_finished_step(old self) and @open_groups == old @open_groups - 1
+
   @open_groups -= 1
   @finish_step()
 }
 
 pub fn History.forget(edit self) {
+  claim @step_count() == 0 and not @is_mid_step() and @open_groups == old @open_groups
+  claim @has_sources_of(old self)
+
+  @versions = proof_only([@now()])
+
   // Unlike `clear`, this frees the lists' memory.
   @entries = []
   @borders = [0]
@@ -84,9 +160,24 @@ pub fn History.forget(edit self) {
 
 // Undoes or redoes a step here, and returns what the caller has to do to the sources.
 pub fn History.travel(edit self, direction: Direction) -> Plan<T> {
+  proved require 0 <= @undo_count + direction.sign <= @step_count() and not @is_mid_step()
+  claim @has_traveled(old self, direction.sign) and @source_count() == (old self).source_count()
+  claim 0 <= result.first and result.first + result.patches.size <= @source_count()
+  claim every i in 0..@source_count() {
+    connect(result.patches_for(i), (old self).snapshot(i), @snapshot(i))
+  }
+
   step = if direction == :undo { @undo_count - 1 } else { @undo_count }
   plan = @plan(@borders[step], @borders[step + 1], direction)
   for i, patches in plan.patches {
+    invariant @leads.size == old @leads.size
+    invariant every source, lead in @leads {
+      distance = if source < plan.first + i { plan.patches_for(source).size } else { 0 }
+      if lead is some(now) {
+        (old @leads)[source] is some(was) and now == was + direction.sign * distance
+      }
+    }
+
     @leads[plan.first + i] = moved(@leads[plan.first + i], direction.sign * patches.size)
   }
 
@@ -97,21 +188,269 @@ pub fn History.travel(edit self, direction: Direction) -> Plan<T> {
 // Sorts the entries from start up to end by source. Sources don't affect one another, and it's
 // faster to finish each one while it's in the cache.
 fn History.plan(self, start: Int, end: Int, direction: Direction) -> Plan<T> {
+  proved require 0 <= start < end <= @entries.size
+  spec origin = if direction == :undo { end } else { start }
+  claim 0 <= result.first and result.first + result.patches.size <= @source_count()
+  claim result.connects(@versions[origin], @versions[start + end - origin], direction)
+
   var first = @entries[start].source, last = first
-  for entry in @entries[start..end] {
-    first = min(first, entry.source)
-    last = max(last, entry.source)
+  for at in start..end {
+    invariant 0 <= first <= last < @source_count()
+    invariant every k in start..at { first <= @entries[k].source <= last }
+
+    first = min(first, @entries[at].source)
+    last = max(last, @entries[at].source)
   }
 
-  var patches = List.filled(last - first + 1, List<Patch<T>>())
+  var plan = Plan { first, patches: List.filled(last - first + 1, List<Patch<T>>()) }
   for done in 0..end - start {
+    invariant plan.first == first and plan.patches.size == last - first + 1
+    invariant plan.connects(@versions[origin], @versions[origin + direction.sign * done], direction)
+
     Entry { source, patch } =
       @entries[if direction == :undo { end - 1 - done } else { start + done }]
-    patches[source - first].push(if direction == :undo { patch.inverse() } else { patch })
+    plan.patches[source - first].push(if direction == :undo { patch.inverse() } else { patch })
   }
 
-  Plan { first, patches }
+  plan
 }
 
 // A lead that overflows could never get back to 0, since no history holds that many entries.
 fn moved(lead: Int?, distance: Int) -> Int? { (try lead).checked_add(distance) }
+
+// The claims above are written in terms of these definitions, which are never compiled.
+
+pub spec fn History.source_count(self) -> Int { @leads.size }
+
+pub spec fn History.step_count(self) -> Int { @borders.size - 1 }
+
+// Whether there are edits that aren't in a step yet.
+pub spec fn History.is_mid_step(self) -> Bool { @entries.size > @borders[@borders.size - 1] }
+
+pub spec fn History.counts_as_saved(self, source: Int) -> Bool {
+  0 <= source < @leads.size and @leads[source] == 0
+}
+
+pub spec fn History.snapshot(self, source: Int) -> Snapshot<T> {
+  require 0 <= source < @source_count()
+
+  @now()[source].snapshot
+}
+
+pub spec fn History.items_now(self, source: Int) -> [T] { items_in(@now(), source) }
+
+// A source's items when it was last marked, or else added.
+pub spec fn History.items_saved(self, source: Int) -> [T] { items_in(@saved, source) }
+
+// A source's items when this many steps stand.
+pub spec fn History.items_after(self, steps: Int, source: Int) -> [T] {
+  border = @borders.get(steps) else return []
+  items_in(@versions[border], source)
+}
+
+// How many items the first `count` sources have when this many steps stand.
+pub spec fn History.size_after(self, steps: Int, count: Int) -> Int {
+  if count <= 0 { return 0 }
+  @size_after(steps, count - 1) + @items_after(steps, count - 1).size
+}
+
+// Whether the first `count` steps do what they did before, to each source that there was then.
+pub spec fn History.keeps_steps(self, before: History<T>, count: Int) -> Bool {
+  every steps in 0..=count {
+    every source in 0..before.source_count() {
+      identical(@items_after(steps, source), before.items_after(steps, source))
+    }
+  }
+}
+
+// Whether no source has been marked since before.
+pub spec fn History.keeps_marks(self, before: History<T>) -> Bool {
+  every source in 0..before.source_count() {
+    identical(@items_saved(source), before.items_saved(source))
+  }
+}
+
+// Whether there are the same steps as before, and the same ones stand.
+pub spec fn History.has_steps_of(self, before: History<T>) -> Bool {
+  @undo_count == before.undo_count
+    and @step_count() == before.step_count()
+    and @is_mid_step() == before.is_mid_step()
+    and @keeps_steps(before, @step_count())
+}
+
+// Whether each source has the items and the mark that it had, and is saved just if it was.
+pub spec fn History.has_sources_of(self, before: History<T>) -> Bool {
+  @source_count() == before.source_count()
+    and every source in 0..@source_count() { @keeps_source(before, source) }
+}
+
+pub spec fn History.keeps_source(self, before: History<T>, source: Int) -> Bool {
+  identical(@items_now(source), before.items_now(source))
+    and identical(@items_saved(source), before.items_saved(source))
+    and @counts_as_saved(source) == before.counts_as_saved(source)
+}
+
+// Whether all that's new is a source, which is saved and has these items throughout.
+pub spec fn History.has_added(self, before: History<T>, items: [T]) -> Bool {
+  added = before.source_count()
+  @source_count() == added + 1
+    and @has_steps_of(before)
+    and @open_groups == before.open_groups
+    and @counts_as_saved(added)
+    and identical(@items_now(added), items)
+    and identical(@items_saved(added), items)
+    and (every steps in 0..=@step_count() { identical(@items_after(steps, added), items) })
+    and every source in 0..added { @keeps_source(before, source) }
+}
+
+// Whether all that's new is that a source has been marked as saved.
+pub spec fn History.has_marked(self, before: History<T>, marked: Int) -> Bool {
+  @source_count() == before.source_count()
+    and @has_steps_of(before)
+    and @open_groups == before.open_groups
+    and @counts_as_saved(marked)
+    and identical(@items_now(marked), before.items_now(marked))
+    and identical(@items_saved(marked), @items_now(marked))
+    and every source in 0..@source_count() { source == marked or @keeps_source(before, source) }
+}
+
+// Whether there have been edits since before, which aren't in a step yet.
+pub spec fn History.is_recording_since(self, before: History<T>) -> Bool {
+  opaque
+
+  @is_mid_step()
+    and @undo_count == before.undo_count
+    and @step_count() == @undo_count
+    and @open_groups == before.open_groups
+    and @keeps_steps(before, @undo_count)
+    and @keeps_marks(before)
+}
+
+// Whether the edits that weren't in a step have become one, if there were any and no group is open.
+pub spec fn History.has_finished_step(self, before: History<T>) -> Bool {
+  @has_sources_of(before)
+    and if before.is_mid_step() and @open_groups == 0 {
+      not @is_mid_step()
+        and @undo_count == before.undo_count + 1
+        and @step_count() == @undo_count
+        and @keeps_steps(before, before.undo_count)
+    } else {
+      @has_steps_of(before)
+    }
+}
+
+// Whether there has been one edit since before. It has dropped all that could be redone, and is a
+// step unless a group is open.
+pub spec fn History.has_recorded_edit(self, before: History<T>) -> Bool {
+  opaque
+
+  @open_groups == before.open_groups
+    and @is_mid_step() == (@open_groups > 0)
+    and @undo_count == before.undo_count + (if @open_groups > 0 { 0 } else { 1 })
+    and @step_count() == @undo_count
+    and @keeps_steps(before, before.undo_count)
+    and @keeps_marks(before)
+}
+
+// Whether there are the same steps as before, of which `distance` more stand.
+pub spec fn History.has_traveled(self, before: History<T>, distance: Int) -> Bool {
+  @undo_count == before.undo_count + distance
+    and @step_count() == before.step_count()
+    and not @is_mid_step()
+    and @open_groups == before.open_groups
+    and @keeps_steps(before, @step_count())
+    and @keeps_marks(before)
+}
+
+pub spec fn Plan.patches_for(self, source: Int) -> [Patch<T>] {
+  if @first <= source < @first + @patches.size { @patches[source - @first] } else { [] }
+}
+
+// Whether the plan takes each source from one version to the other.
+spec fn Plan.connects(
+  self,
+  before: [Version<T>],
+  after: [Version<T>],
+  direction: Direction,
+) -> Bool {
+  before.size == after.size and every source, was in before {
+    patches = @patches_for(source)
+    connect(patches, was.snapshot, after[source].snapshot)
+      and after[source].edits == was.edits + direction.sign * patches.size
+  }
+}
+
+// How many of the entries stand.
+spec fn standing(entry_count: Int, borders: [Int], undo_count: Int) -> Int {
+  if 0 <= undo_count < borders.size - 1 { borders[undo_count] } else { entry_count }
+}
+
+spec fn History.now(self) -> [Version<T>] {
+  @versions[standing(@entries.size, @borders, @undo_count)]
+}
+
+spec fn items_in<T: Owned + Copy>(row: [Version<T>], source: Int) -> [T] {
+  if 0 <= source < row.size { row[source].snapshot.items } else { [] }
+}
+
+// Whether each entry takes its source to the next version, and leaves the others as they were.
+spec fn are_linked<T: Owned + Copy>(
+  entries: [Entry<T>],
+  versions: [List<Version<T>>],
+  source_count: Int,
+) -> Bool {
+  opaque
+
+  require versions.size == entries.size + 1 and every row in versions { row.size == source_count }
+
+  every k, entry in entries {
+    0 <= entry.source < source_count and every source in 0..source_count {
+      was = versions[k][source]
+      now = versions[k + 1][source]
+      if source == entry.source {
+        identical(was.snapshot, entry.patch.before)
+          and identical(now.snapshot, entry.patch.after)
+          and now.edits == was.edits + 1
+      } else {
+        identical(now, was)
+      }
+    }
+  }
+}
+
+// Whether a source's count of edits never goes down, and goes up wherever its items change.
+spec fn are_counted<T: Owned + Copy>(versions: [List<Version<T>>], source_count: Int) -> Bool {
+  opaque
+
+  require every row in versions { row.size == source_count }
+
+  every k in 0..versions.size {
+    every earlier in 0..k {
+      every source in 0..source_count {
+        was = versions[earlier][source]
+        was.edits < versions[k][source].edits or identical(was, versions[k][source])
+      }
+    }
+  }
+}
+
+// Whether each lead counts from the saved version, and no other version has that count of edits.
+spec fn are_marked<T: Owned + Copy>(
+  leads: [Int?],
+  saved: [Version<T>],
+  versions: [List<Version<T>>],
+  now: Int,
+) -> Bool {
+  opaque
+
+  require 0 <= now < versions.size and saved.size == leads.size
+  require every row in versions { row.size == leads.size }
+
+  every source in 0..leads.size {
+    if leads[source] is some(lead) {
+      lead == versions[now][source].edits - saved[source].edits and every row in versions {
+        if row[source].edits == saved[source].edits { identical(row[source], saved[source]) }
+      }
+    }
+  }
+}

@@ -187,8 +187,8 @@ pub fn Layout.shows_replacement(self, span: Span) -> Bool {
 
 // Moves the borders to follow an edit of the source, which replaced a span with count items.
 pub fn Layout.follow_source_edit(edit self, span: Span, count: Int) {
-  proved require 0 <= span.start <= span.end <= Size.max_items() and 0 <= count <= Size.max_items()
-  proved require @extent() <= Size.max_items()
+  proved require 0 <= span.start <= span.end <= Size.largest() and 0 <= count <= Size.max_items()
+  proved require @extent() <= Size.largest()
   claim every offset in 0..span.start { @shows(offset) == (old self).shows(offset) }
   claim every offset in span.start..span.start + count {
     @shows(offset) == (old self).is_hit(span.start, span.end)
@@ -202,6 +202,7 @@ pub fn Layout.follow_source_edit(edit self, span: Span, count: Int) {
 
   claim @has_carets_of(old self, span.start, span.end, span.start + count)
   claim @has_serials_of(old self, span.start, span.end, count)
+  claim @opens_none_since(old self)
   claim @extent() <= max((old self).extent(), span.end) + count - (span.end - span.start)
   claim @size() <= old @size() + count
   claim before totals.too_many_items() { old @size() + count > 1 << 56 }
@@ -423,6 +424,13 @@ pub spec fn Layout.has_serials_of(self, before: Layout, start: Int, end: Int, co
       @serials[i] >= before.next_serial
     }
   }
+}
+
+// Whether no serial has been given since before, and each span has one that a span had then.
+pub spec fn Layout.opens_none_since(self, before: Layout) -> Bool {
+  opaque
+
+  @next_serial == before.next_serial and every serial in @serials { before.serials.has(serial) }
 }
 
 // Where the last span ends.

@@ -13,10 +13,13 @@ test "a patch makes its edit, and its inverse takes it back" (
     after += new_items
   }
 
-  patch = Patch.new(pieces)
-  var items = before + tail
+  before += tail
+  after += tail
+  patch =
+    Patch.new(pieces, proof_only(Snapshot { items: before }), proof_only(Snapshot { items: after }))
+  var items = copy before
   patch.apply(edit items)
-  expect items == after + tail
+  expect items == after
   patch.inverse().apply(edit items)
-  expect items == before + tail
+  expect items == before
 }

@@ -6,6 +6,7 @@ must only panic explicitly
 
 import ./change { Change, explains }
 import ./excerpts { Excerpt, Place, Sequence, Side, SourceId }
+import ./history
 import ./layout { Layout, Span }
 import ./totals
 
@@ -111,9 +112,9 @@ pub data Trial<T: Owned + Copy> {
   side: Side,
 }
 
-// The `must` line above allows any call of `panic`. These two only allow running out of room. Each
-// arm makes its call on any sequence, with any arguments, and test/every_call.sh sees that no call
-// is left out.
+// The `must` line above allows any call of `panic`. These three only allow running out of room.
+// Each arm makes its call on any sequence, with any arguments, and test/every_call.sh sees that no
+// call is left out.
 fn Trial.reading_never_panics(self) {
   claim never panics
 
@@ -132,6 +133,9 @@ fn Trial.reading_never_panics(self) {
     9 => _ = @view.caret_to_source(at, @side)
     10 => _ = @view.current(@excerpt)
     11 => _ = Sequence<T>.new()
+    12 => _ = @view.undo_count()
+    13 => _ = @view.redo_count()
+    14 => _ = @view.unsaved_sources()
     else => _ = @view.caret_to_combined(place)
   }
 }
@@ -156,12 +160,33 @@ fn Trial.changing_only_panics_when_full(edit self) {
   }
 }
 
+fn Trial.history_only_panics_when_full(edit self) {
+  claim never panics except [totals.too_many_items, history.too_many_groups]
+  claim before totals.too_many_items() {
+    (old @view).is_too_large_after(old @view.undo_count() + if old @call == 0 { -1 } else { 1 })
+  }
+
+  claim before history.too_many_groups() { (old @view).is_out_of_groups() }
+
+  match @call {
+    0 => _ = @view.undo()
+    1 => _ = @view.redo()
+    2 => @view.begin_group()
+    3 => @view.end_group()
+    4 => @view.forget_history()
+    else => @view.mark_saved(@excerpt.source)
+  }
+}
+
 // Generic code is only proved for the types that it's given.
 pub fn no_guard_fails(edit numbers: Trial<Int>, edit bytes: Trial<u8>, edit lines: Trial<Text>) {
   numbers.reading_never_panics()
   numbers.changing_only_panics_when_full()
+  numbers.history_only_panics_when_full()
   bytes.reading_never_panics()
   bytes.changing_only_panics_when_full()
+  bytes.history_only_panics_when_full()
   lines.reading_never_panics()
   lines.changing_only_panics_when_full()
+  lines.history_only_panics_when_full()
 }

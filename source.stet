@@ -1,11 +1,12 @@
 // One source's items, and which of them are shown. Offsets and positions are as in layout.stet.
 
 import ./change { Change, explains, is_report, only_insert, report }
-import ./diff { Diff }
+import ./diff { Diff, Lists, is_series }
 import ./layout { Layout, Span }
-import ./patch { Patch, Piece }
+import ./patch { Patch, Piece, Snapshot, are_placed, connect, ends, piece_is_written, turn }
 import ./proofs/picking { pick }
 import ./proofs/reporting
+import ./totals
 
 pub type Source<T: Owned + Copy> { pub readonly items: List<T>, pub readonly layout: Layout }
   claim @layout.extent() <= @items.size
@@ -110,68 +111,132 @@ pub fn Source.close(edit self, index: Int, base: Size) -> List<Change> {
 }
 
 // Replaces a span of the source, whether or not it's shown.
-pub fn Source.replace(edit self, span: Span, items: [T], base: Size) -> List<Change> {
+pub fn Source.replace(edit self, span: Span, items: [T], base: Size) -> (List<Change>, Patch<T>) {
   proved require 0 <= span.start <= span.end <= @items.size
   claim @is_splice_of(old self, span.start, span.end, items)
-  claim explains(result, (old self).shown(), @shown(), base)
+  claim explains(result.0, (old self).shown(), @shown(), base)
+  claim identical(result.1.before.items, old @items) and identical(result.1.after.items, @items)
 
   spec first = pick(old @items, old @layout, true, 0, span.start).size
   spec stop = pick(old @items, old @layout, true, 0, span.end).size
   spec count = if (old @layout).is_hit(span.start, span.end) { items.size } else { 0 }
-  claim is_report(result, base + first, stop - first, count)
+  claim is_report(result.0, base + first, stop - first, count)
 
-  start = @layout.shown_before(span.start)
-  end = @layout.shown_before(span.end)
-  is_shown = @layout.shows_replacement(span)
-  changes = report(base + start, end - start, if is_shown { items.size } else { 0 })
-  @layout.follow_source_edit(span, items.size)
+  old_items = @items[span.start..span.end]
+  piece = Piece { old_start: span.start, old_items, new_start: span.start, new_items: items }
   @items.replace_range(span.start, span.end, items.list())
-
-  proof {
-    before = old self
-    new_end = span.start + items.size
-    picking.counted_before(before.items, before.layout, span.start)
-    picking.counted_before(before.items, before.layout, span.end)
-    picking.pick_splits(before.items, before.layout, true, 0, span.start, span.end)
-    picking.pick_run(@items, @layout, is_shown, span.start, new_end)
-    picking.pick_spliced(
-      before.items, before.layout, @items, @layout, true, span.start, span.end, new_end,
-    )
-    inserted = pick(@items, @layout, true, span.start, new_end)
-
-    // Of the shown items, only those from start up to end have changed.
-    prove identical(@shown(), before.shown()[..start] + inserted + before.shown()[end..])
-
-    // That's one range replaced, which is what was reported.
-    reporting.one_range(changes, before.shown(), base, start, end, inserted)
-  }
-
-  changes
+  (start, end, inserted) =
+    follow_edit(edit @layout, span, items, proof_only(old @items), proof_only(@items))
+  changes = report(base + start, end - start, inserted)
+  proof reporting.one_range(
+    changes,
+    (old self).shown(),
+    base,
+    start,
+    end,
+    @shown()[start..start + inserted],
+  )
+  (changes, Patch.new([piece], proof_only((old self).snapshot()), proof_only(@snapshot())))
 }
 
-// Returns the patch that `replace` would amount to.
-pub fn Source.patch_for(self, span: Span, items: [T]) -> Patch<T> {
-  old_items = @items[span.start..span.end]
-  Patch.new([Piece { old_start: span.start, old_items, new_start: span.start, new_items: items }])
+// Moves the borders to follow an edit of a source, which replaced a span with some items. Returns
+// the range of positions that it replaced, and how many of the new items are shown.
+fn follow_edit<T: Owned + Copy>(
+  edit layout: Layout,
+  span: Span,
+  items: [T],
+  before: ProofOnly<List<T>>,
+  after: ProofOnly<List<T>>,
+) -> (Int, Int, Int) {
+  proved require 0 <= span.start <= span.end <= before.size and layout.extent() <= before.size
+  proved require identical(after, before[..span.start] + items + before[span.end..])
+  proved require before.size <= Size.largest() and after.size <= Size.largest()
+  claim result.0 == pick(before, old layout, true, 0, span.start).size
+  claim result.1 == pick(before, old layout, true, 0, span.end).size
+  claim result.2 == if (old layout).is_hit(span.start, span.end) { items.size } else { 0 }
+
+  // Of the shown items, only that range has changed.
+  spec was = shown_of(before, old layout)
+  claim was.size == old layout.size()
+  claim result.0 <= result.1 <= was.size
+    and identical(shown_of(after, layout), was[..result.0] + items[..result.2] + was[result.1..])
+
+  claim before totals.too_many_items() { before.size + items.size > 1 << 56 }
+
+  proof {
+    picking.counted_before(before, layout, before.size)
+    picking.shown_or_hidden(before, layout, before.size)
+  }
+
+  start = layout.shown_before(span.start)
+  end = layout.shown_before(span.end)
+  is_shown = layout.shows_replacement(span)
+  layout.follow_source_edit(span, items.size)
+
+  proof {
+    new_end = span.start + items.size
+    picking.counted_before(before, old layout, span.start)
+    picking.counted_before(before, old layout, span.end)
+    picking.pick_splits(before, old layout, true, 0, span.start, span.end)
+    picking.pick_run(after, layout, is_shown, span.start, new_end)
+    picking.pick_spliced(before, old layout, after, layout, true, span.start, span.end, new_end)
+  }
+
+  (start, end, if is_shown { items.size } else { 0 })
 }
 
 // Applies each patch in turn, and returns the net effect on the shown items.
-pub fn Source.apply_all(edit self, patches: [Patch<T>]) -> Diff {
-  var diffs: List<Diff> = [Diff.unchanged(@layout.size())]
-  for patch in patches { @apply(patch, edit diffs) }
+pub fn Source.apply_all(edit self, patches: [Patch<T>], goal: ProofOnly<Snapshot<T>>) -> Diff<T> {
+  proved require connect(patches, @snapshot(), goal)
+  claim identical(@items, goal.items) and @layout.opens_none_since(old @layout)
+  claim @differs_by(old self, result)
+  claim totals.too_many_items never called
+  claim layout.too_many_excerpts never called
+
+  spec shown = @shown()
+  var diffs: List<Diff<T>> = [
+    Diff.unchanged(@layout.size(), proof_only(Lists { before: shown, after: shown })),
+  ]
+  for i, patch in patches {
+    invariant identical(@items, if i == 0 { old @items } else { patches[i - 1].after.items })
+    invariant not diffs.is_empty() and is_series(diffs) and identical(diffs[0].lists.before, shown)
+    invariant identical(diffs[diffs.size - 1].lists.after, @shown())
+    invariant @layout.opens_none_since(old @layout)
+
+    @apply(patch, edit diffs)
+  }
+
   Diff.of_series(diffs)
 }
 
 // Writes each piece of a patch as `replace` would, and appends what it did to the shown items.
-fn Source.apply(edit self, patch: Patch<T>, edit diffs: List<Diff>) {
-  for piece in patch.pieces {
+fn Source.apply(edit self, patch: Patch<T>, edit diffs: List<Diff<T>>) {
+  proved require identical(patch.before.items, @items) and not diffs.is_empty() and is_series(diffs)
+  proved require identical(diffs[diffs.size - 1].lists.after, @shown())
+  claim identical(@items, patch.after.items) and @layout.opens_none_since(old @layout)
+  claim not diffs.is_empty() and is_series(diffs) and identical(diffs[0], old diffs[0])
+  claim identical(diffs[diffs.size - 1].lists.after, @shown())
+  claim totals.too_many_items never called
+  claim layout.too_many_excerpts never called
+
+  for i, piece in patch.pieces {
+    spec before = patch.partway(i)
+
+    invariant @layout.extent() <= before.size and @layout.opens_none_since(old @layout)
+    invariant not diffs.is_empty() and is_series(diffs) and identical(diffs[0], old diffs[0])
+    invariant identical(diffs[diffs.size - 1].lists.after, shown_of(before, @layout))
+
+    spec after = patch.partway(i + 1)
+    spec was = shown_of(before, @layout)
+    proof piece_is_written(patch, i)
+
     // The borders have already followed the earlier pieces, so this one is at its new start.
     span = Span { start: piece.new_start, end: piece.new_start + piece.old_items.size }
-    start = @layout.shown_before(span.start)
-    end = @layout.shown_before(span.end)
-    count = if @layout.shows_replacement(span) { piece.new_items.size } else { 0 }
-    diffs.push(Diff.of_replacement(@layout.size(), start, end, count))
-    @layout.follow_source_edit(span, piece.new_items.size)
+    size = @layout.size()
+    (start, end, count) =
+      follow_edit(edit @layout, span, piece.new_items, proof_only(before), proof_only(after))
+    spec lists = Lists { before: was, after: shown_of(after, @layout) }
+    diffs.push(Diff.of_replacement(size, start, end, count, proof_only(lists)))
   }
 
   patch.apply(edit @items)
@@ -186,6 +251,7 @@ pub fn Source.replace_shown(edit self, first: Int, start: Int, end: Int, items: 
   spec offset = start + before.layout.hidden_before(first)
   claim @is_edit_of(before, first, start, end, items)
   claim @stores(offset, items)
+  claim identical(result.before.items, before.items) and identical(result.after.items, @items)
 
   last = @layout.totals.reached(first, end)
   edited = Span { start: @layout.offset_in(first, start), end: @layout.offset_in(last, end) }
@@ -205,14 +271,46 @@ pub fn Source.replace_shown(edit self, first: Int, start: Int, end: Int, items: 
   proof picking.hidden_are_kept(
     before.items, before.layout, @items, @layout, edited.start, edited.end, items,
   )
-  Patch.new(pieces)
+  Patch.new(pieces, proof_only(before.snapshot()), proof_only(@snapshot()))
 }
 
 // Returns a piece for each span that changes when the shown items of a range are replaced. The
 // range begins in the span at index first, which gets the new items, and ends in the one at last.
 fn Source.pieces_within(self, first: Int, last: Int, range: Span, items: [T]) -> List<Piece<T>> {
+  proved require @layout.runs_between(range, first, last)
+  spec hidden = pick(@items, @layout, false, range.start, range.end)
+  spec after = @items[..range.start] + items + hidden + @items[range.end..]
+  claim turn(result, @items, after)
+
   var pieces = List<Piece<T>>(), growth = 0
   for index in first..last + 1 {
+    spec done = if index == first {
+      range.start
+    } else {
+      min(@layout.spans[index - 1].end, range.end)
+    }
+
+    spec new_done = if index == first {
+      range.start
+    } else {
+      range.start + items.size + pick(@items, @layout, false, range.start, done).size
+    }
+
+    spec old_end = ends(pieces, pieces.size).0
+    spec new_end = ends(pieces, pieces.size).1
+
+    invariant growth == new_done - done and are_placed(pieces, @items, after)
+    invariant 0 <= old_end <= done and 0 <= new_end <= new_done <= after.size
+    invariant identical(@items[old_end..done], after[new_end..new_done])
+
+    proof if index > first {
+      end = min(@layout.spans[index].end, range.end)
+      picking.gap_is_hidden(@items, @layout, index - 1, range.start, end)
+      picking.pick_splits(@items, @layout, false, range.start, end, range.end)
+    } else {
+      picking.pick_run(@items, @layout, true, range.start, min(@layout.spans[first].end, range.end))
+    }
+
     start = max(@layout.spans[index].start, range.start)
     old_items = @items[start..min(@layout.spans[index].end, range.end)]
     new_items = if index == first { items } else { [] }
@@ -262,7 +360,18 @@ pub spec fn Source.shown(self) -> [T] {
   pick(@items, @layout, true, 0, @items.size)
 }
 
+spec fn shown_of<T: Exact>(items: [T], layout: Layout) -> [T] {
+  pick(items, layout, true, 0, items.size)
+}
+
+pub spec fn Source.snapshot(self) -> Snapshot<T> { Snapshot { items: @items } }
+
 pub spec fn Source.hidden(self) -> [T] { pick(@items, @layout, false, 0, @items.size) }
+
+// Whether a diff is between what `before` showed and what this shows.
+pub spec fn Source.differs_by(self, before: Source<T>, diff: Diff<T>) -> Bool {
+  identical(diff.lists.before, before.shown()) and identical(diff.lists.after, @shown())
+}
 
 // Whether this hides what `before` did, and shows what it did with a range of positions replaced.
 // It has the same spans, and the one at index first has the new items.

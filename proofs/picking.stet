@@ -189,7 +189,7 @@ pub proof fn counted_in_gap<T: Exact>(items: [T], layout: Layout, index: Int, of
 }
 
 pub proof fn counted_before<T: Exact>(items: [T], layout: Layout, offset: Int) {
-  require layout.extent() <= items.size and 0 <= offset <= items.size
+  require layout.extent() <= items.size and 0 <= offset <= items.size <= Size.largest()
   claim layout.shown_before(offset) == pick(items, layout, true, 0, offset).size
 }
 

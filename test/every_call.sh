@@ -6,7 +6,7 @@ calls=$(sed -n 's/^pub fn Sequence\.\([a-z0-9_]*\).*/\1/p' excerpts.stet)
 test -n "$calls"
 
 for call in $calls; do
-  if ! grep -q "^ *[a-z0-9]* => _ = .*\.$call(" proved.stet; then
+  if ! grep -q "^ *[a-z0-9]* => .*\.$call(" proved.stet; then
     echo "proved.stet doesn't claim that $call can't panic" >&2
     exit 1
   fi

@@ -70,6 +70,15 @@ edits "insert_into($excerpt, at, given.rows)"
 edits 'delete(0, at)'
 edits 'replace(0, at, given.rows)'
 edits 'edit_source(source, 0, at, given.rows)'
+reads 'undo_count()'
+reads 'redo_count()'
+reads 'unsaved_sources()'
+edits 'undo()'
+edits 'redo()'
+edits 'begin_group()'
+edits 'end_group()'
+edits 'forget_history()'
+edits 'mark_saved(source)'
 
 # A call that's added to the package has to be added above.
 sed -n 's/^pub fn Sequence\.\([a-z0-9_]*\).*/\1/p' "$package/excerpts.stet" | sort > "$work/offered"
