@@ -15,6 +15,7 @@ import ./change { are_apart, explains, is_report, only_insert, only_remove }
 import ./diff { Diff, Lists }
 import ./history { Direction, History }
 import ./layout { Span, moved }
+import ./patch { carried_by_all }
 import ./proofs/joining { has_its_share, is_counted, joined }
 import ./proofs/picking
 import ./source { Source }
@@ -413,6 +414,7 @@ pub fn Sequence.insert(edit self, caret: Int, items: [T], side: Side) -> ignorab
   claim if succeeds { @is_explained(old self, result) }
   claim if succeeds { is_report(result, caret, 0, items.size) }
   claim if succeeds { @has_recorded(old self, 0, items.size) }
+  claim @can_retrace(old self)
   claim before totals.too_many_items() { old @size() + items.size > 1 << 56 }
   claim layout.too_many_excerpts never called
 
@@ -445,6 +447,7 @@ pub fn Sequence.insert_into(
   }
 
   claim if succeeds { @has_recorded(old self, 0, items.size) }
+  claim @can_retrace(old self)
 
   // The items go into that excerpt's source, and no other.
   claim if succeeds and named is some(target) {
@@ -473,6 +476,7 @@ pub fn Sequence.delete(edit self, start: Int, end: Int) -> ignorable List<Change
   claim if succeeds { @is_explained(old self, result) }
   claim if succeeds { is_report(result, start, end - start, 0) }
   claim if succeeds { @has_recorded(old self, end - start, 0) }
+  claim @can_retrace(old self)
 
   @route_edit(start, end, [], :after)
 }
@@ -494,6 +498,7 @@ pub fn Sequence.replace(edit self, start: Int, end: Int, items: [T]) -> ignorabl
   claim if succeeds { @is_explained(old self, result) }
   claim if succeeds { is_report(result, start, end - start, items.size) }
   claim if succeeds { @has_recorded(old self, end - start, items.size) }
+  claim @can_retrace(old self)
 
   @route_edit(start, end, items, :after)
 }
@@ -559,6 +564,7 @@ pub fn Sequence.undo(edit self) -> ignorable List<Change> fails Refusal {
   }
 
   claim if succeeds { @has_traveled(old self, -1) }
+  claim @can_retrace(old self)
   claim if succeeds { @is_explained(old self, result) and are_apart(result) }
 
   @check_no_group()
@@ -585,6 +591,7 @@ pub fn Sequence.redo(edit self) -> ignorable List<Change> fails Refusal {
 pub fn Sequence.begin_group(edit self) {
   claim identical(@sources, old @sources) and @history.open_groups == old @history.open_groups + 1
   claim @history.has_steps_of(old @history) and @history.has_sources_of(old @history)
+  claim @can_retrace(old self)
 
   @history.begin_group()
 }
@@ -596,6 +603,7 @@ pub fn Sequence.end_group(edit self) fails Refusal {
   claim identical(@sources, old @sources)
   claim if succeeds { @history.open_groups == old @history.open_groups - 1 }
   claim if succeeds { @history.has_finished_step(old @history) }
+  claim @can_retrace(old self)
 
   if @history.open_groups == 0 { fail :no_open_group }
   @history.end_group()
@@ -658,6 +666,7 @@ fn Sequence.travel(edit self, direction: Direction) -> List<Change> {
   claim @has_traveled(before, direction.sign)
   claim @is_explained(before, result) and are_apart(result)
   claim @reuses_no_id(before)
+  claim if direction == :undo { @can_retrace(before) }
   claim before totals.too_many_items() {
     (old self).is_too_large_after(old @history.undo_count + direction.sign)
   }
@@ -675,6 +684,9 @@ fn Sequence.travel(edit self, direction: Direction) -> List<Change> {
         identical(source.items, @history.items_now(i))
           and source.layout.opens_none_since(before.sources[i].layout)
           and source.differs_by(before.sources[i], diffs[i - first])
+          and if carried_by_all(plan.patches_for(i), before.sources[i].layout) is some(expected) {
+            identical(source.layout, expected)
+          }
       } else {
         identical(source, before.sources[i])
       }
@@ -788,6 +800,7 @@ fn Sequence.route_edit(edit self, start: Int, end: Int, items: [T], side: Side) 
   claim if succeeds { @is_explained(old self, result) }
   claim if succeeds { is_report(result, start, end - start, items.size) }
   claim if succeeds { @has_recorded(old self, end - start, items.size) }
+  claim @can_retrace(old self)
   claim before totals.too_many_items() { old @size() + items.size > 1 << 56 }
   claim layout.too_many_excerpts never called
 
@@ -810,6 +823,7 @@ fn Sequence.edit_sources(edit self, first: Int, number: Int, start: Int, end: In
   }
 
   claim @history.has_recorded_edit(before.history)
+  claim @can_retrace(before)
   claim if start == end { @differs_only_in(before, SourceId { index: first }) }
   claim @sources[first].stores(
     start - before.totals.starts[first] + before.sources[first].layout.hidden_before(number),
@@ -833,6 +847,7 @@ fn Sequence.edit_sources(edit self, first: Int, number: Int, start: Int, end: In
     invariant @sources.size == before.sources.size and identical(@sources[first], edited_first)
     invariant @history.source_count() == @sources.size and is_tracked(@sources, @history)
     invariant @history.is_recording_since(before.history)
+    invariant lead_back(@sources, @history, before)
     invariant every i, source in @sources {
       if first <= i < index {
         has_its_share(before.sources[i], source, starts[i], i == first, number, start, end, items)
@@ -998,6 +1013,46 @@ pub spec fn Sequence.has_traveled(self, before: Sequence<T>, distance: Int) -> B
       identical(source.items, before.history.items_after(@history.undo_count, i))
     }
 }
+
+// Whether undoing back to any step that stood before still gives the excerpts that it would have
+// then. proved.stet shows what that's worth to a caller.
+pub spec fn Sequence.can_retrace(self, before: Sequence<T>) -> Bool {
+  lead_back(@sources, @history, before)
+}
+
+spec fn lead_back<T: Owned + Copy>(
+  sources: [Source<T>],
+  history: History<T>,
+  before: Sequence<T>,
+) -> Bool {
+  opaque
+
+  sources.size == before.sources.size and every i, source in sources {
+    every steps in 0..=min(history.undo_count, before.history.undo_count) {
+      if before.history.layout_after(steps, i, before.sources[i].layout) is some(expected) {
+        identical(history.layout_after(steps, i, source.layout), expected)
+      }
+    }
+  }
+}
+
+// Whether undoing back to where an earlier sequence stood is sure to give just its excerpts.
+pub spec fn Sequence.leads_back_to(self, earlier: Sequence<T>) -> Bool {
+  steps = earlier.history.undo_count
+  steps <= @history.undo_count
+    and @sources.size == earlier.sources.size
+    and every i, source in @sources {
+      identical(@history.layout_after(steps, i, source.layout), earlier.sources[i].layout)
+    }
+}
+
+// Whether each source has the excerpts that it had before, with the same offsets and ids.
+pub spec fn Sequence.has_excerpts_of(self, before: Sequence<T>) -> Bool {
+  @sources.size == before.sources.size
+    and every i, source in @sources { identical(source.layout, before.sources[i].layout) }
+}
+
+pub spec fn Sequence.has_open_group(self) -> Bool { @history.open_groups > 0 }
 
 // Whether the sources hold more than 2^56 items between them when this many steps stand.
 pub spec fn Sequence.is_too_large_after(self, steps: Int) -> Bool {

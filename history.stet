@@ -1,6 +1,7 @@
 // The edits that can be undone or redone.
 
-import ./patch { Patch, Snapshot, connect }
+import ./layout { Layout }
+import ./patch { Patch, Snapshot, carried, carried_by_all, connect }
 
 pub table Direction | sign: Int {
   undo              | -1
@@ -100,6 +101,23 @@ pub fn History.record(edit self, source: Int, take patch: Patch<T>) {
     ) and @counts_as_saved(i) == (i != source and (old self).counts_as_saved(i))
   }
 
+  claim every steps in 0..=@undo_count {
+    every i in 0..@source_count() {
+      every layout: Layout {
+        if (if i == source { carried((old patch).inverse_placement(), layout) } else { layout })
+            is some(earlier) {
+          identical(@layout_after(steps, i, layout), (old self).layout_after(steps, i, earlier))
+        }
+      }
+    }
+  } by {
+    prove identical(
+      @entries_since(steps),
+      (old self).entries_since(steps) + @entries[@entries.size - 1..],
+    )
+    rewound_splits((old self).entries_since(steps), @entries[@entries.size - 1..], i, layout)
+  }
+
   spec now = @now()
   spec next =
     now.with_item_at(source, Version { snapshot: patch.after, edits: now[source].edits + 1 })
@@ -120,6 +138,7 @@ pub fn History.record(edit self, source: Int, take patch: Patch<T>) {
 // Makes a step of what has been recorded since the last one, if anything has and no group is open.
 pub fn History.finish_step(edit self) {
   claim @has_finished_step(old self) and @open_groups == old @open_groups
+  claim @rewinds_like(old self)
 
   if @open_groups == 0 and @entries.size > @borders[@borders.size - 1] {
     @borders.push(@entries.size)
@@ -128,7 +147,7 @@ pub fn History.finish_step(edit self) {
 }
 
 pub fn History.begin_group(edit self) {
-  claim @open_groups == old @open_groups + 1
+  claim @open_groups == old @open_groups + 1 and @rewinds_like(old self)
   claim @has_steps_of(old self) and @has_sources_of(old self)
   claim before too_many_groups() { old @open_groups == Int.max_value() }
 
@@ -141,6 +160,7 @@ fn too_many_groups() -> never { panic("2^63 groups are open") }
 pub fn History.end_group(edit self) {
   proved require @open_groups > 0
   claim @has_finished_step(old self) and @open_groups == old @open_groups - 1
+  claim @rewinds_like(old self)
 
   @open_groups -= 1
   @finish_step()
@@ -165,6 +185,23 @@ pub fn History.travel(edit self, direction: Direction) -> Plan<T> {
   claim 0 <= result.first and result.first + result.patches.size <= @source_count()
   claim every i in 0..@source_count() {
     connect(result.patches_for(i), (old self).snapshot(i), @snapshot(i))
+  }
+
+  claim every steps in 0..=@undo_count {
+    every i in 0..@source_count() {
+      every layout: Layout {
+        if direction == :undo and (old self).layout_after(steps, i, layout) is some(earliest) {
+          carried_by_all(result.patches_for(i), layout) is some(earlier)
+            and identical(@layout_after(steps, i, earlier), earliest)
+        }
+      }
+    }
+  } by {
+    if direction == :undo {
+      undone = (old self).entries_since(@undo_count)
+      prove identical((old self).entries_since(steps), @entries_since(steps) + undone)
+      rewound_splits(@entries_since(steps), undone, i, layout)
+    }
   }
 
   step = if direction == :undo { @undo_count - 1 } else { @undo_count }
@@ -192,6 +229,7 @@ fn History.plan(self, start: Int, end: Int, direction: Direction) -> Plan<T> {
   spec origin = if direction == :undo { end } else { start }
   claim 0 <= result.first and result.first + result.patches.size <= @source_count()
   claim result.connects(@versions[origin], @versions[start + end - origin], direction)
+  claim if direction == :undo { result.rewinds(@entries[start..end]) }
 
   var first = @entries[start].source, last = first
   for at in start..end {
@@ -206,6 +244,7 @@ fn History.plan(self, start: Int, end: Int, direction: Direction) -> Plan<T> {
   for done in 0..end - start {
     invariant plan.first == first and plan.patches.size == last - first + 1
     invariant plan.connects(@versions[origin], @versions[origin + direction.sign * done], direction)
+    invariant if direction == :undo { plan.rewinds(@entries[end - done..end]) }
 
     Entry { source, patch } =
       @entries[if direction == :undo { end - 1 - done } else { start + done }]
@@ -377,6 +416,67 @@ spec fn Plan.connects(
     patches = @patches_for(source)
     connect(patches, was.snapshot, after[source].snapshot)
       and after[source].edits == was.edits + direction.sign * patches.size
+  }
+}
+
+// The layout that a source is sure to get by undoing all but this many steps, given the one that it
+// has now. It's none if anything but edits of what's shown has changed its layout since then.
+pub spec fn History.layout_after(self, steps: Int, source: Int, layout: Layout) -> Layout? {
+  opaque
+
+  rewound(@entries_since(steps), source, layout)
+}
+
+pub spec fn History.rewinds_like(self, before: History<T>) -> Bool {
+  every steps in 0..=before.undo_count {
+    every source: Int {
+      every layout: Layout {
+        identical(@layout_after(steps, source, layout), before.layout_after(steps, source, layout))
+      }
+    }
+  }
+}
+
+// The entries that stand, apart from those of the first steps.
+spec fn History.entries_since(self, steps: Int) -> [Entry<T>] {
+  if not 0 <= steps <= @undo_count { return [] }
+  @entries[@borders[steps]..standing(@entries.size, @borders, @undo_count)]
+}
+
+// Carries a source's layout back through some entries, latest first.
+spec fn rewound<T: Owned + Copy>(entries: [Entry<T>], source: Int, layout: Layout) -> Layout? {
+  decreases entries.size
+
+  first = entries.first() else return layout
+  later = try rewound(entries[1..], source, layout)
+  if first.source == source { carried(first.patch.inverse_placement(), later) } else { later }
+}
+
+proof fn rewound_splits<T: Owned + Copy>(
+  earlier: [Entry<T>],
+  later: [Entry<T>],
+  source: Int,
+  layout: Layout,
+) {
+  decreases earlier.size
+  claim identical(
+    rewound(earlier + later, source, layout),
+    if rewound(later, source, layout) is some(between) {
+      rewound(earlier, source, between)
+    } else {
+      none
+    },
+  )
+
+  if not earlier.is_empty() { rewound_splits(earlier[1..], later, source, layout) }
+}
+
+// Whether the plan carries each layout back through some entries.
+spec fn Plan.rewinds(self, entries: [Entry<T>]) -> Bool {
+  every source: Int {
+    every layout: Layout {
+      identical(carried_by_all(@patches_for(source), layout), rewound(entries, source, layout))
+    }
   }
 }
 

@@ -203,6 +203,7 @@ pub fn Layout.follow_source_edit(edit self, span: Span, count: Int) {
   claim @has_carets_of(old self, span.start, span.end, span.start + count)
   claim @has_serials_of(old self, span.start, span.end, count)
   claim @opens_none_since(old self)
+  claim @follows_inner_edit(old self, span.start, span.end, count)
   claim @extent() <= max((old self).extent(), span.end) + count - (span.end - span.start)
   claim @size() <= old @size() + count
   claim before totals.too_many_items() { old @size() + count > 1 << 56 }
@@ -474,6 +475,31 @@ pub spec fn Layout.is_edit_of(
 ) -> Bool {
   @has_gaps_of(before) and every i, was in before.totals.starts {
     @totals.starts[i] == if i <= first { was } else { moved(was, start, end, count) }
+  }
+}
+
+// Whether there's a span at an index, which has the offsets from start up to end.
+pub spec fn Layout.holds(self, index: Int, start: Int, end: Int) -> Bool {
+  0 <= index < @spans.size and @spans[index].start <= start <= end <= @spans[index].end
+}
+
+// Whether, if a span of `before` held a range that was replaced by count items, all that has
+// changed is that span's size.
+pub spec fn Layout.follows_inner_edit(
+  self,
+  before: Layout,
+  start: Int,
+  end: Int,
+  count: Int,
+) -> Bool {
+  opaque
+
+  every index in 0..before.spans.size {
+    if before.holds(index, start, end) {
+      @has_gaps_of(before) and every i, was in before.totals.starts {
+        @totals.starts[i] == if i <= index { was } else { was + count - (end - start) }
+      }
+    }
   }
 }
 

@@ -1,5 +1,9 @@
 // What one edit did to one source, in a form that can be taken back and made again.
 
+part proofs/carrying
+
+import ./layout { Layout }
+
 // All of a source's items at some time. Only proofs keep one, so it takes no memory. It's a record,
 // since a proof's bare list would lose the limits that a real list and its items have.
 pub data Snapshot<T: Owned + Copy> { items: List<T> }
@@ -13,27 +17,35 @@ pub data Piece<T: Owned + Copy> {
   new_items: List<T>,
 }
 
-// The pieces go from left to right.
+// A source's layout before and after an edit of what's shown, and the index of each piece's span.
+pub spec data Placement { before: Layout, after: Layout, indexes: List<Int> }
+
+// The pieces go from left to right. An edit that went straight into the source has no placement.
 pub type Patch<T: Owned + Copy> {
   pub readonly pieces: List<Piece<T>>,
   pub readonly before: ProofOnly<Snapshot<T>>,
   pub readonly after: ProofOnly<Snapshot<T>>,
+  pub readonly placement: ProofOnly<Placement?>,
 }
   claim turn(@pieces, @before.items, @after.items)
+  claim if @placement is some(placement) { placement.fits(@pieces) }
 
 pub fn Patch.new(
   take pieces: List<Piece<T>>,
   before: ProofOnly<Snapshot<T>>,
   after: ProofOnly<Snapshot<T>>,
+  placement: ProofOnly<Placement?>,
 ) -> Patch<T> {
   proved require turn(pieces, before.items, after.items)
+  proved require if placement is some(given) { given.fits(pieces) }
 
-  Patch { pieces, before, after }
+  Patch { pieces, before, after, placement }
 }
 
 // Returns the patch that takes this one back.
 pub fn Patch.inverse(self) -> Patch<T> {
   claim identical(result.before, @after) and identical(result.after, @before)
+  claim identical(result.placement, @inverse_placement())
 
   pieces = @pieces.map(piece => Piece {
     old_start: piece.new_start,
@@ -42,7 +54,7 @@ pub fn Patch.inverse(self) -> Patch<T> {
     new_items: piece.old_items,
   })
 
-  Patch { pieces, before: @after, after: @before }
+  Patch { pieces, before: @after, after: @before, placement: proof_only(@inverse_placement()) }
 }
 
 // Writes each piece's new items over its old ones. The rest of the list only moves once, however

@@ -15,8 +15,12 @@ test "a patch makes its edit, and its inverse takes it back" (
 
   before += tail
   after += tail
-  patch =
-    Patch.new(pieces, proof_only(Snapshot { items: before }), proof_only(Snapshot { items: after }))
+  patch = Patch.new(
+    pieces,
+    proof_only(Snapshot { items: before }),
+    proof_only(Snapshot { items: after }),
+    proof_only(none),
+  )
   var items = copy before
   patch.apply(edit items)
   expect items == after

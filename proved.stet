@@ -101,6 +101,39 @@ proof fn changes_update_a_prefix(
   }
 }
 
+pub type Call =
+  | insert(Int, List<Int>, Side)
+  | insert_into(Excerpt, Int, List<Int>)
+  | delete(Int, Int)
+  | replace(Int, Int, List<Int>)
+  | begin_group
+  | end_group
+  | undo
+
+// After any edits of the combined sequence, in any groups, have all been undone, every excerpt is
+// as it was.
+pub fn undoing_restores_every_excerpt(edit view: Sequence<Int>, calls: [Call]) {
+  proved require not view.has_open_group()
+  claim if not view.has_open_group() and view.undo_count() == old view.undo_count() {
+    view.has_excerpts_of(old view)
+  }
+
+  earlier_steps = view.undo_count()
+  for call in calls {
+    invariant view.leads_back_to(old view)
+
+    match call {
+      :insert(caret, items, side) => view.insert(caret, items, side)
+      :insert_into(excerpt, distance, items) => view.insert_into(excerpt, distance, items)
+      :delete(start, end) => view.delete(start, end)
+      :replace(start, end, items) => view.replace(start, end, items)
+      :begin_group => view.begin_group()
+      :end_group => view.end_group()
+      :undo => if view.undo_count() > earlier_steps { view.undo() }
+    }
+  }
+}
+
 // A sequence, and all that a call on it could be given.
 pub data Trial<T: Owned + Copy> {
   view: Sequence<T>,

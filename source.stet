@@ -2,8 +2,11 @@
 
 import ./change { Change, explains, is_report, only_insert, report }
 import ./diff { Diff, Lists, is_series }
-import ./layout { Layout, Span }
-import ./patch { Patch, Piece, Snapshot, are_placed, connect, ends, piece_is_written, turn }
+import ./layout { Layout, Span, moved }
+import ./patch as patching {
+  Patch, Piece, Placement, Snapshot, are_placed, carried, carried_by_all, comes_after, connect,
+  ends, growth_of, lie_in, turn,
+}
 import ./proofs/picking { pick }
 import ./proofs/reporting
 import ./totals
@@ -110,7 +113,7 @@ pub fn Source.close(edit self, index: Int, base: Size) -> List<Change> {
   changes
 }
 
-// Replaces a span of the source, whether or not it's shown.
+// Replaces a span of the source, whether or not it's shown. Returns the changes and the patch.
 pub fn Source.replace(edit self, span: Span, items: [T], base: Size) -> (List<Change>, Patch<T>) {
   proved require 0 <= span.start <= span.end <= @items.size
   claim @is_splice_of(old self, span.start, span.end, items)
@@ -136,7 +139,8 @@ pub fn Source.replace(edit self, span: Span, items: [T], base: Size) -> (List<Ch
     end,
     @shown()[start..start + inserted],
   )
-  (changes, Patch.new([piece], proof_only((old self).snapshot()), proof_only(@snapshot())))
+  spec before = (old self).snapshot()
+  (changes, Patch.new([piece], proof_only(before), proof_only(@snapshot()), proof_only(none)))
 }
 
 // Moves the borders to follow an edit of a source, which replaced a span with some items. Returns
@@ -190,6 +194,7 @@ pub fn Source.apply_all(edit self, patches: [Patch<T>], goal: ProofOnly<Snapshot
   proved require connect(patches, @snapshot(), goal)
   claim identical(@items, goal.items) and @layout.opens_none_since(old @layout)
   claim @differs_by(old self, result)
+  claim if carried_by_all(patches, old @layout) is some(expected) { identical(@layout, expected) }
   claim totals.too_many_items never called
   claim layout.too_many_excerpts never called
 
@@ -202,6 +207,9 @@ pub fn Source.apply_all(edit self, patches: [Patch<T>], goal: ProofOnly<Snapshot
     invariant not diffs.is_empty() and is_series(diffs) and identical(diffs[0].lists.before, shown)
     invariant identical(diffs[diffs.size - 1].lists.after, @shown())
     invariant @layout.opens_none_since(old @layout)
+    invariant if carried_by_all(patches[..i], old @layout) is some(expected) {
+      identical(@layout, expected)
+    }
 
     @apply(patch, edit diffs)
   }
@@ -216,6 +224,7 @@ fn Source.apply(edit self, patch: Patch<T>, edit diffs: List<Diff<T>>) {
   claim identical(@items, patch.after.items) and @layout.opens_none_since(old @layout)
   claim not diffs.is_empty() and is_series(diffs) and identical(diffs[0], old diffs[0])
   claim identical(diffs[diffs.size - 1].lists.after, @shown())
+  claim if carried(patch.placement, old @layout) is some(expected) { identical(@layout, expected) }
   claim totals.too_many_items never called
   claim layout.too_many_excerpts never called
 
@@ -225,25 +234,29 @@ fn Source.apply(edit self, patch: Patch<T>, edit diffs: List<Diff<T>>) {
     invariant @layout.extent() <= before.size and @layout.opens_none_since(old @layout)
     invariant not diffs.is_empty() and is_series(diffs) and identical(diffs[0], old diffs[0])
     invariant identical(diffs[diffs.size - 1].lists.after, shown_of(before, @layout))
+    invariant if patch.is_partway(old @layout, 0) { patch.is_partway(@layout, i) }
 
     spec after = patch.partway(i + 1)
-    spec was = shown_of(before, @layout)
-    proof piece_is_written(patch, i)
+    spec was = @layout
+    proof patching.piece_is_written(patch, i)
 
     // The borders have already followed the earlier pieces, so this one is at its new start.
     span = Span { start: piece.new_start, end: piece.new_start + piece.old_items.size }
     size = @layout.size()
     (start, end, count) =
       follow_edit(edit @layout, span, piece.new_items, proof_only(before), proof_only(after))
-    spec lists = Lists { before: was, after: shown_of(after, @layout) }
+    proof patching.piece_is_followed(patch, i, was, @layout)
+    spec lists = Lists { before: shown_of(before, was), after: shown_of(after, @layout) }
     diffs.push(Diff.of_replacement(size, start, end, count, proof_only(lists)))
   }
 
+  proof patching.all_pieces_are_followed(patch, old @layout, @layout)
   patch.apply(edit @items)
 }
 
 // Replaces the shown items from position start up to end, and keeps the hidden ones among them. The
-// new items go into the span at index first, which has start inside it or on its border.
+// new items go into the span at index first, which has start inside it or on its border. Returns
+// the patch that this amounts to.
 pub fn Source.replace_shown(edit self, first: Int, start: Int, end: Int, items: [T]) -> Patch<T> {
   proved require 0 <= first < @layout.spans.size and start <= end <= @layout.size()
   proved require @layout.totals.starts[first] <= start <= @layout.totals.starts[first + 1]
@@ -252,6 +265,7 @@ pub fn Source.replace_shown(edit self, first: Int, start: Int, end: Int, items: 
   claim @is_edit_of(before, first, start, end, items)
   claim @stores(offset, items)
   claim identical(result.before.items, before.items) and identical(result.after.items, @items)
+  claim identical(carried(result.inverse_placement(), @layout), before.layout)
 
   last = @layout.totals.reached(first, end)
   edited = Span { start: @layout.offset_in(first, start), end: @layout.offset_in(last, end) }
@@ -262,7 +276,7 @@ pub fn Source.replace_shown(edit self, first: Int, start: Int, end: Int, items: 
     picking.counted_in_span(@items, @layout, last, edited.end)
   }
 
-  pieces = @pieces_within(first, last, edited, items)
+  (pieces, indexes) = @pieces_within(first, last, edited, items)
 
   // One replacement moves the rest of the source only once, however many spans are cut.
   replacement = items.list() + @hidden_within(first, last, edited)
@@ -271,19 +285,41 @@ pub fn Source.replace_shown(edit self, first: Int, start: Int, end: Int, items: 
   proof picking.hidden_are_kept(
     before.items, before.layout, @items, @layout, edited.start, edited.end, items,
   )
-  Patch.new(pieces, proof_only(before.snapshot()), proof_only(@snapshot()))
+  spec placement = Placement { before: before.layout, after: @layout, indexes }
+  Patch.new(pieces, proof_only(before.snapshot()), proof_only(@snapshot()), proof_only(placement))
 }
 
-// Returns a piece for each span that changes when the shown items of a range are replaced. The
-// range begins in the span at index first, which gets the new items, and ends in the one at last.
-fn Source.pieces_within(self, first: Int, last: Int, range: Span, items: [T]) -> List<Piece<T>> {
+// Returns a piece for each span that changes when the shown items of a range are replaced, and for
+// proofs, those spans' indexes. The range begins in the span at index first, which gets the new
+// items, and ends in the one at last.
+fn Source.pieces_within(
+  self,
+  first: Int,
+  last: Int,
+  range: Span,
+  items: [T],
+) -> (List<Piece<T>>, ProofOnly<List<Int>>) {
   proved require @layout.runs_between(range, first, last)
   spec hidden = pick(@items, @layout, false, range.start, range.end)
   spec after = @items[..range.start] + items + hidden + @items[range.end..]
-  claim turn(result, @items, after)
+  claim turn(result.0, @items, after)
+  claim lie_in(result.0, @layout, result.1)
+
+  spec shown_start = range.start - @layout.hidden_before(first)
+  spec shown_end = range.end - @layout.hidden_before(last)
+  claim every count in 0..=result.0.size {
+    every i, was in @layout.totals.starts {
+      if comes_after(i, result.1, count) {
+        was + growth_of(result.0, count)
+          == if i <= first { was } else { moved(was, shown_start, shown_end, items.size) }
+      }
+    }
+  }
 
   var pieces = List<Piece<T>>(), growth = 0
+  spec var indexes: List<Int> = []
   for index in first..last + 1 {
+    // The earlier spans have been dealt with, up to these offsets before the edit and after it.
     spec done = if index == first {
       range.start
     } else {
@@ -302,6 +338,15 @@ fn Source.pieces_within(self, first: Int, last: Int, range: Span, items: [T]) ->
     invariant growth == new_done - done and are_placed(pieces, @items, after)
     invariant 0 <= old_end <= done and 0 <= new_end <= new_done <= after.size
     invariant identical(@items[old_end..done], after[new_end..new_done])
+    invariant lie_in(pieces, @layout, indexes) and comes_after(index, indexes, indexes.size)
+    invariant every count in 0..=pieces.size {
+      every i, was in @layout.totals.starts {
+        if i <= index and comes_after(i, indexes, count) {
+          was + growth_of(pieces, count)
+            == if i <= first { was } else { moved(was, shown_start, shown_end, items.size) }
+        }
+      }
+    }
 
     proof if index > first {
       end = min(@layout.spans[index].end, range.end)
@@ -317,9 +362,10 @@ fn Source.pieces_within(self, first: Int, last: Int, range: Span, items: [T]) ->
     if old_items.is_empty() and new_items.is_empty() { continue }
     pieces.push(Piece { old_start: start, old_items, new_start: start + growth, new_items })
     growth += new_items.size - old_items.size
+    spec indexes = indexes + [index]
   }
 
-  pieces
+  (pieces, proof_only(indexes))
 }
 
 // Copies the hidden items of a range that begins in the span at index first, and ends in the one at
