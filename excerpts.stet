@@ -1046,6 +1046,30 @@ pub spec fn Sequence.leads_back_to(self, earlier: Sequence<T>) -> Bool {
     }
 }
 
+// Whether the history still has the first `count` steps that it had before, standing or not.
+pub spec fn Sequence.keeps_steps(self, before: Sequence<T>, count: Int) -> Bool {
+  before.sources.size <= @sources.size
+    and count <= @history.step_count()
+    and @history.keeps_steps(before.history, count)
+}
+
+// Whether the history still has the steps that stood in an earlier sequence, with the items that
+// each source had then.
+pub spec fn Sequence.remembers(self, earlier: Sequence<T>) -> Bool {
+  steps = earlier.history.undo_count
+  steps <= @history.step_count()
+    and earlier.sources.size <= @sources.size
+    and every i, source in earlier.sources {
+      identical(@history.items_after(steps, i), source.items)
+    }
+}
+
+// Whether each source from before has all the items that it had, shown or hidden.
+pub spec fn Sequence.has_items_of(self, before: Sequence<T>) -> Bool {
+  before.sources.size <= @sources.size
+    and every i, source in before.sources { identical(@sources[i].items, source.items) }
+}
+
 // Whether each source has the excerpts that it had before, with the same offsets and ids.
 pub spec fn Sequence.has_excerpts_of(self, before: Sequence<T>) -> Bool {
   @sources.size == before.sources.size

@@ -106,30 +106,82 @@ pub type Call =
   | insert_into(Excerpt, Int, List<Int>)
   | delete(Int, Int)
   | replace(Int, Int, List<Int>)
+  | edit_source(SourceId, Int, Int, List<Int>)
+  | add_source(List<Int>)
+  | show(SourceId, Int, Int, Int)
+  | expand(Excerpt, Int, Int)
+  | shrink(Excerpt, Int, Int)
+  | close(Excerpt)
+  | mark_saved(SourceId)
   | begin_group
   | end_group
   | undo
+  | redo
 
-// After any edits of the combined sequence, in any groups, have all been undone, every excerpt is
-// as it was.
+fn Call.edits_combined(self) -> Bool {
+  self is :insert(_, _, _) | :insert_into(_, _, _) | :delete(_, _) | :replace(_, _, _)
+}
+
+fn Call.edits(self) -> Bool { @edits_combined() or self is :edit_source(_, _, _, _) }
+
+fn Call.make(self, edit view: Sequence<Int>) {
+  spec kept = old view.undo_count() + if @edits() { 0 } else { old view.redo_count() }
+  claim view.keeps_steps(old view, kept)
+  claim if @edits_combined() or self is :begin_group | :end_group | :undo {
+    view.can_retrace(old view)
+  }
+
+  match self {
+    :insert(caret, items, side) => view.insert(caret, items, side)
+    :insert_into(excerpt, distance, items) => view.insert_into(excerpt, distance, items)
+    :delete(start, end) => view.delete(start, end)
+    :replace(start, end, items) => view.replace(start, end, items)
+    :edit_source(source, start, end, items) => view.edit_source(source, start, end, items)
+    :add_source(items) => _ = view.add_source(items)
+    :show(source, start, end, context) => view.show(source, start, end, context)
+    :expand(excerpt, before, after) => view.expand(excerpt, before, after)
+    :shrink(excerpt, before, after) => view.shrink(excerpt, before, after)
+    :close(excerpt) => view.close(excerpt)
+    :mark_saved(source) => view.mark_saved(source)
+    :begin_group => view.begin_group()
+    :end_group => view.end_group()
+    :undo => view.undo()
+    :redo => view.redo()
+  }
+}
+
+// Whenever undo or redo gets back to the steps that stand now, every source has all the items that
+// it has now, whatever has been done in between.
+pub fn coming_back_restores_every_source(edit view: Sequence<Int>, calls: [Call]) {
+  proved require not view.has_open_group()
+  claim if not view.has_open_group() and view.undo_count() == old view.undo_count() {
+    view.has_items_of(old view)
+  }
+
+  steps = view.undo_count()
+  for call in calls {
+    invariant view.remembers(old view)
+
+    // If some of those steps are undone, an edit would drop them, and there'd be no way back.
+    if view.undo_count() >= steps or not call.edits() { call.make(edit view) }
+  }
+}
+
+// When any edits of the combined sequence, in any groups, have all been undone, every excerpt is as
+// it was.
 pub fn undoing_restores_every_excerpt(edit view: Sequence<Int>, calls: [Call]) {
   proved require not view.has_open_group()
   claim if not view.has_open_group() and view.undo_count() == old view.undo_count() {
     view.has_excerpts_of(old view)
   }
 
-  earlier_steps = view.undo_count()
+  steps = view.undo_count()
   for call in calls {
     invariant view.leads_back_to(old view)
 
-    match call {
-      :insert(caret, items, side) => view.insert(caret, items, side)
-      :insert_into(excerpt, distance, items) => view.insert_into(excerpt, distance, items)
-      :delete(start, end) => view.delete(start, end)
-      :replace(start, end, items) => view.replace(start, end, items)
-      :begin_group => view.begin_group()
-      :end_group => view.end_group()
-      :undo => if view.undo_count() > earlier_steps { view.undo() }
+    undoes_one_of_them = call is :undo and view.undo_count() > steps
+    if call.edits_combined() or call is :begin_group | :end_group or undoes_one_of_them {
+      call.make(edit view)
     }
   }
 }
