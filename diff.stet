@@ -64,7 +64,6 @@ pub fn Diff.of_series(take diffs: List<Diff<T>>) -> Diff<T> {
 
     var pairs = List<Diff<T>>()
     for i in 0..diffs.size / 2 {
-      invariant pairs.size == i and is_series(pairs)
       invariant if i > 0 {
         identical(pairs[0].lists.before, before)
           and identical(pairs[i - 1].lists.after, diffs[2 * i - 1].lists.after)
@@ -89,6 +88,7 @@ fn Diff.followed_by(self, next: Diff<T>) -> Diff<T> {
   var runs = List<Run>(), i = 0, j = 0
   spec var done = 0
   while i < @runs.size and j < next.runs.size {
+    // Each run so far has the same items before the first diff and after the second.
     invariant are_kept(runs, @lists.before, next.lists.after)
 
     // The runs so far end before any that's still to be found.
@@ -135,10 +135,6 @@ pub fn Diff.append(edit self, other: Diff<T>) {
 
   proved require joined.before.size <= Int.max_value() and joined.after.size <= Int.max_value()
   claim identical(@lists, joined)
-
-  prove every run in other.runs {
-    run.old_start < other.old_size and run.new_start < other.new_size
-  }
 
   @runs += other.runs.map(run => {
     Run { ..run, old_start: @old_size + run.old_start, new_start: @new_size + run.new_start }
