@@ -1,5 +1,5 @@
 # excerpts
-Presents chosen stretches of many sequences as one editable sequence, such as the search results from many documents. Edits pass through to the sources, borders stay in place as the sources change, and excerpts that grow into each other merge. The items can be bytes, characters, lines or any other type that can be copied.
+Presents chosen stretches of many sequences as one editable sequence, such as the search results from many documents. Edits pass through to the sources, borders stay in place as the sources change, and excerpts that grow into each other merge. Edits can be undone and redone, and it knows which sources need saving. The items can be bytes, characters, lines or any other type that can be copied.
 
 Add it to a program with `stet add DIR local/excerpts`, where DIR is this folder.
 
@@ -17,6 +17,11 @@ fn main() {
   view.replace(0, 9, "fig")  // This runs across both excerpts.
   Console.print(view.source_items(fruit).utf8_lossy())  // apple, fig, plum
   Console.print(view.source_items(trees).utf8_lossy())  // oak, tree
+
+  view.mark_saved(trees)
+  view.undo()
+  Console.print(view.list().utf8_lossy())  // pearpear tree
+  Console.print("{view.unsaved_sources() == [trees]}")  // true
 }
 ```
 
@@ -39,20 +44,30 @@ A *position* counts items in the combined sequence, and an *offset* counts them 
 | `insert(caret, items, side)`, `delete(start, end)`, `replace(start, end, items)` | Edits the sources through the combined sequence. A replacement goes where its first item was. |
 | `insert_into(excerpt, distance, items)` | Inserts into that excerpt, at a distance from 0 to its current size. |
 | `edit_source(source, start, end, items)` | Replaces a range of a source, shown or not. |
+| `undo()`, `redo()` | Takes back the latest step that stands, or makes the latest undone one again. |
+| `undo_count()`, `redo_count()` | Says how many steps can be undone, or redone. |
+| `begin_group()`, `end_group()` | Makes one step of the edits in between. Groups nest. |
+| `forget_history()` | Drops every step, and frees their memory. |
+| `mark_saved(source)`, `unsaved_sources()` | Marks a source as saved, and lists those that aren't. |
 
-- **Changes.** Each call that edits, shows or hides returns a list of `Change { position, removed, inserted }`. They go from left to right, and each position allows for the changes before it.
+- **Changes.** Each call that edits, undoes, redoes, shows or hides returns a list of `Change { position, removed, inserted }`. They go from left to right, and each position allows for the changes before it.
 - **Sides.** Where excerpts meet, `:before` means the first one that the caret touches, and `:after` the last. To write in an empty excerpt between those, use `insert_into`.
 - **Ids.** An excerpt keeps its `id` through every edit, and when it's expanded, shrunk, emptied or reached by `show`. You can compare ids with `==` and use them as a Map's keys. A sequence never gives one to two excerpts. When excerpts merge, the result has the id of the one that came first in the source, and the others are *gone*, like closed ones.
 - **An `Excerpt` is a snapshot** that you can keep. A call acts on that excerpt as it is now, however old the snapshot, and refuses one that's gone as stale. To widen every excerpt, pass each range that `excerpts()` lists to `show` with some context, which doesn't mind that they merge on the way.
 - **Keep each snapshot with its own sequence.** One from another sequence may not be detected, and can act on an unrelated excerpt. A copy of a sequence has the same ids for the excerpts that were open then, but counts as another sequence for any that are opened later.
 - **Don't reload a file by replacing its whole source.** That shows all of the file as one excerpt, which has the first one's id, and the others are gone. It only stays hidden if the source has no excerpts, or just empty ones at its ends. To keep your excerpts, pass each difference to `edit_source` as its own edit.
-- **Refusals.** A bad range, source or count fails with a `Refusal`, as does inserting when there's no excerpt.
+- **Steps.** Each call that removes or inserts items is a step, and drops all that could be redone. Adding a source, showing and hiding aren't steps, so they're never undone. The history has no limit, and grows until you forget it.
+- **What undo and redo show.** An edit has a *piece* in each excerpt that it changed. Each piece is written back as if by `edit_source`, with the excerpts as they are now. So hidden items are reached, what comes back inside an excerpt or on its border is shown, and a closed or merged excerpt stays gone.
+- **Saving.** A source is saved just when the edits that stand in it are those that stood when it was last marked, or else added. Items are never compared, so typing the same text again doesn't make it saved.
+- **Refusals.** A bad range, source or count fails with a `Refusal`, as does inserting when there's no excerpt. The history's are `:nothing_to_undo`, `:nothing_to_redo`, `:no_open_group` for ending a group, and `:group_is_open` for undoing, redoing or forgetting inside one. A refusal doesn't end a group, so end it on that path too.
 
 Translating takes a few binary searches. An edit also moves the rest of its source, and adds to a number for each later excerpt of that source and each later source. With 100,000 excerpts in 20 MB, bench/main.stet measured under 0.5 µs to translate there and back. An edit took about 3 µs with 1,000 sources, 17 µs with 100,000, and 600 µs with one.
 
 Finding a snapshot's excerpt takes a binary search if it hasn't moved, and otherwise a scan of the ids in its own source. With all 100,000 excerpts in one source, that scan took about 6 µs.
 
 Some calls also pass over sources that have no excerpt: `list` and `excerpts`, finding the outermost excerpt for a caret at either end, and an edit that runs across sources. With 100,000 sources and just two excerpts, such a caret took 100 µs and such an edit 400 µs.
+
+The history keeps each piece's old and new items, and about 140 bytes more for a small edit. Undoing or redoing a small edit takes about as long as making it. A group of 100,000 replacements over 1,000 sources of 20 KB took about 0.1 s. Each piece moves the later excerpts of its source, so one edit across very many excerpts of a single source is much slower to undo than to make. Undoing a deletion across 100,000 excerpts took under 0.05 s with 1,000 sources or 100,000, but 10 s with one.
 
 ## What's proved
 **Reading**
@@ -75,17 +90,31 @@ Some calls also pass over sources that have no excerpt: `list` and `excerpts`, f
 - Shrinking, closing and edits of the combined sequence leave each remaining excerpt its id. After `show`, `expand` or `edit_source`, each excerpt has the id of the first old one that's now within it, or a new id if there's none.
 - `insert_into` puts its items at that distance into that excerpt, and leaves every other source as it was.
 
+**History**
+- Undo leaves every source, hidden items included, exactly as it was before that step, and redo as it was after, whatever calls came between.
+- If you only edit the combined sequence, in any groups, and undo all of that, every excerpt is as it was, with its id.
+- A call that removes or inserts items drops all that could be redone. It's one step, or else part of the one that's counted when the outermost group ends. An edit of nothing, a group with no edit, adding a source, showing, hiding and marking leave the steps as they are. Forgetting leaves none.
+- Applying the changes that undo or redo reports to a copy of the combined sequence brings it up to date. They go from left to right, no two touch, and none is empty.
+
+**Saving**
+- A source that isn't listed as unsaved has exactly the items that it had when it was last marked, or else added. The list is in the order that they were added.
+- A source is saved once it's added or marked. Neither of those changes whether another source is saved, and nor does showing, hiding, grouping or forgetting.
+
 **Every call**
-- A call is refused just if an argument isn't valid, or new items have no excerpt to go in. The `Refusal` names something that really is wrong, with the values that were passed. A refused call changes nothing.
+- A call is refused just if an argument isn't valid, new items have no excerpt to go in, there's no step to take or group to end, or it's an undo, a redo or forgetting while a group is open. The `Refusal` names something that really is wrong, with the values that were passed. A refused call changes nothing.
 - Whatever its arguments, a call ends, no index is out of range and no sum overflows.
-- Reading never panics. A change only does if it runs out of room: when the shown items, together with the new ones or with all of one source's, number more than 2^56, or when a source has used up its 2^63 ids.
+- Reading never panics. A change only does if it runs out of room: when the shown items, together with the new ones or with all of one source's, number more than 2^56, when an undo or redo would leave more than 2^56 items in the sources, when a source has used up its 2^63 ids, or when 2^63 groups are open.
 
 ## Where the proofs stop
 - What's proved of each call, including that no guard fails, is checked for items of Int, u8 and Text. The laws that relate several calls or excerpts, such as that a position translates back, are checked for Int. The code only copies and moves items, and never looks at one. To have a claim proved for your own type, put it on a function of yours that makes the call. There, write `contents()` for the combined sequence, since a claim can only use `list()` if your code calls it too.
-- Your program keeps the package's run-time checks, so `stet add` reports about 100 "unproved guards" beside those two panics. proved.stet is what proves that those guards never fail. Because of the panics, code under `must not panic` can't change a sequence.
+- Your program keeps the package's run-time checks, so `stet add` reports about 150 "unproved guards" beside three calls of `panic`. proved.stet is what proves that those guards never fail. Because of the panics, code under `must not panic` can't change a sequence.
 - They don't cover running out of memory, or how long a call takes.
 
 ## What's only tested
+- Which items and excerpts are shown after a redo, or after an undo that follows anything but edits of the combined sequence. Each piece goes through the same proved code as `edit_source`, but no claim covers the whole step.
+- That the changes of an undo or redo cover no item that was left in place.
+- That an edit leaves the sources that it didn't change saved, and that undoing or redoing back to a mark makes a source saved again.
+- That a group of 100,000 replacements is undone or redone within two seconds, by test/large_group.stet. The history's memory was only measured by hand.
 - A `Refusal`'s message, and that an id can be printed and used as a Map's key.
 - That a program which imports the package can be released. test/importing.sh tries each call, and the example above.
 - What the demo prints.

@@ -88,4 +88,5 @@ sort "$work/called" | diff "$work/offered" -
 sed -n '/^```stet$/,/^```$/p' "$package/README.md" | grep -v '^```' > src/main.stet
 stet release
 out/main > "$work/printed"
-printf '%s\n' 'pearpear tree' 'apple, fig, plum' 'oak, tree' | diff - "$work/printed"
+printf '%s\n' 'pearpear tree' 'apple, fig, plum' 'oak, tree' 'pearpear tree' 'true' |
+  diff - "$work/printed"
