@@ -116,7 +116,7 @@ The history keeps each piece's old and new items, and about 140 bytes more for a
 - That an edit leaves the sources that it didn't change saved, and that undoing or redoing back to a mark makes a source saved again.
 - That a group of 100,000 replacements is undone or redone within two seconds, by test/large_group.stet. The history's memory was only measured by hand.
 - A `Refusal`'s message, and that an id can be printed and used as a Map's key.
-- That a program which imports the package can be released. test/importing.sh tries each call, and the example above.
+- That a program which imports the package can be released. test/importing.sh tries the example above. slow/importing_each_call.sh tries each call, and has to be run by hand.
 - What the demo prints.
 
 The proved rules are also tested by examples, and by random sessions against a plain model in tests/model.tests, which shares no code with the package or its claims.
