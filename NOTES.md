@@ -19,6 +19,8 @@ None.
 13. Undo leaves every source, hidden items included, exactly as it was before that step, and redo as it was after, whatever I've shown or closed in between.
 14. If I do nothing but edit the combined sequence and undo that, every excerpt is as it was, with its id.
 15. A source that isn't listed as unsaved has exactly the items that it had when last marked, or else added.
+16. A source's items never change while it's locked.
+17. With no source locked, every call answers as it would if there were no locks.
 
 ## Other rules
 - Context is a number of items. For context in lines, make the lines the items.
@@ -43,3 +45,7 @@ None.
 - The changes that undo and redo report cover no shown item that was left in place. They never touch, and none is empty. Items that a step both inserts and removes aren't reported.
 - A source is saved just when the edits that stand in it are those that stood when it was last marked, or else added. Items are never compared. So a mark between two of a group's edits of that source can't be reached again.
 - Unsaved sources are listed in the order that they were added.
+- A source starts unlocked. Locks don't nest: locking or unlocking twice is the same as once. Neither is a step, or changes any item, excerpt or mark.
+- A call that would remove items from a locked source or put items into it is refused, even if they're hidden or replaced by equal ones. It names the first such source that was added, and any other refusal comes before it.
+- That includes undoing or redoing a step with a piece in a locked source, even if a group's pieces there cancel out. The whole step is refused and stays next, so the steps beyond it wait until that source is unlocked.
+- A lock doesn't alter where new items go. It doesn't stop an edit of nothing, one that only touches its source's border or passes over it where it shows no items, or any call that leaves items alone.
