@@ -82,9 +82,16 @@ Refusal is Shown {
 }
 
 // The excerpts come source by source, and within a source in order of offset. Their items are only
-// stored in the sources. totals has the position at which each source's excerpts start.
-pub type Sequence<T: Owned + Copy> { sources: List<Source<T>>, totals: Totals, history: History<T> }
+// stored in the sources. totals has the position at which each source's excerpts start, and locks
+// says whether each source is locked.
+pub type Sequence<T: Owned + Copy> {
+  sources: List<Source<T>>,
+  totals: Totals,
+  history: History<T>,
+  locks: List<Bool>,
+}
   claim is_counted(@sources, @totals)
+  claim @locks.size == @sources.size
   claim @history.source_count() == @sources.size and is_tracked(@sources, @history)
   claim if @history.is_mid_step() { @history.open_groups > 0 }
   claim every pub method {
@@ -98,7 +105,7 @@ pub fn Sequence.new() -> Sequence<T> {
   claim result.sources.is_empty()
   claim result.history.step_count() == 0 and result.history.open_groups == 0
 
-  Sequence { sources: [], totals: Totals.new(), history: History.new() }
+  Sequence { sources: [], totals: Totals.new(), history: History.new(), locks: [] }
 }
 
 // Adds a source, none of which is shown yet.
@@ -113,6 +120,7 @@ pub fn Sequence.add_source(edit self, take items: List<T>) -> SourceId {
   @sources.push(Source.new(items))
   @totals.replace(index, index, [0])
   @history.add_source(proof_only(@sources[index].snapshot()))
+  @locks.push(false)
   SourceId { index }
 }
 
@@ -122,7 +130,7 @@ pub fn Sequence.source_items(self, source: SourceId) -> [T] fails Refusal {
   claim if fails why { why == :unknown_source(source) }
   claim if succeeds { identical(result, @sources[source.index].items) }
 
-  if not 0 <= source.index < @sources.size { fail :unknown_source(source) }
+  @check_source(source)
   @sources[source.index].items
 }
 
@@ -628,7 +636,7 @@ pub fn Sequence.mark_saved(edit self, source: SourceId) fails Refusal {
   claim identical(@sources, old @sources)
   claim if succeeds { @history.has_marked(old @history, source.index) }
 
-  if not 0 <= source.index < @sources.size { fail :unknown_source(source) }
+  @check_source(source)
   @history.mark_saved(source.index)
 }
 
@@ -652,6 +660,27 @@ pub fn Sequence.unsaved_sources(self) -> List<SourceId> {
   }
 
   unsaved
+}
+
+// Locks a source, so that any call that would remove items from it or put items into it is refused.
+pub fn Sequence.lock(edit self, source: SourceId) fails Refusal {
+  @check_source(source)
+  @locks[source.index] = true
+}
+
+// Unlocks a source, however many times it was locked.
+pub fn Sequence.unlock(edit self, source: SourceId) fails Refusal {
+  @check_source(source)
+  @locks[source.index] = false
+}
+
+pub fn Sequence.is_locked(self, source: SourceId) -> Bool fails Refusal {
+  @check_source(source)
+  @locks[source.index]
+}
+
+fn Sequence.check_source(self, source: SourceId) fails Refusal {
+  if not 0 <= source.index < @sources.size { fail :unknown_source(source) }
 }
 
 fn Sequence.check_no_group(self) fails Refusal {

@@ -221,6 +221,7 @@ fn Trial.reading_never_panics(self) {
     12 => _ = @view.undo_count()
     13 => _ = @view.redo_count()
     14 => _ = @view.unsaved_sources()
+    15 => _ = @view.is_locked(source)
     else => _ = @view.caret_to_combined(place)
   }
 }
@@ -241,6 +242,8 @@ fn Trial.changing_only_panics_when_full(edit self) {
     6 => _ = @view.delete(start, end)
     7 => _ = @view.replace(start, end, @items)
     8 => _ = @view.insert_into(@excerpt, @before, @items)
+    9 => @view.lock(source)
+    10 => @view.unlock(source)
     else => _ = @view.edit_source(source, start, end, @items)
   }
 }

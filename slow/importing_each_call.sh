@@ -81,6 +81,9 @@ edits 'begin_group()'
 edits 'end_group()'
 edits 'forget_history()'
 edits 'mark_saved(source)'
+edits 'lock(source)'
+edits 'unlock(source)'
+reads 'is_locked(source)'
 
 # A call that's added to the package has to be added above.
 sed -n 's/^pub fn Sequence\.\([a-z0-9_]*\).*/\1/p' "$package/excerpts.stet" | sort > "$work/offered"
