@@ -63,6 +63,7 @@ pub type Refusal =
   | nothing_to_redo
   | group_is_open
   | no_open_group
+  | locked_source(SourceId)
 
 Refusal is Shown {
   fn text(self) -> Text {
@@ -77,6 +78,7 @@ Refusal is Shown {
       :nothing_to_redo => "there's nothing to redo"
       :group_is_open => "that can't be done while a group is open"
       :no_open_group => "there's no open group to end"
+      :locked_source(source) => "source number {source.index} is locked"
     }
   }
 }
@@ -467,6 +469,7 @@ pub fn Sequence.insert_into(
   Excerpt { start, end, position, .. } = @excerpt(index, number)
   check_range(distance, distance, end - start)
   if items.is_empty() { return [] }
+  @check_lock(index)
 
   at = position + distance
   @edit_sources(index, number, at, at, items)
@@ -541,11 +544,14 @@ pub fn Sequence.edit_source(
   check_range(start, end, @source_items(source).size)
 
   index = source.index
+  changes_items = start < end or not items.is_empty()
+  if changes_items { @check_lock(index) }
+
   proof joining.joined_is_counted(@sources, @totals, index)
   (changes, patch) = @sources[index].replace(Span { start, end }, items, @totals.starts[index])
   proof joining.one_source_changed(old @sources, @sources, @totals, index, changes)
   @totals.resize(index, @sources[index].layout.size())
-  if start < end or not items.is_empty() {
+  if changes_items {
     @history.record(index, patch)
     @history.finish_step()
   }
@@ -681,6 +687,22 @@ pub fn Sequence.is_locked(self, source: SourceId) -> Bool fails Refusal {
 
 fn Sequence.check_source(self, source: SourceId) fails Refusal {
   if not 0 <= source.index < @sources.size { fail :unknown_source(source) }
+}
+
+fn Sequence.check_lock(self, index: Int) fails Refusal {
+  proved require 0 <= index < @sources.size
+
+  if @locks[index] { fail :locked_source(SourceId { index }) }
+}
+
+// Checks the source at index first, and each later one that shows an item before position end.
+fn Sequence.check_locks(self, first: Int, end: Int) fails Refusal {
+  proved require 0 <= first < @sources.size and end <= @totals.total()
+
+  @check_lock(first)
+  for index in first + 1..@totals.reached(first, end) + 1 {
+    if @totals.starts[index] < @totals.starts[index + 1] { @check_lock(index) }
+  }
 }
 
 fn Sequence.check_no_group(self) fails Refusal {
@@ -837,6 +859,7 @@ fn Sequence.route_edit(edit self, start: Int, end: Int, items: [T], side: Side) 
   if start == end and items.is_empty() { return [] }
   (first, number) = @locate(start, side) else fail :no_excerpts
   prove @is_chosen(@excerpt(first, number), start, side)
+  @check_locks(first, end)
   @edit_sources(first, number, start, end, items)
   change.report(start, end - start, items.size)
 }

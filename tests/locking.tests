@@ -3,6 +3,7 @@ import ./helpers { changed, picture, pictured, unsaved }
 
 const first = SourceId { index: 0 }
 const second = SourceId { index: 1 }
+const third = SourceId { index: 2 }
 
 test "locking isn't a step, doesn't nest and leaves saving alone" {
   var view = pictured("[ab]")
@@ -36,4 +37,72 @@ test "a locked source can be shown and hidden" {
   expect view.close(kept[0]) == changed(0, 3, 0)
   view.show(first, 0, 1)
   expect picture(view) == "[a]bcdef" and unsaved(view).is_empty() and view.is_locked(first)
+}
+
+test "each way of editing a locked source is refused, until it's unlocked" {
+  var view = pictured("a[bc]d e[fg]h")
+  view.lock(second)
+  expect view.replace(2, 3, each("X", "f")) fails :locked_source(second)
+  expect view.delete(3, 4) fails :locked_source(second)
+  expect view.insert_into(view.excerpts()[1], 0, "X") fails :locked_source(second)
+  expect view.edit_source(second, 0, 1, "e") fails :locked_source(second)
+
+  expect view.replace(0, 2, "X") == changed(0, 2, 1)
+  expect picture(view) == "a[X]d e[fg]h"
+  view.unlock(second)
+  expect view.delete(1, 2) == changed(1, 1, 0)
+  expect picture(view) == "a[X]d e[g]h"
+}
+
+test "a lock doesn't alter where new items go" {
+  var view = pictured("[ab] [cd]")
+  view.lock(first)
+  expect view.insert(2, "X", :before) fails :locked_source(first)
+  expect view.insert(2, "X", :after) == changed(2, 0, 1)
+  expect picture(view) == "[ab] [Xcd]"
+  view.replace(2, 2, "Y")
+  expect picture(view) == "[ab] [YXcd]"
+  expect view.delete(1, 1).is_empty()
+}
+
+test "the side can pick a locked source's empty excerpt at either end" {
+  var view = pictured("a[]b [cd] e[]f")
+  view.lock(first)
+  view.lock(third)
+  expect view.insert(0, "X", :before) fails :locked_source(first)
+  expect view.insert(2, "X", :after) fails :locked_source(third)
+  expect view.replace(2, 2, "X") fails :locked_source(third)
+  view.replace(0, 2, "X")
+  expect picture(view) == "a[]b [X] e[]f"
+}
+
+test "the refusal names the first source that was added, and comes after any other" {
+  var view = pictured("[ab] [cd] [ef]")
+  view.lock(third)
+  view.lock(second)
+  expect view.delete(each(1, 3), 5) fails :locked_source(second)
+  expect view.delete(4, 5) fails :locked_source(third)
+  expect view.delete(3, 9) fails :bad_range(_)
+  expect view.insert_into(view.excerpts()[1], 3, "X") fails :bad_range(_)
+  expect view.edit_source(second, 0, 3, "X") fails :bad_range(_)
+  expect picture(view) == "[ab] [cd] [ef]" and view.undo_count() == 0
+}
+
+test "an edit passes over a locked source that shows no items" {
+  var view = pictured("[ab] c[]d ef [gh]")
+  view.lock(second)
+  view.lock(third)
+  expect view.replace(1, 3, "X") == changed(1, 2, 1)
+  expect picture(view) == "[aX] c[]d ef [h]"
+  expect view.insert_into(view.excerpts()[1], 0, "Y") fails :locked_source(second)
+}
+
+test "an edit of nothing succeeds in a locked source" {
+  var view = pictured("[ab]")
+  view.lock(first)
+  expect view.insert(1, "", :before).is_empty()
+  expect view.replace(1, 1, "").is_empty()
+  expect view.insert_into(view.excerpts()[0], 1, "").is_empty()
+  expect view.edit_source(first, 1, 1, "").is_empty()
+  expect picture(view) == "[ab]" and view.undo_count() == 0
 }

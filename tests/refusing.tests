@@ -61,4 +61,5 @@ test message {
   :nothing_to_redo                                    => "there's nothing to redo"
   :group_is_open                                      => "that can't be done while a group is open"
   :no_open_group                                      => "there's no open group to end"
+  :locked_source(SourceId { index: 3 })               => "source number 3 is locked"
 }
