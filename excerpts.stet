@@ -583,6 +583,7 @@ pub fn Sequence.undo(edit self) -> ignorable List<Change> fails Refusal {
 
   @check_no_group()
   if @undo_count() == 0 { fail :nothing_to_undo }
+  @check_step_locks(:undo)
   @travel(:undo)
 }
 
@@ -598,6 +599,7 @@ pub fn Sequence.redo(edit self) -> ignorable List<Change> fails Refusal {
 
   @check_no_group()
   if @redo_count() == 0 { fail :nothing_to_redo }
+  @check_step_locks(:redo)
   @travel(:redo)
 }
 
@@ -696,12 +698,21 @@ fn Sequence.check_lock(self, index: Int) fails Refusal {
 }
 
 // Checks the source at index first, and each later one that shows an item before position end.
-fn Sequence.check_locks(self, first: Int, end: Int) fails Refusal {
+fn Sequence.check_edit_locks(self, first: Int, end: Int) fails Refusal {
   proved require 0 <= first < @sources.size and end <= @totals.total()
 
   @check_lock(first)
   for index in first + 1..@totals.reached(first, end) + 1 {
     if @totals.starts[index] < @totals.starts[index + 1] { @check_lock(index) }
+  }
+}
+
+// Checks each source that an undo or redo would write to.
+fn Sequence.check_step_locks(self, direction: Direction) fails Refusal {
+  proved require 0 <= @history.undo_count + direction.sign <= @history.step_count()
+
+  if @history.first_locked(direction, @locks) is some(index) {
+    fail :locked_source(SourceId { index })
   }
 }
 
@@ -859,7 +870,7 @@ fn Sequence.route_edit(edit self, start: Int, end: Int, items: [T], side: Side) 
   if start == end and items.is_empty() { return [] }
   (first, number) = @locate(start, side) else fail :no_excerpts
   prove @is_chosen(@excerpt(first, number), start, side)
-  @check_locks(first, end)
+  @check_edit_locks(first, end)
   @edit_sources(first, number, start, end, items)
   change.report(start, end - start, items.size)
 }

@@ -178,6 +178,26 @@ pub fn History.forget(edit self) {
   @undo_count = 0
 }
 
+// The number of the step that an undo or redo would take.
+fn History.next_step(self, direction: Direction) -> Int {
+  if direction == :undo { @undo_count - 1 } else { @undo_count }
+}
+
+// Returns the lowest index of a locked source that an undo or redo would write to.
+pub fn History.first_locked(self, direction: Direction, locks: [Bool]) -> Int? {
+  proved require 0 <= @undo_count + direction.sign <= @step_count()
+  proved require locks.size == @source_count()
+
+  step = @next_step(direction)
+  var lowest: Int? = none
+  for at in @borders[step]..@borders[step + 1] {
+    source = @entries[at].source
+    if locks[source] { lowest = min(source, lowest else source) }
+  }
+
+  lowest
+}
+
 // Undoes or redoes a step here, and returns what the caller has to do to the sources.
 pub fn History.travel(edit self, direction: Direction) -> Plan<T> {
   proved require 0 <= @undo_count + direction.sign <= @step_count() and not @is_mid_step()
@@ -204,7 +224,7 @@ pub fn History.travel(edit self, direction: Direction) -> Plan<T> {
     }
   }
 
-  step = if direction == :undo { @undo_count - 1 } else { @undo_count }
+  step = @next_step(direction)
   plan = @plan(@borders[step], @borders[step + 1], direction)
   for i, patches in plan.patches {
     invariant @leads.size == old @leads.size

@@ -106,3 +106,49 @@ test "an edit of nothing succeeds in a locked source" {
   expect view.edit_source(first, 1, 1, "").is_empty()
   expect picture(view) == "[ab]" and view.undo_count() == 0
 }
+
+test "a step with a piece in a locked source can't be undone or redone, even in part" {
+  var view = pictured("[ab] [cd]")
+  view.delete(1, 3)
+  view.lock(second)
+  expect view.undo() fails :locked_source(second)
+  expect picture(view) == "[a] [d]" and view.undo_count() == 1 and unsaved(view) == [0, 1]
+  view.unlock(second)
+  view.undo()
+
+  view.lock(second)
+  expect view.redo() fails :locked_source(second)
+  expect view.delete(1, 3) fails :locked_source(second)
+  expect picture(view) == "[ab] [cd]" and view.redo_count() == 1 and unsaved(view).is_empty()
+  view.unlock(second)
+  expect view.redo() == changed(1, 2, 0)
+}
+
+test "a step that only passed over a locked source can be undone and redone" {
+  var view = pictured("[ab] c[x]d [ef]")
+  view.delete(2, 3)
+  view.delete(1, 3)
+  view.lock(second)
+  expect view.undo() == changed(1, 0, 2)
+  expect view.undo() fails :locked_source(second)
+  expect view.redo() == changed(1, 2, 0)
+}
+
+test "undoing a group names the first source that was added, even if its pieces cancel out" {
+  var view = pictured("[ab] cd [ef]")
+  view.begin_group()
+  view.delete(3, 4)
+  view.edit_source(second, 0, 0, "X")
+  view.edit_source(second, 0, 1, "")
+  view.delete(2, 3)
+  view.lock(third)
+  view.lock(second)
+  expect view.undo() fails :group_is_open
+
+  view.end_group()
+  expect view.undo() fails :locked_source(second)
+  expect view.redo() fails :nothing_to_redo
+  view.forget_history()
+  expect view.undo() fails :nothing_to_undo
+  expect view.is_locked(second) and view.is_locked(third)
+}
