@@ -31,6 +31,11 @@ type Step =
   | end_group
   | forget_history
   | mark_saved
+  | lock
+  | unlock
+
+// Locks refuse many edits, so the long sessions are each run without them too.
+fn Step.is_allowed(self, has_locks: Bool) -> Bool { has_locks or self is not :lock | :unlock }
 
 fn Trial.new_items(edit self, most: Int) -> List<Int> {
   first = @items_made
@@ -98,7 +103,26 @@ fn Trial.make_call(edit self, step: Step) -> List<Change> {
       @view.mark_saved(SourceId { index })
       []
     }
+    :lock | :unlock => {
+      index = @rng.below(@model.documents.size)
+      @model.documents[index].is_locked = step == :lock
+      if step == :lock { @view.lock(SourceId { index }) } else { @view.unlock(SourceId { index }) }
+      []
+    }
   }
+}
+
+// The model goes first in each call, and is put back if that broke a lock.
+fn Trial.make_call_unless_locked(edit self, step: Step) -> List<Change> {
+  before = @model
+  changes = @make_call(step) catch :locked_source(source) {
+    expect @model.broken_lock(before) == source
+    @model = before
+    return []
+  }
+
+  expect @model.broken_lock(before) is none
+  changes
 }
 
 fn Trial.undo(edit self) -> List<Change> {
@@ -224,7 +248,7 @@ fn Trial.insert_into_excerpt(edit self) -> List<Change> {
 
 fn Trial.take_step(edit self, step: Step) {
   before = @model.list()
-  changes = @make_call(step)
+  changes = @make_call_unless_locked(step)
   after = @model.list()
   expect_exact(changes, before, after)
   if step is :undo | :redo { expect_apart(changes) }
@@ -234,6 +258,7 @@ fn Trial.take_step(edit self, step: Step) {
   expect @view.slice(start, end) == after[start..end]
   for index, document in @model.documents {
     expect @view.source_items(SourceId { index }) == document.items
+    expect @view.is_locked(SourceId { index }) == document.is_locked
   }
 
   @compare_excerpts()
@@ -347,8 +372,10 @@ test "a Sequence agrees with the model" (seed: u32, steps: List<Step>) {
 
 test "a Sequence agrees with the model through a long session" {
   var trial = trial_of(each(0..20))
+  has_locks = each(false, true)
+  choices = Step.all.filter(step => step.is_allowed(has_locks))
   for _ in 0..200 {
-    step = Step.all[trial.rng.below(Step.all.size)]
+    step = choices[trial.rng.below(choices.size)]
     if step != :add_source or trial.model.documents.size < 4 { trial.take_step(step) }
   }
 }
@@ -356,7 +383,10 @@ test "a Sequence agrees with the model through a long session" {
 // In the sessions above, a group is often open, and few steps are undone in a row.
 test "a Sequence agrees with the model through runs of undoing and redoing" {
   edits = [Step.insert, :delete, :replace, :insert_into, :edit_source, :show, :mark_saved]
-  others = [Step.show, :expand, :shrink, :close, :mark_saved]
+  has_locks = each(false, true)
+  others = [Step.show, :expand, :shrink, :close, :mark_saved, :lock, :unlock].filter(
+    step => step.is_allowed(has_locks)
+  )
   var trial = trial_of(each(0..40))
   for _ in 0..4 {
     trial.take_some(3, edits)

@@ -14,6 +14,7 @@ pub data Document {
   standing: List<Int> = [],
   marked: List<Int> = [],
   marked_items: List<Int>,
+  is_locked: Bool = false,
 }
 
 // `before` and `after` are all of the document's items.
@@ -168,6 +169,16 @@ pub fn Model.redo(edit self) {
   }
 
   @done.push(step)
+}
+
+// The edits above ignore locks. This finds the first locked document that has had a piece written
+// or taken back since before, in which case the call should have been refused.
+pub fn Model.broken_lock(self, before: Model) -> SourceId? {
+  for index, was in before.documents {
+    if was.is_locked and @documents[index].standing != was.standing { return SourceId { index } }
+  }
+
+  none
 }
 
 // Shows whatever a source has from start up to end. That only gets a new name if it reaches no
