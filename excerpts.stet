@@ -703,7 +703,9 @@ fn Sequence.check_edit_locks(self, first: Int, end: Int) fails Refusal {
 
   @check_lock(first)
   for index in first + 1..@totals.reached(first, end) + 1 {
-    if @totals.starts[index] < @totals.starts[index + 1] { @check_lock(index) }
+    if @locks[index] and @totals.starts[index] < @totals.starts[index + 1] {
+      fail :locked_source(SourceId { index })
+    }
   }
 }
 
