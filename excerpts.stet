@@ -102,6 +102,8 @@ pub type Sequence<T: Owned + Copy> {
 
   claim every pub method { @reuses_no_id(old self) }
   claim every pub method except [mark_saved] { @history.keeps_marks(old @history) }
+  claim every pub method except [add_source, lock, unlock] { identical(@locks, old @locks) }
+  claim every pub method { @keeps_locked_items(old self) }
 
 pub fn Sequence.new() -> Sequence<T> {
   claim result.sources.is_empty()
@@ -117,6 +119,7 @@ pub fn Sequence.add_source(edit self, take items: List<T>) -> SourceId {
   claim identical(@sources[result.index].items, old items)
     and @sources[result.index].layout.spans.is_empty()
   claim @history.has_added(old @history, old items)
+  claim @locks == old @locks + [false]
 
   index = @sources.size
   @sources.push(Source.new(items))
@@ -412,8 +415,13 @@ pub fn Sequence.close(edit self, excerpt: Excerpt) -> ignorable List<Change> fai
 // Inserts items at a caret. Where excerpts meet, side says which of them gets the items.
 pub fn Sequence.insert(edit self, caret: Int, items: [T], side: Side) -> ignorable List<Change>
     fails Refusal {
-  claim succeeds == (0 <= caret <= old @size() and (items.is_empty() or (old self).has_excerpts()))
-  claim if fails why { why.blames_edit(self, caret, caret, items) }
+  spec is_valid = 0 <= caret <= old @size() and (items.is_empty() or (old self).has_excerpts())
+  spec locked = (old self).lock_against_edit(caret, caret, items.size, side)
+  claim succeeds == (is_valid and locked is none)
+  claim if fails why {
+    if is_valid { why.blames_lock(locked) } else { why.blames_edit(self, caret, caret, items) }
+  }
+
   claim if succeeds { @is_edit_of(old self, caret, caret, items) }
   claim if succeeds { @keeps_excerpts(old self, caret, caret, items.size, side) }
   claim if succeeds { @keeps_items(old self, caret, caret, items.size) }
@@ -440,10 +448,13 @@ pub fn Sequence.insert_into(
   items: [T],
 ) -> ignorable List<Change> fails Refusal {
   spec named = (old self).with_id(excerpt.id)
-  claim succeeds == (named is some(target) and 0 <= distance <= target.end - target.start)
+  spec is_valid = named is some(target) and 0 <= distance <= target.end - target.start
+  spec breaks_lock = not items.is_empty() and (old self).has_lock(excerpt.id.source)
+  claim succeeds == (is_valid and not breaks_lock)
   claim if fails why {
     why.blames_excerpt(self, excerpt)
       or (named is some(target) and why.blames_range(distance, distance, target.end - target.start))
+      or (is_valid and why == :locked_source(excerpt.id.source))
   }
 
   claim if items.is_empty() { identical(self, old self) }
@@ -479,8 +490,13 @@ pub fn Sequence.insert_into(
 // Deletes a range of the combined sequence from its sources. Hidden items between its excerpts are
 // kept, and an excerpt that loses all its items stays open.
 pub fn Sequence.delete(edit self, start: Int, end: Int) -> ignorable List<Change> fails Refusal {
-  claim succeeds == (0 <= start <= end <= old @size())
-  claim if fails why { why.blames_range(start, end, @contents().size) }
+  spec is_valid = 0 <= start <= end <= old @size()
+  spec locked = (old self).lock_against_edit(start, end, 0, :after)
+  claim succeeds == (is_valid and locked is none)
+  claim if fails why {
+    if is_valid { why.blames_lock(locked) } else { why.blames_range(start, end, @contents().size) }
+  }
+
   claim if succeeds { @is_edit_of(old self, start, end, []) }
   claim if succeeds { @keeps_excerpts(old self, start, end, 0, :after) }
   claim if succeeds { @keeps_items(old self, start, end, 0) }
@@ -496,9 +512,14 @@ pub fn Sequence.delete(edit self, start: Int, end: Int) -> ignorable List<Change
 // is empty, that's an insertion with the side `after`.
 pub fn Sequence.replace(edit self, start: Int, end: Int, items: [T]) -> ignorable List<Change>
     fails Refusal {
-  claim succeeds
-    == (0 <= start <= end <= old @size() and (items.is_empty() or (old self).has_excerpts()))
-  claim if fails why { why.blames_edit(self, start, end, items) }
+  spec is_valid =
+    0 <= start <= end <= old @size() and (items.is_empty() or (old self).has_excerpts())
+  spec locked = (old self).lock_against_edit(start, end, items.size, :after)
+  claim succeeds == (is_valid and locked is none)
+  claim if fails why {
+    if is_valid { why.blames_lock(locked) } else { why.blames_edit(self, start, end, items) }
+  }
+
   claim if succeeds { @is_edit_of(old self, start, end, items) }
   claim if succeeds { @keeps_excerpts(old self, start, end, items.size, :after) }
   claim if succeeds { @keeps_items(old self, start, end, items.size) }
@@ -524,8 +545,14 @@ pub fn Sequence.edit_source(
   end: Int,
   items: [T],
 ) -> ignorable List<Change> fails Refusal {
-  claim succeeds == (old self).has_range(source, start, end)
-  claim if fails why { why.blames_source_range(self, source, start, end) }
+  spec is_valid = (old self).has_range(source, start, end)
+  spec breaks_lock = (start < end or not items.is_empty()) and (old self).has_lock(source)
+  claim succeeds == (is_valid and not breaks_lock)
+  claim if fails why {
+    why.blames_source_range(self, source, start, end)
+      or (is_valid and why == :locked_source(source))
+  }
+
   claim if succeeds { @differs_only_in(old self, source) }
   claim if succeeds {
     @sources[source.index].is_splice_of((old @sources)[source.index], start, end, items)
@@ -572,9 +599,15 @@ pub fn Sequence.redo_count(self) -> Int {
 // Takes back the latest step that stands, even where its items have been hidden since. For what's
 // shown, each piece of the step counts as a call of `edit_source`.
 pub fn Sequence.undo(edit self) -> ignorable List<Change> fails Refusal {
-  claim succeeds == (old @history.open_groups == 0 and old @undo_count() > 0)
+  spec is_valid = old @history.open_groups == 0 and old @undo_count() > 0
+  spec locked = (old self).lock_against_step(old @undo_count() - 1)
+  claim succeeds == (is_valid and locked is none)
   claim if fails why {
-    why == if @history.open_groups > 0 { :group_is_open } else { :nothing_to_undo }
+    if is_valid {
+      why.blames_lock(locked)
+    } else {
+      why == if @history.open_groups > 0 { :group_is_open } else { :nothing_to_undo }
+    }
   }
 
   claim if succeeds { @has_traveled(old self, -1) }
@@ -589,9 +622,15 @@ pub fn Sequence.undo(edit self) -> ignorable List<Change> fails Refusal {
 
 // Makes the latest undone step again, in the same way.
 pub fn Sequence.redo(edit self) -> ignorable List<Change> fails Refusal {
-  claim succeeds == (old @history.open_groups == 0 and old @redo_count() > 0)
+  spec is_valid = old @history.open_groups == 0 and old @redo_count() > 0
+  spec locked = (old self).lock_against_step(old @undo_count())
+  claim succeeds == (is_valid and locked is none)
   claim if fails why {
-    why == if @history.open_groups > 0 { :group_is_open } else { :nothing_to_redo }
+    if is_valid {
+      why.blames_lock(locked)
+    } else {
+      why == if @history.open_groups > 0 { :group_is_open } else { :nothing_to_redo }
+    }
   }
 
   claim if succeeds { @has_traveled(old self, 1) }
@@ -672,17 +711,31 @@ pub fn Sequence.unsaved_sources(self) -> List<SourceId> {
 
 // Locks a source, so that any call that would remove items from it or put items into it is refused.
 pub fn Sequence.lock(edit self, source: SourceId) fails Refusal {
+  claim succeeds == (0 <= source.index < @sources.size)
+  claim if fails why { why == :unknown_source(source) }
+  claim identical(@sources, old @sources) and identical(@history, old @history)
+  claim if succeeds { @locks == (old @locks).with_item_at(source.index, true) }
+
   @check_source(source)
   @locks[source.index] = true
 }
 
 // Unlocks a source, however many times it was locked.
 pub fn Sequence.unlock(edit self, source: SourceId) fails Refusal {
+  claim succeeds == (0 <= source.index < @sources.size)
+  claim if fails why { why == :unknown_source(source) }
+  claim identical(@sources, old @sources) and identical(@history, old @history)
+  claim if succeeds { @locks == (old @locks).with_item_at(source.index, false) }
+
   @check_source(source)
   @locks[source.index] = false
 }
 
 pub fn Sequence.is_locked(self, source: SourceId) -> Bool fails Refusal {
+  claim succeeds == (0 <= source.index < @sources.size)
+  claim if fails why { why == :unknown_source(source) }
+  claim if succeeds { result == @has_lock(source) }
+
   @check_source(source)
   @locks[source.index]
 }
@@ -700,9 +753,23 @@ fn Sequence.check_lock(self, index: Int) fails Refusal {
 // Checks the source at index first, and each later one that shows an item before position end.
 fn Sequence.check_edit_locks(self, first: Int, end: Int) fails Refusal {
   proved require 0 <= first < @sources.size and end <= @totals.total()
+  spec base = @totals.starts[first]
+  claim if fails why {
+    why is :locked_source(named)
+      and @has_lock(named)
+      and (named.index == first or @shows_within(named.index, base, end))
+  }
+
+  claim every i, is_locked in @locks {
+    if is_locked and (i == first or @shows_within(i, base, end)) {
+      fails why and why is :locked_source(named) and named.index <= i
+    }
+  }
 
   @check_lock(first)
   for index in first + 1..@totals.reached(first, end) + 1 {
+    invariant every i in first + 1..index { not (@locks[i] and @shows_within(i, base, end)) }
+
     if @locks[index] and @totals.starts[index] < @totals.starts[index + 1] {
       fail :locked_source(SourceId { index })
     }
@@ -712,6 +779,12 @@ fn Sequence.check_edit_locks(self, first: Int, end: Int) fails Refusal {
 // Checks each source that an undo or redo would write to.
 fn Sequence.check_step_locks(self, direction: Direction) fails Refusal {
   proved require 0 <= @history.undo_count + direction.sign <= @history.step_count()
+  spec locked = @lock_against_step(@history.next_step(direction))
+  claim succeeds == (locked is none)
+  claim if fails why { why.blames_lock(locked) }
+  claim if succeeds {
+    @history.spares(@locks, @history.undo_count + direction.sign)
+  }
 
   if @history.first_locked(direction, @locks) is some(index) {
     fail :locked_source(SourceId { index })
@@ -851,9 +924,16 @@ fn Sequence.show_around(
 // Replaces a range of the combined sequence. The new items go to the excerpt on that side of start.
 fn Sequence.route_edit(edit self, start: Int, end: Int, items: [T], side: Side) -> List<Change>
     fails Refusal {
-  claim succeeds
-    == (0 <= start <= end <= old @size() and (items.is_empty() or (old self).has_excerpts()))
-  claim if fails why { why.blames_edit(self, start, end, items) }
+  proved require start == end or side == :after
+  spec is_valid =
+    0 <= start <= end <= old @size() and (items.is_empty() or (old self).has_excerpts())
+  spec locked = (old self).lock_against_edit(start, end, items.size, side)
+  claim succeeds == (is_valid and locked is none)
+  claim if fails why {
+    if is_valid { why.blames_lock(locked) } else { why.blames_edit(self, start, end, items) }
+  }
+
+  claim @keeps_locked_items(old self)
   claim if succeeds { @is_edit_of(old self, start, end, items) }
   claim if succeeds { @keeps_excerpts(old self, start, end, items.size, side) }
   claim if succeeds { @keeps_items(old self, start, end, items.size) }
@@ -890,6 +970,10 @@ fn Sequence.edit_sources(edit self, first: Int, number: Int, start: Int, end: In
   claim @history.has_recorded_edit(before.history)
   claim @can_retrace(before)
   claim if start == end { @differs_only_in(before, SourceId { index: first }) }
+  claim every i, source in @sources {
+    i == first or before.shows_within(i, start, end) or identical(source, before.sources[i])
+  }
+
   claim @sources[first].stores(
     start - before.totals.starts[first] + before.sources[first].layout.hidden_before(number),
     items,
@@ -1139,6 +1223,74 @@ pub spec fn Sequence.has_items_of(self, before: Sequence<T>) -> Bool {
 pub spec fn Sequence.has_excerpts_of(self, before: Sequence<T>) -> Bool {
   @sources.size == before.sources.size
     and every i, source in @sources { identical(source.layout, before.sources[i].layout) }
+}
+
+pub spec fn Sequence.has_lock(self, source: SourceId) -> Bool { @locks.get(source.index) == true }
+
+// Whether each source that was locked before has all the items that it had, shown or hidden.
+pub spec fn Sequence.keeps_locked_items(self, before: Sequence<T>) -> Bool {
+  before.sources.size <= @sources.size and every i, source in before.sources {
+    if before.locks[i] { identical(@sources[i].items, source.items) }
+  }
+}
+
+// Whether the source at an index would lose an item or gain one, if a range of the combined
+// sequence were replaced by count items.
+spec fn Sequence.would_change(
+  self,
+  index: Int,
+  start: Int,
+  end: Int,
+  count: Int,
+  side: Side,
+) -> Bool {
+  @shows_within(index, start, end)
+    or (count > 0 and any target: Excerpt {
+      @is_chosen(target, start, side) and target.source.index == index
+    })
+}
+
+// The index of the first locked source that such an edit would change.
+pub spec fn Sequence.lock_against_edit(self, start: Int, end: Int, count: Int, side: Side) -> Int? {
+  opaque
+
+  claim if result is some(found) {
+    @locks.get(found) == true and @would_change(found, start, end, count, side)
+  }
+
+  claim every i, is_locked in @locks {
+    if is_locked and @would_change(i, start, end, count, side) {
+      result is some(found) and found <= i
+    }
+  } by {
+    prove range_list(0, @locks.size)[i] == i
+  }
+
+  range_list(0, @locks.size)
+    .find_where(i => @locks.get(i) == true and @would_change(i, start, end, count, side))
+}
+
+// The index of the first locked source that has a piece of the step of this number.
+pub spec fn Sequence.lock_against_step(self, step: Int) -> Int? {
+  opaque
+
+  claim if result is some(found) {
+    @locks.get(found) == true and @history.has_piece(step, found)
+  }
+
+  claim every i, is_locked in @locks {
+    if is_locked and @history.has_piece(step, i) { result is some(found) and found <= i }
+  } by {
+    prove range_list(0, @locks.size)[i] == i
+  }
+
+  range_list(0, @locks.size).find_where(i => @locks.get(i) == true and @history.has_piece(step, i))
+}
+
+// Whether a range of the combined sequence has any item of the source at an index.
+spec fn Sequence.shows_within(self, index: Int, start: Int, end: Int) -> Bool {
+  0 <= index < @sources.size
+    and max(start, @totals.starts[index]) < min(end, @totals.starts[index + 1])
 }
 
 pub spec fn Sequence.has_open_group(self) -> Bool { @history.open_groups > 0 }
@@ -1483,6 +1635,10 @@ pub spec fn Sequence.is_explained(self, before: Sequence<T>, changes: [Change]) 
 
 pub spec fn Refusal.blames_count(self, count: Int) -> Bool {
   self is :negative_count(named) and named == count and count < 0
+}
+
+pub spec fn Refusal.blames_lock(self, index: Int?) -> Bool {
+  self is :locked_source(named) and index == named.index
 }
 
 pub spec fn Refusal.blames_range(self, start: Int, end: Int, size: Int) -> Bool {

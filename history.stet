@@ -179,7 +179,7 @@ pub fn History.forget(edit self) {
 }
 
 // The number of the step that an undo or redo would take.
-fn History.next_step(self, direction: Direction) -> Int {
+pub fn History.next_step(self, direction: Direction) -> Int {
   if direction == :undo { @undo_count - 1 } else { @undo_count }
 }
 
@@ -187,10 +187,28 @@ fn History.next_step(self, direction: Direction) -> Int {
 pub fn History.first_locked(self, direction: Direction, locks: [Bool]) -> Int? {
   proved require 0 <= @undo_count + direction.sign <= @step_count()
   proved require locks.size == @source_count()
+  claim if result is some(found) {
+    locks.get(found) == true and @has_piece(@next_step(direction), found)
+  }
+
+  claim every i, is_locked in locks {
+    if is_locked and @has_piece(@next_step(direction), i) { result is some(found) and found <= i }
+  }
+
+  claim if result is none { @spares(locks, @undo_count + direction.sign) }
 
   step = @next_step(direction)
   var lowest: Int? = none
   for at in @borders[step]..@borders[step + 1] {
+    invariant if lowest is some(found) { locks.get(found) == true and @has_piece(step, found) }
+    invariant every k in @borders[step]..at {
+      if locks[@entries[k].source] { lowest is some(found) and found <= @entries[k].source }
+    }
+
+    invariant every i, is_locked in locks {
+      if is_locked and lowest is none { identical(@versions[at][i], @versions[@borders[step]][i]) }
+    }
+
     source = @entries[at].source
     if locks[source] { lowest = min(source, lowest else source) }
   }
@@ -318,6 +336,21 @@ pub spec fn History.keeps_steps(self, before: History<T>, count: Int) -> Bool {
   every steps in 0..=count {
     every source in 0..before.source_count() {
       identical(@items_after(steps, source), before.items_after(steps, source))
+    }
+  }
+}
+
+// Whether the step of this number has a piece in a source.
+pub spec fn History.has_piece(self, step: Int, source: Int) -> Bool {
+  0 <= step < @step_count()
+    and any k in @borders[step]..@borders[step + 1] { @entries[k].source == source }
+}
+
+// Whether going to where this many steps stand would leave each locked source its items.
+pub spec fn History.spares(self, locks: [Bool], steps: Int) -> Bool {
+  every source, is_locked in locks {
+    if is_locked {
+      identical(@items_after(steps, source), @items_after(@undo_count, source))
     }
   }
 }

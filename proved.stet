@@ -113,6 +113,8 @@ pub type Call =
   | shrink(Excerpt, Int, Int)
   | close(Excerpt)
   | mark_saved(SourceId)
+  | lock(SourceId)
+  | unlock(SourceId)
   | begin_group
   | end_group
   | undo
@@ -143,6 +145,8 @@ fn Call.make(self, edit view: Sequence<Int>) {
     :shrink(excerpt, before, after) => view.shrink(excerpt, before, after)
     :close(excerpt) => view.close(excerpt)
     :mark_saved(source) => view.mark_saved(source)
+    :lock(source) => view.lock(source)
+    :unlock(source) => view.unlock(source)
     :begin_group => view.begin_group()
     :end_group => view.end_group()
     :undo => view.undo()
