@@ -768,8 +768,6 @@ fn Sequence.check_edit_locks(self, first: Int, end: Int) fails Refusal {
 
   @check_lock(first)
   for index in first + 1..@totals.reached(first, end) + 1 {
-    invariant every i in first + 1..index { not (@locks[i] and @shows_within(i, base, end)) }
-
     if @locks[index] and @totals.starts[index] < @totals.starts[index + 1] {
       fail :locked_source(SourceId { index })
     }

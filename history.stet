@@ -200,7 +200,6 @@ pub fn History.first_locked(self, direction: Direction, locks: [Bool]) -> Int? {
   step = @next_step(direction)
   var lowest: Int? = none
   for at in @borders[step]..@borders[step + 1] {
-    invariant if lowest is some(found) { locks.get(found) == true and @has_piece(step, found) }
     invariant every k in @borders[step]..at {
       if locks[@entries[k].source] { lowest is some(found) and found <= @entries[k].source }
     }

@@ -131,6 +131,8 @@ pub fn Source.replace(edit self, span: Span, items: [T], base: Size) -> (List<Ch
   (start, end, inserted) =
     follow_edit(edit @layout, span, items, proof_only(old @items), proof_only(@items))
   changes = report(base + start, end - start, inserted)
+
+  // Only that range of the shown items has changed, so one change explains it.
   proof reporting.one_range(
     changes,
     (old self).shown(),
