@@ -1,5 +1,5 @@
 # excerpts
-Presents chosen stretches of many sequences as one editable sequence, such as the search results from many documents. Edits pass through to the sources, borders stay in place as the sources change, and excerpts that grow into each other merge. Edits can be undone and redone, and it knows which sources need saving. The items can be bytes, characters, lines or any other type that can be copied.
+Presents chosen stretches of many sequences as one editable sequence, such as the search results from many documents. Edits pass through to the sources, borders stay in place as the sources change, and excerpts that grow into each other merge. Edits can be undone and redone, a source can be locked against them, and it knows which sources need saving. The items can be bytes, characters, lines or any other type that can be copied.
 
 Add it to a program with `stet add DIR local/excerpts`, where DIR is this folder.
 
@@ -49,6 +49,7 @@ A *position* counts items in the combined sequence, and an *offset* counts them 
 | `begin_group()`, `end_group()` | Makes one step of the edits in between. Groups nest. |
 | `forget_history()` | Drops every step, and frees their memory. |
 | `mark_saved(source)`, `unsaved_sources()` | Marks a source as saved, and lists those that aren't. |
+| `lock(source)`, `unlock(source)`, `is_locked(source)` | Stops a source's items from changing, lets them again, and says whether it's locked. |
 
 - **Changes.** Each call that edits, undoes, redoes, shows or hides returns a list of `Change { position, removed, inserted }`. They go from left to right, and each position allows for the changes before it.
 - **Sides.** Where excerpts meet, `:before` means the first one that the caret touches, and `:after` the last. To write in an empty excerpt between those, use `insert_into`.
@@ -59,6 +60,8 @@ A *position* counts items in the combined sequence, and an *offset* counts them 
 - **Steps.** Each call that removes or inserts items is a step, and drops all that could be redone. Adding a source, showing and hiding aren't steps, so they're never undone. The history has no limit, and grows until you forget it.
 - **What undo and redo show.** An edit has a *piece* in each excerpt that it changed. Each piece is written back as if by `edit_source`, with the excerpts as they are now. So hidden items are reached, what comes back inside an excerpt or on its border is shown, and a closed or merged excerpt stays gone.
 - **Saving.** A source is saved just when the edits that stand in it are those that stood when it was last marked, or else added. Items are never compared, so typing the same text again doesn't make it saved.
+- **Locks.** A call that would remove items from a locked source or put items into it fails with `:locked_source(source)`, unless it has another reason to be refused. Of several such sources, that names the one that was added first. A lock doesn't alter where new items go, and doesn't stop showing, hiding or marking. Locks don't nest, and aren't steps.
+- **A lock stops undo and redo too,** if their step has any piece in that source. None of the step is taken, so unlock the source to get past it.
 - **Refusals.** A bad range, source or count fails with a `Refusal`, as does inserting when there's no excerpt. The history's are `:nothing_to_undo`, `:nothing_to_redo`, `:no_open_group` for ending a group, and `:group_is_open` for undoing, redoing or forgetting inside one. A refusal doesn't end a group, so end it on that path too.
 
 Translating takes a few binary searches. An edit also moves the rest of its source, and adds to a number for each later excerpt of that source and each later source. With 100,000 excerpts in 20 MB, bench/main.stet measured under 0.5 µs to translate there and back. An edit took about 3 µs with 1,000 sources, 17 µs with 100,000, and 600 µs with one.
@@ -100,20 +103,26 @@ The history keeps each piece's old and new items, and about 140 bytes more for a
 - A source that isn't listed as unsaved has exactly the items that it had when it was last marked, or else added. The list is in the order that they were added.
 - A source is saved once it's added or marked. Neither of those changes whether another source is saved, and nor does showing, hiding, grouping or forgetting.
 
+**Locks**
+- No call changes the items of a locked source, shown or hidden. That includes undo and redo.
+- A lock refuses a call just if it's otherwise valid, and is either an edit that would remove items from that source or put items into it, or an undo or redo of a step that's recorded as having a piece there. The refusal names the first such source that was added. So with no source locked, no call is refused for a lock.
+- A source starts unlocked, and only `lock` and `unlock` change that. They leave every other lock, item, excerpt, step and mark as it was.
+
 **Every call**
-- A call is refused just if an argument isn't valid, new items have no excerpt to go in, there's no step to take or group to end, or it's an undo, a redo or forgetting while a group is open. The `Refusal` names something that really is wrong, with the values that were passed. A refused call changes nothing.
+- A call is refused just if an argument isn't valid, new items have no excerpt to go in, there's no step to take or group to end, a lock stops it, or it's an undo, a redo or forgetting while a group is open. The `Refusal` names something that really is wrong, with the values that were passed. A refused call changes nothing.
 - Whatever its arguments, a call ends, no index is out of range and no sum overflows.
 - Reading never panics. A change only does if it runs out of room: when the shown items, together with the new ones or with all of one source's, number more than 2^56, when an undo or redo would leave more than 2^56 items in the sources, when a source has used up its 2^63 ids, or when 2^63 groups are open.
 
 ## Where the proofs stop
 - What's proved of each call, including that no guard fails, is checked for items of Int, u8 and Text. The laws that relate several calls or excerpts, such as that a position translates back, are checked for Int. The code only copies and moves items, and never looks at one. To have a claim proved for your own type, put it on a function of yours that makes the call. There, write `contents()` for the combined sequence, since a claim can only use `list()` if your code calls it too.
-- Your program keeps the package's run-time checks, so `stet add` reports about 150 "unproved guards" beside three calls of `panic`. proved.stet is what proves that those guards never fail. Because of the panics, code under `must not panic` can't change a sequence.
+- Your program keeps the package's run-time checks, so `stet add` reports about 160 "unproved guards" beside three calls of `panic`. proved.stet is what proves that those guards never fail. Because of the panics, code under `must not panic` can't change a sequence.
 - They don't cover running out of memory, or how long a call takes.
 
 ## What's only tested
 - Which items and excerpts are shown after a redo, or after an undo that follows anything but edits of the combined sequence. Each piece goes through the same proved code as `edit_source`, but no claim covers the whole step.
 - That the changes of an undo or redo cover no item that was left in place.
 - That an edit leaves the sources that it didn't change saved, and that undoing or redoing back to a mark makes a source saved again.
+- That a step is recorded as having a piece in just the sources that it removed items from or put items into, so that a lock on any other doesn't stop its undo or redo.
 - That a group of 100,000 replacements is undone or redone within two seconds, by test/large_group.stet. The history's memory was only measured by hand.
 - A `Refusal`'s message, and that an id can be printed and used as a Map's key.
 - That a program which imports the package can be released. test/importing.sh tries the example above. slow/importing_each_call.sh tries each call, and has to be run by hand.
