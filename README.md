@@ -90,40 +90,44 @@ The history keeps each piece's old and new items, and about 140 bytes more for a
 **Ids**
 - No two open excerpts share an id, and no call brings back an id that's gone.
 - `current`, `expand`, `shrink`, `close` and `insert_into` find the excerpt that has the snapshot's id, whatever the snapshot's offsets. They refuse it as stale, or return none, just if its source has no such excerpt.
-- Shrinking, closing and edits of the combined sequence leave each remaining excerpt its id. After `show`, `expand` or `edit_source`, each excerpt has the id of the first old one that's now within it, or a new id if there's none.
+- An excerpt keeps its id through `show`, `expand`, `shrink` and every edit, unless it merges. Merged excerpts take the id of the first, and a new excerpt gets a new id. Closing one leaves the others their ids. For undo and redo, only the case under History is proved.
 - `insert_into` puts its items at that distance into that excerpt, and leaves every other source as it was.
 
 **History**
 - Undo leaves every source, hidden items included, exactly as it was before that step, and redo as it was after, whatever calls came between.
 - If you only edit the combined sequence, in any groups, and undo all of that, every excerpt is as it was, with its id.
-- A call that removes or inserts items drops all that could be redone. It's one step, or else part of the one that's counted when the outermost group ends. An edit of nothing, a group with no edit, adding a source, showing, hiding and marking leave the steps as they are. Forgetting leaves none.
+- An edit that removes or inserts items drops all that could be redone. It's one step, or part of its group's step, which is counted when the outermost group ends.
+- An edit of nothing, a group with no edit, adding a source, showing, hiding and marking leave the steps as they are. Forgetting leaves none.
 - Applying the changes that undo or redo reports to a copy of the combined sequence brings it up to date. They go from left to right, no two touch, and none is empty.
 
 **Saving**
 - A source that isn't listed as unsaved has exactly the items that it had when it was last marked, or else added. The list is in the order that they were added.
-- A source is saved once it's added or marked. Neither of those changes whether another source is saved, and nor does showing, hiding, grouping or forgetting.
+- A source counts as saved right after it's added or marked, and that doesn't affect any other source. Showing, hiding, grouping and forgetting don't change which sources are saved.
 
 **Locks**
 - No call changes the items of a locked source, shown or hidden. That includes undo and redo.
-- A lock refuses a call just if it's otherwise valid, and is either an edit that would remove items from that source or put items into it, or an undo or redo of a step that's recorded as having a piece there. The refusal names the first such source that was added. So with no source locked, no call is refused for a lock.
+- A lock refuses an edit just if it would remove items from that source or put items into it.
+- A lock refuses an undo or redo just if the history lists that source for the step. That it lists the right sources is only tested.
+- A lock refuses no other call, and any other reason to refuse comes first. If several locks stop a call, the refusal names the source that was added first.
 - A source starts unlocked, and only `lock` and `unlock` change that. They leave every other lock, item, excerpt, step and mark as it was.
 
 **Every call**
-- A call is refused just if an argument isn't valid, new items have no excerpt to go in, there's no step to take or group to end, a lock stops it, or it's an undo, a redo or forgetting while a group is open. The `Refusal` names something that really is wrong, with the values that were passed. A refused call changes nothing.
+- A call is refused just if an argument isn't valid, new items have no excerpt to go in, there's no step to take or group to end, a lock stops it, or it's an undo, a redo or forgetting while a group is open.
+- A refused call changes nothing. Its `Refusal` names something that really is wrong, with the values that were passed.
 - Whatever its arguments, a call ends, no index is out of range and no sum overflows.
-- Reading never panics. A change only does if it runs out of room: when the shown items, together with the new ones or with all of one source's, number more than 2^56, when an undo or redo would leave more than 2^56 items in the sources, when a source has used up its 2^63 ids, or when 2^63 groups are open.
+- Reading never panics. A change only does if it runs out of room, which takes more than 2^55 items, 2^63 ids in one source, or 2^63 open groups.
 
 ## Where the proofs stop
 - What's proved of each call, including that no guard fails, is checked for items of Int, u8 and Text. The laws that relate several calls or excerpts, such as that a position translates back, are checked for Int. The code only copies and moves items, and never looks at one. To have a claim proved for your own type, put it on a function of yours that makes the call. There, write `contents()` for the combined sequence, since a claim can only use `list()` if your code calls it too.
 - Your program keeps the package's run-time checks, so `stet add` reports about 160 "unproved guards" beside three calls of `panic`. proved.stet is what proves that those guards never fail. Because of the panics, code under `must not panic` can't change a sequence.
-- They don't cover running out of memory, or how long a call takes.
+- The proofs don't cover running out of memory, or how long a call takes.
 
 ## What's only tested
-- Which items and excerpts are shown after a redo, or after an undo that follows anything but edits of the combined sequence. Each piece goes through the same proved code as `edit_source`, but no claim covers the whole step.
+- Which items and excerpts are shown, and which id each excerpt has, after a redo, or after an undo that follows anything but edits of the combined sequence. Each piece goes through the same proved code as `edit_source`, but no claim covers the whole step.
 - That the changes of an undo or redo cover no item that was left in place.
-- That an edit leaves the sources that it didn't change saved, and that undoing or redoing back to a mark makes a source saved again.
-- That a step is recorded as having a piece in just the sources that it removed items from or put items into, so that a lock on any other doesn't stop its undo or redo.
-- That a group of 100,000 replacements is undone or redone within two seconds, by test/large_group.stet. The history's memory was only measured by hand.
+- That `unsaved_sources` lists no more than it should: an edit, undo or redo leaves other sources saved, and undoing or redoing back to a mark makes a source saved again. Also that a source is unsaved after its items are replaced by equal ones.
+- That the history lists just the sources that a step removed items from or put items into, so that a lock on any other doesn't stop its undo or redo.
+- That a group of 100,000 replacements over 1,000 sources of 20 KB is undone or redone within two seconds, by test/large_group.stet. In one source of 20 MB, it takes about a minute. The history's memory was only measured by hand.
 - A `Refusal`'s message, and that an id can be printed and used as a Map's key.
 - That a program which imports the package can be released. test/importing.sh tries the example above. slow/importing_each_call.sh tries each call, and has to be run by hand.
 - What the demo prints.
