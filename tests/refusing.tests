@@ -41,6 +41,7 @@ test "a bad source or excerpt is given back as it was passed" {
   expect view.source_items(source) fails :unknown_source(_)
   unknown = Refusal.unknown_source(source)
   expect view.mark_saved(source) fails unknown
+  expect view.mark_unsaved(source) fails unknown
   expect view.lock(source) fails unknown
   expect view.unlock(source) fails unknown
   expect view.is_locked(source) fails unknown

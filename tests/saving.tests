@@ -77,3 +77,46 @@ test "a source stays unsaved when an edit of another drops the step that it was 
   view.delete(1, 2)
   expect unsaved(view) == [0, 1]
 }
+
+test "a source that's marked as unsaved stays so until it's next marked as saved" {
+  var view = pictured("[abc]")
+  view.insert(3, "d", :after)
+  view.mark_saved(letters)
+  view.insert(4, "e", :after)
+  expect unsaved(view) == [0]
+  view.undo()
+  expect unsaved(view).is_empty()
+  view.redo()
+  expect unsaved(view) == [0]
+
+  view.mark_unsaved(letters)
+  view.undo()
+  expect picture(view) == "[abcd]" and unsaved(view) == [0]
+  view.undo()
+  expect picture(view) == "[abc]" and unsaved(view) == [0]
+  view.redo()
+  expect picture(view) == "[abcd]" and unsaved(view) == [0]
+
+  view.mark_saved(letters)
+  expect unsaved(view).is_empty()
+  view.redo()
+  expect picture(view) == "[abcde]" and unsaved(view) == [0]
+  view.undo()
+  expect unsaved(view).is_empty()
+}
+
+test "marking a source as unsaved isn't a step, and works in a group and on a locked source" {
+  var view = pictured("[ab] [cd]")
+  view.delete(0, 1)
+  view.undo()
+  view.lock(digits)
+  view.begin_group()
+  view.mark_unsaved(digits)
+  view.mark_unsaved(digits)
+  view.end_group()
+  expect picture(view) == "[ab] [cd]" and unsaved(view) == [1] and view.is_locked(digits)
+  expect view.undo_count() == 0 and view.redo_count() == 1
+
+  view.forget_history()
+  expect unsaved(view) == [1]
+}
