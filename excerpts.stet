@@ -697,6 +697,10 @@ pub fn Sequence.unsaved_sources(self) -> List<SourceId> {
   claim every i in 1..result.size { result[i - 1].index < result[i].index }
 
   // No work is lost by saving only these.
+  claim every index in 0..@sources.size {
+    if @history.has_lost_mark(index) { result.has(SourceId { index }) }
+  }
+
   claim every index, source in @sources {
     result.has(SourceId { index }) or identical(source.items, @history.items_saved(index))
   }

@@ -307,6 +307,11 @@ pub spec fn History.counts_as_saved(self, source: Int) -> Bool {
   0 <= source < @leads.size and @leads[source] == 0
 }
 
+// Whether a source is unsaved, and no edit, undo or redo could make it saved.
+pub spec fn History.has_lost_mark(self, source: Int) -> Bool {
+  0 <= source < @leads.size and @leads[source] is none
+}
+
 pub spec fn History.snapshot(self, source: Int) -> Snapshot<T> {
   require 0 <= source < @source_count()
 
@@ -315,7 +320,7 @@ pub spec fn History.snapshot(self, source: Int) -> Snapshot<T> {
 
 pub spec fn History.items_now(self, source: Int) -> [T] { items_in(@now(), source) }
 
-// A source's items when it was last marked, or else added.
+// A source's items when it was last marked as saved, or else added.
 pub spec fn History.items_saved(self, source: Int) -> [T] { items_in(@saved, source) }
 
 // A source's items when this many steps stand.
@@ -354,10 +359,11 @@ pub spec fn History.spares(self, locks: [Bool], steps: Int) -> Bool {
   }
 }
 
-// Whether no source has been marked since before.
+// Whether no source has been marked as saved since before, so each that had lost its mark still has.
 pub spec fn History.keeps_marks(self, before: History<T>) -> Bool {
   every source in 0..before.source_count() {
     identical(@items_saved(source), before.items_saved(source))
+      and if before.has_lost_mark(source) { @has_lost_mark(source) }
   }
 }
 
@@ -379,6 +385,7 @@ pub spec fn History.keeps_source(self, before: History<T>, source: Int) -> Bool 
   identical(@items_now(source), before.items_now(source))
     and identical(@items_saved(source), before.items_saved(source))
     and @counts_as_saved(source) == before.counts_as_saved(source)
+    and @has_lost_mark(source) == before.has_lost_mark(source)
 }
 
 // Whether all that's new is a source, which is saved and has these items throughout.

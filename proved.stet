@@ -113,6 +113,7 @@ pub type Call =
   | shrink(Excerpt, Int, Int)
   | close(Excerpt)
   | mark_saved(SourceId)
+  | mark_unsaved(SourceId)
   | lock(SourceId)
   | unlock(SourceId)
   | begin_group
@@ -145,6 +146,7 @@ fn Call.make(self, edit view: Sequence<Int>) {
     :shrink(excerpt, before, after) => view.shrink(excerpt, before, after)
     :close(excerpt) => view.close(excerpt)
     :mark_saved(source) => view.mark_saved(source)
+    :mark_unsaved(source) => view.mark_unsaved(source)
     :lock(source) => view.lock(source)
     :unlock(source) => view.unlock(source)
     :begin_group => view.begin_group()
@@ -266,6 +268,7 @@ fn Trial.history_only_panics_when_full(edit self) {
     2 => @view.begin_group()
     3 => @view.end_group()
     4 => @view.forget_history()
+    5 => @view.mark_unsaved(@excerpt.source)
     else => @view.mark_saved(@excerpt.source)
   }
 }

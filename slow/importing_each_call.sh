@@ -81,6 +81,7 @@ edits 'begin_group()'
 edits 'end_group()'
 edits 'forget_history()'
 edits 'mark_saved(source)'
+edits 'mark_unsaved(source)'
 edits 'lock(source)'
 edits 'unlock(source)'
 reads 'is_locked(source)'

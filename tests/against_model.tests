@@ -31,6 +31,7 @@ type Step =
   | end_group
   | forget_history
   | mark_saved
+  | mark_unsaved
   | lock
   | unlock
 
@@ -100,7 +101,14 @@ fn Trial.make_call(edit self, step: Step) -> List<Change> {
       edit document = @model.documents[index]
       document.marked = document.standing
       document.marked_items = document.items
+      document.is_marked_unsaved = false
       @view.mark_saved(SourceId { index })
+      []
+    }
+    :mark_unsaved => {
+      index = @rng.below(@model.documents.size)
+      @model.documents[index].is_marked_unsaved = true
+      @view.mark_unsaved(SourceId { index })
       []
     }
     :lock | :unlock => {
@@ -272,7 +280,7 @@ fn Trial.compare_history(self) {
 
   var unsaved = List<SourceId>()
   for index, document in @model.documents {
-    if document.standing == document.marked {
+    if document.standing == document.marked and not document.is_marked_unsaved {
       expect document.items == document.marked_items
     } else {
       unsaved.push(SourceId { index })
@@ -384,7 +392,7 @@ test "a Sequence agrees with the model through a long session" {
 test "a Sequence agrees with the model through runs of undoing and redoing" {
   edits = [Step.insert, :delete, :replace, :insert_into, :edit_source, :show, :mark_saved]
   has_locks = each(false, true)
-  others = [Step.show, :expand, :shrink, :close, :mark_saved, :lock, :unlock].filter(
+  others = [Step.show, :expand, :shrink, :close, :mark_saved, :mark_unsaved, :lock, :unlock].filter(
     step => step.is_allowed(has_locks)
   )
   var trial = trial_of(each(0..40))

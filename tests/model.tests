@@ -6,7 +6,8 @@ import excerpts { Place, Side, SourceId }
 // Caret i is just before item i, and there's one more after the last item. A caret that's inside an
 // excerpt or on its border has that excerpt's name, which is all that there is to an empty excerpt.
 //
-// standing has the number of each piece that stands, and marked has those that stood at the mark.
+// standing has the number of each piece that stands, and marked has those that stood when it was
+// last marked as saved.
 pub data Document {
   items: List<Int>,
   is_shown: List<Bool>,
@@ -14,6 +15,7 @@ pub data Document {
   standing: List<Int> = [],
   marked: List<Int> = [],
   marked_items: List<Int>,
+  is_marked_unsaved: Bool = false,
   is_locked: Bool = false,
 }
 
