@@ -18,9 +18,10 @@ None.
 12. What I insert into a named excerpt goes into that excerpt and its source, and nowhere else.
 13. Undo leaves every source, hidden items included, exactly as it was before that step, and redo as it was after, whatever I've shown or closed in between.
 14. If I do nothing but edit the combined sequence and undo that, every excerpt is as it was, with its id.
-15. A source that isn't listed as unsaved has exactly the items that it had when last marked, or else added.
+15. A source that isn't listed as unsaved has exactly the items that it had when last marked as saved, or else added.
 16. A source's items never change while it's locked.
 17. With no source locked, every call answers as it would if there were no locks.
+18. A source that I marked as unsaved is listed as unsaved until I next mark it as saved.
 
 ## Other rules
 - Context is a number of items. For context in lines, make the lines the items.
@@ -43,7 +44,8 @@ None.
 - While a group is open, undo, redo and forgetting are refused for that reason, even if there's also no step to take. Ending a group when none is open is refused.
 - An edit has a piece in each excerpt that it changed. Undo and redo write each piece straight into its source, with the excerpts as they are now. So they reach hidden items, and bring back no excerpt that's gone.
 - The changes that undo and redo report cover no shown item that was left in place. They never touch, and none is empty. Items that a step both inserts and removes aren't reported.
-- A source is saved just when the edits that stand in it are those that stood when it was last marked, or else added. Items are never compared. So a mark between two of a group's edits of that source can't be reached again.
+- A source is saved just when the edits that stand in it are those that stood when it was last marked as saved, or else added, and it hasn't been marked as unsaved since. Items are never compared. So a mark between two of a group's edits of that source can't be reached again.
+- Marking a source as unsaved isn't a step, and changes no item, excerpt, lock or other source. It works inside a group, on a locked source and on one that's already unsaved.
 - Unsaved sources are listed in the order that they were added.
 - A source starts unlocked. Locks don't nest: locking or unlocking twice is the same as once. Neither is a step, or changes any item, excerpt or mark.
 - A call that would remove items from a locked source or put items into it is refused, even if they're hidden or replaced by equal ones. It names the first such source that was added, and any other refusal comes before it.

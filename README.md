@@ -48,7 +48,8 @@ A *position* counts items in the combined sequence, and an *offset* counts them 
 | `undo_count()`, `redo_count()` | Says how many steps can be undone, or redone. |
 | `begin_group()`, `end_group()` | Makes one step of the edits in between. Groups nest. |
 | `forget_history()` | Drops every step, and frees their memory. |
-| `mark_saved(source)`, `unsaved_sources()` | Marks a source as saved, and lists those that aren't. |
+| `mark_saved(source)`, `mark_unsaved(source)` | Marks a source as saved, or as unsaved until it's next marked as saved. |
+| `unsaved_sources()` | Lists the sources that need saving. |
 | `lock(source)`, `unlock(source)`, `is_locked(source)` | Stops a source's items from changing, lets them again, and says whether it's locked. |
 
 - **Changes.** Each call that edits, undoes, redoes, shows or hides returns a list of `Change { position, removed, inserted }`. They go from left to right, and each position allows for the changes before it.
@@ -57,9 +58,10 @@ A *position* counts items in the combined sequence, and an *offset* counts them 
 - **An `Excerpt` is a snapshot** that you can keep. A call acts on that excerpt as it is now, however old the snapshot, and refuses one that's gone as stale. To widen every excerpt, pass each range that `excerpts()` lists to `show` with some context, which doesn't mind that they merge on the way.
 - **Keep each snapshot with its own sequence.** One from another sequence may not be detected, and can act on an unrelated excerpt. A copy of a sequence has the same ids for the excerpts that were open then, but counts as another sequence for any that are opened later.
 - **Don't reload a file by replacing its whole source.** That shows all of the file as one excerpt, which has the first one's id, and the others are gone. It only stays hidden if the source has no excerpts, or just empty ones at its ends. To keep your excerpts, pass each difference to `edit_source` as its own edit.
-- **Steps.** Each call that removes or inserts items is a step, and drops all that could be redone. Adding a source, showing and hiding aren't steps, so they're never undone. The history has no limit, and grows until you forget it.
+- **Steps.** Each call that removes or inserts items is a step, and drops all that could be redone. Adding a source, showing, hiding and marking aren't steps, so they're never undone. The history has no limit, and grows until you forget it.
 - **What undo and redo show.** An edit has a *piece* in each excerpt that it changed. Each piece is written back as if by `edit_source`, with the excerpts as they are now. So hidden items are reached, what comes back inside an excerpt or on its border is shown, and a closed or merged excerpt stays gone.
-- **Saving.** A source is saved just when the edits that stand in it are those that stood when it was last marked, or else added. Items are never compared, so typing the same text again doesn't make it saved.
+- **Saving.** A source is saved just when the edits that stand in it are those that stood when it was last marked as saved, or else added, and it hasn't been marked as unsaved since. Items are never compared, so typing the same text again doesn't make it saved.
+- **To save safely, call `mark_saved` when you read the items, and `mark_unsaved` if the write fails.** Then what's typed during the write leaves the source unsaved. Marking it when the write ends would count that typing as saved. The source isn't listed while the write is under way, so let that end before you quit or write the source again.
 - **Locks.** A call that would remove items from a locked source or put items into it fails with `:locked_source(source)`, unless it has another reason to be refused. Of several such sources, that names the one that was added first. A lock doesn't alter where new items go, and doesn't stop showing, hiding or marking. Locks don't nest, and aren't steps.
 - **A lock stops undo and redo too,** if their step has any piece in that source. None of the step is taken, so unlock the source to get past it.
 - **Refusals.** A bad range, source or count fails with a `Refusal`, as does inserting when there's no excerpt. The history's are `:nothing_to_undo`, `:nothing_to_redo`, `:no_open_group` for ending a group, and `:group_is_open` for undoing, redoing or forgetting inside one. A refusal doesn't end a group, so end it on that path too.
@@ -101,8 +103,9 @@ The history keeps each piece's old and new items, and about 140 bytes more for a
 - Applying the changes that undo or redo reports to a copy of the combined sequence brings it up to date. They go from left to right, no two touch, and none is empty.
 
 **Saving**
-- A source that isn't listed as unsaved has exactly the items that it had when it was last marked, or else added. The list is in the order that they were added.
-- A source counts as saved right after it's added or marked, and that doesn't affect any other source. Showing, hiding, grouping and forgetting don't change which sources are saved.
+- A source that isn't listed as unsaved has exactly the items that it had when it was last marked as saved, or else added. The list is in the order that they were added.
+- A source counts as saved right after it's added or marked as saved, and that doesn't affect any other source. Showing, hiding, grouping and forgetting don't change which sources are saved.
+- A source that's marked as unsaved is listed until it's next marked as saved, whatever calls come between. Marking it changes no item, excerpt, lock, step or other source.
 
 **Locks**
 - No call changes the items of a locked source, shown or hidden. That includes undo and redo.

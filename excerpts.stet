@@ -676,7 +676,7 @@ pub fn Sequence.forget_history(edit self) fails Refusal {
 }
 
 // Marks a source as saved. It counts as saved whenever the edits that stand in it are those that
-// stand now.
+// stand now. Call this when you read the items to write them, and not when the write ends.
 pub fn Sequence.mark_saved(edit self, source: SourceId) fails Refusal {
   claim succeeds == (0 <= source.index < @sources.size)
   claim if fails why { why == :unknown_source(source) }
@@ -685,6 +685,18 @@ pub fn Sequence.mark_saved(edit self, source: SourceId) fails Refusal {
 
   @check_source(source)
   @history.mark_saved(source.index)
+}
+
+// Marks a source as unsaved, as when writing it has failed. It stays so until it's next marked as
+// saved, whatever is edited, undone, redone or forgotten.
+pub fn Sequence.mark_unsaved(edit self, source: SourceId) fails Refusal {
+  claim succeeds == (0 <= source.index < @sources.size)
+  claim if fails why { why == :unknown_source(source) }
+  claim identical(@sources, old @sources)
+  claim if succeeds { @history.has_unmarked(old @history, source.index) }
+
+  @check_source(source)
+  @history.mark_unsaved(source.index)
 }
 
 // Lists the sources that need saving, in the order that they were added.

@@ -23,10 +23,11 @@ spec data Version<T: Owned + Copy> { snapshot: Snapshot<T>, edits: Int }
 // after the last border belong to a group that's still open.
 //
 // leads has, for each source, how many more of its entries stand than when it was marked as saved.
-// That's negative if some have been undone, and none once a new edit has taken their place.
+// That's negative if some have been undone. It's none once a new edit has taken their place, or the
+// source has been marked as unsaved.
 //
 // The last two fields are only there for proofs, and take no memory. versions[k] has each source as
-// it is when the first k entries stand, and saved has each as it was when it was marked.
+// it is when the first k entries stand, and saved has each as it was when marked as saved.
 pub type History<T: Owned + Copy> {
   entries: List<Entry<T>>,
   borders: List<Int>,
@@ -80,6 +81,13 @@ pub fn History.mark_saved(edit self, source: Int) {
 
   @leads[source] = 0
   @saved = proof_only(@saved.with_item_at(source, (old self).now()[source]))
+}
+
+pub fn History.mark_unsaved(edit self, source: Int) {
+  proved require 0 <= source < @source_count()
+  claim @has_unmarked(old self, source)
+
+  @leads[source] = none
 }
 
 pub fn History.is_saved(self, source: Int) -> Bool {
@@ -359,7 +367,8 @@ pub spec fn History.spares(self, locks: [Bool], steps: Int) -> Bool {
   }
 }
 
-// Whether no source has been marked as saved since before, so each that had lost its mark still has.
+// Whether no source has been marked as saved since before, so each that had lost its mark still
+// has.
 pub spec fn History.keeps_marks(self, before: History<T>) -> Bool {
   every source in 0..before.source_count() {
     identical(@items_saved(source), before.items_saved(source))
@@ -409,6 +418,17 @@ pub spec fn History.has_marked(self, before: History<T>, marked: Int) -> Bool {
     and @counts_as_saved(marked)
     and identical(@items_now(marked), before.items_now(marked))
     and identical(@items_saved(marked), @items_now(marked))
+    and every source in 0..@source_count() { source == marked or @keeps_source(before, source) }
+}
+
+// Whether all that's new is that a source has lost its mark.
+pub spec fn History.has_unmarked(self, before: History<T>, marked: Int) -> Bool {
+  @source_count() == before.source_count()
+    and @has_steps_of(before)
+    and @open_groups == before.open_groups
+    and @has_lost_mark(marked)
+    and identical(@items_now(marked), before.items_now(marked))
+    and identical(@items_saved(marked), before.items_saved(marked))
     and every source in 0..@source_count() { source == marked or @keeps_source(before, source) }
 }
 
