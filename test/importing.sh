@@ -18,3 +18,9 @@ stet release
 out/main > "$work/printed"
 printf '%s\n' 'pearpear tree' 'apple, fig, plum' 'oak, tree' 'pearpear tree' 'true' |
   diff - "$work/printed"
+
+# People copy the example, so it has to keep characters whole, whatever their size in bytes.
+sed 's/pear/日éa𝄞/g' src/main.stet > "$work/wide"
+cp "$work/wide" src/main.stet
+stet run src/main.stet > "$work/printed_wide"
+sed 's/pear/日éa𝄞/g' "$work/printed" | diff - "$work/printed_wide"

@@ -60,3 +60,19 @@ test "a bad source, range or context is refused" {
   expect view.slice(0, 1) fails :bad_range(_)
   expect picture(view) == "abcdefghij 0123456789"
 }
+
+test "context counts items, so it can cut a character of several bytes" {
+  var view = Sequence<u8>.new()
+  view.show(view.add_source(copy "café pear".bytes), 6, 10, context: 2)
+  expect view.excerpts().map(excerpt => (excerpt.start, excerpt.end)) == [(4, 10)]
+}
+
+test "context keeps characters whole when they're the items" {
+  var view = Sequence<Char>.new()
+  source = view.add_source("café pear".char_list())
+  view.show(source, 5, 9, context: 2)
+  expect Text.from_chars(view.list()) == "é pear"
+  view.delete(0, 6)
+  expect Text.from_chars(view.source_items(source)) == "caf"
+  expect view.excerpts().map(excerpt => (excerpt.start, excerpt.end)) == [(3, 3)]
+}
