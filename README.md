@@ -7,20 +7,20 @@ Add it to a program with `stet add DIR local/excerpts`, where DIR is this folder
 import local/excerpts { Sequence }
 
 fn main() {
-  var view = Sequence<u8>.new()
-  fruit = view.add_source(copy "apple, pear, plum".bytes)
-  trees = view.add_source(copy "oak, pear tree".bytes)
+  var view = Sequence<Char>.new()
+  fruit = view.add_source("apple, pear, plum".char_list())
+  trees = view.add_source("oak, pear tree".char_list())
   view.show(fruit, 8, 10, context: 1)
   view.show(trees, 5, 14)
-  Console.print(view.list().utf8_lossy())  // pearpear tree
+  Console.print(Text.from_chars(view.list()))  // pearpear tree
 
-  view.replace(0, 9, "fig")  // This runs across both excerpts.
-  Console.print(view.source_items(fruit).utf8_lossy())  // apple, fig, plum
-  Console.print(view.source_items(trees).utf8_lossy())  // oak, tree
+  view.replace(0, 9, "fig".char_list())  // This runs across both excerpts.
+  Console.print(Text.from_chars(view.source_items(fruit)))  // apple, fig, plum
+  Console.print(Text.from_chars(view.source_items(trees)))  // oak, tree
 
   view.mark_saved(trees)
   view.undo()
-  Console.print(view.list().utf8_lossy())  // pearpear tree
+  Console.print(Text.from_chars(view.list()))  // pearpear tree
   Console.print("{view.unsaved_sources() == [trees]}")  // true
 }
 ```
@@ -57,6 +57,7 @@ A *position* counts items in the combined sequence, and an *offset* counts them 
 - **Ids.** An excerpt keeps its `id` through every edit, and when it's expanded, shrunk, emptied or reached by `show`. You can compare ids with `==` and use them as a Map's keys. A sequence never gives one to two excerpts. When excerpts merge, the result has the id of the one that came first in the source, and the others are *gone*, like closed ones.
 - **An `Excerpt` is a snapshot** that you can keep. A call acts on that excerpt as it is now, however old the snapshot, and refuses one that's gone as stale. To widen every excerpt, pass each range that `excerpts()` lists to `show` with some context, which doesn't mind that they merge on the way.
 - **Keep each snapshot with its own sequence.** One from another sequence may not be detected, and can act on an unrelated excerpt. A copy of a sequence has the same ids for the excerpts that were open then, but counts as another sequence for any that are opened later.
+- **With bytes as items, a border can cut a character in two.** The package never looks at items, so `context`, `expand` and `shrink` just count bytes, and editing such an excerpt can leave invalid UTF-8. For text, make characters or lines the items, as the examples do. If you need bytes, choose offsets that lie between characters yourself, and pass them to `show` with no context.
 - **Don't reload a file by replacing its whole source.** That shows all of the file as one excerpt, which has the first one's id, and the others are gone. It only stays hidden if the source has no excerpts, or just empty ones at its ends. To keep your excerpts, pass each difference to `edit_source` as its own edit.
 - **Steps.** Each call that removes or inserts items is a step, and drops all that could be redone. Adding a source, showing, hiding and marking aren't steps, so they're never undone. The history has no limit, and grows until you forget it.
 - **What undo and redo show.** An edit has a *piece* in each excerpt that it changed. Each piece is written back as if by `edit_source`, with the excerpts as they are now. So hidden items are reached, what comes back inside an excerpt or on its border is shown, and a closed or merged excerpt stays gone.
