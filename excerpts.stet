@@ -178,8 +178,8 @@ pub fn Sequence.slice(self, start: Int, end: Int) -> List<T> fails Refusal {
     decreases end - position
 
     index = @totals.holder(position)
-    base = @totals.starts[index]
-    stop = min(end, @totals.starts[index + 1])
+    base = @totals.start(index)
+    stop = min(end, @totals.start(index + 1))
     proof joining.source_is_joined(@sources, @totals, index)
     @sources[index].copy_shown(position - base, stop - base, edit items)
     position = stop
@@ -385,7 +385,7 @@ pub fn Sequence.shrink(
   check_count(after)
   if after > @sources[index].layout.spans[number].size() - before { fail :too_short(excerpt) }
 
-  changes = @sources[index].shrink(number, before, after, @totals.starts[index])
+  changes = @sources[index].shrink(number, before, after, @totals.start(index))
   proof joining.one_source_changed(old @sources, @sources, @totals, index, changes)
   @totals.resize(index, @sources[index].layout.size())
   changes
@@ -406,7 +406,7 @@ pub fn Sequence.close(edit self, excerpt: Excerpt) -> ignorable List<Change> fai
   claim identical(@history, old @history)
 
   (index, number) = @look_up(excerpt)
-  changes = @sources[index].close(number, @totals.starts[index])
+  changes = @sources[index].close(number, @totals.start(index))
   proof joining.one_source_changed(old @sources, @sources, @totals, index, changes)
   @totals.resize(index, @sources[index].layout.size())
   changes
@@ -575,7 +575,7 @@ pub fn Sequence.edit_source(
   if changes_items { @check_lock(index) }
 
   proof joining.joined_is_counted(@sources, @totals, index)
-  (changes, patch) = @sources[index].replace(Span { start, end }, items, @totals.starts[index])
+  (changes, patch) = @sources[index].replace(Span { start, end }, items, @totals.start(index))
   proof joining.one_source_changed(old @sources, @sources, @totals, index, changes)
   @totals.resize(index, @sources[index].layout.size())
   if changes_items {
@@ -784,7 +784,7 @@ fn Sequence.check_edit_locks(self, first: Int, end: Int) fails Refusal {
 
   @check_lock(first)
   for index in first + 1..@totals.reached(first, end) + 1 {
-    if @locks[index] and @totals.starts[index] < @totals.starts[index + 1] {
+    if @locks[index] and @totals.start(index) < @totals.start(index + 1) {
       fail :locked_source(SourceId { index })
     }
   }
@@ -835,9 +835,10 @@ fn Sequence.travel(edit self, direction: Direction) -> List<Change> {
         identical(source.items, @history.items_now(i))
           and source.layout.opens_none_since(before.sources[i].layout)
           and source.differs_by(before.sources[i], diffs[i - first])
-          and if carried_by_all(plan.patches_for(i), before.sources[i].layout) is some(expected) {
-            identical(source.layout, expected)
-          }
+          and if carried_by_all(plan.patches_for(i), before.sources[i].layout.shape())
+              is some(expected) {
+                identical(source.layout.shape(), expected)
+              }
       } else {
         identical(source, before.sources[i])
       }
@@ -877,7 +878,7 @@ fn Sequence.net_changes(
   prove identical(@sources[..first], before.sources[..first])
   spec head = joined(@sources[..first])
   var whole =
-    Diff<T>.unchanged(@totals.starts[first], proof_only(Lists { before: head, after: head }))
+    Diff<T>.unchanged(@totals.start(first), proof_only(Lists { before: head, after: head }))
   for i, diff in diffs {
     invariant identical(whole.lists.before, joined(before.sources[..first + i]))
     invariant identical(whole.lists.after, joined(@sources[..first + i]))
@@ -904,7 +905,7 @@ fn Sequence.net_changes(
   spec tail = joined(@sources[stop..])
   whole.append(
     Diff.unchanged(
-      @totals.total() - @totals.starts[stop],
+      @totals.total() - @totals.start(stop),
       proof_only(Lists { before: tail, after: tail }),
     )
   )
@@ -929,7 +930,7 @@ fn Sequence.show_around(
 
   start = span.start - min(before, span.start)
   end = span.end + min(after, @sources[index].items.size - span.end)
-  changes = @sources[index].show(Span { start, end }, @totals.starts[index])
+  changes = @sources[index].show(Span { start, end }, @totals.start(index))
   proof joining.one_source_changed(old @sources, @sources, @totals, index, changes)
   @totals.resize(index, @sources[index].layout.size())
   changes
@@ -996,12 +997,12 @@ fn Sequence.edit_sources(edit self, first: Int, number: Int, start: Int, end: In
   claim before totals.too_many_items() { old @size() + items.size > 1 << 56 }
   claim layout.too_many_excerpts never called
 
-  starts = @totals.starts
+  spec starts = @totals.starts
   last = @totals.reached(first, end)
   patch = @sources[first].replace_shown(
     number,
-    start - starts[first],
-    min(end, starts[first + 1]) - starts[first],
+    start - @totals.start(first),
+    min(end, @totals.start(first + 1)) - @totals.start(first),
     items,
   )
   @history.record(first, patch)
@@ -1019,7 +1020,7 @@ fn Sequence.edit_sources(edit self, first: Int, number: Int, start: Int, end: In
       }
     }
 
-    count = min(end, starts[index + 1]) - starts[index]
+    count = min(end, @totals.start(index + 1)) - @totals.start(index)
     if count > 0 {
       @history.record(index, @sources[index].replace_shown(0, 0, count, []))
     }
@@ -1094,7 +1095,7 @@ fn Sequence.locate(self, caret: Int, side: Side) -> (Int, Int)? {
 
   position = if side == :before { caret - 1 } else { caret }
   index = @totals.holder(position)
-  (index, @sources[index].layout.totals.holder(position - @totals.starts[index]))
+  (index, @sources[index].layout.totals.holder(position - @totals.start(index)))
 }
 
 // Finds the excerpt that a snapshot is of, as its source's index and its number within that source.
@@ -1129,7 +1130,7 @@ fn Sequence.excerpt(self, index: Int, number: Int) -> Excerpt {
 
   layout = @sources[index].layout
   Span { start, end } = layout.spans[number]
-  position = @totals.starts[index] + layout.totals.starts[number]
+  position = @totals.start(index) + layout.totals.start(number)
   id = ExcerptId { source: SourceId { index }, serial: layout.serials[number] }
   Excerpt { id, source: id.source, start, end, position }
 }
@@ -1192,8 +1193,8 @@ spec fn lead_back<T: Owned + Copy>(
 
   sources.size == before.sources.size and every i, source in sources {
     every steps in 0..=min(history.undo_count, before.history.undo_count) {
-      if before.history.layout_after(steps, i, before.sources[i].layout) is some(expected) {
-        identical(history.layout_after(steps, i, source.layout), expected)
+      if before.history.layout_after(steps, i, before.sources[i].layout.shape()) is some(expected) {
+        identical(history.layout_after(steps, i, source.layout.shape()), expected)
       }
     }
   }
@@ -1205,7 +1206,10 @@ pub spec fn Sequence.leads_back_to(self, earlier: Sequence<T>) -> Bool {
   steps <= @history.undo_count
     and @sources.size == earlier.sources.size
     and every i, source in @sources {
-      identical(@history.layout_after(steps, i, source.layout), earlier.sources[i].layout)
+      identical(
+        @history.layout_after(steps, i, source.layout.shape()),
+        earlier.sources[i].layout.shape(),
+      )
     }
 }
 
@@ -1235,8 +1239,9 @@ pub spec fn Sequence.has_items_of(self, before: Sequence<T>) -> Bool {
 
 // Whether each source has the excerpts that it had before, with the same offsets and ids.
 pub spec fn Sequence.has_excerpts_of(self, before: Sequence<T>) -> Bool {
-  @sources.size == before.sources.size
-    and every i, source in @sources { identical(source.layout, before.sources[i].layout) }
+  @sources.size == before.sources.size and every i, source in @sources {
+    identical(source.layout.shape(), before.sources[i].layout.shape())
+  }
 }
 
 pub spec fn Sequence.has_lock(self, source: SourceId) -> Bool { @locks.get(source.index) == true }

@@ -1,6 +1,6 @@
 // The edits that can be undone or redone.
 
-import ./layout { Layout }
+import ./layout { Shape }
 import ./patch { Patch, Snapshot, carried, carried_by_all, connect }
 
 pub table Direction | sign: Int {
@@ -111,7 +111,7 @@ pub fn History.record(edit self, source: Int, take patch: Patch<T>) {
 
   claim every steps in 0..=@undo_count {
     every i in 0..@source_count() {
-      every layout: Layout {
+      every layout: Shape {
         if (if i == source { carried((old patch).inverse_placement(), layout) } else { layout })
             is some(earlier) {
           identical(@layout_after(steps, i, layout), (old self).layout_after(steps, i, earlier))
@@ -234,7 +234,7 @@ pub fn History.travel(edit self, direction: Direction) -> Plan<T> {
 
   claim every steps in 0..=@undo_count {
     every i in 0..@source_count() {
-      every layout: Layout {
+      every layout: Shape {
         if direction == :undo and (old self).layout_after(steps, i, layout) is some(earliest) {
           carried_by_all(result.patches_for(i), layout) is some(earlier)
             and identical(@layout_after(steps, i, earlier), earliest)
@@ -500,7 +500,7 @@ spec fn Plan.connects(
 
 // The layout that a source is sure to get by undoing all but this many steps, given the one that it
 // has now. It's none if anything but edits of what's shown has changed its layout since then.
-pub spec fn History.layout_after(self, steps: Int, source: Int, layout: Layout) -> Layout? {
+pub spec fn History.layout_after(self, steps: Int, source: Int, layout: Shape) -> Shape? {
   opaque
 
   rewound(@entries_since(steps), source, layout)
@@ -509,7 +509,7 @@ pub spec fn History.layout_after(self, steps: Int, source: Int, layout: Layout) 
 pub spec fn History.rewinds_like(self, before: History<T>) -> Bool {
   every steps in 0..=before.undo_count {
     every source: Int {
-      every layout: Layout {
+      every layout: Shape {
         identical(@layout_after(steps, source, layout), before.layout_after(steps, source, layout))
       }
     }
@@ -523,7 +523,7 @@ spec fn History.entries_since(self, steps: Int) -> [Entry<T>] {
 }
 
 // Carries a source's layout back through some entries, latest first.
-spec fn rewound<T: Owned + Copy>(entries: [Entry<T>], source: Int, layout: Layout) -> Layout? {
+spec fn rewound<T: Owned + Copy>(entries: [Entry<T>], source: Int, layout: Shape) -> Shape? {
   decreases entries.size
 
   first = entries.first() else return layout
@@ -535,7 +535,7 @@ proof fn rewound_splits<T: Owned + Copy>(
   earlier: [Entry<T>],
   later: [Entry<T>],
   source: Int,
-  layout: Layout,
+  layout: Shape,
 ) {
   decreases earlier.size
   claim identical(
@@ -553,7 +553,7 @@ proof fn rewound_splits<T: Owned + Copy>(
 // Whether the plan carries each layout back through some entries.
 spec fn Plan.rewinds(self, entries: [Entry<T>]) -> Bool {
   every source: Int {
-    every layout: Layout {
+    every layout: Shape {
       identical(carried_by_all(@patches_for(source), layout), rewound(entries, source, layout))
     }
   }

@@ -46,7 +46,7 @@ pub fn Layout.offset_in(self, index: Int, position: Int) -> Int {
   proved require 0 <= index < @spans.size
   proved require @totals.starts[index] <= position <= @totals.starts[index + 1]
 
-  @spans[index].start + (position - @totals.starts[index])
+  @spans[index].start + (position - @totals.start(index))
 }
 
 // Returns the index of the span that has an offset inside it or on its border.
@@ -77,7 +77,7 @@ pub fn Layout.shown_before(self, offset: Int) -> Int {
 
   index = @spans.partition_point(span => span.end < offset)
   if index == @spans.size { return @size() }
-  @totals.starts[index] + max(offset - @spans[index].start, 0)
+  @totals.start(index) + max(offset - @spans[index].start, 0)
 }
 
 // Returns the range of indexes of the spans that touch or overlap this one.
@@ -359,6 +359,13 @@ fn move_each(edit spans: [Span], distance: Int) {
 }
 
 // The claims above are written in terms of these definitions, which are never compiled.
+
+// All that there is to a layout, apart from where its lists have their gaps.
+pub spec data Shape { spans: List<Span>, starts: List<Int>, serials: List<Int>, next_serial: Int }
+
+pub spec fn Layout.shape(self) -> Shape {
+  Shape { spans: @spans, starts: @totals.starts, serials: @serials, next_serial: @next_serial }
+}
 
 pub spec fn in_order(spans: [Span]) -> Bool {
   every j, span in spans {

@@ -11,7 +11,8 @@ fn Layout.borders(self) -> List<(Int, Int)> { @spans.map(span => (span.start, sp
 test "spans are kept in order" {
   layout = layout_of([(6, 9), (0, 2), (3, 3), (4, 5)])
   expect layout.borders() == [(0, 2), (3, 3), (4, 5), (6, 9)]
-  expect layout.totals.starts == [0, 2, 2, 3, 6]
+  expect List.filled_by(5, i => layout.totals.start(i)) == [0, 2, 2, 3, 6]
+  expect layout.size() == 6
 }
 
 test "spans that touch or overlap are merged" {

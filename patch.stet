@@ -2,7 +2,7 @@
 
 part proofs/carrying
 
-import ./layout { Layout }
+import ./layout { Layout, Shape }
 
 // All of a source's items at some time. Only proofs keep one, so it takes no memory. It's a record,
 // since a proof's bare list would lose the limits that a real list and its items have.

@@ -27,7 +27,7 @@ pub fn Source.copy_shown(self, start: Int, end: Int, edit out: List<T>) {
 
     index = @layout.totals.holder(position)
     offset = @layout.offset_in(index, position)
-    count = min(end, @layout.totals.starts[index + 1]) - position
+    count = min(end, @layout.totals.start(index + 1)) - position
     proof picking.span_is_shown(@items, @layout, index, offset, offset + count)
     out.extend(@items[offset..offset + count])
     position += count
@@ -73,7 +73,7 @@ pub fn Source.shrink(edit self, index: Int, before: Int, after: Int, base: Size)
 
   span = @layout.spans[index]
   kept = Span { start: span.start + before, end: span.end - after }
-  start = @layout.totals.starts[index]
+  start = @layout.totals.start(index)
   at_start = report(base + start, before, 0)
   at_end = report(base + start + kept.size(), after, 0)
   @layout.narrow(index, kept)
@@ -101,7 +101,7 @@ pub fn Source.close(edit self, index: Int, base: Size) -> List<Change> {
   claim explains(result, (old self).shown(), @shown(), base)
 
   span = @layout.spans[index]
-  start = @layout.totals.starts[index]
+  start = @layout.totals.start(index)
   changes = report(base + start, span.size(), 0)
   @layout.close(index)
 
@@ -196,7 +196,10 @@ pub fn Source.apply_all(edit self, patches: [Patch<T>], goal: ProofOnly<Snapshot
   proved require connect(patches, @snapshot(), goal)
   claim identical(@items, goal.items) and @layout.opens_none_since(old @layout)
   claim @differs_by(old self, result)
-  claim if carried_by_all(patches, old @layout) is some(expected) { identical(@layout, expected) }
+  claim if carried_by_all(patches, (old @layout).shape()) is some(expected) {
+    identical(@layout.shape(), expected)
+  }
+
   claim totals.too_many_items never called
   claim layout.too_many_excerpts never called
 
@@ -209,8 +212,8 @@ pub fn Source.apply_all(edit self, patches: [Patch<T>], goal: ProofOnly<Snapshot
     invariant not diffs.is_empty() and is_series(diffs) and identical(diffs[0].lists.before, shown)
     invariant identical(diffs[diffs.size - 1].lists.after, @shown())
     invariant @layout.opens_none_since(old @layout)
-    invariant if carried_by_all(patches[..i], old @layout) is some(expected) {
-      identical(@layout, expected)
+    invariant if carried_by_all(patches[..i], (old @layout).shape()) is some(expected) {
+      identical(@layout.shape(), expected)
     }
 
     @apply(patch, edit diffs)
@@ -226,7 +229,10 @@ fn Source.apply(edit self, patch: Patch<T>, edit diffs: List<Diff<T>>) {
   claim identical(@items, patch.after.items) and @layout.opens_none_since(old @layout)
   claim not diffs.is_empty() and is_series(diffs) and identical(diffs[0], old diffs[0])
   claim identical(diffs[diffs.size - 1].lists.after, @shown())
-  claim if carried(patch.placement, old @layout) is some(expected) { identical(@layout, expected) }
+  claim if carried(patch.placement, (old @layout).shape()) is some(expected) {
+    identical(@layout.shape(), expected)
+  }
+
   claim totals.too_many_items never called
   claim layout.too_many_excerpts never called
 
@@ -267,7 +273,7 @@ pub fn Source.replace_shown(edit self, first: Int, start: Int, end: Int, items: 
   claim @is_edit_of(before, first, start, end, items)
   claim @stores(offset, items)
   claim identical(result.before.items, before.items) and identical(result.after.items, @items)
-  claim identical(carried(result.inverse_placement(), @layout), before.layout)
+  claim identical(carried(result.inverse_placement(), @layout.shape()), before.layout.shape())
 
   last = @layout.totals.reached(first, end)
   edited = Span { start: @layout.offset_in(first, start), end: @layout.offset_in(last, end) }

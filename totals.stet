@@ -1,7 +1,11 @@
 // Where each of a row of parts starts, when they're laid end to end.
 
+import ./gap_list { GapList }
+
 // The last entry of starts is where the row ends, so there's one more entry than there are parts.
-pub type Totals { pub readonly starts: List<Int> }
+// Claims read starts, and code reads the same numbers from stored.
+pub type Totals { stored: GapList, pub readonly starts: ProofOnly<List<Int>> }
+  claim identical(@starts, @stored.numbers)
   claim @starts.size > 0 and @starts[0] == 0
   claim every start in @starts { 0 <= start <= Size.largest() }
   claim every j in 0..@starts.size {
@@ -10,31 +14,46 @@ pub type Totals { pub readonly starts: List<Int> }
 
 pub spec fn Totals.count(self) -> Int { @starts.size - 1 }
 
-pub fn Totals.new() -> Totals { Totals { starts: [0] } }
+pub fn Totals.new() -> Totals {
+  stored = GapList.new([0])
+  Totals { starts: stored.numbers, stored }
+}
 
-pub fn Totals.total(self) -> Int { @starts[@starts.size - 1] }
+// Where the part at an index starts, and the one before it ends.
+pub fn Totals.start(self, index: Int) -> Int {
+  proved require 0 <= index < @starts.size
+  claim result == @starts[index]
+
+  @stored.at(index)
+}
+
+pub fn Totals.total(self) -> Int {
+  claim result == @starts[@starts.size - 1]
+
+  @stored.at(@stored.size() - 1)
+}
 
 // Returns the index of the part that holds the item at a position. That's never an empty part.
 pub fn Totals.holder(self, position: Int) -> Int {
-  require 0 <= position < @total()
+  proved require 0 <= position < @total()
 
   // These avoid `count()`, since `stet add` only sees that a caller's loop ends from plain claims.
   claim 0 <= result < @starts.size - 1
   claim @starts[result] <= position < @starts[result + 1]
 
-  @starts.partition_point(start => start <= position) - 1
+  @stored.count_up_to(position) - 1
 }
 
 // Returns the index of the part in which a range ends, given the part in which it begins.
 pub fn Totals.reached(self, first: Int, end: Int) -> Int {
   proved require 0 <= first < @count() and end <= @total()
 
-  if end <= @starts[first + 1] { first } else { @holder(end - 1) }
+  if end <= @start(first + 1) { first } else { @holder(end - 1) }
 }
 
 // Replaces the parts from first up to stop with new ones of the given sizes.
 pub fn Totals.replace(edit self, first: Int, stop: Int, sizes: [Int]) {
-  require 0 <= first <= stop < @starts.size
+  proved require 0 <= first <= stop < @starts.size
   proved require every size in sizes { size >= 0 }
 
   spec before = old @starts
@@ -50,7 +69,7 @@ pub fn Totals.replace(edit self, first: Int, stop: Int, sizes: [Int]) {
   spec kept = (old self).total() - (before[stop] - before[first])
   claim before too_many_items() { kept + sizes.sum() > 1 << 56 }
 
-  var ends = List<Int>(), end = @starts[first]
+  var ends = List<Int>(), end = @start(first)
   for at, size in sizes {
     invariant ends.size == at and end == if at == 0 { @starts[first] } else { ends[at - 1] }
     invariant end == @starts[first] + sizes[..at].sum()
@@ -60,10 +79,10 @@ pub fn Totals.replace(edit self, first: Int, stop: Int, sizes: [Int]) {
     ends.push(end)
   }
 
-  growth = end - @starts[stop]
+  growth = end - @start(stop)
   if growth > Size.largest() - @total() { too_many_items() }
-  if growth != 0 { add_to_each(edit @starts[stop + 1..], growth) }
-  @starts.replace_range(first + 1, stop + 1, ends)
+  @stored.replace(first + 1, stop + 1, ends, growth)
+  @starts = @stored.numbers
 }
 
 pub fn Totals.resize(edit self, index: Int, size: Int) {
@@ -86,10 +105,3 @@ pub fn Totals.resize(edit self, index: Int, size: Int) {
 
 // A position has to fit in a Size. No memory holds that many items, but a proof can't know that.
 fn too_many_items() -> never { panic("more than 2^56 items are shown") }
-
-simd fn add_to_each(edit numbers: [Int], amount: Int) {
-  proved require every number in numbers { 0 <= number + amount <= Size.largest() }
-  claim every i in 0..numbers.size { numbers[i] == (old numbers)[i] + amount }
-
-  for i in 0..numbers.size { numbers[i] += amount }
-}

@@ -15,7 +15,8 @@ test "each part starts at the sum of the sizes before it" (steps: List<Step>) {
     sizes = step.sizes.first_items(4).map(size => Int(size))
     totals.replace(first, stop, sizes)
     model.replace_range(first, stop, sizes)
-    expect totals.starts == List.filled_by(model.size + 1, i => model[..i].sum())
+    for i in 0..=model.size { expect totals.start(i) == model[..i].sum() }
+    expect totals.total() == model.sum()
   }
 }
 

@@ -92,7 +92,9 @@ pub proof fn all_pieces_are_followed<T: Owned + Copy>(
   after: Layout,
 ) {
   require if patch.is_partway(before, 0) { patch.is_partway(after, patch.pieces.size) }
-  claim if carried(patch.placement, before) is some(layout) { identical(after, layout) }
+  claim if carried(patch.placement, before.shape()) is some(shape) {
+    identical(after.shape(), shape)
+  }
 }
 
 pub spec fn Patch.inverse_placement(self) -> Placement? {
@@ -100,15 +102,15 @@ pub spec fn Patch.inverse_placement(self) -> Placement? {
   Placement { before: after, after: before, indexes }
 }
 
-// The layout that a patch is sure to leave, if it finds the one that it was placed in.
-pub spec fn carried(placement: Placement?, layout: Layout) -> Layout? {
+// The shape that a patch is sure to leave a layout in, if it finds the one that it was placed in.
+pub spec fn carried(placement: Placement?, shape: Shape) -> Shape? {
   Placement { before, after, .. } = try placement
-  if identical(layout, before) { after } else { none }
+  if identical(shape, before.shape()) { after.shape() } else { none }
 }
 
-pub spec fn carried_by_all<T: Owned + Copy>(patches: [Patch<T>], layout: Layout) -> Layout? {
+pub spec fn carried_by_all<T: Owned + Copy>(patches: [Patch<T>], shape: Shape) -> Shape? {
   decreases patches.size
 
-  last = patches.last() else return layout
-  carried(last.placement, try carried_by_all(patches[..patches.size - 1], layout))
+  last = patches.last() else return shape
+  carried(last.placement, try carried_by_all(patches[..patches.size - 1], shape))
 }
