@@ -206,7 +206,7 @@ pub fn Sequence.excerpts(self) -> List<Excerpt> {
       if @is_current(excerpt) and excerpt.source.index < index { excerpts.has(excerpt) }
     }
 
-    for number in 0..source.layout.spans.size {
+    for number in 0..source.layout.span_count() {
       invariant fill(excerpts, @totals.starts[index] + source.layout.totals.starts[number])
       invariant every excerpt in excerpts { @is_current(excerpt) }
       invariant every excerpt: Excerpt {
@@ -342,7 +342,7 @@ pub fn Sequence.expand(
   (index, number) = @look_up(excerpt)
   check_count(before)
   check_count(after)
-  @show_around(index, @sources[index].layout.spans[number], before, after)
+  @show_around(index, @sources[index].layout.span(number), before, after)
 }
 
 // Hides `before` items at the start of an excerpt, and `after` at its end. It stays open even if
@@ -383,7 +383,7 @@ pub fn Sequence.shrink(
   (index, number) = @look_up(excerpt)
   check_count(before)
   check_count(after)
-  if after > @sources[index].layout.spans[number].size() - before { fail :too_short(excerpt) }
+  if after > @sources[index].layout.span(number).size() - before { fail :too_short(excerpt) }
 
   changes = @sources[index].shrink(number, before, after, @totals.start(index))
   proof joining.one_source_changed(old @sources, @sources, @totals, index, changes)
@@ -1080,7 +1080,7 @@ fn Sequence.locate(self, caret: Int, side: Side) -> (Int, Int)? {
 
   // At the two ends there's no item to go by, and the outermost excerpt may be empty.
   if caret == 0 and side == :before {
-    first = try @sources.find_where(source => not source.layout.spans.is_empty())
+    first = try @sources.find_where(source => source.layout.span_count() > 0)
 
     // The earlier sources show nothing, so this one starts at position 0.
     proof joining.nothing_between(@sources, @totals, 0, first)
@@ -1088,9 +1088,9 @@ fn Sequence.locate(self, caret: Int, side: Side) -> (Int, Int)? {
   }
 
   if caret == @size() and side == :after {
-    last = try @sources.find_last_where(source => not source.layout.spans.is_empty())
+    last = try @sources.find_last_where(source => source.layout.span_count() > 0)
     proof joining.nothing_between(@sources, @totals, last + 1, @sources.size)
-    return (last, @sources[last].layout.spans.size - 1)
+    return (last, @sources[last].layout.span_count() - 1)
   }
 
   position = if side == :before { caret - 1 } else { caret }
@@ -1129,9 +1129,9 @@ fn Sequence.excerpt(self, index: Int, number: Int) -> Excerpt {
   }
 
   layout = @sources[index].layout
-  Span { start, end } = layout.spans[number]
+  Span { start, end } = layout.span(number)
   position = @totals.start(index) + layout.totals.start(number)
-  id = ExcerptId { source: SourceId { index }, serial: layout.serials[number] }
+  id = ExcerptId { source: SourceId { index }, serial: layout.serial(number) }
   Excerpt { id, source: id.source, start, end, position }
 }
 

@@ -55,6 +55,19 @@ pub fn GapList.count_up_to(self, limit: Int) -> Int {
   @gap_start + @cells[@gap_start + @gap_size..].partition_point(cell => cell +% @shift <= limit)
 }
 
+// Returns the index of a number, if it's among those from index first up to stop.
+pub fn GapList.find_within(self, number: Int, first: Int, stop: Int) -> Int? {
+  proved require 0 <= first <= stop <= @numbers.size
+  claim if result is some(index) { first <= index < stop and @numbers[index] == number }
+  claim if result is none {
+    every i in first..stop { @numbers[i] != number }
+  }
+
+  middle = @gap_start.clamp(first, stop)
+  if @cells[first..middle].find(number) is some(distance) { return first + distance }
+  middle + try @cells[middle + @gap_size..stop + @gap_size].find(number -% @shift)
+}
+
 // Replaces the numbers from index first up to stop with new ones, and adds growth to the later
 // ones.
 pub fn GapList.replace(edit self, first: Int, stop: Int, numbers: [Int], growth: Int = 0) {

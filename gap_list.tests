@@ -16,12 +16,13 @@ test "a GapList has the numbers that a List would" (steps: List<Step>) {
   }
 }
 
-test "numbers are counted on both sides of the gap" {
+test "numbers are counted and found on both sides of the gap" {
   var list = GapList.new([1, 3, 3, 5, 7])
   gap = each(0..=5)
   list.replace(gap, gap, [], 1)
   limit = each(0..10)
   expect list.count_up_to(limit) == list.list().count(number => number <= limit)
+  expect list.find_within(limit, 0, 5) == list.list().find(limit)
 }
 
 test "the numbers are exact, however much has been added to them in all" {

@@ -1,6 +1,7 @@
 // Which stretches of one source are shown. An offset counts all of the source's items, and a
 // position counts only those that are shown.
 
+import ./gap_list { GapList }
 import ./totals { Totals }
 
 // The offsets from start up to end.
@@ -17,11 +18,16 @@ pub fn Span.size(self) -> Int {
 //
 // serials has a number for each span, which stays with it however it's moved or resized. They're
 // given out in order, and never again.
+//
+// Only claims read spans and serials. Code reads `span` and `serial`, which use the last two
+// fields.
 pub type Layout {
-  pub readonly spans: List<Span>,
+  pub readonly spans: ProofOnly<List<Span>>,
   pub readonly totals: Totals,
-  pub readonly serials: List<Int>,
+  pub readonly serials: ProofOnly<List<Int>>,
   pub readonly next_serial: Int,
+  span_starts: GapList,
+  stored_serials: GapList,
 }
   claim in_order(@spans)
   claim @totals.count() == @spans.size
@@ -34,8 +40,39 @@ pub type Layout {
     serial < @next_serial and every i in 0..j { @serials[i] != serial }
   }
 
+  claim are_starts_of(@span_starts.numbers, @spans)
+  claim identical(@stored_serials.numbers, @serials)
+
 pub fn Layout.new() -> Layout {
-  Layout { spans: [], totals: Totals.new(), serials: [], next_serial: 0 }
+  Layout {
+    spans: proof_only([]),
+    totals: Totals.new(),
+    serials: proof_only([]),
+    next_serial: 0,
+    span_starts: GapList.new([]),
+    stored_serials: GapList.new([]),
+  }
+}
+
+pub fn Layout.span_count(self) -> Int {
+  claim result == @spans.size
+
+  @span_starts.size()
+}
+
+pub fn Layout.span(self, index: Int) -> Span {
+  proved require 0 <= index < @spans.size
+  claim result == @spans[index]
+
+  start = @span_starts.at(index)
+  Span { start, end: start + (@totals.start(index + 1) - @totals.start(index)) }
+}
+
+pub fn Layout.serial(self, index: Int) -> Int {
+  proved require 0 <= index < @spans.size
+  claim result == @serials[index]
+
+  @stored_serials.at(index)
 }
 
 // The number of items that are shown.
@@ -46,7 +83,23 @@ pub fn Layout.offset_in(self, index: Int, position: Int) -> Int {
   proved require 0 <= index < @spans.size
   proved require @totals.starts[index] <= position <= @totals.starts[index + 1]
 
-  @spans[index].start + (position - @totals.start(index))
+  @span_starts.at(index) + (position - @totals.start(index))
+}
+
+// Counts the spans that start at an offset or before it.
+fn Layout.count_starting_by(self, offset: Int) -> Int {
+  claim 0 <= result <= @spans.size
+  claim every i, span in @spans { (i < result) == (span.start <= offset) }
+
+  @span_starts.count_up_to(offset)
+}
+
+fn Layout.count_ending_before(self, offset: Int) -> Int {
+  claim 0 <= result <= @spans.size
+  claim every i, span in @spans { (i < result) == (span.end < offset) }
+
+  count = @count_starting_by(offset)
+  if count > 0 and offset <= @span(count - 1).end { count - 1 } else { count }
 }
 
 // Returns the index of the span that has an offset inside it or on its border.
@@ -54,8 +107,8 @@ pub fn Layout.span_around(self, offset: Int) -> Int? {
   claim if result is some(index) { 0 <= index < @spans.size }
   claim every i, span in @spans { (result == i) == (span.start <= offset <= span.end) }
 
-  index = @spans.partition_point(span => span.end < offset)
-  if index < @spans.size and @spans[index].start <= offset { index } else { none }
+  index = @count_starting_by(offset) - 1
+  if index >= 0 and offset <= @span(index).end { index } else { none }
 }
 
 // Returns the index of the span that has a serial. That only takes a binary search if it still has
@@ -64,8 +117,8 @@ pub fn Layout.find(self, serial: Int, last_seen: Int) -> Int? {
   claim if result is some(index) { 0 <= index < @spans.size }
   claim every i, other in @serials { (result == i) == (other == serial) }
 
-  if @span_around(last_seen) is some(index) and @serials[index] == serial { return index }
-  @serials.find(serial)
+  if @span_around(last_seen) is some(index) and @serial(index) == serial { return index }
+  @stored_serials.find_within(serial, 0, @span_count())
 }
 
 // Counts the items that are shown before an offset.
@@ -75,9 +128,9 @@ pub fn Layout.shown_before(self, offset: Int) -> Int {
   claim terminates
   claim 0 <= result <= @size()
 
-  index = @spans.partition_point(span => span.end < offset)
-  if index == @spans.size { return @size() }
-  @totals.start(index) + max(offset - @spans[index].start, 0)
+  index = @count_ending_before(offset)
+  if index == @span_count() { return @size() }
+  @totals.start(index) + max(offset - @span(index).start, 0)
 }
 
 // Returns the range of indexes of the spans that touch or overlap this one.
@@ -88,9 +141,7 @@ pub fn Layout.touching(self, span: Span) -> (Int, Int) {
     (i < result.0) == (other.end < span.start) and (i < result.1) == (other.start <= span.end)
   }
 
-  first = @spans.partition_point(other => other.end < span.start)
-  stop = @spans.partition_point(other => other.start <= span.end)
-  (first, stop)
+  (@count_ending_before(span.start), @count_starting_by(span.end))
 }
 
 // Lists the parts of a span that are hidden.
@@ -111,7 +162,7 @@ pub fn Layout.gaps(self, span: Span) -> List<Span> {
       (any gap in gaps { gap.has(offset) }) == (span.start <= offset < start and not @shows(offset))
     }
 
-    shown = @spans[index]
+    shown = @span(index)
     if start < shown.start { gaps.push(Span { start, end: shown.start }) }
     start = shown.end
   }
@@ -126,7 +177,7 @@ fn Layout.merged(self, span: Span) -> Span {
 
   (first, stop) = @touching(span)
   if first == stop { return span }
-  Span { start: min(span.start, @spans[first].start), end: max(span.end, @spans[stop - 1].end) }
+  Span { start: min(span.start, @span(first).start), end: max(span.end, @span(stop - 1).end) }
 }
 
 pub fn Layout.show(edit self, span: Span) {
@@ -180,9 +231,8 @@ pub fn Layout.shows_replacement(self, span: Span) -> Bool {
   proved require 0 <= span.start <= span.end
   claim result == @is_hit(span.start, span.end)
 
-  (first, stop) = @touching(span)
-  if span.size() == 0 { return first < stop }
-  @spans[first..stop].any(other => other.start < span.end and span.start < other.end)
+  if span.size() == 0 { return @span_around(span.start) is not none }
+  @count_ending_before(span.start + 1) < @count_starting_by(span.end - 1)
 }
 
 // Moves the borders to follow an edit of the source, which replaced a span with count items.
@@ -216,7 +266,7 @@ pub fn Layout.follow_source_edit(edit self, span: Span, count: Int) {
     merged = @merged(span)
     @splice(first, stop, [Span { start: merged.start, end: merged.end + growth }], growth)
   } else {
-    next = @spans.partition_point(other => other.start < span.end)
+    next = @count_starting_by(span.end - 1)
     @splice(next, next, [], growth)
   }
 }
@@ -251,7 +301,7 @@ pub fn Layout.follow_shown_edit(edit self, first: Int, last: Int, edited: Span, 
   claim before totals.too_many_items() { old @size() + count > 1 << 56 }
   claim too_many_excerpts never called
 
-  var spans = List<Span>(), start = @spans[first].start, end = edited.start + count
+  var spans = List<Span>(), start = @span(first).start, end = edited.start + count
   for index in first..last {
     invariant spans.size == index - first and in_order(spans)
     invariant end == edited.start + count + @hidden_before(index) - @hidden_before(first)
@@ -269,19 +319,19 @@ pub fn Layout.follow_shown_edit(edit self, first: Int, last: Int, edited: Span, 
     }
 
     spans.push(Span { start, end })
-    end += @spans[index + 1].start - @spans[index].end
+    end += @span(index + 1).start - @span(index).end
     start = end
   }
 
   growth = end - edited.end
-  spans.push(Span { start, end: @spans[last].end + growth })
+  spans.push(Span { start, end: @span(last).end + growth })
   @splice(first, last + 1, spans, growth)
 }
 
 // Replaces the spans from first up to stop with new ones, and moves the later ones by growth. The
 // new ones take over their serials in order, so spans that merge keep the first one's. A span that
 // replaces none gets a new serial.
-fn Layout.splice(edit self, first: Int, stop: Int, take spans: List<Span>, growth: Int = 0) {
+fn Layout.splice(edit self, first: Int, stop: Int, spans: [Span], growth: Int = 0) {
   proved require 0 <= first <= stop <= @spans.size and in_order(spans)
   proved require spans.size <= max(stop - first, 1)
   proved require @extent() + growth <= Int.max_value()
@@ -330,33 +380,24 @@ fn Layout.splice(edit self, first: Int, stop: Int, take spans: List<Span>, growt
   }
 
   if spans.size > stop - first {
-    @serials.insert(first, @next_serial)
+    @stored_serials.replace(first, first, [@next_serial])
     @next_serial = @next_serial.checked_add(1) else too_many_excerpts()
   } else {
-    @serials.remove_range(first + spans.size, stop)
+    @stored_serials.replace(first + spans.size, stop, [])
   }
 
-  if growth != 0 { move_each(edit @spans[stop..], growth) }
   @totals.replace(first, stop, spans.map(span => span.size()))
-  @spans.replace_range(first, stop, spans)
+  @span_starts.replace(first, stop, spans.map(span => span.start), growth)
+  @serials = @stored_serials.numbers
+  @spans = proof_only(
+    before[..first]
+      + added
+      + before[stop..].map(span => Span { start: span.start + growth, end: span.end + growth })
+  )
 }
 
 // That would take centuries, but a proof can't know that.
 fn too_many_excerpts() -> never { panic("2^63 excerpts have been opened in one source") }
-
-fn move_each(edit spans: [Span], distance: Int) {
-  proved require every span in spans {
-    0 <= span.start + distance <= span.end + distance <= Int.max_value()
-  }
-
-  claim every i, span in old spans {
-    spans[i].start == span.start + distance and spans[i].end == span.end + distance
-  }
-
-  for i in 0..spans.size {
-    spans[i] = Span { start: spans[i].start + distance, end: spans[i].end + distance }
-  }
-}
 
 // The claims above are written in terms of these definitions, which are never compiled.
 
@@ -371,6 +412,12 @@ pub spec fn in_order(spans: [Span]) -> Bool {
   every j, span in spans {
     0 <= span.start <= span.end and every i in 0..j { spans[i].end < span.start }
   }
+}
+
+spec fn are_starts_of(starts: [Int], spans: [Span]) -> Bool {
+  opaque
+
+  starts.size == spans.size and every i, span in spans { starts[i] == span.start }
 }
 
 // Unlike in_order, this lets the spans touch.

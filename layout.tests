@@ -6,7 +6,9 @@ fn layout_of(spans: [(Int, Int)]) -> Layout {
   layout
 }
 
-fn Layout.borders(self) -> List<(Int, Int)> { @spans.map(span => (span.start, span.end)) }
+fn Layout.borders(self) -> List<(Int, Int)> {
+  List.filled_by(@span_count(), i => (@span(i).start, @span(i).end))
+}
 
 test "spans are kept in order" {
   layout = layout_of([(6, 9), (0, 2), (3, 3), (4, 5)])

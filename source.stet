@@ -71,7 +71,7 @@ pub fn Source.shrink(edit self, index: Int, before: Int, after: Int, base: Size)
   proved require before + after <= @layout.spans[index].end - @layout.spans[index].start
   claim explains(result, (old self).shown(), @shown(), base)
 
-  span = @layout.spans[index]
+  span = @layout.span(index)
   kept = Span { start: span.start + before, end: span.end - after }
   start = @layout.totals.start(index)
   at_start = report(base + start, before, 0)
@@ -100,7 +100,7 @@ pub fn Source.close(edit self, index: Int, base: Size) -> List<Change> {
   proved require 0 <= index < @layout.spans.size
   claim explains(result, (old self).shown(), @shown(), base)
 
-  span = @layout.spans[index]
+  span = @layout.span(index)
   start = @layout.totals.start(index)
   changes = report(base + start, span.size(), 0)
   @layout.close(index)
@@ -364,8 +364,9 @@ fn Source.pieces_within(
       picking.pick_run(@items, @layout, true, range.start, min(@layout.spans[first].end, range.end))
     }
 
-    start = max(@layout.spans[index].start, range.start)
-    old_items = @items[start..min(@layout.spans[index].end, range.end)]
+    span = @layout.span(index)
+    start = max(span.start, range.start)
+    old_items = @items[start..min(span.end, range.end)]
     new_items = if index == first { items } else { [] }
     if old_items.is_empty() and new_items.is_empty() { continue }
     pieces.push(Piece { old_start: start, old_items, new_start: start + growth, new_items })
@@ -383,7 +384,7 @@ fn Source.hidden_within(self, first: Int, last: Int, range: Span) -> List<T> {
   claim identical(result, pick(@items, @layout, false, range.start, range.end))
   claim result.size == @layout.hidden_before(last) - @layout.hidden_before(first)
 
-  spans = @layout.spans
+  spec spans = @layout.spans
   var hidden = List<T>()
   for index in first..last {
     invariant identical(
@@ -391,7 +392,7 @@ fn Source.hidden_within(self, first: Int, last: Int, range: Span) -> List<T> {
       pick(@items, @layout, false, range.start, min(spans[index].end, range.end)),
     )
 
-    hidden.extend(@items[spans[index].end..spans[index + 1].start])
+    hidden.extend(@items[@layout.span(index).end..@layout.span(index + 1).start])
     proof picking.gap_is_hidden(
       @items,
       @layout,
