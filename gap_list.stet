@@ -55,8 +55,35 @@ pub fn GapList.count_up_to(self, limit: Int) -> Int {
   @gap_start + @cells[@gap_start + @gap_size..].partition_point(cell => cell +% @shift <= limit)
 }
 
+// Returns an index that has a number. It searches outward from the index `near`, so it takes time
+// in proportion to their distance.
+pub fn GapList.find_near(self, number: Int, near: Int) -> Int? {
+  proved require 0 <= near <= @numbers.size
+  claim if result is some(index) { 0 <= index < @numbers.size and @numbers[index] == number }
+  claim if result is none {
+    every other in @numbers { other != number }
+  }
+
+  size = @size()
+  var first = near, stop = near
+  while stop - first < size {
+    invariant 0 <= first <= stop <= size and every i in first..stop { @numbers[i] != number }
+    decreases size - (stop - first)
+
+    reach = (stop - first) / 2 + 32
+    new_first = max(first - reach, 0)
+    new_stop = min(stop + reach, size)
+    if @find_within(number, stop, new_stop) is some(index) { return index }
+    if @find_within(number, new_first, first) is some(index) { return index }
+    first = new_first
+    stop = new_stop
+  }
+
+  none
+}
+
 // Returns the index of a number, if it's among those from index first up to stop.
-pub fn GapList.find_within(self, number: Int, first: Int, stop: Int) -> Int? {
+fn GapList.find_within(self, number: Int, first: Int, stop: Int) -> Int? {
   proved require 0 <= first <= stop <= @numbers.size
   claim if result is some(index) { first <= index < stop and @numbers[index] == number }
   claim if result is none {

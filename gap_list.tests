@@ -16,13 +16,21 @@ test "a GapList has the numbers that a List would" (steps: List<Step>) {
   }
 }
 
-test "numbers are counted and found on both sides of the gap" {
+test "numbers are counted on both sides of the gap" {
   var list = GapList.new([1, 3, 3, 5, 7])
   gap = each(0..=5)
   list.replace(gap, gap, [], 1)
   limit = each(0..10)
   expect list.count_up_to(limit) == list.list().count(number => number <= limit)
-  expect list.find_within(limit, 0, 5) == list.list().find(limit)
+}
+
+test "a number is found from anywhere, on either side of the gap" {
+  var list = GapList.new(List.filled_by(300, i => i))
+  gap = each(0, 100, 299)
+  list.replace(gap, gap + 1, [], 1000)
+  near = each(0, 1, 100, 250, 299)
+  for index, number in list.list() { expect list.find_near(number, near) == index }
+  expect list.find_near(gap, near) is none
 }
 
 test "the numbers are exact, however much has been added to them in all" {

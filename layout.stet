@@ -2,6 +2,7 @@
 // position counts only those that are shown.
 
 import ./gap_list { GapList }
+import ./serials { Serials }
 import ./totals { Totals }
 
 // The offsets from start up to end.
@@ -27,7 +28,7 @@ pub type Layout {
   pub readonly serials: ProofOnly<List<Int>>,
   pub readonly next_serial: Int,
   span_starts: GapList,
-  stored_serials: GapList,
+  stored_serials: Serials,
 }
   claim in_order(@spans)
   claim @totals.count() == @spans.size
@@ -41,7 +42,7 @@ pub type Layout {
   }
 
   claim are_starts_of(@span_starts.numbers, @spans)
-  claim identical(@stored_serials.numbers, @serials)
+  claim identical(@stored_serials.list.numbers, @serials)
 
 pub fn Layout.new() -> Layout {
   Layout {
@@ -50,7 +51,7 @@ pub fn Layout.new() -> Layout {
     serials: proof_only([]),
     next_serial: 0,
     span_starts: GapList.new([]),
-    stored_serials: GapList.new([]),
+    stored_serials: Serials.new(),
   }
 }
 
@@ -72,7 +73,7 @@ pub fn Layout.serial(self, index: Int) -> Int {
   proved require 0 <= index < @spans.size
   claim result == @serials[index]
 
-  @stored_serials.at(index)
+  @stored_serials.list.at(index)
 }
 
 // The number of items that are shown.
@@ -118,7 +119,7 @@ pub fn Layout.find(self, serial: Int, last_seen: Int) -> Int? {
   claim every i, other in @serials { (result == i) == (other == serial) }
 
   if @span_around(last_seen) is some(index) and @serial(index) == serial { return index }
-  @stored_serials.find_within(serial, 0, @span_count())
+  @stored_serials.find(serial)
 }
 
 // Counts the items that are shown before an offset.
@@ -380,15 +381,15 @@ fn Layout.splice(edit self, first: Int, stop: Int, spans: [Span], growth: Int = 
   }
 
   if spans.size > stop - first {
-    @stored_serials.replace(first, first, [@next_serial])
+    @stored_serials.insert(first, @next_serial)
     @next_serial = @next_serial.checked_add(1) else too_many_excerpts()
   } else {
-    @stored_serials.replace(first + spans.size, stop, [])
+    @stored_serials.remove_range(first + spans.size, stop)
   }
 
   @totals.replace(first, stop, spans.map(span => span.size()))
   @span_starts.replace(first, stop, spans.map(span => span.start), growth)
-  @serials = @stored_serials.numbers
+  @serials = @stored_serials.list.numbers
   @spans = proof_only(
     before[..first]
       + added
