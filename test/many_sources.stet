@@ -1,0 +1,49 @@
+// Among 100,000 sources, undoing 1,000 small steps has to take under half a second, however far
+// apart their sources are. So does redoing them.
+
+import excerpts { Change, Sequence }
+
+const source_count = 100_000
+const step_count = 1000
+const last = source_count - 1
+
+data Fault { name: Text, problem: Text }
+
+fn check(is_right: Bool, name: Str) {
+  if not is_right { fail Fault { name, problem: "the result is wrong" } }
+}
+
+fn many_sources() -> Sequence<u8> {
+  var view = Sequence<u8>.new()
+  for _ in 0..source_count { view.show(view.add_source(['a']), 0, 1) }
+  view
+}
+
+// Undoes every step or redoes every step, and returns what each reported.
+fn travel(edit view: Sequence<u8>, call: Str, name: Str) -> List<List<Change>> {
+  start = Clock.monotonic()
+  reports = List.filled_by(step_count, _ => if call == "undo" { view.undo() } else { view.redo() })
+  elapsed = Clock.monotonic() - start
+  Console.print("{call}, {name}: {elapsed}")
+  if elapsed >= 500ms { fail Fault { name, problem: "{call} took {elapsed}" } }
+  reports
+}
+
+fn try_first_and_last() {
+  name = "the first and last"
+  var view = many_sources()
+  for _ in 0..step_count {
+    view.begin_group()
+    view.replace(0, 1, "b")
+    view.replace(last, last + 1, "b")
+    view.end_group()
+  }
+
+  changes = [0, last].map(position => Change { position, removed: 1, inserted: 1 })
+  check(travel(edit view, "undo", name).all(report => report == changes), name)
+  check(view.unsaved_sources().is_empty(), name)
+  check(travel(edit view, "redo", name).all(report => report == changes), name)
+  check(view.unsaved_sources().map(source => source.index) == [0, last], name)
+}
+
+fn main() { try_first_and_last() }
