@@ -13,7 +13,7 @@ part proofs/placing
 
 import ./change { are_apart, explains, is_report, only_insert, only_remove }
 import ./diff { Diff, Lists }
-import ./history { Direction, History }
+import ./history { Direction, History, are_indexes }
 import ./layout { Span, moved }
 import ./patch { carried_by_all }
 import ./proofs/joining { has_its_share, is_counted, joined }
@@ -784,9 +784,7 @@ fn Sequence.check_edit_locks(self, first: Int, end: Int) fails Refusal {
 
   @check_lock(first)
   for index in first + 1..@totals.reached(first, end) + 1 {
-    if @locks[index] and @totals.start(index) < @totals.start(index + 1) {
-      fail :locked_source(SourceId { index })
-    }
+    if @locks[index] and @totals.size_of(index) > 0 { fail :locked_source(SourceId { index }) }
   }
 }
 
@@ -825,16 +823,17 @@ fn Sequence.travel(edit self, direction: Direction) -> List<Change> {
   claim layout.too_many_excerpts never called
 
   plan = @history.travel(direction)
-  first = plan.first
-  stop = first + plan.patches.size
   var diffs = List<Diff<T>>()
-  for index in first..stop {
-    invariant @sources.size == before.sources.size and diffs.size == index - first
+  for slot, index in plan.sources {
+    invariant @sources.size == before.sources.size and diffs.size == slot
+    invariant every k, diff in diffs {
+      @sources[plan.sources[k]].differs_by(before.sources[plan.sources[k]], diff)
+    }
+
     invariant every i, source in @sources {
-      if first <= i < index {
+      if plan.sources[..slot].has(i) {
         identical(source.items, @history.items_now(i))
           and source.layout.opens_none_since(before.sources[i].layout)
-          and source.differs_by(before.sources[i], diffs[i - first])
           and if carried_by_all(plan.patches_for(i), before.sources[i].layout.shape())
               is some(expected) {
                 identical(source.layout.shape(), expected)
@@ -844,72 +843,113 @@ fn Sequence.travel(edit self, direction: Direction) -> List<Change> {
       }
     }
 
-    diffs.push(
-      @sources[index].apply_all(plan.patches[index - first], proof_only(@history.snapshot(index)))
-    )
+    diffs.push(@sources[index].apply_all(plan.patches[slot], proof_only(@history.snapshot(index))))
   }
 
-  sizes = @sources[first..stop].map(source => source.layout.size())
-  proof shown_are_stored(before, @sources, @history.undo_count, first, stop, @sources.size)
-  @totals.replace(first, stop, sizes)
-  @net_changes(first, diffs, proof_only(before))
+  proof shown_are_stored(before.history, @sources, @history.undo_count, @sources.size)
+  recount(edit @totals, @sources, plan.sources)
+  @net_changes(plan.sources, diffs, proof_only(before))
 }
 
-// Joins the diffs of the sources from the one at index first on, which are all that have changed.
+// Brings the totals up to date, when only the sources at these indexes have changed. Those that
+// shrank go first, so that there's room for those that grew.
+fn recount<T: Owned + Copy>(edit counts: Totals, sources: [Source<T>], indexes: [Int]) {
+  proved require counts.count() == sources.size and are_indexes(indexes, sources.size)
+  proved require every i, source in sources {
+    indexes.has(i) or counts.size_of(i) == source.layout.size()
+  }
+
+  claim is_counted(sources, counts)
+  claim before totals.too_many_items() { joined(sources).size > 1 << 56 }
+
+  for slot, index in indexes {
+    invariant counts.count() == sources.size
+    invariant every k in 0..slot {
+      counts.size_of(indexes[k]) <= sources[indexes[k]].layout.size()
+    }
+
+    invariant every i, source in sources {
+      indexes.has(i) or counts.size_of(i) == source.layout.size()
+    }
+
+    counts.resize(index, min(counts.size_of(index), sources[index].layout.size()))
+  }
+
+  for slot, index in reverse indexes {
+    invariant counts.count() == sources.size
+    invariant every i, source in sources {
+      counts.size_of(i) <= source.layout.size()
+        and (indexes[..slot].has(i) or counts.size_of(i) == source.layout.size())
+    }
+
+    proof joining.falls_short(sources, counts, index, sources.size)
+    counts.resize(index, sources[index].layout.size())
+  }
+}
+
+// Joins the diffs of the sources at some indexes, which are all that have changed.
 fn Sequence.net_changes(
   self,
-  first: Int,
+  indexes: [Int],
   diffs: [Diff<T>],
   before: ProofOnly<Sequence<T>>,
 ) -> List<Change> {
-  proved require 0 <= first <= first + diffs.size <= @sources.size
-    and before.sources.size == @sources.size
+  proved require are_indexes(indexes, @sources.size) and diffs.size == indexes.size
+  proved require before.sources.size == @sources.size
+  proved require every k, i in indexes { @sources[i].differs_by(before.sources[i], diffs[k]) }
   proved require every i, source in @sources {
-    if first <= i < first + diffs.size {
-      source.differs_by(before.sources[i], diffs[i - first])
-    } else {
-      identical(source, before.sources[i])
-    }
+    indexes.has(i) or identical(source, before.sources[i])
   }
 
   claim @is_explained(before, result) and are_apart(result)
 
-  proof joining.joined_is_counted(@sources, @totals, first)
-  prove identical(@sources[..first], before.sources[..first])
-  spec head = joined(@sources[..first])
-  var whole =
-    Diff<T>.unchanged(@totals.start(first), proof_only(Lists { before: head, after: head }))
-  for i, diff in diffs {
-    invariant identical(whole.lists.before, joined(before.sources[..first + i]))
-    invariant identical(whole.lists.after, joined(@sources[..first + i]))
+  var whole = Diff<T>.unchanged(0, proof_only(Lists { before: [], after: [] })), done = 0
+  for slot, index in indexes {
+    invariant done == if slot == 0 { 0 } else { indexes[slot - 1] + 1 }
+    invariant @differs_up_to(before, whole, done)
 
+    @append_unchanged(edit whole, done, index, before)
     proof {
-      joining.joined_grows(@sources, first + i)
-      joining.joined_grows(before.sources, first + i)
-      joining.joined_is_counted(@sources, @totals, first + i + 1)
-      joining.joined_is_counted(before.sources, before.totals, first + i + 1)
+      joining.joined_grows(@sources, index)
+      joining.joined_grows(before.sources, index)
+      joining.joined_is_counted(@sources, @totals, index + 1)
+      joining.joined_is_counted(before.sources, before.totals, index + 1)
     }
 
-    whole.append(diff)
+    whole.append(diffs[slot])
+    done = index + 1
   }
 
-  stop = first + diffs.size
-  proof {
-    joining.joined_is_counted(@sources, @totals, stop)
-    joining.joined_is_counted(@sources, @totals, @sources.size)
-    joining.joined_splits(@sources, stop)
-    joining.joined_splits(before.sources, stop)
-    prove identical(@sources[stop..], before.sources[stop..])
-  }
-
-  spec tail = joined(@sources[stop..])
-  whole.append(
-    Diff.unchanged(
-      @totals.total() - @totals.start(stop),
-      proof_only(Lists { before: tail, after: tail }),
-    )
-  )
+  @append_unchanged(edit whole, done, @sources.size, before)
   whole.changes()
+}
+
+// Extends a diff over the sources from first up to stop, which haven't changed, without visiting
+// them.
+fn Sequence.append_unchanged(
+  self,
+  edit whole: Diff<T>,
+  first: Int,
+  stop: Int,
+  before: ProofOnly<Sequence<T>>,
+) {
+  proved require 0 <= first <= stop <= @sources.size and before.sources.size == @sources.size
+  proved require @differs_up_to(before, whole, first)
+  proved require every i in first..stop { identical(@sources[i], before.sources[i]) }
+  claim @differs_up_to(before, whole, stop)
+
+  proof {
+    joining.joined_is_counted(@sources, @totals, first)
+    joining.joined_is_counted(@sources, @totals, stop)
+    joining.joined_is_counted(before.sources, before.totals, stop)
+    joining.joined_splits(@sources[..stop], first)
+    joining.joined_splits(before.sources[..stop], first)
+    prove identical(@sources[first..stop], before.sources[first..stop])
+  }
+
+  spec kept = joined(@sources[first..stop])
+  size = @totals.start(stop) - @totals.start(first)
+  whole.append(Diff.unchanged(size, proof_only(Lists { before: kept, after: kept })))
 }
 
 // Shows a span of the source at an index, and as much of what's asked for around it as there is.
@@ -1159,6 +1199,13 @@ spec fn is_tracked<T: Owned + Copy>(sources: [Source<T>], history: History<T>) -
   opaque
 
   every i, source in sources { identical(history.items_now(i), source.items) }
+}
+
+// Whether a diff is between what the first `count` sources showed before and what they show now.
+spec fn Sequence.differs_up_to(self, before: Sequence<T>, diff: Diff<T>, count: Int) -> Bool {
+  0 <= count <= min(@sources.size, before.sources.size)
+    and identical(diff.lists.before, joined(before.sources[..count]))
+    and identical(diff.lists.after, joined(@sources[..count]))
 }
 
 // Whether the history has one more edit than before, or is just the same if no item was removed or

@@ -11,9 +11,9 @@ pub table Direction | sign: Int {
 // An edit's share in the source at an index.
 data Entry<T: Owned + Copy> { source: Int, patch: Patch<T> }
 
-// What has to be written to undo or redo a step. Each source from the one at index first on has a
-// list of patches, in the order to apply them.
-pub data Plan<T: Owned + Copy> { first: Int, patches: List<List<Patch<T>>> }
+// What has to be written to undo or redo a step. sources has the index of each one that the step
+// changes, from the lowest up. Each has a list of patches, in the order to apply them.
+pub data Plan<T: Owned + Copy> { sources: List<Int>, patches: List<List<Patch<T>>> }
 
 // A source's items, and how many entries stand in it, including any that have been forgotten.
 spec data Version<T: Owned + Copy> { snapshot: Snapshot<T>, edits: Int }
@@ -227,7 +227,7 @@ pub fn History.first_locked(self, direction: Direction, locks: [Bool]) -> Int? {
 pub fn History.travel(edit self, direction: Direction) -> Plan<T> {
   proved require 0 <= @undo_count + direction.sign <= @step_count() and not @is_mid_step()
   claim @has_traveled(old self, direction.sign) and @source_count() == (old self).source_count()
-  claim 0 <= result.first and result.first + result.patches.size <= @source_count()
+  claim result.is_within(@source_count())
   claim every i in 0..@source_count() {
     connect(result.patches_for(i), (old self).snapshot(i), @snapshot(i))
   }
@@ -251,16 +251,16 @@ pub fn History.travel(edit self, direction: Direction) -> Plan<T> {
 
   step = @next_step(direction)
   plan = @plan(@borders[step], @borders[step + 1], direction)
-  for i, patches in plan.patches {
+  for i, index in plan.sources {
     invariant @leads.size == old @leads.size
     invariant every source, lead in @leads {
-      distance = if source < plan.first + i { plan.patches_for(source).size } else { 0 }
+      distance = if plan.sources[..i].has(source) { plan.patches_for(source).size } else { 0 }
       if lead is some(now) {
         (old @leads)[source] is some(was) and now == was + direction.sign * distance
       }
     }
 
-    @leads[plan.first + i] = moved(@leads[plan.first + i], direction.sign * patches.size)
+    @leads[index] = moved(@leads[index], direction.sign * plan.patches[i].size)
   }
 
   @undo_count += direction.sign
@@ -272,31 +272,37 @@ pub fn History.travel(edit self, direction: Direction) -> Plan<T> {
 fn History.plan(self, start: Int, end: Int, direction: Direction) -> Plan<T> {
   proved require 0 <= start < end <= @entries.size
   spec origin = if direction == :undo { end } else { start }
-  claim 0 <= result.first and result.first + result.patches.size <= @source_count()
+  claim result.is_within(@source_count())
   claim result.connects(@versions[origin], @versions[start + end - origin], direction)
   claim if direction == :undo { result.rewinds(@entries[start..end]) }
 
-  var first = @entries[start].source, last = first
-  for at in start..end {
-    invariant 0 <= first <= last < @source_count()
-    invariant every k in start..at { first <= @entries[k].source <= last }
-
-    first = min(first, @entries[at].source)
-    last = max(last, @entries[at].source)
-  }
-
-  var plan = Plan { first, patches: List.filled(last - first + 1, List<Patch<T>>()) }
+  sources = @sources_within(start, end)
+  spec listed = sources
+  var plan = Plan { patches: List.filled(sources.size, List<Patch<T>>()), sources }
   for done in 0..end - start {
-    invariant plan.first == first and plan.patches.size == last - first + 1
+    invariant identical(plan.sources, listed) and plan.patches.size == listed.size
     invariant plan.connects(@versions[origin], @versions[origin + direction.sign * done], direction)
     invariant if direction == :undo { plan.rewinds(@entries[end - done..end]) }
 
     Entry { source, patch } =
       @entries[if direction == :undo { end - 1 - done } else { start + done }]
-    plan.patches[source - first].push(if direction == :undo { patch.inverse() } else { patch })
+    slot = plan.sources.partition_point(other => other < source)
+    plan.patches[slot].push(if direction == :undo { patch.inverse() } else { patch })
   }
 
   plan
+}
+
+// Lists the sources of the entries from start up to end.
+fn History.sources_within(self, start: Int, end: Int) -> List<Int> {
+  proved require 0 <= start <= end <= @entries.size
+  claim are_indexes(result, @source_count())
+  claim every k in start..end { result.has(@entries[k].source) }
+
+  var sources = @entries[start..end].map(entry => entry.source)
+  sources.sort()
+  sources.dedup()
+  sources
 }
 
 // A lead that overflows could never get back to 0, since no history holds that many entries.
@@ -480,8 +486,19 @@ pub spec fn History.has_traveled(self, before: History<T>, distance: Int) -> Boo
     and @keeps_marks(before)
 }
 
+// Whether these are indexes into a list of this size, from the lowest up and with no repeats.
+pub spec fn are_indexes(indexes: [Int], size: Int) -> Bool {
+  every j, index in indexes {
+    0 <= index < size and every i in 0..j { indexes[i] < index }
+  }
+}
+
+pub spec fn Plan.is_within(self, source_count: Int) -> Bool {
+  @patches.size == @sources.size and are_indexes(@sources, source_count)
+}
+
 pub spec fn Plan.patches_for(self, source: Int) -> [Patch<T>] {
-  if @first <= source < @first + @patches.size { @patches[source - @first] } else { [] }
+  if @sources.find(source) is some(slot) and slot < @patches.size { @patches[slot] } else { [] }
 }
 
 // Whether the plan takes each source from one version to the other.

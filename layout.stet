@@ -66,7 +66,7 @@ pub fn Layout.span(self, index: Int) -> Span {
   claim result == @spans[index]
 
   start = @span_starts.at(index)
-  Span { start, end: start + (@totals.start(index + 1) - @totals.start(index)) }
+  Span { start, end: start + @totals.size_of(index) }
 }
 
 pub fn Layout.serial(self, index: Int) -> Int {

@@ -27,6 +27,13 @@ pub fn Totals.start(self, index: Int) -> Int {
   @stored.at(index)
 }
 
+pub fn Totals.size_of(self, index: Int) -> Int {
+  proved require 0 <= index < @count()
+  claim result == @starts[index + 1] - @starts[index]
+
+  @start(index + 1) - @start(index)
+}
+
 pub fn Totals.total(self) -> Int {
   claim result == @starts[@starts.size - 1]
 

@@ -35,6 +35,29 @@ pub proof fn joined_is_counted<T: Owned + Copy>(sources: [Source<T>], totals: To
   if index > 0 { joined_is_counted(sources, totals, index - 1) }
 }
 
+// If no part is larger than its source, putting one of them right can't make the totals too large.
+// This says so of the first `count` sources.
+pub proof fn falls_short<T: Owned + Copy>(
+  sources: [Source<T>],
+  totals: Totals,
+  index: Int,
+  count: Int,
+) {
+  require totals.count() == sources.size
+    and 0 <= index < sources.size
+    and 0 <= count <= sources.size
+  require every i, source in sources { totals.size_of(i) <= source.layout.size() }
+  decreases count
+
+  spec growth = if index < count { sources[index].layout.size() - totals.size_of(index) } else { 0 }
+  claim totals.starts[count] + growth <= joined(sources[..count]).size
+
+  if count > 0 {
+    falls_short(sources, totals, index, count - 1)
+    joined_grows(sources, count - 1)
+  }
+}
+
 // Sources that have no excerpts take up no positions.
 pub proof fn nothing_between<T: Owned + Copy>(
   sources: [Source<T>],

@@ -101,34 +101,22 @@ proof fn items_stay<T: Owned + Copy>(
   }
 }
 
-// The sources from first up to stop have changed since before, and each source has its items of
-// some step. So the first `count` sources show no more items than they had at that step.
+// If each source has its items of some step, the first `count` sources show no more items than they
+// had at that step.
 proof fn shown_are_stored<T: Owned + Copy>(
-  before: Sequence<T>,
+  history: History<T>,
   sources: [Source<T>],
   steps: Int,
-  first: Int,
-  stop: Int,
   count: Int,
 ) {
-  require sources.size == before.sources.size
-    and 0 <= first <= stop <= sources.size
-    and 0 <= count <= sources.size
-  require every i, source in sources {
-    identical(source.items, before.history.items_after(steps, i))
-      and (first <= i < stop or identical(source, before.sources[i]))
-  }
-
+  require 0 <= count <= sources.size
+  require every i, source in sources { identical(source.items, history.items_after(steps, i)) }
   decreases count
-
-  spec starts = before.totals.starts
-  spec changed = sources[min(first, count)..min(stop, count)]
-  spec kept = starts[count] - (starts[min(stop, count)] - starts[min(first, count)])
-  claim kept + changed.map(source => source.layout.size()).sum()
-    <= before.history.size_after(steps, count)
+  claim joined(sources[..count]).size <= history.size_after(steps, count)
 
   if count > 0 {
-    shown_are_stored(before, sources, steps, first, stop, count - 1)
+    shown_are_stored(history, sources, steps, count - 1)
+    joining.joined_grows(sources, count - 1)
     source = sources[count - 1]
     picking.shown_or_hidden(source.items, source.layout, source.items.size)
     prove source.shown().size <= source.items.size
