@@ -80,6 +80,10 @@ pub fn Totals.replace(edit self, first: Int, stop: Int, sizes: [Int]) {
   for at, size in sizes {
     invariant ends.size == at and end == if at == 0 { @starts[first] } else { ends[at - 1] }
     invariant end == @starts[first] + sizes[..at].sum()
+    invariant @starts[first] <= end <= Size.largest()
+    invariant every j, later in ends {
+      @starts[first] <= later <= end and every i in 0..j { ends[i] <= later }
+    }
 
     if size > Size.largest() - end { too_many_items() }
     end += size
@@ -88,6 +92,7 @@ pub fn Totals.replace(edit self, first: Int, stop: Int, sizes: [Int]) {
 
   growth = end - @start(stop)
   if growth > Size.largest() - @total() { too_many_items() }
+  prove every start in before { start <= @total() }
   @stored.replace(first + 1, stop + 1, ends, growth)
   @starts = @stored.numbers
 }
