@@ -19,7 +19,7 @@ import ./patch { carried_by_all }
 import ./proofs/joining { has_its_share, is_counted, joined }
 import ./proofs/picking
 import ./source { Source }
-import ./totals { Totals }
+import ./totals { Stride, Totals }
 
 pub type Change = change.Change
 
@@ -179,10 +179,10 @@ pub fn Sequence.slice(self, start: Int, end: Int) -> List<T> fails Refusal {
 
     index = @totals.holder(position)
     base = @totals.start(index)
-    stop = min(end, @totals.start(index + 1))
+    count: Stride = min(end, @totals.start(index + 1)) - position
     proof joining.source_is_joined(@sources, @totals, index)
-    @sources[index].copy_shown(position - base, stop - base, edit items)
-    position = stop
+    @sources[index].copy_shown(position - base, position + count - base, edit items)
+    position += count
   }
 
   items

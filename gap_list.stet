@@ -65,18 +65,19 @@ pub fn GapList.find_near(self, number: Int, near: Int) -> Int? {
   }
 
   size = @size()
-  var first = near, stop = near
-  while stop - first < size {
-    invariant 0 <= first <= stop <= size and every i in first..stop { @numbers[i] != number }
-    decreases size - (stop - first)
+  var reach = 0
+  while reach < size {
+    invariant every i, other in @numbers {
+      if near - reach <= i < near + reach { other != number }
+    }
 
-    reach = (stop - first) / 2 + 32
-    new_first = max(first - reach, 0)
-    new_stop = min(stop + reach, size)
-    if @find_within(number, stop, new_stop) is some(index) { return index }
-    if @find_within(number, new_first, first) is some(index) { return index }
-    first = new_first
-    stop = new_stop
+    decreases size - reach
+
+    wider = reach + reach / 2 + 32
+    found = @find_within(number, min(near + reach, size), min(near + wider, size))
+      else @find_within(number, max(near - wider, 0), max(near - reach, 0))
+    if found is not none { return found }
+    reach = wider
   }
 
   none

@@ -9,7 +9,7 @@ import ./patch as patching {
 }
 import ./proofs/picking { pick }
 import ./proofs/reporting
-import ./totals
+import ./totals { Stride }
 
 pub type Source<T: Owned + Copy> { pub readonly items: List<T>, pub readonly layout: Layout }
   claim @layout.extent() <= @items.size
@@ -27,7 +27,7 @@ pub fn Source.copy_shown(self, start: Int, end: Int, edit out: List<T>) {
 
     index = @layout.totals.holder(position)
     offset = @layout.offset_in(index, position)
-    count = min(end, @layout.totals.start(index + 1)) - position
+    count: Stride = min(end, @layout.totals.start(index + 1)) - position
     proof picking.span_is_shown(@items, @layout, index, offset, offset + count)
     out.extend(@items[offset..offset + count])
     position += count

@@ -12,6 +12,10 @@ pub type Totals { stored: GapList, pub readonly starts: ProofOnly<List<Int>> }
     every i in 0..j { @starts[i] <= @starts[j] }
   }
 
+// How far a loop over the parts moves on. A program that imports the package can't tell from the
+// claims that such a loop ends, but it can from this type.
+pub type Stride = Int where it > 0
+
 pub spec fn Totals.count(self) -> Int { @starts.size - 1 }
 
 pub fn Totals.new() -> Totals {
@@ -43,9 +47,7 @@ pub fn Totals.total(self) -> Int {
 // Returns the index of the part that holds the item at a position. That's never an empty part.
 pub fn Totals.holder(self, position: Int) -> Int {
   proved require 0 <= position < @total()
-
-  // These avoid `count()`, since `stet add` only sees that a caller's loop ends from plain claims.
-  claim 0 <= result < @starts.size - 1
+  claim 0 <= result < @count()
   claim @starts[result] <= position < @starts[result + 1]
 
   @stored.count_up_to(position) - 1

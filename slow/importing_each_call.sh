@@ -3,7 +3,7 @@
 # generic code again, for the program's own items and just the calls that it makes. So it can fail
 # though the package's proofs pass.
 #
-# This tries each call by itself, which takes about a minute. Run it from the project's top.
+# This tries each call by itself, which takes a minute or two. Run it from the project's top.
 set -eu
 
 package=$PWD

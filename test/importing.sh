@@ -12,8 +12,9 @@ cd "$work"
 stet new . tool empty
 stet add "$package" local/excerpts
 
-# The README's example.
-sed -n '/^```stet$/,/^```$/p' "$package/README.md" | grep -v '^```' > src/main.stet
+# The README's example, in a program that has to be proved to end.
+echo 'must terminate' > src/main.stet
+sed -n '/^```stet$/,/^```$/p' "$package/README.md" | grep -v '^```' >> src/main.stet
 stet release
 out/main > "$work/printed"
 printf '%s\n' 'pearpear tree' 'apple, fig, plum' 'oak, tree' 'pearpear tree' 'true' |
