@@ -583,6 +583,8 @@ pub fn Sequence.edit_source(
     @history.finish_step()
   }
 
+  // No excerpt was opened, so no id has come back.
+  proof none_is_opened(old self, self)
   changes
 }
 
@@ -814,7 +816,7 @@ fn Sequence.travel(edit self, direction: Direction) -> List<Change> {
   spec before = old self
   claim @has_traveled(before, direction.sign)
   claim @is_explained(before, result) and are_apart(result)
-  claim @reuses_no_id(before)
+  claim @reuses_no_id(before) by { none_is_opened(before, self) }
   claim if direction == :undo { @can_retrace(before) }
   claim before totals.too_many_items() {
     (old self).is_too_large_after(old @history.undo_count + direction.sign)

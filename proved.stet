@@ -130,6 +130,7 @@ fn Call.edits(self) -> Bool { @edits_combined() or self is :edit_source(_, _, _,
 fn Call.make(self, edit view: Sequence<Int>) {
   spec kept = old view.undo_count() + if @edits() { 0 } else { old view.redo_count() }
   claim view.keeps_steps(old view, kept)
+  claim view.undo_count() >= old view.undo_count() - if self is :undo { 1 } else { 0 }
   claim if @edits_combined() or self is :begin_group | :end_group | :undo {
     view.can_retrace(old view)
   }
@@ -187,9 +188,19 @@ pub fn undoing_restores_every_excerpt(edit view: Sequence<Int>, calls: [Call]) {
 
     undoes_one_of_them = call is :undo and view.undo_count() > steps
     if call.edits_combined() or call is :begin_group | :end_group or undoes_one_of_them {
+      spec before = view
       call.make(edit view)
+
+      // It led back before the call, which can be retraced.
+      proof still_leads_back(old view, before, view)
     }
   }
+}
+
+proof fn still_leads_back(earlier: Sequence<Int>, before: Sequence<Int>, after: Sequence<Int>) {
+  require before.leads_back_to(earlier) and after.can_retrace(before)
+  require earlier.undo_count() <= after.undo_count()
+  claim after.leads_back_to(earlier)
 }
 
 // A sequence, and all that a call on it could be given.

@@ -117,6 +117,7 @@ pub fn Source.close(edit self, index: Int, base: Size) -> List<Change> {
 pub fn Source.replace(edit self, span: Span, items: [T], base: Size) -> (List<Change>, Patch<T>) {
   proved require 0 <= span.start <= span.end <= @items.size
   claim @is_splice_of(old self, span.start, span.end, items)
+  claim @layout.opens_none_since(old @layout)
   claim explains(result.0, (old self).shown(), @shown(), base)
   claim identical(result.1.before.items, old @items) and identical(result.1.after.items, @items)
 
@@ -160,6 +161,7 @@ fn follow_edit<T: Owned + Copy>(
   claim result.0 == pick(before, old layout, true, 0, span.start).size
   claim result.1 == pick(before, old layout, true, 0, span.end).size
   claim result.2 == if (old layout).is_hit(span.start, span.end) { items.size } else { 0 }
+  claim layout.extent() <= after.size and layout.opens_none_since(old layout)
 
   // Of the shown items, only that range has changed.
   spec was = shown_of(before, old layout)

@@ -122,3 +122,13 @@ proof fn shown_are_stored<T: Owned + Copy>(
     prove source.shown().size <= source.items.size
   }
 }
+
+// An id can only come back if an excerpt is opened.
+proof fn none_is_opened<T: Owned + Copy>(before: Sequence<T>, after: Sequence<T>) {
+  require after.sources.size == before.sources.size
+  require every i, source in after.sources {
+    identical(source, before.sources[i]) or source.layout.opens_none_since(before.sources[i].layout)
+  }
+
+  claim after.reuses_no_id(before)
+}
