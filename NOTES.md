@@ -22,6 +22,7 @@ None.
 16. A source's items never change while it's locked.
 17. With no source locked, every call answers as it would if there were no locks.
 18. A source that I marked as unsaved is listed as unsaved until I next mark it as saved.
+19. Going through a source's excerpts from either end, to show or hide, takes time about in proportion to their number. So does undoing or redoing one edit across them.
 
 ## Other rules
 - Context is a number of items. For context in lines, make the lines the items.

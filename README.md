@@ -67,13 +67,15 @@ A *position* counts items in the combined sequence, and an *offset* counts them 
 - **A lock stops undo and redo too,** if their step has any piece in that source. None of the step is taken, so unlock the source to get past it.
 - **Refusals.** A bad range, source or count fails with a `Refusal`, as does inserting when there's no excerpt. The history's are `:nothing_to_undo`, `:nothing_to_redo`, `:no_open_group` for ending a group, and `:group_is_open` for undoing, redoing or forgetting inside one. A refusal doesn't end a group, so end it on that path too.
 
-Translating takes a few binary searches. An edit also moves the rest of its source, and adds to a number for each later excerpt of that source and each later source. With 100,000 excerpts in 20 MB, bench/main.stet measured under 0.5 µs to translate there and back. An edit took about 3 µs with 1,000 sources, 17 µs with 100,000, and 600 µs with one.
+Translating takes a few binary searches. An edit that changes a source's size also moves the rest of that source's items. With 100,000 excerpts in 20 MB, bench/main.stet measured about 0.5 µs or less to translate there and back. An edit took about 3 µs with 1,000 sources, 10 µs with 100,000, and 700 µs with one. So a replace-all that's made call by call in one large source is slow, and so is its undo: 100,000 replacements in 20 MB take about a minute.
 
-Finding a snapshot's excerpt takes a binary search if it hasn't moved, and otherwise a scan of the ids in its own source. With all 100,000 excerpts in one source, that scan took about 6 µs.
+Showing, expanding, shrinking and closing move no items. Like an edit, each may update the excerpts between itself and the last change in its source, and the sources between that and the last one that changed. So going through a source's excerpts from either end takes time about in proportion to their number, such as 0.1 to 0.4 s for 400,000. Other orders are slower: with 100,000 excerpts in one source, showing them in no useful order took 10 µs each.
 
-Some calls also pass over sources that have no excerpt: `list` and `excerpts`, finding the outermost excerpt for a caret at either end, and an edit that runs across sources. With 100,000 sources and just two excerpts, such a caret took 100 µs and such an edit 400 µs.
+Finding a snapshot's excerpt takes a binary search if it hasn't moved or is gone. Otherwise it takes a scan of its own source's ids, outward from the last excerpt that was shown, hidden or edited there. That's short in a pass that shows or hides, but `current` and a refused call leave the scan's starting point where it was. With 100,000 excerpts in one source, a scan for any one of them took about 10 µs.
 
-The history keeps each piece's old and new items, and about 140 bytes more for a small edit. Undoing or redoing a small edit takes about as long as making it. A group of 100,000 replacements over 1,000 sources of 20 KB took about 0.1 s. Each piece moves the later excerpts of its source, so one edit across very many excerpts of a single source is much slower to undo than to make. Undoing a deletion across 100,000 excerpts took under 0.05 s with 1,000 sources or 100,000, but 10 s with one.
+Some calls also pass over sources that have no excerpt: `list` and `excerpts`, finding the outermost excerpt for a caret at either end, and an edit that runs across sources. With 100,000 sources and just two excerpts, such a caret took 200 µs and such an edit 400 µs.
+
+The history keeps each piece's old and new items, and about 140 bytes more for a small edit. Undoing or redoing a small step takes about as long as making it, however far apart its sources are. A group of 100,000 replacements over 1,000 sources of 20 KB took about 0.1 s. Undoing or redoing one edit across many excerpts takes time about in proportion to their number, such as 0.3 s for 400,000 in one source.
 
 ## What's proved
 **Reading**
@@ -123,7 +125,7 @@ The history keeps each piece's old and new items, and about 140 bytes more for a
 
 ## Where the proofs stop
 - What's proved of each call, including that no guard fails, is checked for items of Int, u8 and Text. The laws that relate several calls or excerpts, such as that a position translates back, are checked for Int. The code only copies and moves items, and never looks at one. To have a claim proved for your own type, put it on a function of yours that makes the call. There, write `contents()` for the combined sequence, since a claim can only use `list()` if your code calls it too.
-- Your program keeps the package's run-time checks, so `stet add` reports about 160 "unproved guards" beside three calls of `panic`. proved.stet is what proves that those guards never fail. Because of the panics, code under `must not panic` can't change a sequence.
+- Your program keeps the package's run-time checks, so `stet add` reports about 170 "unproved guards" beside three calls of `panic`. proved.stet is what proves that those guards never fail. Because of the panics, code under `must not panic` can't change a sequence.
 - The proofs don't cover running out of memory, or how long a call takes.
 
 ## What's only tested
@@ -131,7 +133,9 @@ The history keeps each piece's old and new items, and about 140 bytes more for a
 - That the changes of an undo or redo cover no item that was left in place.
 - That `unsaved_sources` lists no more than it should: an edit, undo or redo leaves other sources saved, and undoing or redoing back to a mark makes a source saved again. Also that a source is unsaved after its items are replaced by equal ones.
 - That the history lists just the sources that a step removed items from or put items into, so that a lock on any other doesn't stop its undo or redo.
-- That a group of 100,000 replacements over 1,000 sources of 20 KB is undone or redone within two seconds, by test/large_group.stet. In one source of 20 MB, it takes about a minute. The history's memory was only measured by hand.
+- That a group of 100,000 replacements over 1,000 sources of 20 KB is undone or redone within two seconds, by test/large_group.stet. The history's memory was only measured by hand.
+- That a pass from either end over 400,000 excerpts of one source takes two seconds at most, as does undoing or redoing one edit across them, by test/large_log.stet and test/any_pass.stet.
+- That 1,000 small steps among 100,000 sources are undone or redone in under half a second, by test/many_sources.stet.
 - A `Refusal`'s message, and that an id can be printed and used as a Map's key.
 - That a program which imports the package can be released. test/importing.sh tries the example above. slow/importing_each_call.sh tries each call, and has to be run by hand.
 - What the demo prints.
