@@ -200,11 +200,6 @@ pub fn Sequence.excerpts(self) -> List<Excerpt> {
   var excerpts = List<Excerpt>()
   for index, source in @sources {
     invariant every excerpt in excerpts { @presents(excerpt) and excerpt.source.index < index }
-    invariant fill(excerpts, @totals.starts[index])
-    invariant every excerpt in excerpts { @is_current(excerpt) }
-    invariant every excerpt: Excerpt {
-      if @is_current(excerpt) and excerpt.source.index < index { excerpts.has(excerpt) }
-    }
 
     for number in 0..source.layout.span_count() {
       invariant fill(excerpts, @totals.starts[index] + source.layout.totals.starts[number])
@@ -912,8 +907,6 @@ fn Sequence.net_changes(
 
     @append_unchanged(edit whole, done, index, before)
     proof {
-      joining.joined_grows(@sources, index)
-      joining.joined_grows(before.sources, index)
       joining.joined_is_counted(@sources, @totals, index + 1)
       joining.joined_is_counted(before.sources, before.totals, index + 1)
     }
@@ -944,9 +937,7 @@ fn Sequence.append_unchanged(
     joining.joined_is_counted(@sources, @totals, first)
     joining.joined_is_counted(@sources, @totals, stop)
     joining.joined_is_counted(before.sources, before.totals, stop)
-    joining.joined_splits(@sources[..stop], first)
     joining.joined_splits(before.sources[..stop], first)
-    prove identical(@sources[first..stop], before.sources[first..stop])
   }
 
   spec kept = joined(@sources[first..stop])

@@ -109,7 +109,6 @@ pub fn GapList.replace(edit self, first: Int, stop: Int, numbers: [Int], growth:
   // If no later number changes, the gap can stay where it is, however far away that may be.
   if numbers.size == stop - first and growth == 0 {
     for i, number in numbers {
-      invariant @numbers.size == old @numbers.size
       invariant every k, now in @numbers {
         now == if first <= k < first + i { numbers[k - first] } else { (old @numbers)[k] }
       }

@@ -52,10 +52,7 @@ pub proof fn falls_short<T: Owned + Copy>(
   spec growth = if index < count { sources[index].layout.size() - totals.size_of(index) } else { 0 }
   claim totals.starts[count] + growth <= joined(sources[..count]).size
 
-  if count > 0 {
-    falls_short(sources, totals, index, count - 1)
-    joined_grows(sources, count - 1)
-  }
+  if count > 0 { falls_short(sources, totals, index, count - 1) }
 }
 
 // Sources that have no excerpts take up no positions.
@@ -174,9 +171,6 @@ pub proof fn shares_are_counted<T: Owned + Copy>(
   if first < stop - 1 {
     shares_are_counted(before, after, totals, first, number, start, end, items, stop - 1)
   }
-
-  prove after[stop - 1].shown().size
-    <= before[stop - 1].shown().size + if stop - 1 == first { items.size } else { 0 }
 }
 
 // If only one source has changed, what explains that one explains the whole.

@@ -116,10 +116,8 @@ proof fn shown_are_stored<T: Owned + Copy>(
 
   if count > 0 {
     shown_are_stored(history, sources, steps, count - 1)
-    joining.joined_grows(sources, count - 1)
     source = sources[count - 1]
     picking.shown_or_hidden(source.items, source.layout, source.items.size)
-    prove source.shown().size <= source.items.size
   }
 }
 
