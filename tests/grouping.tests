@@ -1,3 +1,4 @@
+import excerpts { SourceId }
 import ./helpers { changed, picture, pictured }
 
 test "nested groups are one step, whose changes go from left to right" {
@@ -44,4 +45,17 @@ test "a group with no edit is no step" {
   view.delete(1, 1)
   view.end_group()
   expect view.undo_count() == 0 and view.redo_count() == 1
+}
+
+test "a group's pieces in two sources are one change, until an item is shown between them" {
+  var view = pictured("[ab] c[]d ef [gh]")
+  view.begin_group()
+  view.replace(2, 3, "Y")
+  view.replace(1, 2, "X")
+  view.end_group()
+  expect view.undo() == changed(1, 2, 2)
+
+  view.show(SourceId { index: 1 }, 0, 1)
+  expect view.redo() == changed(1, 1, 1) + changed(3, 1, 1)
+  expect picture(view) == "[aX] [c]d ef [Yh]"
 }

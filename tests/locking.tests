@@ -152,3 +152,17 @@ test "undoing a group names the first source that was added, even if its pieces 
   expect view.undo() fails :nothing_to_undo
   expect view.is_locked(second) and view.is_locked(third)
 }
+
+test "a group with pieces on both sides of a locked source can be undone and redone" {
+  var view = pictured("[ab] [cd] [ef]")
+  view.begin_group()
+  view.delete(0, 2)
+  view.insert(4, "XYZ", :after)
+  view.end_group()
+  expect picture(view) == "[] [cd] [efXYZ]"
+
+  view.lock(second)
+  expect view.undo() == changed(0, 0, 2) + changed(6, 3, 0)
+  expect view.redo() == changed(0, 2, 0) + changed(4, 0, 3)
+  expect unsaved(view) == [0, 2]
+}

@@ -47,6 +47,23 @@ test "a bad source or excerpt is given back as it was passed" {
   expect view.is_locked(source) fails unknown
 }
 
+test "of several bad arguments, the refusal names the first, and too short comes last" {
+  var view = pictured("a[bc]d")
+  kept = view.excerpts()[0]
+  expect view.show(letters, 2, 9, context: -1) fails :bad_range(BadRange {
+    start: 2,
+    end: 9,
+    size: 4,
+  })
+
+  expect view.expand(kept, -1, -2) fails :negative_count(-1)
+  expect view.shrink(kept, 9, -2) fails :negative_count(-2)
+
+  view.close(kept)
+  expect view.expand(kept, before: -1) fails :stale_excerpt(_)
+  expect view.shrink(kept, before: -1) fails :stale_excerpt(_)
+}
+
 fn sample_excerpt() -> Excerpt { sample().excerpts()[1] }
 
 fn message(refusal: Refusal) -> Text { "{refusal}" }

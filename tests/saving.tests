@@ -120,3 +120,22 @@ test "marking a source as unsaved isn't a step, and works in a group and on a lo
   view.forget_history()
   expect unsaved(view) == [1]
 }
+
+test "marking as saved in a group replaces a lost mark, and a lost mark stays lost through undo" {
+  var view = pictured("[ab] [cd]")
+  view.begin_group()
+  view.mark_unsaved(letters)
+  view.delete(0, 1)
+  view.mark_saved(letters)
+  view.end_group()
+  expect unsaved(view).is_empty()
+  view.undo()
+  expect unsaved(view) == [0]
+  view.redo()
+  expect unsaved(view).is_empty()
+
+  view.mark_unsaved(digits)
+  view.delete(1, 2)
+  view.undo()
+  expect picture(view) == "[b] [cd]" and unsaved(view) == [1]
+}

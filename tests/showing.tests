@@ -1,5 +1,5 @@
 import excerpts { Change, Sequence, SourceId }
-import ./helpers { changed, digits, letters, picture, unshown }
+import ./helpers { changed, digits, ids, letters, picture, pictured, unshown }
 
 test "a new sequence is empty" {
   view = Sequence<Text>.new()
@@ -75,4 +75,11 @@ test "context keeps characters whole when they're the items" {
   view.delete(0, 6)
   expect Text.from_chars(view.source_items(source)) == "caf"
   expect view.excerpts().map(excerpt => (excerpt.start, excerpt.end)) == [(3, 3)]
+}
+
+test "showing around an empty excerpt reports two changes that touch, and keeps its id" {
+  var view = pictured("ab[]cde")
+  kept = ids(view)
+  expect view.show(letters, 0, 5) == changed(0, 0, 2) + changed(2, 0, 3)
+  expect picture(view) == "[abcde]" and ids(view) == kept
 }

@@ -114,3 +114,25 @@ test "forgetting the history keeps the sources, and leaves nothing to undo or re
   expect picture(view) == "[bc]"
   expect view.undo() fails :nothing_to_undo
 }
+
+test "undoing a deletion that merged excerpts shows the items that were hidden" {
+  var view = pictured("a[b]cd[e]fgh")
+  kept = view.excerpts()[0]
+  expect view.edit_source(letters, 1, 8, "") == changed(0, 2, 0)
+  expect picture(view) == "a[]"
+  expect view.undo() == changed(0, 0, 7)
+  expect picture(view) == "a[bcdefgh]" and ids(view) == [kept.id]
+}
+
+test "a copy of a sequence has its own history, marks and locks" {
+  var view = pictured("a[bc]d")
+  kept = view.excerpts()[0]
+  view.delete(0, 1)
+  var other = copy view
+  view.lock(letters)
+
+  expect other.undo() == changed(0, 0, 1)
+  other.expand(kept, after: 1)
+  expect picture(other) == "a[bcd]" and unsaved(other).is_empty() and not other.is_locked(letters)
+  expect picture(view) == "a[c]d" and unsaved(view) == [0] and view.undo_count() == 1
+}
