@@ -9,6 +9,7 @@ pub module
 must be proved
 must terminate
 
+part sequence/checking, sequence/finding, sequence/routing, sequence/traveling
 part proofs/placing
 
 import ./change { are_apart, explains, is_report, only_insert, only_remove }
@@ -753,429 +754,6 @@ pub fn Sequence.is_locked(self, source: SourceId) -> Bool fails Refusal {
   @locks[source.index]
 }
 
-fn Sequence.check_source(self, source: SourceId) fails Refusal {
-  if not 0 <= source.index < @sources.size { fail :unknown_source(source) }
-}
-
-fn Sequence.check_lock(self, index: Int) fails Refusal {
-  proved require 0 <= index < @sources.size
-
-  if @locks[index] { fail :locked_source(SourceId { index }) }
-}
-
-// Checks the source at index first, and each later one that shows an item before position end.
-fn Sequence.check_edit_locks(self, first: Int, end: Int) fails Refusal {
-  proved require 0 <= first < @sources.size and end <= @totals.total()
-  spec base = @totals.starts[first]
-  claim if fails why {
-    why is :locked_source(named)
-      and @has_lock(named)
-      and (named.index == first or @shows_within(named.index, base, end))
-  }
-
-  claim every i, is_locked in @locks {
-    if is_locked and (i == first or @shows_within(i, base, end)) {
-      fails why and why is :locked_source(named) and named.index <= i
-    }
-  }
-
-  @check_lock(first)
-  for index in first + 1..@totals.reached(first, end) + 1 {
-    if @locks[index] and @totals.size_of(index) > 0 { fail :locked_source(SourceId { index }) }
-  }
-}
-
-// Checks each source that an undo or redo would write to.
-fn Sequence.check_step_locks(self, direction: Direction) fails Refusal {
-  proved require 0 <= @history.undo_count + direction.sign <= @history.step_count()
-  spec locked = @lock_against_step(@history.next_step(direction))
-  claim succeeds == (locked is none)
-  claim if fails why { why.blames_lock(locked) }
-  claim if succeeds {
-    @history.spares(@locks, @history.undo_count + direction.sign)
-  }
-
-  if @history.first_locked(direction, @locks) is some(index) {
-    fail :locked_source(SourceId { index })
-  }
-}
-
-fn Sequence.check_no_group(self) fails Refusal {
-  if @history.open_groups > 0 { fail :group_is_open }
-}
-
-// Undoes or redoes a step.
-fn Sequence.travel(edit self, direction: Direction) -> List<Change> {
-  proved require @history.open_groups == 0
-  proved require 0 <= @history.undo_count + direction.sign <= @history.step_count()
-  spec before = old self
-  claim @has_traveled(before, direction.sign)
-  claim @is_explained(before, result) and are_apart(result)
-  claim @reuses_no_id(before) by { none_is_opened(before, self) }
-  claim if direction == :undo { @can_retrace(before) }
-  claim before totals.too_many_items() {
-    (old self).is_too_large_after(old @history.undo_count + direction.sign)
-  }
-
-  claim layout.too_many_excerpts never called
-
-  plan = @history.travel(direction)
-  var diffs = List<Diff<T>>()
-  for slot, index in plan.sources {
-    invariant @sources.size == before.sources.size and diffs.size == slot
-    invariant every k, diff in diffs {
-      @sources[plan.sources[k]].differs_by(before.sources[plan.sources[k]], diff)
-    }
-
-    invariant every i, source in @sources {
-      if plan.sources[..slot].has(i) {
-        identical(source.items, @history.items_now(i))
-          and source.layout.opens_none_since(before.sources[i].layout)
-          and if carried_by_all(plan.patches_for(i), before.sources[i].layout.shape())
-              is some(expected) {
-                identical(source.layout.shape(), expected)
-              }
-      } else {
-        identical(source, before.sources[i])
-      }
-    }
-
-    diffs.push(@sources[index].apply_all(plan.patches[slot], proof_only(@history.snapshot(index))))
-  }
-
-  proof shown_are_stored(before.history, @sources, @history.undo_count, @sources.size)
-  recount(edit @totals, @sources, plan.sources)
-  @net_changes(plan.sources, diffs, proof_only(before))
-}
-
-// Brings the totals up to date, when only the sources at these indexes have changed. Those that
-// shrank go first, so that there's room for those that grew.
-fn recount<T: Owned + Copy>(edit counts: Totals, sources: [Source<T>], indexes: [Int]) {
-  proved require counts.count() == sources.size and are_indexes(indexes, sources.size)
-  proved require every i, source in sources {
-    indexes.has(i) or counts.size_of(i) == source.layout.size()
-  }
-
-  claim is_counted(sources, counts)
-  claim before totals.too_many_items() { joined(sources).size > 1 << 56 }
-
-  for slot, index in indexes {
-    invariant counts.count() == sources.size
-    invariant every k in 0..slot {
-      counts.size_of(indexes[k]) <= sources[indexes[k]].layout.size()
-    }
-
-    invariant every i, source in sources {
-      indexes.has(i) or counts.size_of(i) == source.layout.size()
-    }
-
-    counts.resize(index, min(counts.size_of(index), sources[index].layout.size()))
-  }
-
-  for slot, index in reverse indexes {
-    invariant counts.count() == sources.size
-    invariant every i, source in sources {
-      counts.size_of(i) <= source.layout.size()
-        and (indexes[..slot].has(i) or counts.size_of(i) == source.layout.size())
-    }
-
-    proof joining.falls_short(sources, counts, index, sources.size)
-    counts.resize(index, sources[index].layout.size())
-  }
-}
-
-// Joins the diffs of the sources at some indexes, which are all that have changed.
-fn Sequence.net_changes(
-  self,
-  indexes: [Int],
-  diffs: [Diff<T>],
-  before: ProofOnly<Sequence<T>>,
-) -> List<Change> {
-  proved require are_indexes(indexes, @sources.size) and diffs.size == indexes.size
-  proved require before.sources.size == @sources.size
-  proved require every k, i in indexes { @sources[i].differs_by(before.sources[i], diffs[k]) }
-  proved require every i, source in @sources {
-    indexes.has(i) or identical(source, before.sources[i])
-  }
-
-  claim @is_explained(before, result) and are_apart(result)
-
-  var whole = Diff<T>.unchanged(0, proof_only(Lists { before: [], after: [] })), done = 0
-  for slot, index in indexes {
-    invariant done == if slot == 0 { 0 } else { indexes[slot - 1] + 1 }
-    invariant @differs_up_to(before, whole, done)
-
-    @append_unchanged(edit whole, done, index, before)
-    proof {
-      joining.joined_is_counted(@sources, @totals, index + 1)
-      joining.joined_is_counted(before.sources, before.totals, index + 1)
-    }
-
-    whole.append(diffs[slot])
-    done = index + 1
-  }
-
-  @append_unchanged(edit whole, done, @sources.size, before)
-  whole.changes()
-}
-
-// Extends a diff over the sources from first up to stop, which haven't changed, without visiting
-// them.
-fn Sequence.append_unchanged(
-  self,
-  edit whole: Diff<T>,
-  first: Int,
-  stop: Int,
-  before: ProofOnly<Sequence<T>>,
-) {
-  proved require 0 <= first <= stop <= @sources.size and before.sources.size == @sources.size
-  proved require @differs_up_to(before, whole, first)
-  proved require every i in first..stop { identical(@sources[i], before.sources[i]) }
-  claim @differs_up_to(before, whole, stop)
-
-  proof {
-    joining.joined_is_counted(@sources, @totals, first)
-    joining.joined_is_counted(@sources, @totals, stop)
-    joining.joined_is_counted(before.sources, before.totals, stop)
-    joining.joined_splits(before.sources[..stop], first)
-  }
-
-  spec kept = joined(@sources[first..stop])
-  size = @totals.start(stop) - @totals.start(first)
-  whole.append(Diff.unchanged(size, proof_only(Lists { before: kept, after: kept })))
-}
-
-// Shows a span of the source at an index, and as much of what's asked for around it as there is.
-fn Sequence.show_around(
-  edit self,
-  index: Int,
-  span: Span,
-  before: Int,
-  after: Int,
-) -> List<Change> {
-  proved require 0 <= index < @sources.size and before >= 0 and after >= 0
-  proved require 0 <= span.start <= span.end <= @sources[index].items.size
-  claim @has_revealed(old self, SourceId { index }, span.start - before, span.end + after)
-  claim @is_explained(old self, result) and only_insert(result)
-  claim @reuses_no_id(old self)
-  claim before totals.too_many_items() { (old self).is_short_of_room(0) }
-  claim before layout.too_many_excerpts() { (old self).is_out_of_ids() }
-
-  start = span.start - min(before, span.start)
-  end = span.end + min(after, @sources[index].items.size - span.end)
-  changes = @sources[index].show(Span { start, end }, @totals.start(index))
-  proof joining.one_source_changed(old @sources, @sources, @totals, index, changes)
-  @totals.resize(index, @sources[index].layout.size())
-  changes
-}
-
-// Replaces a range of the combined sequence. The new items go to the excerpt on that side of start.
-fn Sequence.route_edit(edit self, start: Int, end: Int, items: [T], side: Side) -> List<Change>
-    fails Refusal {
-  proved require start == end or side == :after
-  spec is_valid =
-    0 <= start <= end <= old @size() and (items.is_empty() or (old self).has_excerpts())
-  spec locked = (old self).lock_against_edit(start, end, items.size, side)
-  claim succeeds == (is_valid and locked is none)
-  claim if fails why {
-    if is_valid { why.blames_lock(locked) } else { why.blames_edit(self, start, end, items) }
-  }
-
-  claim @keeps_locked_items(old self)
-  claim if succeeds { @is_edit_of(old self, start, end, items) }
-  claim if succeeds { @keeps_excerpts(old self, start, end, items.size, side) }
-  claim if succeeds { @keeps_items(old self, start, end, items.size) }
-  claim if succeeds and (old self).caret_to_source(start, side) is some(place) {
-    @stores(place, items)
-  }
-
-  claim if succeeds { @is_explained(old self, result) }
-  claim if succeeds { is_report(result, start, end - start, items.size) }
-  claim if succeeds { @has_recorded(old self, end - start, items.size) }
-  claim @can_retrace(old self)
-  claim before totals.too_many_items() { old @size() + items.size > 1 << 56 }
-  claim layout.too_many_excerpts never called
-
-  check_range(start, end, @size())
-  if start == end and items.is_empty() { return [] }
-  (first, number) = @locate(start, side) else fail :no_excerpts
-  prove @is_chosen(@excerpt(first, number), start, side)
-  @check_edit_locks(first, end)
-  @edit_sources(first, number, start, end, items)
-  change.report(start, end - start, items.size)
-}
-
-// Gives each source its share of an edit, which begins in an excerpt of the source at index first.
-fn Sequence.edit_sources(edit self, first: Int, number: Int, start: Int, end: Int, items: [T]) {
-  proved require @touches(first, number, start) and start <= end <= @totals.total()
-  spec before = old self
-  claim @is_edit_of(before, start, end, items)
-  claim @has_moved_borders(before, before.excerpt(first, number), start, end, items.size)
-  claim @keeps_items(before, start, end, items.size) by {
-    items_stay(before, self, before.excerpt(first, number), start, end, items.size)
-  }
-
-  claim @history.has_recorded_edit(before.history)
-  claim @can_retrace(before)
-  claim if start == end { @differs_only_in(before, SourceId { index: first }) }
-  claim every i, source in @sources {
-    i == first or before.shows_within(i, start, end) or identical(source, before.sources[i])
-  }
-
-  claim @sources[first].stores(
-    start - before.totals.starts[first] + before.sources[first].layout.hidden_before(number),
-    items,
-  )
-
-  claim before totals.too_many_items() { old @size() + items.size > 1 << 56 }
-  claim layout.too_many_excerpts never called
-
-  spec starts = @totals.starts
-  last = @totals.reached(first, end)
-  patch = @sources[first].replace_shown(
-    number,
-    start - @totals.start(first),
-    min(end, @totals.start(first + 1)) - @totals.start(first),
-    items,
-  )
-  @history.record(first, patch)
-  spec edited_first = @sources[first]
-  for index in first + 1..last + 1 {
-    invariant @sources.size == before.sources.size and identical(@sources[first], edited_first)
-    invariant @history.source_count() == @sources.size and is_tracked(@sources, @history)
-    invariant @history.is_recording_since(before.history)
-    invariant lead_back(@sources, @history, before)
-    invariant every i, source in @sources {
-      if first <= i < index {
-        has_its_share(before.sources[i], source, starts[i], i == first, number, start, end, items)
-      } else {
-        identical(source, before.sources[i])
-      }
-    }
-
-    count = min(end, @totals.start(index + 1)) - @totals.start(index)
-    if count > 0 {
-      @history.record(index, @sources[index].replace_shown(0, 0, count, []))
-    }
-  }
-
-  @history.finish_step()
-
-  sizes = @sources[first..last + 1].map(source => source.layout.size())
-  prove sizes.sum() <= starts[last + 1] - starts[first] + items.size by {
-    joining.shares_are_counted(
-      before.sources,
-      @sources,
-      @totals,
-      first,
-      number,
-      start,
-      end,
-      items,
-      last + 1,
-    )
-  }
-
-  @totals.replace(first, last + 1, sizes)
-
-  // The totals are right again for the sources before the edit, in it and after it.
-  prove every i, source in @sources {
-    @totals.starts[i + 1] == @totals.starts[i] + source.layout.size()
-  } by {
-    if first <= i <= last {
-      prove sizes[i - first] == source.layout.size()
-    } else {
-      prove before.totals.starts[i + 1] == before.totals.starts[i] + source.layout.size()
-    }
-  }
-
-  proof joining.shares_add_up(
-    before.sources, @sources, before.totals, first, number, start, end, items, @sources.size,
-  )
-  proof borders_move(before, self, first, number, start, end, items)
-}
-
-// Finds the excerpt at a caret, as its source's index and its number within that source.
-fn Sequence.locate(self, caret: Int, side: Side) -> (Int, Int)? {
-  claim (result is not none) == (0 <= caret <= @size() and @has_excerpts())
-  claim if result is some((index, number)) { @touches(index, number, caret) }
-  claim if result is some((index, number)) {
-    every i, source in @sources {
-      every n in 0..source.layout.spans.size {
-        if @touches(i, n, caret) {
-          if side == :before { (index, number) <= (i, n) } else { (i, n) <= (index, number) }
-        }
-      }
-    }
-  }
-
-  if not 0 <= caret <= @size() { return none }
-
-  // At the two ends there's no item to go by, and the outermost excerpt may be empty.
-  if caret == 0 and side == :before {
-    first = try @sources.find_where(source => source.layout.span_count() > 0)
-
-    // The earlier sources show nothing, so this one starts at position 0.
-    proof joining.nothing_between(@sources, @totals, 0, first)
-    return (first, 0)
-  }
-
-  if caret == @size() and side == :after {
-    last = try @sources.find_last_where(source => source.layout.span_count() > 0)
-    proof joining.nothing_between(@sources, @totals, last + 1, @sources.size)
-    return (last, @sources[last].layout.span_count() - 1)
-  }
-
-  position = if side == :before { caret - 1 } else { caret }
-  index = @totals.holder(position)
-  (index, @sources[index].layout.totals.holder(position - @totals.start(index)))
-}
-
-// Finds the excerpt that a snapshot is of, as its source's index and its number within that source.
-fn Sequence.look_up(self, excerpt: Excerpt) -> (Int, Int) fails Refusal {
-  claim succeeds == (@with_id(excerpt.id) is not none)
-  claim if fails why { why.blames_excerpt(self, excerpt) }
-  claim if succeeds {
-    result.0 == excerpt.id.source.index
-      and @sources[result.0].layout.serials.get(result.1) == excerpt.id.serial
-  }
-
-  id = excerpt.id
-  source = @sources.get(id.source.index) else fail :unknown_source(id.source)
-  number = source.layout.find(id.serial, excerpt.start) else fail :stale_excerpt(excerpt)
-  (id.source.index, number)
-}
-
-// Returns the excerpt that has a place inside it or on its border.
-fn Sequence.excerpt_around(self, place: Place) -> Excerpt? {
-  source = try @sources.get(place.source.index)
-  @excerpt(place.source.index, try source.layout.span_around(place.offset))
-}
-
-fn Sequence.excerpt(self, index: Int, number: Int) -> Excerpt {
-  proved require 0 <= index < @sources.size and 0 <= number < @sources[index].layout.spans.size
-  claim @is_current(result)
-  claim @presents(result) by {
-    source = @sources[index]
-    picking.span_is_shown(source.items, source.layout, number, result.start, result.end)
-    joining.source_is_joined(@sources, @totals, index)
-  }
-
-  layout = @sources[index].layout
-  Span { start, end } = layout.span(number)
-  position = @totals.start(index) + layout.totals.start(number)
-  id = ExcerptId { source: SourceId { index }, serial: layout.serial(number) }
-  Excerpt { id, source: id.source, start, end, position }
-}
-
-fn check_range(start: Int, end: Int, size: Int) fails Refusal {
-  if not 0 <= start <= end <= size { fail :bad_range(BadRange { start, end, size }) }
-}
-
-fn check_count(count: Int) fails Refusal {
-  if count < 0 { fail :negative_count(count) }
-}
-
 // The claims above are written in terms of these definitions, which are never compiled.
 
 // The combined sequence: each source's items that lie in an excerpt, source by source.
@@ -1192,13 +770,6 @@ spec fn is_tracked<T: Owned + Copy>(sources: [Source<T>], history: History<T>) -
   opaque
 
   every i, source in sources { identical(history.items_now(i), source.items) }
-}
-
-// Whether a diff is between what the first `count` sources showed before and what they show now.
-spec fn Sequence.differs_up_to(self, before: Sequence<T>, diff: Diff<T>, count: Int) -> Bool {
-  0 <= count <= min(@sources.size, before.sources.size)
-    and identical(diff.lists.before, joined(before.sources[..count]))
-    and identical(diff.lists.after, joined(@sources[..count]))
 }
 
 // Whether the history has one more edit than before, or is just the same if no item was removed or

@@ -87,5 +87,6 @@ edits 'unlock(source)'
 reads 'is_locked(source)'
 
 # A call that's added to the package has to be added above.
-sed -n 's/^pub fn Sequence\.\([a-z0-9_]*\).*/\1/p' "$package/excerpts.stet" | sort > "$work/offered"
+cat "$package/excerpts.stet" "$package"/sequence/*.stet |
+  sed -n 's/^pub fn Sequence\.\([a-z0-9_]*\).*/\1/p' | sort > "$work/offered"
 sort "$work/called" | diff "$work/offered" -

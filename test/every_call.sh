@@ -2,7 +2,7 @@
 # proved.stet only rules out a crash in the calls that it makes, so it has to make every one.
 set -eu
 
-calls=$(sed -n 's/^pub fn Sequence\.\([a-z0-9_]*\).*/\1/p' excerpts.stet)
+calls=$(sed -n 's/^pub fn Sequence\.\([a-z0-9_]*\).*/\1/p' excerpts.stet sequence/*.stet)
 test -n "$calls"
 
 for call in $calls; do
