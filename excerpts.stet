@@ -9,7 +9,11 @@ pub module
 must be proved
 must terminate
 
+// The code behind the calls.
 part sequence/checking, sequence/finding, sequence/routing, sequence/traveling
+
+// The definitions that their claims are written in, which are never compiled, and some lemmas.
+part specs/reading, specs/changing, specs/undoing, specs/locking, specs/failing
 part proofs/placing
 
 import ./change { are_apart, explains, is_report, only_insert, only_remove }
@@ -752,561 +756,4 @@ pub fn Sequence.is_locked(self, source: SourceId) -> Bool fails Refusal {
 
   @check_source(source)
   @locks[source.index]
-}
-
-// The claims above are written in terms of these definitions, which are never compiled.
-
-// The combined sequence: each source's items that lie in an excerpt, source by source.
-pub spec fn Sequence.contents(self) -> [T] {
-  claim result.size == @totals.total() by {
-    joining.joined_is_counted(@sources, @totals, @sources.size)
-  }
-
-  joined(@sources)
-}
-
-// Whether the history knows just what items each source has.
-spec fn is_tracked<T: Owned + Copy>(sources: [Source<T>], history: History<T>) -> Bool {
-  opaque
-
-  every i, source in sources { identical(history.items_now(i), source.items) }
-}
-
-// Whether the history has one more edit than before, or is just the same if no item was removed or
-// inserted.
-pub spec fn Sequence.has_recorded(self, before: Sequence<T>, removed: Int, inserted: Int) -> Bool {
-  if removed == 0 and inserted == 0 { return identical(@history, before.history) }
-  @history.has_recorded_edit(before.history)
-}
-
-// Whether `distance` more steps stand than before, and each source has all the items that it
-// had when those steps last stood.
-pub spec fn Sequence.has_traveled(self, before: Sequence<T>, distance: Int) -> Bool {
-  @history.has_traveled(before.history, distance)
-    and @sources.size == before.sources.size
-    and every i, source in @sources {
-      identical(source.items, before.history.items_after(@history.undo_count, i))
-    }
-}
-
-// Whether undoing back to any step that stood before still gives the excerpts that it would have
-// then. proved.stet shows what that's worth to a caller.
-pub spec fn Sequence.can_retrace(self, before: Sequence<T>) -> Bool {
-  lead_back(@sources, @history, before)
-}
-
-spec fn lead_back<T: Owned + Copy>(
-  sources: [Source<T>],
-  history: History<T>,
-  before: Sequence<T>,
-) -> Bool {
-  opaque
-
-  sources.size == before.sources.size and every i, source in sources {
-    every steps in 0..=min(history.undo_count, before.history.undo_count) {
-      if before.history.layout_after(steps, i, before.sources[i].layout.shape()) is some(expected) {
-        identical(history.layout_after(steps, i, source.layout.shape()), expected)
-      }
-    }
-  }
-}
-
-// Whether undoing back to where an earlier sequence stood is sure to give just its excerpts.
-pub spec fn Sequence.leads_back_to(self, earlier: Sequence<T>) -> Bool {
-  steps = earlier.history.undo_count
-  steps <= @history.undo_count
-    and @sources.size == earlier.sources.size
-    and every i, source in @sources {
-      identical(
-        @history.layout_after(steps, i, source.layout.shape()),
-        earlier.sources[i].layout.shape(),
-      )
-    }
-}
-
-// Whether the history still has the first `count` steps that it had before, standing or not.
-pub spec fn Sequence.keeps_steps(self, before: Sequence<T>, count: Int) -> Bool {
-  before.sources.size <= @sources.size
-    and count <= @history.step_count()
-    and @history.keeps_steps(before.history, count)
-}
-
-// Whether the history still has the steps that stood in an earlier sequence, with the items that
-// each source had then.
-pub spec fn Sequence.remembers(self, earlier: Sequence<T>) -> Bool {
-  steps = earlier.history.undo_count
-  steps <= @history.step_count()
-    and earlier.sources.size <= @sources.size
-    and every i, source in earlier.sources {
-      identical(@history.items_after(steps, i), source.items)
-    }
-}
-
-// Whether each source from before has all the items that it had, shown or hidden.
-pub spec fn Sequence.has_items_of(self, before: Sequence<T>) -> Bool {
-  before.sources.size <= @sources.size
-    and every i, source in before.sources { identical(@sources[i].items, source.items) }
-}
-
-// Whether each source has the excerpts that it had before, with the same offsets and ids.
-pub spec fn Sequence.has_excerpts_of(self, before: Sequence<T>) -> Bool {
-  @sources.size == before.sources.size and every i, source in @sources {
-    identical(source.layout.shape(), before.sources[i].layout.shape())
-  }
-}
-
-pub spec fn Sequence.has_lock(self, source: SourceId) -> Bool { @locks.get(source.index) == true }
-
-// Whether each source that was locked before has all the items that it had, shown or hidden.
-pub spec fn Sequence.keeps_locked_items(self, before: Sequence<T>) -> Bool {
-  before.sources.size <= @sources.size and every i, source in before.sources {
-    if before.locks[i] { identical(@sources[i].items, source.items) }
-  }
-}
-
-// Whether the source at an index would lose an item or gain one, if a range of the combined
-// sequence were replaced by count items.
-spec fn Sequence.would_change(
-  self,
-  index: Int,
-  start: Int,
-  end: Int,
-  count: Int,
-  side: Side,
-) -> Bool {
-  @shows_within(index, start, end)
-    or (count > 0 and any target: Excerpt {
-      @is_chosen(target, start, side) and target.source.index == index
-    })
-}
-
-// The index of the first locked source that such an edit would change.
-pub spec fn Sequence.lock_against_edit(self, start: Int, end: Int, count: Int, side: Side) -> Int? {
-  opaque
-
-  claim if result is some(found) {
-    @locks.get(found) == true and @would_change(found, start, end, count, side)
-  }
-
-  claim every i, is_locked in @locks {
-    if is_locked and @would_change(i, start, end, count, side) {
-      result is some(found) and found <= i
-    }
-  } by {
-    prove range_list(0, @locks.size)[i] == i
-  }
-
-  range_list(0, @locks.size)
-    .find_where(i => @locks.get(i) == true and @would_change(i, start, end, count, side))
-}
-
-// The index of the first locked source that has a piece of the step of this number.
-pub spec fn Sequence.lock_against_step(self, step: Int) -> Int? {
-  opaque
-
-  claim if result is some(found) {
-    @locks.get(found) == true and @history.has_piece(step, found)
-  }
-
-  claim every i, is_locked in @locks {
-    if is_locked and @history.has_piece(step, i) { result is some(found) and found <= i }
-  } by {
-    prove range_list(0, @locks.size)[i] == i
-  }
-
-  range_list(0, @locks.size).find_where(i => @locks.get(i) == true and @history.has_piece(step, i))
-}
-
-// Whether a range of the combined sequence has any item of the source at an index.
-spec fn Sequence.shows_within(self, index: Int, start: Int, end: Int) -> Bool {
-  0 <= index < @sources.size
-    and max(start, @totals.starts[index]) < min(end, @totals.starts[index + 1])
-}
-
-pub spec fn Sequence.has_open_group(self) -> Bool { @history.open_groups > 0 }
-
-// Whether the sources hold more than 2^56 items between them when this many steps stand.
-pub spec fn Sequence.is_too_large_after(self, steps: Int) -> Bool {
-  @history.size_after(steps, @sources.size) > 1 << 56
-}
-
-// Whether the combined sequence would pass 2^56 items with `count` more, or a whole source's worth.
-pub spec fn Sequence.is_short_of_room(self, count: Int) -> Bool {
-  room = (1 << 56) - @contents().size
-  count > room or any source in @sources { source.items.size > room }
-}
-
-// Whether some source has had so many excerpts that no Int is left to number another.
-pub spec fn Sequence.is_out_of_ids(self) -> Bool {
-  any source in @sources { source.layout.next_serial == Int.max_value() }
-}
-
-pub spec fn Sequence.is_out_of_groups(self) -> Bool { @history.open_groups == Int.max_value() }
-
-pub spec fn Sequence.has_excerpts(self) -> Bool {
-  any source in @sources { not source.layout.spans.is_empty() }
-}
-
-// Whether there's an item at a place, and it's in an excerpt.
-pub spec fn Sequence.shows(self, place: Place) -> Bool {
-  @sources.get(place.source.index) is some(source) and source.layout.shows(place.offset)
-}
-
-// Whether a caret in a source is inside an excerpt or on its border.
-pub spec fn Sequence.is_open(self, place: Place) -> Bool {
-  @sources.get(place.source.index) is some(source) and source.layout.is_open(place.offset)
-}
-
-// Whether a caret of the combined sequence and a place are equally far into the same excerpt.
-pub spec fn Sequence.stands_for(self, caret: Int, place: Place) -> Bool {
-  @sources.get(place.source.index) is some(source) and any number, span in source.layout.spans {
-    span.start <= place.offset <= span.end
-      and caret - @border(place.source.index, number) == place.offset - span.start
-  }
-}
-
-// Whether the item at a position of the combined sequence is stored at a place.
-pub spec fn Sequence.holds(self, position: Int, place: Place) -> Bool {
-  @shows(place) and @stands_for(position, place)
-}
-
-pub spec fn Place.precedes(self, other: Place) -> Bool {
-  @source.index < other.source.index or (@source == other.source and @offset < other.offset)
-}
-
-// Whether the item at a position of the combined sequence is the same as the one at a place.
-pub spec fn Sequence.matches(self, position: Int, place: Place) -> Bool {
-  0 <= position < @contents().size
-    and @sources.get(place.source.index) is some(source)
-    and 0 <= place.offset < source.items.size
-    and identical(@contents()[position], source.items[place.offset])
-}
-
-// The position at which a source's excerpt of this number starts, and the one before it ends.
-spec fn Sequence.border(self, index: Int, number: Int) -> Int {
-  require 0 <= index < @sources.size and 0 <= number <= @sources[index].layout.spans.size
-
-  @totals.starts[index] + @sources[index].layout.totals.starts[number]
-}
-
-// Whether an excerpt is open now, with just this id and these offsets, and at this position. It may
-// be empty.
-pub spec fn Sequence.is_current(self, excerpt: Excerpt) -> Bool {
-  @sources.get(excerpt.source.index) is some(source) and any number, span in source.layout.spans {
-    excerpt.is_of(span, source.layout.serials[number])
-      and excerpt.position == @border(excerpt.source.index, number)
-  }
-}
-
-// The open excerpt that has an id, as it is now.
-pub spec fn Sequence.with_id(self, id: ExcerptId) -> Excerpt? {
-  claim every excerpt: Excerpt {
-    (result == excerpt) == (@is_current(excerpt) and excerpt.id == id)
-  }
-
-  source = try @sources.get(id.source.index)
-  number = try source.layout.serials.find_where(serial => serial == id.serial)
-  Span { start, end } = source.layout.spans[number]
-  Excerpt { id, source: id.source, start, end, position: @border(id.source.index, number) }
-}
-
-// Whether an id has been given to an excerpt, which may be gone by now.
-pub spec fn Sequence.has_given(self, id: ExcerptId) -> Bool {
-  claim if @with_id(id) is not none { result }
-
-  @sources.get(id.source.index) is some(source) and id.serial < source.layout.next_serial
-}
-
-// Whether each id that had been given before still counts as given, and is still gone if it was.
-pub spec fn Sequence.reuses_no_id(self, before: Sequence<T>) -> Bool {
-  every id: ExcerptId {
-    if before.has_given(id) {
-      @has_given(id) and if before.with_id(id) is none { @with_id(id) is none }
-    }
-  }
-}
-
-// Whether an excerpt is the first that a caret touches, or for the side `after`, the last.
-pub spec fn Sequence.is_chosen(self, excerpt: Excerpt, caret: Int, side: Side) -> Bool {
-  @is_current(excerpt) and excerpt.has_caret(caret) and every other: Excerpt {
-    if @is_current(other) and other.has_caret(caret) and other != excerpt {
-      if side == :before { excerpt.precedes(other) } else { other.precedes(excerpt) }
-    }
-  }
-}
-
-// Whether an excerpt is in a source before the one at an index, or among that one's first `count`.
-spec fn Sequence.comes_before(self, excerpt: Excerpt, index: Int, count: Int) -> Bool {
-  require 0 <= index < @sources.size and 0 <= count <= @sources[index].layout.spans.size
-
-  if excerpt.source.index != index { return excerpt.source.index < index }
-  count > 0 and excerpt.end <= @sources[index].layout.spans[count - 1].end
-}
-
-// Whether the combined sequence has an excerpt's items from its source, at the excerpt's position.
-pub spec fn Sequence.presents(self, excerpt: Excerpt) -> Bool {
-  opaque
-
-  @sources.get(excerpt.source.index) is some(source)
-    and 0 <= excerpt.start <= excerpt.end <= source.items.size
-    and 0 <= excerpt.position
-    and excerpt.end_position() <= @contents().size
-    and identical(
-      @contents()[excerpt.position..excerpt.end_position()],
-      source.items[excerpt.start..excerpt.end],
-    )
-}
-
-pub spec fn Excerpt.end_position(self) -> Int { @position + @end - @start }
-
-pub spec fn Excerpt.has_caret(self, caret: Int) -> Bool { @position <= caret <= @end_position() }
-
-spec fn Excerpt.is_of(self, span: Span, serial: Int) -> Bool {
-  @covers_just(@id.source, span.start, span.end) and @id.serial == serial
-}
-
-pub spec fn Excerpt.covers_just(self, source: SourceId, start: Int, end: Int) -> Bool {
-  @source == source and @start == start and @end == end
-}
-
-// Whether this is in an earlier source than the other, or else ends before the other without
-// touching it.
-pub spec fn Excerpt.precedes(self, other: Excerpt) -> Bool {
-  @source.index < other.source.index or (@source == other.source and @end < other.start)
-}
-
-// Whether the excerpts follow one another from position 0 up to end, in order and apart.
-pub spec fn fill(excerpts: [Excerpt], end: Int) -> Bool {
-  (every i, excerpt in excerpts {
-    excerpt.position == (if i == 0 { 0 } else { excerpts[i - 1].end_position() })
-      and every earlier in 0..i { excerpts[earlier].precedes(excerpt) }
-  }) and end == if excerpts.is_empty() { 0 } else { excerpts[excerpts.size - 1].end_position() }
-}
-
-// Whether a source has an excerpt of this number, with a caret inside it or on its border.
-spec fn Sequence.touches(self, index: Int, number: Int, caret: Int) -> Bool {
-  @sources.get(index) is some(source)
-    and 0 <= number < source.layout.spans.size
-    and source.layout.totals.starts[number]
-      <= caret - @totals.starts[index]
-      <= source.layout.totals.starts[number + 1]
-}
-
-// Whether the combined sequence is the one from before with a range replaced, while every source
-// still has the hidden items that it had, in the same order.
-pub spec fn Sequence.is_edit_of(
-  self,
-  before: Sequence<T>,
-  start: Int,
-  end: Int,
-  items: [T],
-) -> Bool {
-  0 <= start <= end <= before.contents().size
-    and identical(@contents(), before.contents()[..start] + items + before.contents()[end..])
-    and @sources.size == before.sources.size
-    and every i, source in @sources { identical(source.hidden(), before.sources[i].hidden()) }
-}
-
-// Whether the excerpts are those from before, after a range was replaced by count items, which went
-// to the excerpt on one side of start.
-pub spec fn Sequence.keeps_excerpts(
-  self,
-  before: Sequence<T>,
-  start: Int,
-  end: Int,
-  count: Int,
-  side: Side,
-) -> Bool {
-  if start == end and count == 0 { return identical(self, before) }
-  any target: Excerpt {
-    before.is_chosen(target, start, side) and @has_moved_borders(before, target, start, end, count)
-  }
-}
-
-// Whether every excerpt from before is still open, with its id, in its own source and after as many
-// hidden items. The borders up to the target's start stay where they were, and the rest move with
-// the edit.
-pub spec fn Sequence.has_moved_borders(
-  self,
-  before: Sequence<T>,
-  target: Excerpt,
-  start: Int,
-  end: Int,
-  count: Int,
-) -> Bool {
-  @sources.size == before.sources.size and every index, source in before.sources {
-    @sources[index].layout.has_gaps_of(source.layout)
-      and every number in 0..=source.layout.spans.size {
-        was = before.border(index, number)
-        @border(index, number)
-          == if before.comes_before(target, index, number) {
-            moved(was, start, end, count)
-          } else {
-            was
-          }
-      }
-  }
-}
-
-// Whether each shown item outside a range that was replaced by count items is still in its own
-// source, after as many hidden items. `is_edit_of` keeps those, so it's between the same two.
-pub spec fn Sequence.keeps_items(
-  self,
-  before: Sequence<T>,
-  start: Int,
-  end: Int,
-  count: Int,
-) -> Bool {
-  opaque
-
-  every position: Int {
-    every was: Place {
-      every now: Place {
-        if not start <= position < end
-            and before.holds(position, was)
-            and @holds(
-              if position < start { position } else { moved(position, start, end, count) },
-              now,
-            ) {
-          now.source == was.source and @hidden_before(now) == before.hidden_before(was)
-        }
-      }
-    }
-  }
-}
-
-// Counts the shown items that come before a place, in its source and in earlier ones.
-pub spec fn Sequence.shown_before(self, place: Place) -> Int {
-  source = @sources.get(place.source.index) else return 0
-  joined(@sources[..place.source.index]).size
-    + picking.pick(source.items, source.layout, true, 0, place.offset).size
-}
-
-// Counts the hidden items that come before a place in its source.
-pub spec fn Sequence.hidden_before(self, place: Place) -> Int {
-  source = @sources.get(place.source.index) else return 0
-  picking.pick(source.items, source.layout, false, 0, place.offset).size
-}
-
-// Whether a source has these items, starting at a place.
-pub spec fn Sequence.stores(self, place: Place, items: [T]) -> Bool {
-  @sources.get(place.source.index) is some(source) and source.stores(place.offset, items)
-}
-
-pub spec fn Sequence.has_range(self, source: SourceId, start: Int, end: Int) -> Bool {
-  @sources.get(source.index) is some(found) and 0 <= start <= end <= found.items.size
-}
-
-// Whether a source has an excerpt with just this id and these borders, at whatever position.
-pub spec fn Sequence.has_excerpt(self, excerpt: Excerpt) -> Bool {
-  @sources.get(excerpt.source.index) is some(source) and any number, span in source.layout.spans {
-    excerpt.is_of(span, source.layout.serials[number])
-  }
-}
-
-// Whether every source but one is just as it was before.
-pub spec fn Sequence.differs_only_in(self, before: Sequence<T>, source: SourceId) -> Bool {
-  @sources.size == before.sources.size
-    and 0 <= source.index < @sources.size
-    and every i, other in @sources { i == source.index or identical(other, before.sources[i]) }
-}
-
-// Whether nothing has changed since before, except that a source shows all it has from start up to
-// end, with the carets at both ends. So an empty range opens an empty excerpt. Each excerpt has the
-// id of the first one that it took in, or else a new id.
-pub spec fn Sequence.has_revealed(
-  self,
-  before: Sequence<T>,
-  source: SourceId,
-  start: Int,
-  end: Int,
-) -> Bool {
-  if not @differs_only_in(before, source) { return false }
-  now = @sources[source.index]
-  was = before.sources[source.index]
-  identical(now.items, was.items)
-    and now.layout.has_serials_of(was.layout, 0, 0, 0)
-    and (every offset in 0..now.items.size {
-      now.layout.shows(offset) == (was.layout.shows(offset) or start <= offset < end)
-    })
-    and every offset in 0..=now.items.size {
-      now.layout.is_open(offset) == (was.layout.is_open(offset) or start <= offset <= end)
-    }
-}
-
-// Whether nothing has changed since before, except that of an excerpt's items, only those from
-// start up to end are still shown.
-pub spec fn Sequence.has_trimmed(
-  self,
-  before: Sequence<T>,
-  excerpt: Excerpt,
-  start: Int,
-  end: Int,
-) -> Bool {
-  if not @differs_only_in(before, excerpt.source) { return false }
-  now = @sources[excerpt.source.index]
-  was = before.sources[excerpt.source.index]
-  identical(now.items, was.items) and every offset in 0..now.items.size {
-    now.layout.shows(offset)
-      == if excerpt.start <= offset < excerpt.end {
-        start <= offset < end
-      } else {
-        was.layout.shows(offset)
-      }
-  }
-}
-
-// Whether the combined sequence is the same as it was before, except where the changes say.
-pub spec fn Sequence.is_explained(self, before: Sequence<T>, changes: [Change]) -> Bool {
-  explains(changes, before.contents(), @contents(), 0)
-}
-
-// Each of these says that a refusal names an argument as it was passed, and that it really is bad.
-
-pub spec fn Refusal.blames_count(self, count: Int) -> Bool {
-  self is :negative_count(named) and named == count and count < 0
-}
-
-pub spec fn Refusal.blames_lock(self, index: Int?) -> Bool {
-  self is :locked_source(named) and index == named.index
-}
-
-pub spec fn Refusal.blames_range(self, start: Int, end: Int, size: Int) -> Bool {
-  self is :bad_range(named)
-    and named.start == start
-    and named.end == end
-    and named.size == size
-    and not 0 <= start <= end <= size
-}
-
-pub spec fn Refusal.blames_source_range<T: Owned + Copy>(
-  self,
-  view: Sequence<T>,
-  source: SourceId,
-  start: Int,
-  end: Int,
-) -> Bool {
-  found = view.sources.get(source.index) else return self == :unknown_source(source)
-  @blames_range(start, end, found.items.size)
-}
-
-pub spec fn Refusal.blames_excerpt<T: Owned + Copy>(
-  self,
-  view: Sequence<T>,
-  excerpt: Excerpt,
-) -> Bool {
-  source = excerpt.id.source
-  if view.sources.get(source.index) is none { return self == :unknown_source(source) }
-  self == :stale_excerpt(excerpt) and view.with_id(excerpt.id) is none
-}
-
-pub spec fn Refusal.blames_edit<T: Owned + Copy>(
-  self,
-  view: Sequence<T>,
-  start: Int,
-  end: Int,
-  items: [T],
-) -> Bool {
-  @blames_range(start, end, view.contents().size)
-    or (self == :no_excerpts and not items.is_empty() and not view.has_excerpts())
 }
