@@ -415,24 +415,15 @@ pub fn Sequence.close(edit self, excerpt: Excerpt) -> ignorable List<Change> fai
 // Inserts items at a caret. Where excerpts meet, side says which of them gets the items.
 pub fn Sequence.insert(edit self, caret: Int, items: [T], side: Side) -> ignorable List<Change>
     fails Refusal {
-  spec is_valid = 0 <= caret <= old @size() and (items.is_empty() or (old self).has_excerpts())
-  spec locked = (old self).lock_against_edit(caret, caret, items.size, side)
-  claim succeeds == (is_valid and locked is none)
-  claim if fails why {
-    if is_valid { why.blames_lock(locked) } else { why.blames_edit(self, caret, caret, items) }
-  }
-
-  claim if succeeds { @is_edit_of(old self, caret, caret, items) }
-  claim if succeeds { @keeps_excerpts(old self, caret, caret, items.size, side) }
-  claim if succeeds { @keeps_items(old self, caret, caret, items.size) }
+  claim succeeds == (old self).allows_edit(caret, caret, items, side)
+  claim if fails why { why.refuses_edit(self, caret, caret, items, side) }
+  claim if succeeds { @has_replaced(old self, caret, caret, items, side, result) }
+  claim @can_retrace(old self)
   claim if succeeds and (old self).caret_to_source(caret, side) is some(place) {
     @stores(place, items)
   }
 
-  claim if succeeds { @is_explained(old self, result) }
-  claim if succeeds { is_report(result, caret, 0, items.size) }
-  claim if succeeds { @has_recorded(old self, 0, items.size) }
-  claim @can_retrace(old self)
+  // proved.stet limits the panics of every call. This is a closer limit.
   claim before totals.too_many_items() { old @size() + items.size > 1 << 56 }
   claim layout.too_many_excerpts never called
 
@@ -490,19 +481,9 @@ pub fn Sequence.insert_into(
 // Deletes a range of the combined sequence from its sources. Hidden items between its excerpts are
 // kept, and an excerpt that loses all its items stays open.
 pub fn Sequence.delete(edit self, start: Int, end: Int) -> ignorable List<Change> fails Refusal {
-  spec is_valid = 0 <= start <= end <= old @size()
-  spec locked = (old self).lock_against_edit(start, end, 0, :after)
-  claim succeeds == (is_valid and locked is none)
-  claim if fails why {
-    if is_valid { why.blames_lock(locked) } else { why.blames_range(start, end, @contents().size) }
-  }
-
-  claim if succeeds { @is_edit_of(old self, start, end, []) }
-  claim if succeeds { @keeps_excerpts(old self, start, end, 0, :after) }
-  claim if succeeds { @keeps_items(old self, start, end, 0) }
-  claim if succeeds { @is_explained(old self, result) }
-  claim if succeeds { is_report(result, start, end - start, 0) }
-  claim if succeeds { @has_recorded(old self, end - start, 0) }
+  claim succeeds == (old self).allows_edit(start, end, [], :after)
+  claim if fails why { why.refuses_edit(self, start, end, [], :after) }
+  claim if succeeds { @has_replaced(old self, start, end, [], :after, result) }
   claim @can_retrace(old self)
 
   @route_edit(start, end, [], :after)
@@ -512,25 +493,13 @@ pub fn Sequence.delete(edit self, start: Int, end: Int) -> ignorable List<Change
 // is empty, that's an insertion with the side `after`.
 pub fn Sequence.replace(edit self, start: Int, end: Int, items: [T]) -> ignorable List<Change>
     fails Refusal {
-  spec is_valid =
-    0 <= start <= end <= old @size() and (items.is_empty() or (old self).has_excerpts())
-  spec locked = (old self).lock_against_edit(start, end, items.size, :after)
-  claim succeeds == (is_valid and locked is none)
-  claim if fails why {
-    if is_valid { why.blames_lock(locked) } else { why.blames_edit(self, start, end, items) }
-  }
-
-  claim if succeeds { @is_edit_of(old self, start, end, items) }
-  claim if succeeds { @keeps_excerpts(old self, start, end, items.size, :after) }
-  claim if succeeds { @keeps_items(old self, start, end, items.size) }
+  claim succeeds == (old self).allows_edit(start, end, items, :after)
+  claim if fails why { why.refuses_edit(self, start, end, items, :after) }
+  claim if succeeds { @has_replaced(old self, start, end, items, :after, result) }
+  claim @can_retrace(old self)
   claim if succeeds and (old self).caret_to_source(start, :after) is some(place) {
     @stores(place, items)
   }
-
-  claim if succeeds { @is_explained(old self, result) }
-  claim if succeeds { is_report(result, start, end - start, items.size) }
-  claim if succeeds { @has_recorded(old self, end - start, items.size) }
-  claim @can_retrace(old self)
 
   @route_edit(start, end, items, :after)
 }

@@ -6,26 +6,15 @@ part of excerpts
 fn Sequence.route_edit(edit self, start: Int, end: Int, items: [T], side: Side) -> List<Change>
     fails Refusal {
   proved require start == end or side == :after
-  spec is_valid =
-    0 <= start <= end <= old @size() and (items.is_empty() or (old self).has_excerpts())
-  spec locked = (old self).lock_against_edit(start, end, items.size, side)
-  claim succeeds == (is_valid and locked is none)
-  claim if fails why {
-    if is_valid { why.blames_lock(locked) } else { why.blames_edit(self, start, end, items) }
-  }
-
-  claim @keeps_locked_items(old self)
-  claim if succeeds { @is_edit_of(old self, start, end, items) }
-  claim if succeeds { @keeps_excerpts(old self, start, end, items.size, side) }
-  claim if succeeds { @keeps_items(old self, start, end, items.size) }
+  claim succeeds == (old self).allows_edit(start, end, items, side)
+  claim if fails why { why.refuses_edit(self, start, end, items, side) }
+  claim if succeeds { @has_replaced(old self, start, end, items, side, result) }
+  claim @can_retrace(old self)
   claim if succeeds and (old self).caret_to_source(start, side) is some(place) {
     @stores(place, items)
   }
 
-  claim if succeeds { @is_explained(old self, result) }
-  claim if succeeds { is_report(result, start, end - start, items.size) }
-  claim if succeeds { @has_recorded(old self, end - start, items.size) }
-  claim @can_retrace(old self)
+  claim @keeps_locked_items(old self)
   claim before totals.too_many_items() { old @size() + items.size > 1 << 56 }
   claim layout.too_many_excerpts never called
 

@@ -74,6 +74,25 @@ pub spec fn Sequence.has_trimmed(
 
 // Editing the combined sequence
 
+// What `insert`, `delete` and `replace` all promise. A range was replaced by some items, which went
+// to the excerpt on one side of start. Nothing else moved, and the edit was reported and recorded.
+pub spec fn Sequence.has_replaced(
+  self,
+  before: Sequence<T>,
+  start: Int,
+  end: Int,
+  items: [T],
+  side: Side,
+  changes: [Change],
+) -> Bool {
+  @is_edit_of(before, start, end, items)
+    and @keeps_excerpts(before, start, end, items.size, side)
+    and @keeps_items(before, start, end, items.size)
+    and @is_explained(before, changes)
+    and is_report(changes, start, end - start, items.size)
+    and @has_recorded(before, end - start, items.size)
+}
+
 // Whether the combined sequence is the one from before with a range replaced, while every source
 // still has the hidden items that it had, in the same order.
 pub spec fn Sequence.is_edit_of(

@@ -52,6 +52,30 @@ pub spec fn Refusal.blames_edit<T: Owned + Copy>(
     or (self == :no_excerpts and not items.is_empty() and not view.has_excerpts())
 }
 
+// These say when `insert`, `delete` or `replace` is refused, and with what.
+
+// Whether a range is within the combined sequence, and any new items have an excerpt to go in.
+spec fn Sequence.is_valid_edit(self, start: Int, end: Int, items: [T]) -> Bool {
+  0 <= start <= end <= @contents().size and (items.is_empty() or @has_excerpts())
+}
+
+pub spec fn Sequence.allows_edit(self, start: Int, end: Int, items: [T], side: Side) -> Bool {
+  @is_valid_edit(start, end, items) and @lock_against_edit(start, end, items.size, side) is none
+}
+
+// A lock is only blamed if nothing else is wrong.
+pub spec fn Refusal.refuses_edit<T: Owned + Copy>(
+  self,
+  view: Sequence<T>,
+  start: Int,
+  end: Int,
+  items: [T],
+  side: Side,
+) -> Bool {
+  if not view.is_valid_edit(start, end, items) { return @blames_edit(view, start, end, items) }
+  @blames_lock(view.lock_against_edit(start, end, items.size, side))
+}
+
 // These are the ways to run out of room.
 
 // Whether the sources hold more than 2^56 items between them when this many steps stand.
