@@ -3,6 +3,8 @@
 // A position counts items in the combined sequence, and an offset counts items in one source. Both
 // start at 0, and a range goes from its start up to its end, which it leaves out. A call that fails
 // changes nothing.
+//
+// This file has the public types, and then each call with what it promises.
 
 pub module
 
@@ -101,6 +103,8 @@ pub type Sequence<T: Owned + Copy> {
   claim @locks.size == @sources.size
   claim @history.source_count() == @sources.size and is_tracked(@sources, @history)
   claim if @history.is_mid_step() { @history.open_groups > 0 }
+
+  // Every call promises these, as well as its own claims.
   claim every pub method {
     if fails { identical(self, old self) }
   }
@@ -109,6 +113,8 @@ pub type Sequence<T: Owned + Copy> {
   claim every pub method except [mark_saved] { @history.keeps_marks(old @history) }
   claim every pub method except [add_source, lock, unlock] { identical(@locks, old @locks) }
   claim every pub method { @keeps_locked_items(old self) }
+
+// ---- Sources ----
 
 pub fn Sequence.new() -> Sequence<T> {
   claim result.sources.is_empty()
@@ -143,6 +149,8 @@ pub fn Sequence.source_items(self, source: SourceId) -> [T] fails Refusal {
   @check_source(source)
   @sources[source.index].items
 }
+
+// ---- Reading ----
 
 // The number of items in the combined sequence.
 pub fn Sequence.size(self) -> Int {
@@ -244,6 +252,8 @@ pub fn Sequence.current(self, excerpt: Excerpt) -> Excerpt? {
   @excerpt(index, number)
 }
 
+// ---- Translating ----
+
 // Says where the item at a position is stored, or returns none if there isn't one.
 pub fn Sequence.to_source(self, position: Int) -> Place? {
   claim (result is not none) == (0 <= position < @contents().size)
@@ -285,6 +295,8 @@ pub fn Sequence.caret_to_combined(self, place: Place) -> Int? {
   excerpt = try @excerpt_around(place)
   excerpt.position + (place.offset - excerpt.start)
 }
+
+// ---- Showing and hiding ----
 
 // Shows a range of a source, and up to `context` more items on each side of it. The new excerpt is
 // merged with any that it touches or overlaps.
@@ -411,6 +423,8 @@ pub fn Sequence.close(edit self, excerpt: Excerpt) -> ignorable List<Change> fai
   @totals.resize(index, @sources[index].layout.size())
   changes
 }
+
+// ---- Editing ----
 
 // Inserts items at a caret. Where excerpts meet, side says which of them gets the items.
 pub fn Sequence.insert(edit self, caret: Int, items: [T], side: Side) -> ignorable List<Change>
@@ -557,6 +571,8 @@ pub fn Sequence.edit_source(
   changes
 }
 
+// ---- Undo and redo ----
+
 // The number of steps that can be undone.
 pub fn Sequence.undo_count(self) -> Int { @history.undo_count }
 
@@ -646,6 +662,8 @@ pub fn Sequence.forget_history(edit self) fails Refusal {
   @history.forget()
 }
 
+// ---- Saving ----
+
 // Marks a source as saved. It counts as saved whenever the edits that stand in it are those that
 // stand now. Call this when you read the items to write them, and not when the write ends.
 pub fn Sequence.mark_saved(edit self, source: SourceId) fails Refusal {
@@ -695,6 +713,8 @@ pub fn Sequence.unsaved_sources(self) -> List<SourceId> {
 
   unsaved
 }
+
+// ---- Locks ----
 
 // Locks a source, so that any call that would remove items from it or put items into it is refused.
 pub fn Sequence.lock(edit self, source: SourceId) fails Refusal {

@@ -2,7 +2,7 @@
 
 part of excerpts
 
-// Any change
+// ---- Any change ----
 
 // Whether the combined sequence is the same as it was before, except where the changes say.
 pub spec fn Sequence.is_explained(self, before: Sequence<T>, changes: [Change]) -> Bool {
@@ -25,7 +25,7 @@ pub spec fn Sequence.reuses_no_id(self, before: Sequence<T>) -> Bool {
   }
 }
 
-// Showing and hiding
+// ---- Showing and hiding ----
 
 // Whether nothing has changed since before, except that a source shows all it has from start up to
 // end, with the carets at both ends. So an empty range opens an empty excerpt. Each excerpt has the
@@ -72,7 +72,7 @@ pub spec fn Sequence.has_trimmed(
   }
 }
 
-// Editing the combined sequence
+// ---- Editing the combined sequence ----
 
 // What `insert`, `delete` and `replace` all promise. A range was replaced by some items, which went
 // to the excerpt on one side of start. Nothing else moved, and the edit was reported and recorded.

@@ -2,7 +2,7 @@
 
 part of excerpts
 
-// Items, positions and places
+// ---- Items, positions and places ----
 
 // The combined sequence: each source's items that lie in an excerpt, source by source.
 pub spec fn Sequence.contents(self) -> [T] {
@@ -92,7 +92,7 @@ pub spec fn Place.precedes(self, other: Place) -> Bool {
   @source.index < other.source.index or (@source == other.source and @offset < other.offset)
 }
 
-// Excerpts and their ids
+// ---- Excerpts and their ids ----
 
 pub spec fn Sequence.has_excerpts(self) -> Bool {
   any source in @sources { not source.layout.spans.is_empty() }

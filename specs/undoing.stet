@@ -2,7 +2,7 @@
 
 part of excerpts
 
-// Steps
+// ---- Steps ----
 
 // Whether the history knows just what items each source has.
 spec fn is_tracked<T: Owned + Copy>(sources: [Source<T>], history: History<T>) -> Bool {
@@ -30,7 +30,7 @@ pub spec fn Sequence.has_traveled(self, before: Sequence<T>, distance: Int) -> B
     }
 }
 
-// Bringing back items
+// ---- Bringing back items ----
 
 // Whether the history still has the first `count` steps that it had before, standing or not.
 pub spec fn Sequence.keeps_steps(self, before: Sequence<T>, count: Int) -> Bool {
@@ -56,7 +56,7 @@ pub spec fn Sequence.has_items_of(self, before: Sequence<T>) -> Bool {
     and every i, source in before.sources { identical(@sources[i].items, source.items) }
 }
 
-// Bringing back excerpts
+// ---- Bringing back excerpts ----
 
 // Whether undoing back to any step that stood before still gives the excerpts that it would have
 // then. proved.stet shows what that's worth to a caller.
