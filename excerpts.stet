@@ -135,7 +135,7 @@ pub fn Sequence.add_source(edit self, take items: List<T>) -> SourceId {
   index = @sources.size
   @sources.push(Source.new(items))
   @totals.replace(index, index, [0])
-  @history.add_source(proof_only(@sources[index].snapshot()))
+  @history.add_source(proof_only(@sources[index].all_items()))
   @locks.push(false)
   SourceId { index }
 }

@@ -1,7 +1,7 @@
 // The edits that can be undone or redone.
 
 import ./layout { Shape }
-import ./patch { Patch, Snapshot, carried, carried_by_all, connect }
+import ./patch { Patch, AllItems, carried, carried_by_all, connect }
 
 pub table Direction | sign: Int {
   undo              | -1
@@ -16,7 +16,7 @@ data Entry<T: Owned + Copy> { source: Int, patch: Patch<T> }
 pub data Plan<T: Owned + Copy> { sources: List<Int>, patches: List<List<Patch<T>>> }
 
 // A source's items, and how many entries stand in it, including any that have been forgotten.
-spec data Version<T: Owned + Copy> { snapshot: Snapshot<T>, edits: Int }
+spec data Version<T: Owned + Copy> { all_items: AllItems<T>, edits: Int }
 
 // The entries are in the order that they were made. Step n has those from borders[n] up to
 // borders[n + 1]. The first undo_count steps stand, and the rest have been undone. Any entries
@@ -66,11 +66,11 @@ pub fn History.new() -> History<T> {
 
 pub fn History.redo_count(self) -> Int { @borders.size - 1 - @undo_count }
 
-pub fn History.add_source(edit self, snapshot: ProofOnly<Snapshot<T>>) {
-  claim @has_added(old self, snapshot.items)
+pub fn History.add_source(edit self, all_items: ProofOnly<AllItems<T>>) {
+  claim @has_added(old self, all_items.items)
 
   @leads.push(0)
-  spec version = Version { snapshot, edits: 0 }
+  spec version = Version { all_items, edits: 0 }
   @versions = proof_only(@versions.map(row => row + [version]))
   @saved = proof_only(@saved + [version])
 }
@@ -128,7 +128,7 @@ pub fn History.record(edit self, source: Int, take patch: Patch<T>) {
 
   spec now = @now()
   spec next =
-    now.with_item_at(source, Version { snapshot: patch.after, edits: now[source].edits + 1 })
+    now.with_item_at(source, Version { all_items: patch.after, edits: now[source].edits + 1 })
   if @redo_count() > 0 {
     @entries.truncate(@borders[@undo_count])
     @borders.truncate(@undo_count + 1)
@@ -229,7 +229,7 @@ pub fn History.travel(edit self, direction: Direction) -> Plan<T> {
   claim @has_traveled(old self, direction.sign) and @source_count() == (old self).source_count()
   claim result.is_within(@source_count())
   claim every i in 0..@source_count() {
-    connect(result.patches_for(i), (old self).snapshot(i), @snapshot(i))
+    connect(result.patches_for(i), (old self).all_items(i), @all_items(i))
   }
 
   claim every steps in 0..=@undo_count {
@@ -326,10 +326,10 @@ pub spec fn History.has_lost_mark(self, source: Int) -> Bool {
   0 <= source < @leads.size and @leads[source] is none
 }
 
-pub spec fn History.snapshot(self, source: Int) -> Snapshot<T> {
+pub spec fn History.all_items(self, source: Int) -> AllItems<T> {
   require 0 <= source < @source_count()
 
-  @now()[source].snapshot
+  @now()[source].all_items
 }
 
 pub spec fn History.items_now(self, source: Int) -> [T] { items_in(@now(), source) }
@@ -510,7 +510,7 @@ spec fn Plan.connects(
 ) -> Bool {
   before.size == after.size and every source, was in before {
     patches = @patches_for(source)
-    connect(patches, was.snapshot, after[source].snapshot)
+    connect(patches, was.all_items, after[source].all_items)
       and after[source].edits == was.edits + direction.sign * patches.size
   }
 }
@@ -586,7 +586,7 @@ spec fn History.now(self) -> [Version<T>] {
 }
 
 spec fn items_in<T: Owned + Copy>(row: [Version<T>], source: Int) -> [T] {
-  if 0 <= source < row.size { row[source].snapshot.items } else { [] }
+  if 0 <= source < row.size { row[source].all_items.items } else { [] }
 }
 
 // Whether each entry takes its source to the next version, and leaves the others as they were.
@@ -604,8 +604,8 @@ spec fn are_linked<T: Owned + Copy>(
       was = versions[k][source]
       now = versions[k + 1][source]
       if source == entry.source {
-        identical(was.snapshot, entry.patch.before)
-          and identical(now.snapshot, entry.patch.after)
+        identical(was.all_items, entry.patch.before)
+          and identical(now.all_items, entry.patch.after)
           and now.edits == was.edits + 1
       } else {
         identical(now, was)

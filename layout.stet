@@ -146,30 +146,31 @@ pub fn Layout.touching(self, span: Span) -> (Int, Int) {
 }
 
 // Lists the parts of a span that are hidden.
-pub fn Layout.gaps(self, span: Span) -> List<Span> {
+pub fn Layout.hidden_ranges(self, span: Span) -> List<Span> {
   proved require 0 <= span.start <= span.end
-  claim in_sequence(result) and every gap in result { gap.start < gap.end <= span.end }
+  claim in_sequence(result) and every range in result { range.start < range.end <= span.end }
   claim every offset: Int {
-    (any gap in result { gap.has(offset) }) == (span.has(offset) and not @shows(offset))
+    (any range in result { range.has(offset) }) == (span.has(offset) and not @shows(offset))
   }
 
   (first, stop) = @touching(span)
-  var gaps = List<Span>(), start = span.start
+  var ranges = List<Span>(), start = span.start
   for index in first..stop {
     invariant start == if index == first { span.start } else { @spans[index - 1].end }
-    invariant in_sequence(gaps)
-      and every gap in gaps { gap.start < gap.end <= min(start, span.end) }
+    invariant in_sequence(ranges)
+      and every range in ranges { range.start < range.end <= min(start, span.end) }
     invariant every offset: Int {
-      (any gap in gaps { gap.has(offset) }) == (span.start <= offset < start and not @shows(offset))
+      (any range in ranges { range.has(offset) })
+        == (span.start <= offset < start and not @shows(offset))
     }
 
     shown = @span(index)
-    if start < shown.start { gaps.push(Span { start, end: shown.start }) }
+    if start < shown.start { ranges.push(Span { start, end: shown.start }) }
     start = shown.end
   }
 
-  if start < span.end { gaps.push(Span { start, end: span.end }) }
-  gaps
+  if start < span.end { ranges.push(Span { start, end: span.end }) }
+  ranges
 }
 
 // Returns the smallest span that covers this one and all that it touches.
@@ -402,7 +403,7 @@ fn too_many_excerpts() -> never { panic("2^63 excerpts have been opened in one s
 
 // The claims above are written in terms of these definitions, which are never compiled.
 
-// All that there is to a layout, apart from where its lists have their gaps.
+// All that there is to a layout, apart from how its GapLists store their numbers.
 pub spec data Shape { spans: List<Span>, starts: List<Int>, serials: List<Int>, next_serial: Int }
 
 pub spec fn Layout.shape(self) -> Shape {
@@ -511,7 +512,7 @@ pub spec fn Layout.runs_between(self, range: Span, first: Int, last: Int) -> Boo
 }
 
 // Whether this has the spans of `before`, each with its serial and as many hidden items before it.
-pub spec fn Layout.has_gaps_of(self, before: Layout) -> Bool {
+pub spec fn Layout.has_spacing_of(self, before: Layout) -> Bool {
   @spans.size == before.spans.size
     and @serials == before.serials
     and @next_serial == before.next_serial
@@ -528,7 +529,7 @@ pub spec fn Layout.is_edit_of(
   end: Int,
   count: Int,
 ) -> Bool {
-  @has_gaps_of(before) and every i, was in before.totals.starts {
+  @has_spacing_of(before) and every i, was in before.totals.starts {
     @totals.starts[i] == if i <= first { was } else { moved(was, start, end, count) }
   }
 }
@@ -551,7 +552,7 @@ pub spec fn Layout.follows_inner_edit(
 
   every index in 0..before.spans.size {
     if before.holds(index, start, end) {
-      @has_gaps_of(before) and every i, was in before.totals.starts {
+      @has_spacing_of(before) and every i, was in before.totals.starts {
         @totals.starts[i] == if i <= index { was } else { was + count - (end - start) }
       }
     }

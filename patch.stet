@@ -6,7 +6,7 @@ import ./layout { Layout, Shape }
 
 // All of a source's items at some time. Only proofs keep one, so it takes no memory. It's a record,
 // since a proof's bare list would lose the limits that a real list and its items have.
-pub data Snapshot<T: Owned + Copy> { items: List<T> }
+pub data AllItems<T: Owned + Copy> { items: List<T> }
 
 // The old items were replaced by the new ones. old_start is their offset before the whole edit, and
 // new_start is their offset after it.
@@ -23,8 +23,8 @@ pub spec data Placement { before: Layout, after: Layout, indexes: List<Int> }
 // The pieces go from left to right. An edit that went straight into the source has no placement.
 pub type Patch<T: Owned + Copy> {
   pub readonly pieces: List<Piece<T>>,
-  pub readonly before: ProofOnly<Snapshot<T>>,
-  pub readonly after: ProofOnly<Snapshot<T>>,
+  pub readonly before: ProofOnly<AllItems<T>>,
+  pub readonly after: ProofOnly<AllItems<T>>,
   pub readonly placement: ProofOnly<Placement?>,
 }
   claim turn(@pieces, @before.items, @after.items)
@@ -32,8 +32,8 @@ pub type Patch<T: Owned + Copy> {
 
 pub fn Patch.new(
   take pieces: List<Piece<T>>,
-  before: ProofOnly<Snapshot<T>>,
-  after: ProofOnly<Snapshot<T>>,
+  before: ProofOnly<AllItems<T>>,
+  after: ProofOnly<AllItems<T>>,
   placement: ProofOnly<Placement?>,
 ) -> Patch<T> {
   proved require turn(pieces, before.items, after.items)
@@ -146,8 +146,8 @@ pub proof fn piece_is_written<T: Owned + Copy>(patch: Patch<T>, index: Int) {
 // Whether applying each patch in turn to before gives after.
 pub spec fn connect<T: Owned + Copy>(
   patches: [Patch<T>],
-  before: Snapshot<T>,
-  after: Snapshot<T>,
+  before: AllItems<T>,
+  after: AllItems<T>,
 ) -> Bool {
   identical(after, if patches.is_empty() { before } else { patches[patches.size - 1].after })
     and every i, patch in patches {

@@ -17,8 +17,8 @@ test "a patch makes its edit, and its inverse takes it back" (
   after += tail
   patch = Patch.new(
     pieces,
-    proof_only(Snapshot { items: before }),
-    proof_only(Snapshot { items: after }),
+    proof_only(AllItems { items: before }),
+    proof_only(AllItems { items: after }),
     proof_only(none),
   )
   var items = copy before

@@ -4,7 +4,7 @@ import ./change { Change, explains, is_report, only_insert, report }
 import ./diff { Diff, Lists, is_series }
 import ./layout { Layout, Span, moved }
 import ./patch as patching {
-  Patch, Piece, Placement, Snapshot, are_placed, carried, carried_by_all, comes_after, connect,
+  Patch, Piece, Placement, AllItems, are_placed, carried, carried_by_all, comes_after, connect,
   ends, growth_of, lie_in, turn,
 }
 import ./proofs/picking { pick }
@@ -40,26 +40,30 @@ pub fn Source.show(edit self, span: Span, base: Size) -> List<Change> {
   proved require 0 <= span.start <= span.end <= @items.size
   claim explains(result, (old self).shown(), @shown(), base) and only_insert(result)
 
-  gaps = @layout.gaps(span)
+  ranges = @layout.hidden_ranges(span)
   @layout.show(span)
-  prove every gap in gaps {
-    @layout.shown_before(gap.start) == pick(@items, @layout, true, 0, gap.start).size
+  prove every range in ranges {
+    @layout.shown_before(range.start) == pick(@items, @layout, true, 0, range.start).size
   } by {
-    picking.counted_before(@items, @layout, gap.start)
+    picking.counted_before(@items, @layout, range.start)
   }
 
-  changes = gaps.map(gap => {
-    Change { position: base + @layout.shown_before(gap.start), removed: 0, inserted: gap.size() }
+  changes = ranges.map(range => {
+    Change {
+      position: base + @layout.shown_before(range.start),
+      removed: 0,
+      inserted: range.size(),
+    }
   })
 
-  proof reporting.gaps_are_inserted(
+  proof reporting.ranges_are_inserted(
     @items,
     old @layout,
     @layout,
-    gaps,
+    ranges,
     changes,
     base,
-    gaps.size,
+    ranges.size,
     @items.size,
   )
   changes
@@ -142,8 +146,8 @@ pub fn Source.replace(edit self, span: Span, items: [T], base: Size) -> (List<Ch
     end,
     @shown()[start..start + inserted],
   )
-  spec before = (old self).snapshot()
-  (changes, Patch.new([piece], proof_only(before), proof_only(@snapshot()), proof_only(none)))
+  spec before = (old self).all_items()
+  (changes, Patch.new([piece], proof_only(before), proof_only(@all_items()), proof_only(none)))
 }
 
 // Moves the borders to follow an edit of a source, which replaced a span with some items. Returns
@@ -194,8 +198,8 @@ fn follow_edit<T: Owned + Copy>(
 }
 
 // Applies each patch in turn, and returns the net effect on the shown items.
-pub fn Source.apply_all(edit self, patches: [Patch<T>], goal: ProofOnly<Snapshot<T>>) -> Diff<T> {
-  proved require connect(patches, @snapshot(), goal)
+pub fn Source.apply_all(edit self, patches: [Patch<T>], goal: ProofOnly<AllItems<T>>) -> Diff<T> {
+  proved require connect(patches, @all_items(), goal)
   claim identical(@items, goal.items) and @layout.opens_none_since(old @layout)
   claim @differs_by(old self, result)
   claim if carried_by_all(patches, (old @layout).shape()) is some(expected) {
@@ -296,7 +300,7 @@ pub fn Source.replace_shown(edit self, first: Int, start: Int, end: Int, items: 
     before.items, before.layout, @items, @layout, edited.start, edited.end, items,
   )
   spec placement = Placement { before: before.layout, after: @layout, indexes }
-  Patch.new(pieces, proof_only(before.snapshot()), proof_only(@snapshot()), proof_only(placement))
+  Patch.new(pieces, proof_only(before.all_items()), proof_only(@all_items()), proof_only(placement))
 }
 
 // Returns a piece for each span that changes when the shown items of a range are replaced, and for
@@ -360,7 +364,7 @@ fn Source.pieces_within(
 
     proof if index > first {
       end = min(@layout.spans[index].end, range.end)
-      picking.gap_is_hidden(@items, @layout, index - 1, range.start, end)
+      picking.hidden_between_spans(@items, @layout, index - 1, range.start, end)
       picking.pick_splits(@items, @layout, false, range.start, end, range.end)
     } else {
       picking.pick_run(@items, @layout, true, range.start, min(@layout.spans[first].end, range.end))
@@ -395,7 +399,7 @@ fn Source.hidden_within(self, first: Int, last: Int, range: Span) -> List<T> {
     )
 
     hidden.extend(@items[@layout.span(index).end..@layout.span(index + 1).start])
-    proof picking.gap_is_hidden(
+    proof picking.hidden_between_spans(
       @items,
       @layout,
       index,
@@ -411,7 +415,7 @@ fn Source.hidden_within(self, first: Int, last: Int, range: Span) -> List<T> {
 
 pub spec fn Source.shown(self) -> [T] {
   claim result.size == @layout.size() by {
-    picking.counted_in_gap(@items, @layout, @layout.spans.size, @items.size)
+    picking.counted_between_spans(@items, @layout, @layout.spans.size, @items.size)
   }
 
   pick(@items, @layout, true, 0, @items.size)
@@ -421,7 +425,7 @@ spec fn shown_of<T: Exact>(items: [T], layout: Layout) -> [T] {
   pick(items, layout, true, 0, items.size)
 }
 
-pub spec fn Source.snapshot(self) -> Snapshot<T> { Snapshot { items: @items } }
+pub spec fn Source.all_items(self) -> AllItems<T> { AllItems { items: @items } }
 
 pub spec fn Source.hidden(self) -> [T] { pick(@items, @layout, false, 0, @items.size) }
 

@@ -30,7 +30,7 @@ pub spec fn Placement.fits<T: Owned + Copy>(self, pieces: [Piece<T>]) -> Bool {
   opaque
 
   lie_in(pieces, @before, @indexes)
-    and @after.has_gaps_of(@before)
+    and @after.has_spacing_of(@before)
     and every count in 0..=pieces.size {
       every index, was in @before.totals.starts {
         if comes_after(index, @indexes, count) {
@@ -47,7 +47,7 @@ pub spec fn Patch.is_partway(self, layout: Layout, count: Int) -> Bool {
   require 0 <= count <= @pieces.size
 
   Placement { before, after, indexes } = @placement else return false
-  layout.has_gaps_of(before) and every index, start in layout.totals.starts {
+  layout.has_spacing_of(before) and every index, start in layout.totals.starts {
     start
       == if count > 0 and index <= indexes[count - 1] {
         after.totals.starts[index]

@@ -141,21 +141,27 @@ pub proof fn pick_spliced<T: Exact>(
 }
 
 // Going on from the end of one span into the next picks up the hidden items between them.
-pub proof fn gap_is_hidden<T: Exact>(items: [T], layout: Layout, index: Int, start: Int, end: Int) {
+pub proof fn hidden_between_spans<T: Exact>(
+  items: [T],
+  layout: Layout,
+  index: Int,
+  start: Int,
+  end: Int,
+) {
   require layout.extent() <= items.size and 0 <= index < layout.spans.size - 1
 
-  spec gap_start = layout.spans[index].end
-  spec gap_end = layout.spans[index + 1].start
+  spec hidden_start = layout.spans[index].end
+  spec hidden_end = layout.spans[index + 1].start
 
-  require 0 <= start <= gap_start and gap_end <= end <= layout.spans[index + 1].end
+  require 0 <= start <= hidden_start and hidden_end <= end <= layout.spans[index + 1].end
 
   claim identical(
     pick(items, layout, false, start, end),
-    pick(items, layout, false, start, gap_start) + items[gap_start..gap_end],
+    pick(items, layout, false, start, hidden_start) + items[hidden_start..hidden_end],
   )
 
-  pick_run(items, layout, false, gap_start, gap_end)
-  pick_splits(items, layout, false, start, gap_start, gap_end)
+  pick_run(items, layout, false, hidden_start, hidden_end)
+  pick_splits(items, layout, false, start, hidden_start, hidden_end)
 }
 
 // The totals are right: they count the items that are shown before any offset of a span.
@@ -175,8 +181,9 @@ pub proof fn counted_in_span<T: Exact>(items: [T], layout: Layout, index: Int, o
   pick_splits(items, layout, true, 0, start, offset)
 }
 
-// The same for an offset in the gap before the span at an index, or after the last span.
-pub proof fn counted_in_gap<T: Exact>(items: [T], layout: Layout, index: Int, offset: Int) {
+// The same for an offset among the hidden items before the span at an index, or after the last
+// span.
+pub proof fn counted_between_spans<T: Exact>(items: [T], layout: Layout, index: Int, offset: Int) {
   require layout.extent() <= items.size
     and 0 <= index <= layout.spans.size
     and 0 <= offset <= items.size
@@ -203,7 +210,7 @@ pub proof fn span_is_shown<T: Exact>(items: [T], layout: Layout, index: Int, sta
   claim shown.size == layout.size()
   claim identical(shown[position..position + end - start], items[start..end])
 
-  counted_in_gap(items, layout, layout.spans.size, items.size)
+  counted_between_spans(items, layout, layout.spans.size, items.size)
   counted_in_span(items, layout, index, start)
   pick_run(items, layout, true, start, end)
   pick_around(items, layout, true, start, end)

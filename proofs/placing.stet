@@ -28,11 +28,12 @@ proof fn borders_move<T: Owned + Copy>(
   }
 
   claim every i, source in before.sources {
-    after.sources[i].layout.has_gaps_of(source.layout) and every n in 0..=source.layout.spans.size {
-      was = before.border(i, n)
-      is_later = i > first or (i == first and n > number)
-      after.border(i, n) == if is_later { moved(was, start, end, items.size) } else { was }
-    }
+    after.sources[i].layout.has_spacing_of(source.layout)
+      and every n in 0..=source.layout.spans.size {
+        was = before.border(i, n)
+        is_later = i > first or (i == first and n > number)
+        after.border(i, n) == if is_later { moved(was, start, end, items.size) } else { was }
+      }
   } by {
     base = before.totals.starts[i]
     prove after.totals.starts[i]

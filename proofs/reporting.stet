@@ -51,38 +51,38 @@ pub proof fn both_ends<T: Exact>(
   claim explains(first + second, before, middle + before[end..], base)
 }
 
-// One insertion for each gap explains showing the gaps. This says so of the first `count` of them,
-// and the items up to an offset that comes before the next.
-pub proof fn gaps_are_inserted<T: Exact>(
+// One insertion for each hidden range explains showing them. This says so of the first `count`, and
+// the items up to an offset that comes before the next.
+pub proof fn ranges_are_inserted<T: Exact>(
   items: [T],
   before: Layout,
   after: Layout,
-  gaps: [Span],
+  ranges: [Span],
   changes: [Change],
   base: Int,
   count: Int,
   offset: Int,
 ) {
-  require in_sequence(gaps)
-    and changes.size == gaps.size
-    and 0 <= count <= gaps.size
+  require in_sequence(ranges)
+    and changes.size == ranges.size
+    and 0 <= count <= ranges.size
     and 0 <= offset <= items.size
   require every at in 0..items.size {
-    if any gap in gaps { gap.has(at) } {
+    if any range in ranges { range.has(at) } {
       after.shows(at) and not before.shows(at)
     } else {
       after.shows(at) == before.shows(at)
     }
   }
 
-  require every i, gap in gaps {
-    changes[i].position == base + pick(items, after, true, 0, gap.start).size
+  require every i, range in ranges {
+    changes[i].position == base + pick(items, after, true, 0, range.start).size
       and changes[i].removed == 0
-      and changes[i].inserted == gap.end - gap.start
+      and changes[i].inserted == range.end - range.start
   }
 
-  require count == 0 or gaps[count - 1].end <= offset
-  require count == gaps.size or offset <= gaps[count].start
+  require count == 0 or ranges[count - 1].end <= offset
+  require count == ranges.size or offset <= ranges[count].start
   decreases count
   claim explains(
     changes[..count],
@@ -91,10 +91,10 @@ pub proof fn gaps_are_inserted<T: Exact>(
     base,
   )
 
-  end = if count == 0 { 0 } else { gaps[count - 1].end }
+  end = if count == 0 { 0 } else { ranges[count - 1].end }
   if count > 0 {
-    start = gaps[count - 1].start
-    gaps_are_inserted(items, before, after, gaps, changes, base, count - 1, start)
+    start = ranges[count - 1].start
+    ranges_are_inserted(items, before, after, ranges, changes, base, count - 1, start)
 
     picking.pick_run(items, before, false, start, end)
     picking.pick_run(items, after, true, start, end)

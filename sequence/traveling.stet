@@ -39,7 +39,7 @@ fn Sequence.travel(edit self, direction: Direction) -> List<Change> {
       }
     }
 
-    diffs.push(@sources[index].apply_all(plan.patches[slot], proof_only(@history.snapshot(index))))
+    diffs.push(@sources[index].apply_all(plan.patches[slot], proof_only(@history.all_items(index))))
   }
 
   proof shown_are_stored(before.history, @sources, @history.undo_count, @sources.size)

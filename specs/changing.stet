@@ -136,7 +136,7 @@ pub spec fn Sequence.has_moved_borders(
   count: Int,
 ) -> Bool {
   @sources.size == before.sources.size and every index, source in before.sources {
-    @sources[index].layout.has_gaps_of(source.layout)
+    @sources[index].layout.has_spacing_of(source.layout)
       and every number in 0..=source.layout.spans.size {
         was = before.border(index, number)
         @border(index, number)
