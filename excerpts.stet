@@ -21,7 +21,7 @@ part proofs/placing
 import ./change { are_apart, explains, is_report, only_insert, only_remove }
 import ./diff { Diff, Lists }
 import ./history { Direction, History, are_indexes }
-import ./layout { Span, moved }
+import ./layout { Span, moved_border }
 import ./patch { carried_by_all }
 import ./proofs/joining { has_its_share, is_counted, joined }
 import ./proofs/picking

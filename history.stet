@@ -111,10 +111,10 @@ pub fn History.record(edit self, source: Int, take patch: Patch<T>) {
 
   claim every steps in 0..=@undo_count {
     every i in 0..@source_count() {
-      every layout: Shape {
-        if (if i == source { carried((old patch).inverse_placement(), layout) } else { layout })
+      every shape: Shape {
+        if (if i == source { carried((old patch).inverse_placement(), shape) } else { shape })
             is some(earlier) {
-          identical(@layout_after(steps, i, layout), (old self).layout_after(steps, i, earlier))
+          identical(@shape_after(steps, i, shape), (old self).shape_after(steps, i, earlier))
         }
       }
     }
@@ -123,7 +123,7 @@ pub fn History.record(edit self, source: Int, take patch: Patch<T>) {
       @entries_since(steps),
       (old self).entries_since(steps) + @entries[@entries.size - 1..],
     )
-    rewound_splits((old self).entries_since(steps), @entries[@entries.size - 1..], i, layout)
+    rewound_splits((old self).entries_since(steps), @entries[@entries.size - 1..], i, shape)
   }
 
   spec now = @now()
@@ -234,10 +234,10 @@ pub fn History.travel(edit self, direction: Direction) -> Plan<T> {
 
   claim every steps in 0..=@undo_count {
     every i in 0..@source_count() {
-      every layout: Shape {
-        if direction == :undo and (old self).layout_after(steps, i, layout) is some(earliest) {
-          carried_by_all(result.patches_for(i), layout) is some(earlier)
-            and identical(@layout_after(steps, i, earlier), earliest)
+      every shape: Shape {
+        if direction == :undo and (old self).shape_after(steps, i, shape) is some(earliest) {
+          carried_by_all(result.patches_for(i), shape) is some(earlier)
+            and identical(@shape_after(steps, i, earlier), earliest)
         }
       }
     }
@@ -245,7 +245,7 @@ pub fn History.travel(edit self, direction: Direction) -> Plan<T> {
     if direction == :undo {
       undone = (old self).entries_since(@undo_count)
       prove identical((old self).entries_since(steps), @entries_since(steps) + undone)
-      rewound_splits(@entries_since(steps), undone, i, layout)
+      rewound_splits(@entries_since(steps), undone, i, shape)
     }
   }
 
@@ -515,19 +515,19 @@ spec fn Plan.connects(
   }
 }
 
-// The layout that a source is sure to get by undoing all but this many steps, given the one that it
-// has now. It's none if anything but edits of what's shown has changed its layout since then.
-pub spec fn History.layout_after(self, steps: Int, source: Int, layout: Shape) -> Shape? {
+// The shape that a source is sure to get by undoing all but this many steps, given the one that it
+// has now. It's none if anything but edits of what's shown has changed its shape since then.
+pub spec fn History.shape_after(self, steps: Int, source: Int, shape: Shape) -> Shape? {
   opaque
 
-  rewound(@entries_since(steps), source, layout)
+  rewound(@entries_since(steps), source, shape)
 }
 
 pub spec fn History.rewinds_like(self, before: History<T>) -> Bool {
   every steps in 0..=before.undo_count {
     every source: Int {
-      every layout: Shape {
-        identical(@layout_after(steps, source, layout), before.layout_after(steps, source, layout))
+      every shape: Shape {
+        identical(@shape_after(steps, source, shape), before.shape_after(steps, source, shape))
       }
     }
   }
@@ -539,12 +539,12 @@ spec fn History.entries_since(self, steps: Int) -> [Entry<T>] {
   @entries[@borders[steps]..standing(@entries.size, @borders, @undo_count)]
 }
 
-// Carries a source's layout back through some entries, latest first.
-spec fn rewound<T: Owned + Copy>(entries: [Entry<T>], source: Int, layout: Shape) -> Shape? {
+// Carries a source's shape back through some entries, latest first.
+spec fn rewound<T: Owned + Copy>(entries: [Entry<T>], source: Int, shape: Shape) -> Shape? {
   decreases entries.size
 
-  first = entries.first() else return layout
-  later = try rewound(entries[1..], source, layout)
+  first = entries.first() else return shape
+  later = try rewound(entries[1..], source, shape)
   if first.source == source { carried(first.patch.inverse_placement(), later) } else { later }
 }
 
@@ -552,26 +552,26 @@ proof fn rewound_splits<T: Owned + Copy>(
   earlier: [Entry<T>],
   later: [Entry<T>],
   source: Int,
-  layout: Shape,
+  shape: Shape,
 ) {
   decreases earlier.size
   claim identical(
-    rewound(earlier + later, source, layout),
-    if rewound(later, source, layout) is some(between) {
+    rewound(earlier + later, source, shape),
+    if rewound(later, source, shape) is some(between) {
       rewound(earlier, source, between)
     } else {
       none
     },
   )
 
-  if not earlier.is_empty() { rewound_splits(earlier[1..], later, source, layout) }
+  if not earlier.is_empty() { rewound_splits(earlier[1..], later, source, shape) }
 }
 
-// Whether the plan carries each layout back through some entries.
+// Whether the plan carries each shape back through some entries.
 spec fn Plan.rewinds(self, entries: [Entry<T>]) -> Bool {
   every source: Int {
-    every layout: Shape {
-      identical(carried_by_all(@patches_for(source), layout), rewound(entries, source, layout))
+    every shape: Shape {
+      identical(carried_by_all(@patches_for(source), shape), rewound(entries, source, shape))
     }
   }
 }

@@ -30,7 +30,7 @@ pub type Layout {
   span_starts: GapList,
   stored_serials: Serials,
 }
-  claim in_order(@spans)
+  claim are_sorted_and_apart(@spans)
   claim @totals.count() == @spans.size
   claim every i, span in @spans {
     @totals.starts[i + 1] == @totals.starts[i] + span.end - span.start
@@ -148,7 +148,8 @@ pub fn Layout.touching(self, span: Span) -> (Int, Int) {
 // Lists the parts of a span that are hidden.
 pub fn Layout.hidden_ranges(self, span: Span) -> List<Span> {
   proved require 0 <= span.start <= span.end
-  claim in_sequence(result) and every range in result { range.start < range.end <= span.end }
+  claim are_sorted_and_disjoint(result)
+    and every range in result { range.start < range.end <= span.end }
   claim every offset: Int {
     (any range in result { range.has(offset) }) == (span.has(offset) and not @shows(offset))
   }
@@ -157,7 +158,7 @@ pub fn Layout.hidden_ranges(self, span: Span) -> List<Span> {
   var ranges = List<Span>(), start = span.start
   for index in first..stop {
     invariant start == if index == first { span.start } else { @spans[index - 1].end }
-    invariant in_sequence(ranges)
+    invariant are_sorted_and_disjoint(ranges)
       and every range in ranges { range.start < range.end <= min(start, span.end) }
     invariant every offset: Int {
       (any range in ranges { range.has(offset) })
@@ -305,7 +306,7 @@ pub fn Layout.follow_shown_edit(edit self, first: Int, last: Int, edited: Span, 
 
   var spans = List<Span>(), start = @span(first).start, end = edited.start + count
   for index in first..last {
-    invariant spans.size == index - first and in_order(spans)
+    invariant spans.size == index - first and are_sorted_and_apart(spans)
     invariant end == edited.start + count + @hidden_before(index) - @hidden_before(first)
     invariant end >= edited.start + count
       and start == if index == first { @spans[first].start } else { end }
@@ -334,7 +335,7 @@ pub fn Layout.follow_shown_edit(edit self, first: Int, last: Int, edited: Span, 
 // new ones take over their serials in order, so spans that merge keep the first one's. A span that
 // replaces none gets a new serial.
 fn Layout.splice(edit self, first: Int, stop: Int, spans: [Span], growth: Int = 0) {
-  proved require 0 <= first <= stop <= @spans.size and in_order(spans)
+  proved require 0 <= first <= stop <= @spans.size and are_sorted_and_apart(spans)
   proved require spans.size <= max(stop - first, 1)
   proved require @extent() + growth <= Int.max_value()
   proved require every span in spans {
@@ -354,8 +355,8 @@ fn Layout.splice(edit self, first: Int, stop: Int, spans: [Span], growth: Int = 
     } else if i < first + added.size {
       span == added[i - first]
     } else {
-      moved = before[i - first - added.size + stop]
-      span.start == moved.start + growth and span.end == moved.end + growth
+      was = before[i - first - added.size + stop]
+      span.start == was.start + growth and span.end == was.end + growth
     }
   }
 
@@ -410,7 +411,8 @@ pub spec fn Layout.shape(self) -> Shape {
   Shape { spans: @spans, starts: @totals.starts, serials: @serials, next_serial: @next_serial }
 }
 
-pub spec fn in_order(spans: [Span]) -> Bool {
+// These spans have at least one item between each two.
+pub spec fn are_sorted_and_apart(spans: [Span]) -> Bool {
   every j, span in spans {
     0 <= span.start <= span.end and every i in 0..j { spans[i].end < span.start }
   }
@@ -422,8 +424,8 @@ spec fn are_starts_of(starts: [Int], spans: [Span]) -> Bool {
   starts.size == spans.size and every i, span in spans { starts[i] == span.start }
 }
 
-// Unlike in_order, this lets the spans touch.
-pub spec fn in_sequence(spans: [Span]) -> Bool {
+// These spans may touch, but share no item.
+pub spec fn are_sorted_and_disjoint(spans: [Span]) -> Bool {
   every j, span in spans {
     0 <= span.start <= span.end and every i in 0..j { spans[i].end <= span.start }
   }
@@ -471,7 +473,7 @@ pub spec fn Layout.has_serials_of(self, before: Layout, start: Int, end: Int, co
   every i, span in @spans {
     earliest = before.spans.find_where(was => {
       span.has_caret(
-        if was.start <= start { was.start } else { moved(was.start, start, end, count) }
+        if was.start <= start { was.start } else { moved_border(was.start, start, end, count) }
       )
     })
 
@@ -530,7 +532,7 @@ pub spec fn Layout.is_edit_of(
   count: Int,
 ) -> Bool {
   @has_spacing_of(before) and every i, was in before.totals.starts {
-    @totals.starts[i] == if i <= first { was } else { moved(was, start, end, count) }
+    @totals.starts[i] == if i <= first { was } else { moved_border(was, start, end, count) }
   }
 }
 
@@ -561,6 +563,6 @@ pub spec fn Layout.follows_inner_edit(
 
 // Where a later border goes when the positions from start up to end are replaced by count items.
 // One that was in that range ends up just after the new items.
-pub spec fn moved(border: Int, start: Int, end: Int, count: Int) -> Int {
+pub spec fn moved_border(border: Int, start: Int, end: Int, count: Int) -> Int {
   start + count + max(border - end, 0)
 }

@@ -2,7 +2,7 @@
 
 import ./change { Change, explains, is_report, only_insert, report }
 import ./diff { Diff, Lists, is_series }
-import ./layout { Layout, Span, moved }
+import ./layout { Layout, Span, moved_border }
 import ./patch as patching {
   Patch, Piece, Placement, AllItems, are_placed, carried, carried_by_all, comes_after, connect,
   ends, growth_of, lie_in, turn,
@@ -325,7 +325,7 @@ fn Source.pieces_within(
     every i, was in @layout.totals.starts {
       if comes_after(i, result.1, count) {
         was + growth_of(result.0, count)
-          == if i <= first { was } else { moved(was, shown_start, shown_end, items.size) }
+          == if i <= first { was } else { moved_border(was, shown_start, shown_end, items.size) }
       }
     }
   }
@@ -357,7 +357,7 @@ fn Source.pieces_within(
       every i, was in @layout.totals.starts {
         if i <= index and comes_after(i, indexes, count) {
           was + growth_of(pieces, count)
-            == if i <= first { was } else { moved(was, shown_start, shown_end, items.size) }
+            == if i <= first { was } else { moved_border(was, shown_start, shown_end, items.size) }
         }
       }
     }

@@ -32,12 +32,12 @@ proof fn borders_move<T: Owned + Copy>(
       and every n in 0..=source.layout.spans.size {
         was = before.border(i, n)
         is_later = i > first or (i == first and n > number)
-        after.border(i, n) == if is_later { moved(was, start, end, items.size) } else { was }
+        after.border(i, n) == if is_later { moved_border(was, start, end, items.size) } else { was }
       }
   } by {
     base = before.totals.starts[i]
     prove after.totals.starts[i]
-        == if i > first { moved(base, start, end, items.size) } else { base } by {
+        == if i > first { moved_border(base, start, end, items.size) } else { base } by {
       // A source starts where the shown items of the earlier ones end.
       joining.shares_add_up(
         before.sources, after.sources, before.totals, first, number, start, end, items, i,
@@ -84,7 +84,7 @@ proof fn items_stay<T: Owned + Copy>(
         if not start <= position < end
             and before.holds(position, was)
             and after.holds(
-              if position < start { position } else { moved(position, start, end, count) },
+              if position < start { position } else { moved_border(position, start, end, count) },
               now,
             ) {
           now.source == was.source and after.hidden_before(now) == before.hidden_before(was)
@@ -92,7 +92,12 @@ proof fn items_stay<T: Owned + Copy>(
       }
     }
   } by {
-    new_position = if position < start { position } else { moved(position, start, end, count) }
+    new_position = if position < start {
+      position
+    } else {
+      moved_border(position, start, end, count)
+    }
+
     index = was.source.index
     number = before.number_holding(position, was)
     prove after.border(index, number) <= new_position < after.border(index, number + 1)

@@ -1,7 +1,7 @@
 // Lemmas about the changes that calls report.
 
 import ../change { Change, explains, is_report }
-import ../layout { Layout, Span, in_sequence }
+import ../layout { Layout, Span, are_sorted_and_disjoint }
 import ./picking { pick }
 
 // Changes still explain two lists when the same items are put in front of both.
@@ -63,7 +63,7 @@ pub proof fn ranges_are_inserted<T: Exact>(
   count: Int,
   offset: Int,
 ) {
-  require in_sequence(ranges)
+  require are_sorted_and_disjoint(ranges)
     and changes.size == ranges.size
     and 0 <= count <= ranges.size
     and 0 <= offset <= items.size

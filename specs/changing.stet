@@ -141,7 +141,7 @@ pub spec fn Sequence.has_moved_borders(
         was = before.border(index, number)
         @border(index, number)
           == if before.comes_before(target, index, number) {
-            moved(was, start, end, count)
+            moved_border(was, start, end, count)
           } else {
             was
           }
@@ -166,7 +166,7 @@ pub spec fn Sequence.keeps_items(
         if not start <= position < end
             and before.holds(position, was)
             and @holds(
-              if position < start { position } else { moved(position, start, end, count) },
+              if position < start { position } else { moved_border(position, start, end, count) },
               now,
             ) {
           now.source == was.source and @hidden_before(now) == before.hidden_before(was)

@@ -73,8 +73,8 @@ spec fn lead_back<T: Owned + Copy>(
 
   sources.size == before.sources.size and every i, source in sources {
     every steps in 0..=min(history.undo_count, before.history.undo_count) {
-      if before.history.layout_after(steps, i, before.sources[i].layout.shape()) is some(expected) {
-        identical(history.layout_after(steps, i, source.layout.shape()), expected)
+      if before.history.shape_after(steps, i, before.sources[i].layout.shape()) is some(expected) {
+        identical(history.shape_after(steps, i, source.layout.shape()), expected)
       }
     }
   }
@@ -87,7 +87,7 @@ pub spec fn Sequence.leads_back_to(self, earlier: Sequence<T>) -> Bool {
     and @sources.size == earlier.sources.size
     and every i, source in @sources {
       identical(
-        @history.layout_after(steps, i, source.layout.shape()),
+        @history.shape_after(steps, i, source.layout.shape()),
         earlier.sources[i].layout.shape(),
       )
     }
