@@ -15,7 +15,7 @@ must terminate
 part sequence/checking, sequence/finding, sequence/routing, sequence/traveling
 
 // The definitions that their claims are written in, which are never compiled, and some lemmas.
-part specs/reading, specs/changing, specs/undoing, specs/locking, specs/failing
+part specs/reading, specs/changing, specs/undoing, specs/locking, specs/failing, specs/former_names
 part proofs/placing
 
 import ./change { are_apart, explains, is_report, only_insert, only_remove }
@@ -235,7 +235,7 @@ pub fn Sequence.excerpts(self) -> List<Excerpt> {
 // Returns the excerpt at a caret. With the side `after`, that's the one that holds the item at this
 // position. It's none if the caret is out of range or there are no excerpts.
 pub fn Sequence.excerpt_at(self, caret: Int, side: Side) -> Excerpt? {
-  claim (result is not none) == (0 <= caret <= @size() and @has_excerpts())
+  claim (result is not none) == (0 <= caret <= @size() and @has_any_excerpt())
   claim if result is some(excerpt) { @presents(excerpt) and @is_chosen(excerpt, caret, side) }
 
   (index, number) = try @locate(caret, side)
@@ -274,7 +274,7 @@ pub fn Sequence.to_combined(self, place: Place) -> Int? {
 
 // Translates a caret to its source. It's none if it's out of range or there are no excerpts.
 pub fn Sequence.caret_to_source(self, caret: Int, side: Side) -> Place? {
-  claim (result is not none) == (0 <= caret <= @size() and @has_excerpts())
+  claim (result is not none) == (0 <= caret <= @size() and @has_any_excerpt())
   claim if result is some(place) {
     @stands_for(caret, place) and every other: Place {
       if @stands_for(caret, other) {
@@ -379,11 +379,11 @@ pub fn Sequence.shrink(
     start = target.start + before
     end = target.end - after
     @has_trimmed(old self, target, start, end) and every other: Excerpt {
-      @has_excerpt(other)
+      @has_id_and_offsets(other)
         == if other.id == target.id {
           other.covers_just(target.source, start, end)
         } else {
-          (old self).has_excerpt(other)
+          (old self).has_id_and_offsets(other)
         }
     }
   }
@@ -410,7 +410,7 @@ pub fn Sequence.close(edit self, excerpt: Excerpt) -> ignorable List<Change> fai
   claim if fails why { why.blames_excerpt(self, excerpt) }
   claim if named is some(target) { @has_trimmed(old self, target, 0, 0) }
   claim every other: Excerpt {
-    @has_excerpt(other) == ((old self).has_excerpt(other) and other.id != excerpt.id)
+    @has_id_and_offsets(other) == ((old self).has_id_and_offsets(other) and other.id != excerpt.id)
   }
 
   claim if succeeds { @is_explained(old self, result) }

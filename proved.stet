@@ -179,7 +179,7 @@ pub fn coming_back_restores_every_source(edit view: Sequence<Int>, calls: [Call]
 pub fn undoing_restores_every_excerpt(edit view: Sequence<Int>, calls: [Call]) {
   proved require not view.has_open_group()
   claim if not view.has_open_group() and view.undo_count() == old view.undo_count() {
-    view.has_excerpts_of(old view)
+    view.has_same_excerpts_as(old view)
   }
 
   steps = view.undo_count()

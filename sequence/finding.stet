@@ -4,7 +4,7 @@ part of excerpts
 
 // Finds the excerpt at a caret, as its source's index and its number within that source.
 fn Sequence.locate(self, caret: Int, side: Side) -> (Int, Int)? {
-  claim (result is not none) == (0 <= caret <= @size() and @has_excerpts())
+  claim (result is not none) == (0 <= caret <= @size() and @has_any_excerpt())
   claim if result is some((index, number)) { @touches(index, number, caret) }
   claim if result is some((index, number)) {
     every i, source in @sources {

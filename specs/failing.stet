@@ -49,14 +49,14 @@ pub spec fn Refusal.blames_edit<T: Owned + Copy>(
   items: [T],
 ) -> Bool {
   @blames_range(start, end, view.contents().size)
-    or (self == :no_excerpts and not items.is_empty() and not view.has_excerpts())
+    or (self == :no_excerpts and not items.is_empty() and not view.has_any_excerpt())
 }
 
 // These say when `insert`, `delete` or `replace` is refused, and with what.
 
 // Whether a range is within the combined sequence, and any new items have an excerpt to go in.
 spec fn Sequence.is_valid_edit(self, start: Int, end: Int, items: [T]) -> Bool {
-  0 <= start <= end <= @contents().size and (items.is_empty() or @has_excerpts())
+  0 <= start <= end <= @contents().size and (items.is_empty() or @has_any_excerpt())
 }
 
 pub spec fn Sequence.allows_edit(self, start: Int, end: Int, items: [T], side: Side) -> Bool {

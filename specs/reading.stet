@@ -94,12 +94,12 @@ pub spec fn Place.precedes(self, other: Place) -> Bool {
 
 // ---- Excerpts and their ids ----
 
-pub spec fn Sequence.has_excerpts(self) -> Bool {
+pub spec fn Sequence.has_any_excerpt(self) -> Bool {
   any source in @sources { not source.layout.spans.is_empty() }
 }
 
-// Whether a source has an excerpt with just this id and these borders, at whatever position.
-pub spec fn Sequence.has_excerpt(self, excerpt: Excerpt) -> Bool {
+// Whether a source has an excerpt with just this id and these offsets, at whatever position.
+pub spec fn Sequence.has_id_and_offsets(self, excerpt: Excerpt) -> Bool {
   @sources.get(excerpt.source.index) is some(source) and any number, span in source.layout.spans {
     excerpt.is_of(span, source.layout.serials[number])
   }

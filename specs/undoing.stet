@@ -94,7 +94,7 @@ pub spec fn Sequence.leads_back_to(self, earlier: Sequence<T>) -> Bool {
 }
 
 // Whether each source has the excerpts that it had before, with the same offsets and ids.
-pub spec fn Sequence.has_excerpts_of(self, before: Sequence<T>) -> Bool {
+pub spec fn Sequence.has_same_excerpts_as(self, before: Sequence<T>) -> Bool {
   @sources.size == before.sources.size and every i, source in @sources {
     identical(source.layout.shape(), before.sources[i].layout.shape())
   }

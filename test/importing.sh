@@ -25,3 +25,22 @@ sed 's/pear/日éa𝄞/g' src/main.stet > "$work/wide"
 cp "$work/wide" src/main.stet
 stet run src/main.stet > "$work/printed_wide"
 sed 's/pear/日éa𝄞/g' "$work/printed" | diff - "$work/printed_wide"
+
+# A program's own claims can use the package's definitions, even by their former names.
+cat > src/main.stet <<'END'
+import local/excerpts { Excerpt, Sequence }
+
+fn close(edit view: Sequence<Int>, excerpt: Excerpt) {
+  claim if succeeds { (old view).has_excerpts() and not view.has_excerpt(excerpt) }
+  claim if fails { view.has_excerpts_of(old view) }
+
+  view.close(excerpt)
+}
+
+fn main() {
+  var view = Sequence<Int>.new()
+  view.show(view.add_source([1]), 0, 1)
+  for excerpt in view.excerpts() { close(edit view, excerpt) }
+}
+END
+stet check
