@@ -670,7 +670,8 @@ pub fn Sequence.mark_saved(edit self, source: SourceId) fails Refusal {
   claim succeeds == (0 <= source.index < @sources.size)
   claim if fails why { why == :unknown_source(source) }
   claim identical(@sources, old @sources)
-  claim if succeeds { @history.has_marked(old @history, source.index) }
+  claim if succeeds { @history.differs_only_in_mark(old @history, source.index) }
+  claim if succeeds { @history.is_at_mark(source.index) }
 
   @check_source(source)
   @history.mark_saved(source.index)
@@ -682,7 +683,8 @@ pub fn Sequence.mark_unsaved(edit self, source: SourceId) fails Refusal {
   claim succeeds == (0 <= source.index < @sources.size)
   claim if fails why { why == :unknown_source(source) }
   claim identical(@sources, old @sources)
-  claim if succeeds { @history.has_unmarked(old @history, source.index) }
+  claim if succeeds { @history.differs_only_in_mark(old @history, source.index) }
+  claim if succeeds { @history.has_lost_mark(source.index) }
 
   @check_source(source)
   @history.mark_unsaved(source.index)
@@ -697,11 +699,12 @@ pub fn Sequence.unsaved_sources(self) -> List<SourceId> {
 
   claim every i in 1..result.size { result[i - 1].index < result[i].index }
 
-  // No work is lost by saving only these.
+  // A source that was marked as unsaved has lost its mark, so it's listed.
   claim every index in 0..@sources.size {
     if @history.has_lost_mark(index) { result.has(SourceId { index }) }
   }
 
+  // No work is lost by saving only these.
   claim every index, source in @sources {
     result.has(SourceId { index }) or identical(source.items, @history.items_saved(index))
   }

@@ -1,4 +1,7 @@
-// The edits that can be undone or redone.
+// The edits that can be undone or redone, and which sources they leave saved. The rules for saving
+// are all in saving.stet.
+
+part saving
 
 import ./layout { Shape }
 import ./patch { Patch, AllItems, carried, carried_by_all, connect }
@@ -22,9 +25,7 @@ spec data Version<T: Owned + Copy> { all_items: AllItems<T>, edits: Int }
 // borders[n + 1]. The first undo_count steps stand, and the rest have been undone. Any entries
 // after the last border belong to a group that's still open.
 //
-// leads has, for each source, how many more of its entries stand than when it was marked as saved.
-// That's negative if some have been undone. It's none once a new edit has taken their place, or the
-// source has been marked as unsaved.
+// marks says, for each source, how far it is from where it was saved.
 //
 // The last two fields are only there for proofs, and take no memory. versions[k] has each source as
 // it is when the first k entries stand, and saved has each as it was when marked as saved.
@@ -33,7 +34,7 @@ pub type History<T: Owned + Copy> {
   borders: List<Int>,
   pub readonly undo_count: Int,
   pub readonly open_groups: Int,
-  leads: List<Int?>,
+  marks: List<Mark>,
   versions: ProofOnly<List<List<Version<T>>>>,
   saved: ProofOnly<List<Version<T>>>,
 }
@@ -43,11 +44,11 @@ pub type History<T: Owned + Copy> {
   }
 
   claim @undo_count == @borders.size - 1 or @borders[@borders.size - 1] == @entries.size
-  claim @versions.size == @entries.size + 1 and @saved.size == @leads.size
-  claim every row in @versions { row.size == @leads.size }
-  claim are_linked(@entries, @versions, @leads.size)
-  claim are_counted(@versions, @leads.size)
-  claim are_marked(@leads, @saved, @versions, standing(@entries.size, @borders, @undo_count))
+  claim @versions.size == @entries.size + 1 and @saved.size == @marks.size
+  claim every row in @versions { row.size == @marks.size }
+  claim are_linked(@entries, @versions, @marks.size)
+  claim are_counted(@versions, @marks.size)
+  claim are_marked(@marks, @saved, @versions, standing(@entries.size, @borders, @undo_count))
 
 pub fn History.new() -> History<T> {
   claim result.source_count() == 0 and result.undo_count == 0 and result.step_count() == 0
@@ -58,7 +59,7 @@ pub fn History.new() -> History<T> {
     borders: [0],
     undo_count: 0,
     open_groups: 0,
-    leads: [],
+    marks: [],
     versions: proof_only([[]]),
     saved: proof_only([]),
   }
@@ -69,33 +70,10 @@ pub fn History.redo_count(self) -> Int { @borders.size - 1 - @undo_count }
 pub fn History.add_source(edit self, all_items: ProofOnly<AllItems<T>>) {
   claim @has_added(old self, all_items.items)
 
-  @leads.push(0)
+  @marks.push(Mark.here())
   spec version = Version { all_items, edits: 0 }
   @versions = proof_only(@versions.map(row => row + [version]))
   @saved = proof_only(@saved + [version])
-}
-
-pub fn History.mark_saved(edit self, source: Int) {
-  proved require 0 <= source < @source_count()
-  claim @has_marked(old self, source)
-
-  @leads[source] = 0
-  @saved = proof_only(@saved.with_item_at(source, (old self).now()[source]))
-}
-
-pub fn History.mark_unsaved(edit self, source: Int) {
-  proved require 0 <= source < @source_count()
-  claim @has_unmarked(old self, source)
-
-  @leads[source] = none
-}
-
-pub fn History.is_saved(self, source: Int) -> Bool {
-  proved require 0 <= source < @source_count()
-  claim result == @counts_as_saved(source)
-  claim if result { identical(@items_now(source), @items_saved(source)) }
-
-  @leads[source] == 0
 }
 
 // Adds a source's share of a new edit, which drops all that could be redone.
@@ -136,11 +114,7 @@ pub fn History.record(edit self, source: Int, take patch: Patch<T>) {
 
   @entries.push(Entry { source, patch })
   @versions = proof_only(@versions[..@entries.size] + [next])
-  @leads[source] = if @leads[source] is some(lead) and lead < 0 {
-    none
-  } else {
-    moved(@leads[source], 1)
-  }
+  @marks[source] = @marks[source].after_edit()
 }
 
 // Makes a step of what has been recorded since the last one, if anything has and no group is open.
@@ -251,18 +225,7 @@ pub fn History.travel(edit self, direction: Direction) -> Plan<T> {
 
   step = @next_step(direction)
   plan = @plan(@borders[step], @borders[step + 1], direction)
-  for i, index in plan.sources {
-    invariant @leads.size == old @leads.size
-    invariant every source, lead in @leads {
-      distance = if plan.sources[..i].has(source) { plan.patches_for(source).size } else { 0 }
-      if lead is some(now) {
-        (old @leads)[source] is some(was) and now == was + direction.sign * distance
-      }
-    }
-
-    @leads[index] = moved(@leads[index], direction.sign * plan.patches[i].size)
-  }
-
+  follow_plan(edit @marks, plan, direction)
   @undo_count += direction.sign
   plan
 }
@@ -305,26 +268,14 @@ fn History.sources_within(self, start: Int, end: Int) -> List<Int> {
   sources
 }
 
-// A lead that overflows could never get back to 0, since no history holds that many entries.
-fn moved(lead: Int?, distance: Int) -> Int? { (try lead).checked_add(distance) }
-
 // The claims above are written in terms of these definitions, which are never compiled.
 
-pub spec fn History.source_count(self) -> Int { @leads.size }
+pub spec fn History.source_count(self) -> Int { @marks.size }
 
 pub spec fn History.step_count(self) -> Int { @borders.size - 1 }
 
 // Whether there are edits that aren't in a step yet.
 pub spec fn History.is_mid_step(self) -> Bool { @entries.size > @borders[@borders.size - 1] }
-
-pub spec fn History.counts_as_saved(self, source: Int) -> Bool {
-  0 <= source < @leads.size and @leads[source] == 0
-}
-
-// Whether a source is unsaved, and no edit, undo or redo could make it saved.
-pub spec fn History.has_lost_mark(self, source: Int) -> Bool {
-  0 <= source < @leads.size and @leads[source] is none
-}
 
 pub spec fn History.all_items(self, source: Int) -> AllItems<T> {
   require 0 <= source < @source_count()
@@ -333,9 +284,6 @@ pub spec fn History.all_items(self, source: Int) -> AllItems<T> {
 }
 
 pub spec fn History.items_now(self, source: Int) -> [T] { items_in(@now(), source) }
-
-// A source's items when it was last marked as saved, or else added.
-pub spec fn History.items_saved(self, source: Int) -> [T] { items_in(@saved, source) }
 
 // A source's items when this many steps stand.
 pub spec fn History.items_after(self, steps: Int, source: Int) -> [T] {
@@ -373,15 +321,6 @@ pub spec fn History.spares(self, locks: [Bool], steps: Int) -> Bool {
   }
 }
 
-// Whether no source has been marked as saved since before, so each that had lost its mark still
-// has.
-pub spec fn History.keeps_marks(self, before: History<T>) -> Bool {
-  every source in 0..before.source_count() {
-    identical(@items_saved(source), before.items_saved(source))
-      and if before.has_lost_mark(source) { @has_lost_mark(source) }
-  }
-}
-
 // Whether there are the same steps as before, and the same ones stand.
 pub spec fn History.has_steps_of(self, before: History<T>) -> Bool {
   @undo_count == before.undo_count
@@ -403,39 +342,21 @@ pub spec fn History.keeps_source(self, before: History<T>, source: Int) -> Bool 
     and @has_lost_mark(source) == before.has_lost_mark(source)
 }
 
+// Whether the steps and the groups are as they were before, and so is every source but one.
+spec fn History.keeps_all_but(self, before: History<T>, source: Int) -> Bool {
+  @has_steps_of(before)
+    and @open_groups == before.open_groups
+    and every other in 0..before.source_count() { other == source or @keeps_source(before, other) }
+}
+
 // Whether all that's new is a source, which is saved and has these items throughout.
 pub spec fn History.has_added(self, before: History<T>, items: [T]) -> Bool {
   added = before.source_count()
   @source_count() == added + 1
-    and @has_steps_of(before)
-    and @open_groups == before.open_groups
-    and @counts_as_saved(added)
+    and @keeps_all_but(before, added)
+    and @is_at_mark(added)
     and identical(@items_now(added), items)
-    and identical(@items_saved(added), items)
-    and (every steps in 0..=@step_count() { identical(@items_after(steps, added), items) })
-    and every source in 0..added { @keeps_source(before, source) }
-}
-
-// Whether all that's new is that a source has been marked as saved.
-pub spec fn History.has_marked(self, before: History<T>, marked: Int) -> Bool {
-  @source_count() == before.source_count()
-    and @has_steps_of(before)
-    and @open_groups == before.open_groups
-    and @counts_as_saved(marked)
-    and identical(@items_now(marked), before.items_now(marked))
-    and identical(@items_saved(marked), @items_now(marked))
-    and every source in 0..@source_count() { source == marked or @keeps_source(before, source) }
-}
-
-// Whether all that's new is that a source has lost its mark.
-pub spec fn History.has_unmarked(self, before: History<T>, marked: Int) -> Bool {
-  @source_count() == before.source_count()
-    and @has_steps_of(before)
-    and @open_groups == before.open_groups
-    and @has_lost_mark(marked)
-    and identical(@items_now(marked), before.items_now(marked))
-    and identical(@items_saved(marked), before.items_saved(marked))
-    and every source in 0..@source_count() { source == marked or @keeps_source(before, source) }
+    and every steps in 0..=@step_count() { identical(@items_after(steps, added), items) }
 }
 
 // Whether there have been edits since before, which aren't in a step yet.
@@ -625,27 +546,6 @@ spec fn are_counted<T: Owned + Copy>(versions: [List<Version<T>>], source_count:
       every source in 0..source_count {
         was = versions[earlier][source]
         was.edits < versions[k][source].edits or identical(was, versions[k][source])
-      }
-    }
-  }
-}
-
-// Whether each lead counts from the saved version, and no other version has that count of edits.
-spec fn are_marked<T: Owned + Copy>(
-  leads: [Int?],
-  saved: [Version<T>],
-  versions: [List<Version<T>>],
-  now: Int,
-) -> Bool {
-  opaque
-
-  require 0 <= now < versions.size and saved.size == leads.size
-  require every row in versions { row.size == leads.size }
-
-  every source in 0..leads.size {
-    if leads[source] is some(lead) {
-      lead == versions[now][source].edits - saved[source].edits and every row in versions {
-        if row[source].edits == saved[source].edits { identical(row[source], saved[source]) }
       }
     }
   }
