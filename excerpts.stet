@@ -550,6 +550,7 @@ pub fn Sequence.edit_source(
   }
 
   claim if succeeds { @has_recorded(old self, end - start, items.size) }
+  claim layout.too_many_excerpts never called
 
   check_range(start, end, @source_items(source).size)
 

@@ -1,4 +1,4 @@
-// Laws about more than one call. This file is only here for its proofs.
+// Laws about more than one call, or about every call. This file is only here for its proofs.
 
 // This covers every module that's imported below. It can't go in excerpts.stet, where a user's
 // release would check it again for their item type, without the claims that it rests on, and fail.
@@ -101,13 +101,61 @@ proof fn changes_update_a_prefix(
   }
 }
 
-pub type Call =
-  | insert(Int, List<Int>, Side)
-  | insert_into(Excerpt, Int, List<Int>)
+// A Read or a Call stands for one call on a sequence, with any arguments. Between them they have
+// every call, and test/every_call.sh sees that none is left out.
+//
+// The `must` line above allows any call of `panic`. The claims on `make` only allow running out of
+// room.
+pub type Read =
+  | new
+  | source_items(SourceId)
+  | size
+  | get(Int)
+  | list
+  | slice(Int, Int)
+  | excerpts
+  | excerpt_at(Int, Side)
+  | current(Excerpt)
+  | to_source(Int)
+  | to_combined(Place)
+  | caret_to_source(Int, Side)
+  | caret_to_combined(Place)
+  | undo_count
+  | redo_count
+  | unsaved_sources
+  | is_locked(SourceId)
+
+fn Read.make<T: Owned + Copy>(self, view: Sequence<T>) {
+  claim never panics
+
+  match self {
+    :new => _ = Sequence<T>.new()
+    :source_items(source) => _ = view.source_items(source)
+    :size => _ = view.size()
+    :get(position) => _ = view.get(position)
+    :list => _ = view.list()
+    :slice(start, end) => _ = view.slice(start, end)
+    :excerpts => _ = view.excerpts()
+    :excerpt_at(caret, side) => _ = view.excerpt_at(caret, side)
+    :current(excerpt) => _ = view.current(excerpt)
+    :to_source(position) => _ = view.to_source(position)
+    :to_combined(place) => _ = view.to_combined(place)
+    :caret_to_source(caret, side) => _ = view.caret_to_source(caret, side)
+    :caret_to_combined(place) => _ = view.caret_to_combined(place)
+    :undo_count => _ = view.undo_count()
+    :redo_count => _ = view.redo_count()
+    :unsaved_sources => _ = view.unsaved_sources()
+    :is_locked(source) => _ = view.is_locked(source)
+  }
+}
+
+pub type Call<T: Owned + Copy> =
+  | insert(Int, List<T>, Side)
+  | insert_into(Excerpt, Int, List<T>)
   | delete(Int, Int)
-  | replace(Int, Int, List<Int>)
-  | edit_source(SourceId, Int, Int, List<Int>)
-  | add_source(List<Int>)
+  | replace(Int, Int, List<T>)
+  | edit_source(SourceId, Int, Int, List<T>)
+  | add_source(List<T>)
   | show(SourceId, Int, Int, Int)
   | expand(Excerpt, Int, Int)
   | shrink(Excerpt, Int, Int)
@@ -120,6 +168,7 @@ pub type Call =
   | end_group
   | undo
   | redo
+  | forget_history
 
 fn Call.edits_combined(self) -> Bool {
   self is :insert(_, _, _) | :insert_into(_, _, _) | :delete(_, _) | :replace(_, _, _)
@@ -127,10 +176,43 @@ fn Call.edits_combined(self) -> Bool {
 
 fn Call.edits(self) -> Bool { @edits_combined() or self is :edit_source(_, _, _, _) }
 
-fn Call.make(self, edit view: Sequence<Int>) {
+spec fn Call.item_count(self) -> Int {
+  match self {
+    :insert(_, items, _) | :insert_into(_, _, items) | :replace(_, _, items) => items.size
+    :edit_source(_, _, _, items) => items.size
+    else => 0
+  }
+}
+
+spec fn Call.has_no_room_in(self, view: Sequence<T>) -> Bool {
+  match self {
+    :undo => view.is_too_large_after(view.undo_count() - 1)
+    :redo => view.is_too_large_after(view.undo_count() + 1)
+    :begin_group | :end_group | :forget_history | :mark_saved(_) | :mark_unsaved(_) => false
+    else => view.is_short_of_room(@item_count())
+  }
+}
+
+fn Call.make(self, edit view: Sequence<T>) {
+  claim never panics except [
+    totals.too_many_items,
+    layout.too_many_excerpts,
+    history.too_many_groups,
+  ]
+  claim before totals.too_many_items() { @has_no_room_in(old view) }
+  claim before layout.too_many_excerpts() {
+    self is :show(_, _, _, _) | :expand(_, _, _) and (old view).is_out_of_ids()
+  }
+
+  claim before history.too_many_groups() { self is :begin_group and (old view).is_out_of_groups() }
+
+  // The two laws below rest on these.
   spec kept = old view.undo_count() + if @edits() { 0 } else { old view.redo_count() }
-  claim view.keeps_steps(old view, kept)
-  claim view.undo_count() >= old view.undo_count() - if self is :undo { 1 } else { 0 }
+  claim if self is not :forget_history {
+    view.keeps_steps(old view, kept)
+      and view.undo_count() >= old view.undo_count() - if self is :undo { 1 } else { 0 }
+  }
+
   claim if @edits_combined() or self is :begin_group | :end_group | :undo {
     view.can_retrace(old view)
   }
@@ -154,12 +236,29 @@ fn Call.make(self, edit view: Sequence<Int>) {
     :end_group => view.end_group()
     :undo => view.undo()
     :redo => view.redo()
+    :forget_history => view.forget_history()
   }
+}
+
+// Generic code is only proved for the types that it's given.
+pub fn no_guard_fails_on_numbers(edit view: Sequence<Int>, reading: Read, call: Call<Int>) {
+  reading.make(view)
+  call.make(edit view)
+}
+
+pub fn no_guard_fails_on_bytes(edit view: Sequence<u8>, reading: Read, call: Call<u8>) {
+  reading.make(view)
+  call.make(edit view)
+}
+
+pub fn no_guard_fails_on_lines(edit view: Sequence<Text>, reading: Read, call: Call<Text>) {
+  reading.make(view)
+  call.make(edit view)
 }
 
 // Whenever undo or redo gets back to the steps that stand now, every source has all the items that
 // it has now, whatever has been done in between.
-pub fn coming_back_restores_every_source(edit view: Sequence<Int>, calls: [Call]) {
+pub fn coming_back_restores_every_source(edit view: Sequence<Int>, calls: [Call<Int>]) {
   proved require not view.has_open_group()
   claim if not view.has_open_group() and view.undo_count() == old view.undo_count() {
     view.has_items_of(old view)
@@ -169,14 +268,15 @@ pub fn coming_back_restores_every_source(edit view: Sequence<Int>, calls: [Call]
   for call in calls {
     invariant view.remembers(old view)
 
-    // If some of those steps are undone, an edit would drop them, and there'd be no way back.
-    if view.undo_count() >= steps or not call.edits() { call.make(edit view) }
+    // Forgetting drops those steps, as does an edit if some are undone. There'd be no way back.
+    drops_steps = call is :forget_history or (call.edits() and view.undo_count() < steps)
+    if not drops_steps { call.make(edit view) }
   }
 }
 
 // When any edits of the combined sequence, in any groups, have all been undone, every excerpt is as
 // it was.
-pub fn undoing_restores_every_excerpt(edit view: Sequence<Int>, calls: [Call]) {
+pub fn undoing_restores_every_excerpt(edit view: Sequence<Int>, calls: [Call<Int>]) {
   proved require not view.has_open_group()
   claim if not view.has_open_group() and view.undo_count() == old view.undo_count() {
     view.has_same_excerpts_as(old view)
@@ -201,98 +301,4 @@ proof fn still_leads_back(earlier: Sequence<Int>, before: Sequence<Int>, after: 
   require before.leads_back_to(earlier) and after.can_retrace(before)
   require earlier.undo_count() <= after.undo_count()
   claim after.leads_back_to(earlier)
-}
-
-// A sequence, and all that a call on it could be given.
-pub data Trial<T: Owned + Copy> {
-  view: Sequence<T>,
-  call: u8,
-  excerpt: Excerpt,
-  before: Int,
-  after: Int,
-  items: List<T>,
-  side: Side,
-}
-
-// The `must` line above allows any call of `panic`. These three only allow running out of room.
-// Each arm makes its call on any sequence, with any arguments, and test/every_call.sh sees that no
-// call is left out.
-fn Trial.reading_never_panics(self) {
-  claim never panics
-
-  Excerpt { source, start: at, end, .. } = @excerpt
-  place = Place { source, offset: at }
-  match @call {
-    0 => _ = @view.source_items(source)
-    1 => _ = @view.size()
-    2 => _ = @view.get(at)
-    3 => _ = @view.list()
-    4 => _ = @view.slice(at, end)
-    5 => _ = @view.excerpts()
-    6 => _ = @view.excerpt_at(at, @side)
-    7 => _ = @view.to_source(at)
-    8 => _ = @view.to_combined(place)
-    9 => _ = @view.caret_to_source(at, @side)
-    10 => _ = @view.current(@excerpt)
-    11 => _ = Sequence<T>.new()
-    12 => _ = @view.undo_count()
-    13 => _ = @view.redo_count()
-    14 => _ = @view.unsaved_sources()
-    15 => _ = @view.is_locked(source)
-    else => _ = @view.caret_to_combined(place)
-  }
-}
-
-fn Trial.changing_only_panics_when_full(edit self) {
-  claim never panics except [totals.too_many_items, layout.too_many_excerpts]
-  claim before totals.too_many_items() { (old @view).is_short_of_room(old @items.size) }
-  claim before layout.too_many_excerpts() { (old @view).is_out_of_ids() }
-
-  Excerpt { source, start, end, .. } = @excerpt
-  match @call {
-    0 => _ = @view.add_source(@items)
-    1 => _ = @view.show(source, start, end, @before)
-    2 => _ = @view.expand(@excerpt, @before, @after)
-    3 => _ = @view.shrink(@excerpt, @before, @after)
-    4 => _ = @view.close(@excerpt)
-    5 => _ = @view.insert(start, @items, @side)
-    6 => _ = @view.delete(start, end)
-    7 => _ = @view.replace(start, end, @items)
-    8 => _ = @view.insert_into(@excerpt, @before, @items)
-    9 => @view.lock(source)
-    10 => @view.unlock(source)
-    else => _ = @view.edit_source(source, start, end, @items)
-  }
-}
-
-fn Trial.history_only_panics_when_full(edit self) {
-  claim never panics except [totals.too_many_items, history.too_many_groups]
-  claim before totals.too_many_items() {
-    (old @view).is_too_large_after(old @view.undo_count() + if old @call == 0 { -1 } else { 1 })
-  }
-
-  claim before history.too_many_groups() { (old @view).is_out_of_groups() }
-
-  match @call {
-    0 => _ = @view.undo()
-    1 => _ = @view.redo()
-    2 => @view.begin_group()
-    3 => @view.end_group()
-    4 => @view.forget_history()
-    5 => @view.mark_unsaved(@excerpt.source)
-    else => @view.mark_saved(@excerpt.source)
-  }
-}
-
-// Generic code is only proved for the types that it's given.
-pub fn no_guard_fails(edit numbers: Trial<Int>, edit bytes: Trial<u8>, edit lines: Trial<Text>) {
-  numbers.reading_never_panics()
-  numbers.changing_only_panics_when_full()
-  numbers.history_only_panics_when_full()
-  bytes.reading_never_panics()
-  bytes.changing_only_panics_when_full()
-  bytes.history_only_panics_when_full()
-  lines.reading_never_panics()
-  lines.changing_only_panics_when_full()
-  lines.history_only_panics_when_full()
 }
