@@ -1,9 +1,14 @@
 // Going through a source's excerpts from either end, to show or hide, has to take time about in
 // proportion to their number. So does undoing or redoing one edit across them. This tries each way
 // to do those on 400,000 excerpts, where any that's quadratic takes far more than two seconds.
+//
+// It has too many combinations to say what each should give, so it only checks the time.
+// large_log.stet checks the results of a few, on lines of text.
 
 import excerpts { Excerpt, Sequence, SourceId }
+import ./timing { Direction, timed }
 
+const time_limit = 2s
 const excerpt_count = 400_000
 const item_count = 4 * excerpt_count
 const log = SourceId { index: 0 }
@@ -27,14 +32,6 @@ type Setting = nothing | excerpts_moved | sources_added
 type Edit = delete_all | replace_all | replace_source
 
 type Since = nothing | all_shown | more_shown | half_closed | all_closed
-
-data Fault { name: Text, elapsed: Duration }
-
-fn check_time(name: Str, start: MonotonicTime) {
-  elapsed = Clock.monotonic() - start
-  Console.print("{name}: {elapsed}")
-  if elapsed > 2s { fail Fault { name, elapsed } }
-}
 
 // Of each four items, the second is shown.
 fn with_results() -> Sequence<u8> {
@@ -77,13 +74,13 @@ fn try_passes(setting: Setting) {
   for action in Action.all {
     for is_backward in [false, true] {
       var view = copy before
-      start = Clock.monotonic()
-      for step in 0..excerpt_count {
-        i = if is_backward { excerpt_count - 1 - step } else { step }
-        action.apply(edit view, kept[i], now[i])
-      }
-
-      check_time("{action}, {if is_backward { "backward" } else { "forward" }}, {setting}", start)
+      name = "{action}, {if is_backward { "backward" } else { "forward" }}, {setting}"
+      timed(name, time_limit, () => {
+        for step in 0..excerpt_count {
+          i = if is_backward { excerpt_count - 1 - step } else { step }
+          action.apply(edit view, kept[i], now[i])
+        }
+      })
     }
   }
 }
@@ -106,10 +103,8 @@ fn try_undoing(step: Edit, since: Since) {
     }
   }
 
-  for call in ["undo", "redo"] {
-    start = Clock.monotonic()
-    if call == "undo" { view.undo() } else { view.redo() }
-    check_time("{call} of {step}, {since}", start)
+  for direction in Direction.all {
+    _ = timed("{direction} of {step}, {since}", time_limit, () => direction.travel(edit view))
   }
 }
 

@@ -2,15 +2,15 @@
 // 20 KB, has to take two seconds at most.
 
 import excerpts { Sequence, SourceId }
+import ./timing { Direction, check, timed }
 
+const time_limit = 2s
 const source_count = 1000
 const hits_per_source = 100
 const hit_count = source_count * hits_per_source
 const bytes_per_hit = 200
 
 type Order = forward | backward | scattered
-
-data Fault { order: Order, problem: Text }
 
 fn Order.hit_at(self, step: Int) -> Int {
   match self {
@@ -44,15 +44,10 @@ fn try_order(order: Order) {
   view.end_group()
   after = all_items(view)
 
-  for (call, expected) in [("undo", before), ("redo", after)] {
-    start = Clock.monotonic()
-    changes = if call == "undo" { view.undo() } else { view.redo() }
-    elapsed = Clock.monotonic() - start
-    Console.print("{call}, {order}: {elapsed}")
-    if elapsed > 2s { fail Fault { order, problem: "{call} took {elapsed}" } }
-    if changes.size != hit_count or all_items(view) != expected {
-      fail Fault { order, problem: "{call} gave the wrong result" }
-    }
+  for (direction, expected) in [(Direction.undo, before), (Direction.redo, after)] {
+    name = "{direction}, {order}"
+    changes = timed(name, time_limit, () => direction.travel(edit view))
+    check(changes.size == hit_count and all_items(view) == expected, name)
   }
 }
 

@@ -1,26 +1,16 @@
 // A log has 1,200,000 lines, and a search has found every third one. Each undo, redo or pass over
-// those 400,000 results has to take two seconds at most.
+// those 400,000 results has to take two seconds at most, and give the right result.
+//
+// These are the things that a user does to a log. any_pass.stet times many more, on bytes, but
+// doesn't check their results.
 
 import excerpts { Change, Sequence, SourceId }
+import ./timing { check, timed }
 
+const time_limit = 2s
 const line_count = 1_200_000
 const result_count = line_count / 3
 const log = SourceId { index: 0 }
-
-data Fault { problem: Text }
-
-fn check(is_right: Bool, name: Str) {
-  if not is_right { fail Fault { problem: "{name} gave the wrong result" } }
-}
-
-fn timed<R, E>(name: Str, work: fn() -> R fails E) -> R {
-  start = Clock.monotonic()
-  result = work()
-  elapsed = Clock.monotonic() - start
-  Console.print("{name}: {elapsed}")
-  if elapsed > 2s { fail Fault { problem: "{name} took {elapsed}" } }
-  result
-}
 
 fn lines() -> List<Text> { List.filled_by(line_count, i => "line {i}") }
 
@@ -41,11 +31,11 @@ fn undo_a_deletion() {
   results = view.excerpts()
   view.delete(0, result_count)
 
-  undone = timed("undo", () => view.undo())
+  undone = timed("undo", time_limit, () => view.undo())
   check(undone == [Change { position: 0, removed: 0, inserted: result_count }], "undo")
   check(view.source_items(log) == lines() and view.excerpts() == results, "undo")
 
-  redone = timed("redo", () => view.redo())
+  redone = timed("redo", time_limit, () => view.redo())
   check(redone == [Change { position: 0, removed: result_count, inserted: 0 }], "redo")
   check(view.source_items(log).size == 800_000 and view.size() == 0, "redo")
   check(view.excerpts().size == result_count, "redo")
@@ -56,7 +46,7 @@ fn undo_a_deletion_after_showing_all() {
   view.delete(0, result_count)
   view.show(log, 0, 800_000)
 
-  undone = timed("undo, with all shown", () => view.undo())
+  undone = timed("undo, with all shown", time_limit, () => view.undo())
   check(view.excerpts().size == 1 and view.list() == lines(), "undo")
   check(
     undone
@@ -64,7 +54,7 @@ fn undo_a_deletion_after_showing_all() {
     "undo",
   )
 
-  redone = timed("redo, with all shown", () => view.redo())
+  redone = timed("redo, with all shown", time_limit, () => view.redo())
   check(
     redone
       == List.filled_by(result_count, i => Change { position: 2 * i, removed: 1, inserted: 0 }),
@@ -74,23 +64,23 @@ fn undo_a_deletion_after_showing_all() {
 
 fn resize_and_close_each() {
   var view = unshown_log()
-  timed("showing from the last", () => {
+  timed("showing from the last", time_limit, () => {
     for i in reverse 0..result_count { view.show(log, 3 * i, 3 * i + 1) }
   })
 
   results = view.excerpts()
   check(results.size == result_count, "showing")
-  timed("expanding", () => {
+  timed("expanding", time_limit, () => {
     for result in results { view.expand(result, after: 1) }
   })
 
   check(view.size() == 800_000, "expanding")
-  timed("shrinking", () => {
+  timed("shrinking", time_limit, () => {
     for result in results { view.shrink(result, after: 1) }
   })
 
   check(view.excerpts() == results, "shrinking")
-  timed("closing", () => {
+  timed("closing", time_limit, () => {
     for result in results { view.close(result) }
   })
 
@@ -100,13 +90,13 @@ fn resize_and_close_each() {
 fn show_between_and_widen() {
   var view = unshown_log()
   for line in 0..line_count by 6 { view.show(log, line, line + 1) }
-  timed("showing between", () => {
+  timed("showing between", time_limit, () => {
     for line in 3..line_count by 6 { view.show(log, line, line + 1) }
   })
 
   results = view.excerpts()
   check(results.size == result_count, "showing between")
-  timed("widening", () => {
+  timed("widening", time_limit, () => {
     for result in results { view.show(log, result.start, result.end, context: 1) }
   })
 

@@ -3,16 +3,12 @@
 
 import excerpts { Change, Sequence, SourceId }
 import random
+import ./timing { Direction, check, timed }
 
+const time_limit = 500ms
 const source_count = 100_000
 const step_count = 1000
 const last = source_count - 1
-
-data Fault { name: Text, problem: Text }
-
-fn check(is_right: Bool, name: Str) {
-  if not is_right { fail Fault { name, problem: "the result is wrong" } }
-}
 
 fn many_sources() -> Sequence<u8> {
   var view = Sequence<u8>.new()
@@ -21,13 +17,10 @@ fn many_sources() -> Sequence<u8> {
 }
 
 // Undoes every step or redoes every step, and returns what each reported.
-fn travel(edit view: Sequence<u8>, call: Str, name: Str) -> List<List<Change>> {
-  start = Clock.monotonic()
-  reports = List.filled_by(step_count, _ => if call == "undo" { view.undo() } else { view.redo() })
-  elapsed = Clock.monotonic() - start
-  Console.print("{call}, {name}: {elapsed}")
-  if elapsed >= 500ms { fail Fault { name, problem: "{call} took {elapsed}" } }
-  reports
+fn travel_all(edit view: Sequence<u8>, direction: Direction, name: Str) -> List<List<Change>> {
+  timed("{direction}, {name}", time_limit, () => {
+    List.filled_by(step_count, _ => direction.travel(edit view))
+  })
 }
 
 fn try_first_and_last() {
@@ -41,9 +34,9 @@ fn try_first_and_last() {
   }
 
   changes = [0, last].map(position => Change { position, removed: 1, inserted: 1 })
-  check(travel(edit view, "undo", name).all(report => report == changes), name)
+  check(travel_all(edit view, :undo, name).all(report => report == changes), name)
   check(view.unsaved_sources().is_empty(), name)
-  check(travel(edit view, "redo", name).all(report => report == changes), name)
+  check(travel_all(edit view, :redo, name).all(report => report == changes), name)
   check(view.unsaved_sources().map(source => source.index) == [0, last], name)
 }
 
@@ -64,9 +57,9 @@ fn try_drawn_steps(seed: Int) {
   }
 
   after = view.list()
-  _ = travel(edit view, "undo", name)
+  _ = travel_all(edit view, :undo, name)
   check(view.list() == before, name)
-  _ = travel(edit view, "redo", name)
+  _ = travel_all(edit view, :redo, name)
   check(view.list() == after, name)
 }
 
@@ -80,9 +73,9 @@ fn try_deleting_across() {
   }
 
   for seam in reverse 1..=step_count { view.delete(seam - 1, seam + 1) }
-  _ = travel(edit view, "undo", name)
+  _ = travel_all(edit view, :undo, name)
   check(view.size() == 2 * step_count, name)
-  _ = travel(edit view, "redo", name)
+  _ = travel_all(edit view, :redo, name)
   check(view.size() == 0, name)
 }
 
