@@ -1,6 +1,6 @@
 // Makes the same calls on a Sequence and on the model, and compares all that can be read of them.
 
-import excerpts { Change, Excerpt, Place, Sequence, Side, SourceId }
+import excerpts { Change, Excerpt, Place, Refusal, Sequence, Side, SourceId }
 import random
 import ./model { Model, Stretch }
 
@@ -8,7 +8,7 @@ import ./model { Model, Stretch }
 // has every snapshot that the session has seen, with the model's name for the excerpt that it's of.
 type Trial {
   view: Sequence<Int> = Sequence.new(),
-  model: Model = Model {},
+  model: Model = Model.new(),
   rng: random.Rng,
   items_made: Int = 0,
   kept: Set<(Int, Excerpt)> = Set(),
@@ -52,10 +52,14 @@ fn Trial.pick_range(edit self, size: Int) -> (Int, Int) {
   (start, start + @rng.below(longest + 1))
 }
 
+fn Trial.pick_source(edit self) -> SourceId {
+  SourceId { index: @rng.below(@model.documents.size) }
+}
+
 fn Trial.pick_source_range(edit self) -> (SourceId, Int, Int) {
-  index = @rng.below(@model.documents.size)
-  (start, end) = @pick_range(@model.documents[index].items.size)
-  (SourceId { index }, start, end)
+  source = @pick_source()
+  (start, end) = @pick_range(@model.documents[source.index].items.size)
+  (source, start, end)
 }
 
 fn Trial.make_call(edit self, step: Step) -> List<Change> {
@@ -81,43 +85,57 @@ fn Trial.make_call(edit self, step: Step) -> List<Change> {
     :insert | :delete | :replace => @edit_combined(step)
     :expand | :shrink | :close => @resize_excerpt(step)
     :insert_into => @insert_into_excerpt()
-    :undo => @undo()
-    :redo => @redo()
+    :undo => expect_alike(() => @model.undo(), () => @view.undo()) else []
+    :redo => expect_alike(() => @model.redo(), () => @view.redo()) else []
     :begin_group => {
-      @model.open_groups += 1
+      @model.begin_group()
       @view.begin_group()
       []
     }
     :end_group => {
-      @end_group()
+      _ = expect_alike(() => @model.end_group(), () => @view.end_group())
       []
     }
     :forget_history => {
-      @forget_history()
+      _ = expect_alike(() => @model.forget_history(), () => @view.forget_history())
       []
     }
     :mark_saved => {
-      index = @rng.below(@model.documents.size)
-      edit document = @model.documents[index]
-      document.marked = document.standing
-      document.marked_items = document.items
-      document.is_marked_unsaved = false
-      @view.mark_saved(SourceId { index })
+      source = @pick_source()
+      @model.mark_saved(source)
+      @view.mark_saved(source)
       []
     }
     :mark_unsaved => {
-      index = @rng.below(@model.documents.size)
-      @model.documents[index].is_marked_unsaved = true
-      @view.mark_unsaved(SourceId { index })
+      source = @pick_source()
+      @model.mark_unsaved(source)
+      @view.mark_unsaved(source)
       []
     }
-    :lock | :unlock => {
-      index = @rng.below(@model.documents.size)
-      @model.documents[index].is_locked = step == :lock
-      if step == :lock { @view.lock(SourceId { index }) } else { @view.unlock(SourceId { index }) }
+    :lock => {
+      source = @pick_source()
+      @model.lock(source)
+      @view.lock(source)
+      []
+    }
+    :unlock => {
+      source = @pick_source()
+      @model.unlock(source)
+      @view.unlock(source)
       []
     }
   }
+}
+
+// If the model refuses a call, the sequence has to refuse it in the same way, and this returns
+// none.
+fn expect_alike<R>(on_model: fn() fails Refusal, on_view: fn() -> R fails Refusal) -> R? {
+  on_model() catch refusal {
+    expect on_view() fails refusal
+    return none
+  }
+
+  on_view()
 }
 
 // The model goes first in each call, and is put back if that broke a lock.
@@ -131,54 +149,6 @@ fn Trial.make_call_unless_locked(edit self, step: Step) -> List<Change> {
 
   expect @model.broken_lock(before) is none
   changes
-}
-
-fn Trial.undo(edit self) -> List<Change> {
-  if @model.open_groups > 0 {
-    expect @view.undo() fails :group_is_open
-  } else if @model.done.is_empty() {
-    expect @view.undo() fails :nothing_to_undo
-  } else {
-    @model.undo()
-    return @view.undo()
-  }
-
-  []
-}
-
-fn Trial.redo(edit self) -> List<Change> {
-  if @model.open_groups > 0 {
-    expect @view.redo() fails :group_is_open
-  } else if @model.undone.is_empty() {
-    expect @view.redo() fails :nothing_to_redo
-  } else {
-    @model.redo()
-    return @view.redo()
-  }
-
-  []
-}
-
-fn Trial.end_group(edit self) {
-  if @model.open_groups == 0 {
-    expect @view.end_group() fails :no_open_group
-    return
-  }
-
-  @model.open_groups -= 1
-  @model.finish_step()
-  @view.end_group()
-}
-
-fn Trial.forget_history(edit self) {
-  if @model.open_groups > 0 {
-    expect @view.forget_history() fails :group_is_open
-    return
-  }
-
-  @model.done.clear()
-  @model.undone.clear()
-  @view.forget_history()
 }
 
 fn Trial.edit_combined(edit self, step: Step) -> List<Change> {
@@ -212,7 +182,7 @@ fn Trial.resize_excerpt(edit self, step: Step) -> List<Change> {
   (name, excerpt) = @pick_kept() else return []
   before = @rng.below(4)
   after = @rng.below(4)
-  Stretch { source, start, end, .. } = @model.find(name) else {
+  stretch = @model.find(name) else {
     expect @view.expand(excerpt, before, after) fails :stale_excerpt(_)
     expect @view.shrink(excerpt, before, after) fails :stale_excerpt(_)
     expect @view.close(excerpt) fails :stale_excerpt(_)
@@ -220,14 +190,12 @@ fn Trial.resize_excerpt(edit self, step: Step) -> List<Change> {
   }
 
   if step == :expand {
-    @model.show(source, start - before, end + after)
+    @model.expand(stretch, before, after)
     @view.expand(excerpt, before, after)
   } else if step == :close {
-    @model.documents[source.index].mark(start, end, none)
+    @model.close(stretch)
     @view.close(excerpt)
-  } else if before + after <= end - start {
-    @model.documents[source.index].mark(start, end, none)
-    @model.documents[source.index].mark(start + before, end - after, name)
+  } else if @model.shrink(stretch, before, after) {
     @view.shrink(excerpt, before, after)
   } else {
     expect @view.shrink(excerpt, before, after) fails :too_short(_)
@@ -238,20 +206,19 @@ fn Trial.resize_excerpt(edit self, step: Step) -> List<Change> {
 fn Trial.insert_into_excerpt(edit self) -> List<Change> {
   (name, excerpt) = @pick_kept() else return []
   items = @new_items(4)
-  Stretch { source, start, end, .. } = @model.find(name) else {
+  stretch = @model.find(name) else {
     expect @view.insert_into(excerpt, 0, items) fails :stale_excerpt(_)
     return []
   }
 
   // This may be just outside the excerpt, at either end.
-  offset = start - 1 + @rng.below(end - start + 3)
-  if not start <= offset <= end {
-    expect @view.insert_into(excerpt, offset - start, items) fails :bad_range(_)
-    return []
+  distance = @rng.below(stretch.end - stretch.start + 3) - 1
+  if @model.insert_into(stretch, distance, items) {
+    @view.insert_into(excerpt, distance, items)
+  } else {
+    expect @view.insert_into(excerpt, distance, items) fails :bad_range(_)
+    []
   }
-
-  @model.edit_source(source, offset, offset, items)
-  @view.insert_into(excerpt, offset - start, items)
 }
 
 fn Trial.take_step(edit self, step: Step) {
@@ -277,17 +244,7 @@ fn Trial.take_step(edit self, step: Step) {
 
 fn Trial.compare_history(self) {
   expect @view.undo_count() == @model.done.size and @view.redo_count() == @model.undone.size
-
-  var unsaved = List<SourceId>()
-  for index, document in @model.documents {
-    if document.standing == document.marked and not document.is_marked_unsaved {
-      expect document.items == document.marked_items
-    } else {
-      unsaved.push(SourceId { index })
-    }
-  }
-
-  expect @view.unsaved_sources() == unsaved
+  expect @view.unsaved_sources() == @model.unsaved_sources()
 }
 
 fn Trial.compare_excerpts(edit self) {

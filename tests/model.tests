@@ -1,7 +1,9 @@
 // A slow, plain version of the package. It keeps no ranges or totals, only a flag on each item and
 // a name on each caret, so excerpts that touch are one without being merged.
+//
+// All of the model's rules are here. against_model.tests makes calls and compares the answers.
 
-import excerpts { Place, Side, SourceId }
+import excerpts { Place, Refusal, Side, SourceId }
 
 // Caret i is just before item i, and there's one more after the last item. A caret that's inside an
 // excerpt or on its border has that excerpt's name, which is all that there is to an empty excerpt.
@@ -31,18 +33,20 @@ pub data Piece {
 }
 
 // A step is a list of pieces, and `pending` has those that aren't in a step yet.
-pub data Model {
-  documents: List<Document> = [],
+pub type Model {
+  pub readonly documents: List<Document> = [],
   names_made: Int = 0,
   pieces_made: Int = 0,
-  done: List<List<Piece>> = [],
-  undone: List<List<Piece>> = [],
+  pub readonly done: List<List<Piece>> = [],
+  pub readonly undone: List<List<Piece>> = [],
   pending: List<Piece> = [],
   open_groups: Int = 0,
 }
 
 // The model's idea of an excerpt.
 pub data Stretch { name: Int, source: SourceId, start: Int, end: Int, position: Int }
+
+pub fn Model.new() -> Model { Model {} }
 
 pub fn Model.add(edit self, items: [Int]) {
   is_shown = List.filled(items.size, false)
@@ -121,6 +125,14 @@ pub fn Model.replace(edit self, start: Int, end: Int, items: [Int], target: Plac
   @finish_step()
 }
 
+// Returns false, and inserts nothing, if the distance is outside the stretch.
+pub fn Model.insert_into(edit self, stretch: Stretch, distance: Int, items: [Int]) -> Bool {
+  offset = stretch.start + distance
+  if not stretch.start <= offset <= stretch.end { return false }
+  @edit_source(stretch.source, offset, offset, items)
+  true
+}
+
 pub fn Model.edit_source(edit self, source: SourceId, start: Int, end: Int, items: [Int]) {
   @write_piece(source.index, start, end, items)
   @finish_step()
@@ -145,12 +157,17 @@ fn Model.write_piece(edit self, index: Int, start: Int, end: Int, items: [Int]) 
   })
 }
 
-pub fn Model.finish_step(edit self) {
+fn Model.finish_step(edit self) {
   if @open_groups == 0 and not @pending.is_empty() { @done.push(replace(edit @pending, [])) }
 }
 
-pub fn Model.undo(edit self) {
-  step = @done.pop() else panic("there's a step to undo")
+fn Model.check_no_group(self) fails Refusal {
+  if @open_groups > 0 { fail :group_is_open }
+}
+
+pub fn Model.undo(edit self) fails Refusal {
+  @check_no_group()
+  step = @done.pop() else fail :nothing_to_undo
   for piece in reverse step {
     edit document = @documents[piece.document]
     document.replace(piece.start, piece.start + piece.new_items.size, piece.old_items)
@@ -161,8 +178,9 @@ pub fn Model.undo(edit self) {
   @undone.push(step)
 }
 
-pub fn Model.redo(edit self) {
-  step = @undone.pop() else panic("there's a step to redo")
+pub fn Model.redo(edit self) fails Refusal {
+  @check_no_group()
+  step = @undone.pop() else fail :nothing_to_redo
   for piece in step {
     edit document = @documents[piece.document]
     document.replace(piece.start, piece.start + piece.old_items.size, piece.new_items)
@@ -172,6 +190,48 @@ pub fn Model.redo(edit self) {
 
   @done.push(step)
 }
+
+pub fn Model.begin_group(edit self) { @open_groups += 1 }
+
+pub fn Model.end_group(edit self) fails Refusal {
+  if @open_groups == 0 { fail :no_open_group }
+  @open_groups -= 1
+  @finish_step()
+}
+
+pub fn Model.forget_history(edit self) fails Refusal {
+  @check_no_group()
+  @done.clear()
+  @undone.clear()
+}
+
+pub fn Model.mark_saved(edit self, source: SourceId) {
+  edit document = @documents[source.index]
+  document.marked = document.standing
+  document.marked_items = document.items
+  document.is_marked_unsaved = false
+}
+
+pub fn Model.mark_unsaved(edit self, source: SourceId) {
+  @documents[source.index].is_marked_unsaved = true
+}
+
+pub fn Model.unsaved_sources(self) -> List<SourceId> {
+  var unsaved = List<SourceId>()
+  for index, document in @documents {
+    if document.standing == document.marked and not document.is_marked_unsaved {
+      expect document.items == document.marked_items
+    } else {
+      unsaved.push(SourceId { index })
+    }
+  }
+
+  unsaved
+}
+
+pub fn Model.lock(edit self, source: SourceId) { @documents[source.index].is_locked = true }
+
+pub fn Model.unlock(edit self, source: SourceId) { @documents[source.index].is_locked = false }
 
 // The edits above ignore locks. This finds the first locked document that has had a piece written
 // or taken back since before, in which case the call should have been refused.
@@ -189,12 +249,29 @@ pub fn Model.show(edit self, source: SourceId, start: Int, end: Int) {
   @names_made += 1
   edit document = @documents[source.index]
   reached = document.names[max(start, 0)..min(end, document.items.size) + 1]
-  document.mark(start, end, first_name(reached) else @names_made)
+  document.assign(start, end, first_name(reached) else @names_made)
+}
+
+pub fn Model.expand(edit self, stretch: Stretch, before: Int, after: Int) {
+  @show(stretch.source, stretch.start - before, stretch.end + after)
+}
+
+// Returns false, and hides nothing, if the stretch is too short.
+pub fn Model.shrink(edit self, stretch: Stretch, before: Int, after: Int) -> Bool {
+  Stretch { name, source, start, end, .. } = stretch
+  if before + after > end - start { return false }
+  @close(stretch)
+  @documents[source.index].assign(start + before, end - after, name)
+  true
+}
+
+pub fn Model.close(edit self, stretch: Stretch) {
+  @documents[stretch.source.index].assign(stretch.start, stretch.end, none)
 }
 
 // Gives an excerpt whatever the document has from start up to end, with the carets on both borders.
 // With no name, it hides them.
-pub fn Document.mark(edit self, start: Int, end: Int, name: Int?) {
+fn Document.assign(edit self, start: Int, end: Int, name: Int?) {
   for offset in 0..=@items.size {
     if start <= offset <= end { @names[offset] = name }
     if start <= offset < end and offset < @items.size { @is_shown[offset] = name is not none }
@@ -203,7 +280,7 @@ pub fn Document.mark(edit self, start: Int, end: Int, name: Int?) {
   @spread_names()
 }
 
-pub fn Document.replace(edit self, start: Int, end: Int, items: [Int]) {
+fn Document.replace(edit self, start: Int, end: Int, items: [Int]) {
   is_shown = if start == end {
     @names[start] is not none
   } else {
