@@ -6,7 +6,7 @@ import ./model { Model, Stretch }
 
 // Every item is a different number, so one that's out of place or repeated can't go unseen. `kept`
 // has every snapshot that the session has seen, with the model's name for the excerpt that it's of.
-type Trial {
+type Session {
   view: Sequence<Int> = Sequence.new(),
   model: Model = Model.new(),
   rng: random.Rng,
@@ -38,7 +38,7 @@ type Step =
 // Locks refuse many edits, so the long sessions are each run without them too.
 fn Step.is_allowed(self, has_locks: Bool) -> Bool { has_locks or self is not :lock | :unlock }
 
-fn Trial.new_items(edit self, most: Int) -> List<Int> {
+fn Session.new_items(edit self, most: Int) -> List<Int> {
   first = @items_made
   count = @rng.below(most + 1)
   @items_made += count
@@ -46,23 +46,23 @@ fn Trial.new_items(edit self, most: Int) -> List<Int> {
 }
 
 // Most ranges are short, so that there are many excerpts for the long ones to cross.
-fn Trial.pick_range(edit self, size: Int) -> (Int, Int) {
+fn Session.pick_range(edit self, size: Int) -> (Int, Int) {
   start = @rng.below(size + 1)
   longest = if @rng.below(5) == 0 { size - start } else { min(2, size - start) }
   (start, start + @rng.below(longest + 1))
 }
 
-fn Trial.pick_source(edit self) -> SourceId {
+fn Session.pick_source(edit self) -> SourceId {
   SourceId { index: @rng.below(@model.documents.size) }
 }
 
-fn Trial.pick_source_range(edit self) -> (SourceId, Int, Int) {
+fn Session.pick_source_range(edit self) -> (SourceId, Int, Int) {
   source = @pick_source()
   (start, end) = @pick_range(@model.documents[source.index].items.size)
   (source, start, end)
 }
 
-fn Trial.make_call(edit self, step: Step) -> List<Change> {
+fn Session.make_call(edit self, step: Step) -> List<Change> {
   match step {
     :add_source => {
       items = @new_items(24)
@@ -139,7 +139,7 @@ fn expect_alike<R>(on_model: fn() fails Refusal, on_view: fn() -> R fails Refusa
 }
 
 // The model goes first in each call, and is put back if that broke a lock.
-fn Trial.make_call_unless_locked(edit self, step: Step) -> List<Change> {
+fn Session.make_call_unless_locked(edit self, step: Step) -> List<Change> {
   before = @model
   changes = @make_call(step) catch :locked_source(source) {
     expect @model.broken_lock(before) == source
@@ -151,7 +151,7 @@ fn Trial.make_call_unless_locked(edit self, step: Step) -> List<Change> {
   changes
 }
 
-fn Trial.edit_combined(edit self, step: Step) -> List<Change> {
+fn Session.edit_combined(edit self, step: Step) -> List<Change> {
   (start, picked_end) = @pick_range(@model.list().size)
   end = if step == :insert { start } else { picked_end }
   items = @new_items(if step == :delete { 0 } else { 4 })
@@ -172,13 +172,13 @@ fn Trial.edit_combined(edit self, step: Step) -> List<Change> {
 }
 
 // Picks a snapshot of any age. Most are of an excerpt that's still open.
-fn Trial.pick_kept(edit self) -> (Int, Excerpt)? {
+fn Session.pick_kept(edit self) -> (Int, Excerpt)? {
   open = @model.excerpts().map(excerpt => excerpt.name)
   may_be_gone = @rng.below(4) == 0
   @rng.choice(@kept.keys().filter(((name, _)) => may_be_gone or open.has(name)))
 }
 
-fn Trial.resize_excerpt(edit self, step: Step) -> List<Change> {
+fn Session.resize_excerpt(edit self, step: Step) -> List<Change> {
   (name, excerpt) = @pick_kept() else return []
   before = @rng.below(4)
   after = @rng.below(4)
@@ -203,7 +203,7 @@ fn Trial.resize_excerpt(edit self, step: Step) -> List<Change> {
   }
 }
 
-fn Trial.insert_into_excerpt(edit self) -> List<Change> {
+fn Session.insert_into_excerpt(edit self) -> List<Change> {
   (name, excerpt) = @pick_kept() else return []
   items = @new_items(4)
   stretch = @model.find(name) else {
@@ -221,7 +221,7 @@ fn Trial.insert_into_excerpt(edit self) -> List<Change> {
   }
 }
 
-fn Trial.take_step(edit self, step: Step) {
+fn Session.take_step(edit self, step: Step) {
   before = @model.list()
   changes = @make_call_unless_locked(step)
   after = @model.list()
@@ -242,12 +242,12 @@ fn Trial.take_step(edit self, step: Step) {
   @compare_history()
 }
 
-fn Trial.compare_history(self) {
+fn Session.compare_history(self) {
   expect @view.undo_count() == @model.done.size and @view.redo_count() == @model.undone.size
   expect @view.unsaved_sources() == @model.unsaved_sources()
 }
 
-fn Trial.compare_excerpts(edit self) {
+fn Session.compare_excerpts(edit self) {
   excerpts = @view.excerpts()
   stretches = @model.excerpts()
   expect excerpts.size == stretches.size
@@ -268,7 +268,7 @@ fn Trial.compare_excerpts(edit self) {
   expect Set.of(pairs.map(pair => pair.1)).size == pairs.size
 }
 
-fn Trial.compare_positions(edit self) {
+fn Session.compare_positions(edit self) {
   items = @model.list()
   places = @model.places()
   for position in -1..=items.size {
@@ -288,7 +288,7 @@ fn Trial.compare_positions(edit self) {
   }
 }
 
-fn Trial.compare_places(self) {
+fn Session.compare_places(self) {
   places = @model.places()
   carets = Map.of(@model.carets(), ((caret, place)) => (place, caret))
   for index, document in @model.documents {
@@ -320,28 +320,28 @@ fn expect_apart(changes: [Change]) {
 }
 
 // Takes up to `most` steps, each of which is one of the choices.
-fn Trial.take_some(edit self, most: Int, choices: [Step]) {
+fn Session.take_some(edit self, most: Int, choices: [Step]) {
   for _ in 0..@rng.below(most + 1) { @take_step(choices[@rng.below(choices.size)]) }
 }
 
-fn trial_of(seed: Int) -> Trial {
-  var trial = Trial { rng: random.new(seed) }
-  for step in [Step.add_source, :show, :show, :add_source, :show, :show] { trial.take_step(step) }
-  trial
+fn session_of(seed: Int) -> Session {
+  var session = Session { rng: random.new(seed) }
+  for step in [Step.add_source, :show, :show, :add_source, :show, :show] { session.take_step(step) }
+  session
 }
 
 test "a Sequence agrees with the model" (seed: u32, steps: List<Step>) {
-  var trial = trial_of(seed)
-  for step in steps { trial.take_step(step) }
+  var session = session_of(seed)
+  for step in steps { session.take_step(step) }
 }
 
 test "a Sequence agrees with the model through a long session" {
-  var trial = trial_of(each(0..20))
+  var session = session_of(each(0..20))
   has_locks = each(false, true)
   choices = Step.all.filter(step => step.is_allowed(has_locks))
   for _ in 0..200 {
-    step = choices[trial.rng.below(choices.size)]
-    if step != :add_source or trial.model.documents.size < 4 { trial.take_step(step) }
+    step = choices[session.rng.below(choices.size)]
+    if step != :add_source or session.model.documents.size < 4 { session.take_step(step) }
   }
 }
 
@@ -352,35 +352,35 @@ test "a Sequence agrees with the model through runs of undoing and redoing" {
   others = [Step.show, :expand, :shrink, :close, :mark_saved, :mark_unsaved, :lock, :unlock].filter(
     step => step.is_allowed(has_locks)
   )
-  var trial = trial_of(each(0..40))
+  var session = session_of(each(0..40))
   for _ in 0..4 {
-    trial.take_some(3, edits)
-    trial.take_step(:begin_group)
-    trial.take_some(12, edits)
-    trial.take_step(:end_group)
-    trial.take_some(3, edits)
+    session.take_some(3, edits)
+    session.take_step(:begin_group)
+    session.take_some(12, edits)
+    session.take_step(:end_group)
+    session.take_some(3, edits)
     for direction in [Step.undo, :redo, :undo] {
-      for _ in 0..trial.rng.below(7) {
-        trial.take_some(1, others)
-        trial.take_step(direction)
+      for _ in 0..session.rng.below(7) {
+        session.take_some(1, others)
+        session.take_step(direction)
       }
     }
   }
 }
 
 test "undoing edits of the combined sequence leaves every excerpt as it was" (seed: u32) {
-  var trial = trial_of(seed), earlier = List<List<Excerpt>>()
-  trial.take_some(8, [:show])
+  var session = session_of(seed), earlier = List<List<Excerpt>>()
+  session.take_some(8, [:show])
   for _ in 0..5 {
-    excerpts = trial.view.excerpts()
-    trial.take_step(:begin_group)
-    trial.take_some(3, [:insert, :delete, :replace, :insert_into])
-    trial.take_step(:end_group)
-    if trial.view.undo_count() > earlier.size { earlier.push(excerpts) }
+    excerpts = session.view.excerpts()
+    session.take_step(:begin_group)
+    session.take_some(3, [:insert, :delete, :replace, :insert_into])
+    session.take_step(:end_group)
+    if session.view.undo_count() > earlier.size { earlier.push(excerpts) }
   }
 
   for excerpts in reverse earlier {
-    trial.view.undo()
-    expect trial.view.excerpts() == excerpts
+    session.view.undo()
+    expect session.view.excerpts() == excerpts
   }
 }

@@ -1,5 +1,4 @@
-import excerpts { SourceId }
-import ./helpers { changed, picture, pictured }
+import ./helpers { changed, picture, pictured, second }
 
 test "nested groups are one step, whose changes go from left to right" {
   var view = pictured("[abcde] [fg]")
@@ -55,7 +54,7 @@ test "a group's pieces in two sources are one change, until an item is shown bet
   view.end_group()
   expect view.undo() == changed(1, 2, 2)
 
-  view.show(SourceId { index: 1 }, 0, 1)
+  view.show(second, 0, 1)
   expect view.redo() == changed(1, 1, 1) + changed(3, 1, 1)
   expect picture(view) == "[aX] [c]d ef [Yh]"
 }

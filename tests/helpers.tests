@@ -1,7 +1,13 @@
 import excerpts { Change, ExcerptId, Sequence, SourceId }
 
-pub const letters = SourceId { index: 0 }
-pub const digits = SourceId { index: 1 }
+// The sources of a picture, from the left.
+pub const first = SourceId { index: 0 }
+pub const second = SourceId { index: 1 }
+pub const third = SourceId { index: 2 }
+
+// The sources of `unshown` and `sample`.
+pub const letters = first
+pub const digits = second
 
 // Two sources, with nothing shown.
 pub fn unshown() -> Sequence<u8> {

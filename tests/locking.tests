@@ -1,9 +1,4 @@
-import excerpts { SourceId }
-import ./helpers { changed, picture, pictured, unsaved }
-
-const first = SourceId { index: 0 }
-const second = SourceId { index: 1 }
-const third = SourceId { index: 2 }
+import ./helpers { changed, first, picture, pictured, second, third, unsaved }
 
 test "locking isn't a step, doesn't nest and leaves saving alone" {
   var view = pictured("[ab]")

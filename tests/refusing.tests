@@ -1,4 +1,6 @@
-// The claims say when a call is refused. These tests say which refusal it gets, and how that reads.
+// The claims say when a call is refused, and with which refusal. These tests give examples, and
+// check the two things that the claims leave open: which of several bad arguments is named, and how
+// a refusal reads.
 
 import excerpts { BadRange, Excerpt, Refusal, SourceId }
 import ./helpers { letters, pictured, sample }
