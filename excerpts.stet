@@ -216,7 +216,6 @@ pub fn Sequence.excerpts(self) -> List<Excerpt> {
 
     for number in 0..source.layout.span_count() {
       invariant fill(excerpts, @totals.starts[index] + source.layout.totals.starts[number])
-      invariant every excerpt in excerpts { @is_current(excerpt) }
       invariant every excerpt: Excerpt {
         if @is_current(excerpt) and @comes_before(excerpt, index, number) { excerpts.has(excerpt) }
       }

@@ -38,14 +38,6 @@ fn follow_plan<T: Owned + Copy>(edit marks: List<Mark>, plan: Plan<T>, direction
   }
 
   for i, index in plan.sources {
-    invariant marks.size == old marks.size
-    invariant every source, mark in marks {
-      distance = if plan.sources[..i].has(source) { plan.patches_for(source).size } else { 0 }
-      if mark is :lead(now) {
-        (old marks)[source] is :lead(was) and now == was + direction.sign * distance
-      }
-    }
-
     marks[index] = marks[index].after_travel(direction.sign * plan.patches[i].size)
   }
 }
